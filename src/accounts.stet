@@ -1,13 +1,22 @@
-// The platform's operator adds tenants.
+// The platform's operator adds tenants and accounts, and hands out their tokens.
+import error
 import json { Json }
 import sql { Row }
+import server/auth
 import server/db { Tx }
 import server/http { Created, Staff }
 import server/row
 import server/verbs { Verbs }
-import ./access
+import ./access { Member, Role }
 
-pub fn add_routes(edit router: http.Router<Text>) { router.change("POST /tenants", add_tenant) }
+pub fn add_routes(edit router: http.Router<Text>) {
+  router.change("POST /tenants", add_tenant)
+  router.query("GET /tenants/:tenant", show_tenant)
+  router.change("POST /accounts", add_account)
+
+  // A token is never stored, so a retry can't be sent the same one. It gets a new one.
+  router.change("POST /accounts/:id/token", replace_token, key: :ignored)
+}
 
 type DisplayName = Text where 1 <= it.char_count() <= 100
 
@@ -22,4 +31,36 @@ fn add_tenant(operator: Staff<Text>, edit tx: Tx, new: NewTenant) -> Created<Add
       )
     )
   )
+}
+
+data TenantView is Json, Row { id: Int, name: Text }
+
+fn show_tenant(member: Member, edit tx: Tx) -> TenantView {
+  row.required(tx.one<TenantView>("select id, name from {access.own_tenant(member.tenant)}"))
+}
+
+data NewAccount is Json { name: DisplayName, role: Role, tenant: Int? = none }
+
+fn add_account(operator: Staff<Text>, edit tx: Tx, new: NewAccount) -> Created<Added> {
+  if (new.role is :publisher) != (new.tenant is none) {
+    fail error.bad_request("a publisher has no tenant, and everyone else needs one")
+  }
+
+  if new.tenant is some(id) {
+    _ = error.found(tx.find<Added>(access.all_tenants(operator), id))
+  }
+
+  Created(row.required(tx.execute_one<Added>("""
+    insert into {access.all_accounts(operator)} (name, role, tenant_id)
+    values ({new.name}, {new.role}, {new.tenant}) returning id
+    """)))
+}
+
+// The account's last token stops working.
+fn replace_token(operator: Staff<Text>, edit tx: Tx, id: Int) -> http.Response {
+  token = auth.new_token()
+  tx.must_change(
+    "update {access.all_accounts(operator)} set token_hash = {token.hash} where id = {id}"
+  )
+  http.json_with_token(201, "token", token)
 }

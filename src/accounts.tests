@@ -1,6 +1,6 @@
 import keys
 import server/scenarios { anonymous }
-import ./scene { operator, with_server, with_token }
+import ./scene { new_client, new_firm, operator, with_server, with_token }
 
 with scenarios
 with Keys, keys.KeyChecks = scene.fake_keys()
@@ -12,5 +12,35 @@ test "only the operator adds tenants" {
     expect with_token("eve", "a guess at the token").post("/tenants", body).status() == 401
     expect operator().post("/tenants", body).int_at("id") == 1
     expect operator().post("/tenants", `{"name":""}`).status() == 400
+  })
+}
+
+test "a tenant is shown only to its own people" {
+  with_server(() => {
+    (acme, zenith) = (new_firm("Acme"), new_firm("Zenith"))
+    expect acme.member.get(acme.path).text_at("name") == "Acme"
+    for outsider in [zenith.administrator, new_client("Pat", "publisher"), operator()] {
+      expect outsider.get(acme.path).status() == 404
+    }
+  })
+}
+
+test "only the operator hands out tokens, and a new token ends the last one" {
+  with_server(() => {
+    acme = new_firm("Acme")
+    expect acme.administrator.post("/accounts/1/token", "").status() == 403
+    expect new_client("Pat", "publisher").post("/accounts/1/token", "").status() == 403
+    expect operator().post("/accounts/1/token", "").status() == 201
+    expect acme.administrator.get(acme.path).status() == 401
+  })
+}
+
+test "a publisher has no tenant, and everyone else has a real one" {
+  with_server(() => {
+    _ = new_firm("Acme")
+    expect operator().post("/accounts", `{"name":"a","role":"publisher","tenant":1}`).status()
+      == 400
+    expect operator().post("/accounts", `{"name":"a","role":"member"}`).status() == 400
+    expect operator().post("/accounts", `{"name":"a","role":"member","tenant":2}`).status() == 404
   })
 }

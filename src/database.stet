@@ -12,5 +12,17 @@ pub Migrations is db.Schema {
     db.app_id("563f24783f8f015d"),
     idempotency_sql.create_table,
     db.step("create_tenant", "create table tenant (id bigserial primary key, name text not null)"),
+    db.step(
+      "create_account",
+      """
+        create table account (
+          id bigserial primary key,
+          name text not null,
+          role text not null,
+          tenant_id bigint references tenant,
+          token_hash bytea unique,
+          check ((role = 'publisher') = (tenant_id is null)))
+        """,
+    ),
   ]
 }

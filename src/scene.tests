@@ -1,5 +1,6 @@
 // What the scenes share. They run the real server beside an empty database, on a simulated network
 // and clock.
+import json
 import keys { FakeKeys }
 import server/db { Schema }
 import server/scenarios { TestClient, as_user }
@@ -21,3 +22,21 @@ pub fn with_token(name: Str, token: Str) -> TestClient {
 }
 
 pub fn operator() -> TestClient { with_token("operator", operator_token) }
+
+pub fn new_client(name: Str, role: Str, tenant: Int? = none) -> TestClient {
+  body = json.object().put("name", name).put("role", role).put("tenant", tenant).finish()
+  id = operator().post("/accounts", body).int_at("id")
+  with_token(name, operator().post("/accounts/{id}/token", "").text_at("token"))
+}
+
+// A tenant, and its people.
+pub data Firm { path: Text, administrator: TestClient, member: TestClient }
+
+pub fn new_firm(name: Str) -> Firm {
+  id = operator().post("/tenants", json.object().put("name", name).finish()).int_at("id")
+  Firm {
+    path: "/tenants/{id}",
+    administrator: new_client("{name} administrator", "administrator", id),
+    member: new_client("{name} member", "member", id),
+  }
+}
