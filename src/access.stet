@@ -1,6 +1,7 @@
 // Who is calling, and which rows they may reach. A statement takes each table from one of these
 // functions, and the library adds the owner's condition, so a handler can't forget it.
 
+import error
 import json { Json }
 import keys
 import sql { Row }
@@ -10,6 +11,7 @@ import server/http { SignedIn, Staff }
 import server/owned
 import server/tables
 import server/verbs
+import ./definitions { Name }
 
 // ## Callers
 
@@ -68,6 +70,33 @@ pub Member is verbs.Caller<Text> {
   }
 }
 
+// A publisher, whose changes take turns.
+pub check Publisher { pub readonly id: Int }
+
+pub Publisher is verbs.Caller<Text> {
+  checks = ["publisher"]
+  fn admit(take by: SignedIn<Text>, _given: (), edit tx: Tx) -> Publisher {
+    if by.role != Role.publisher.rank { fail error.forbidden() }
+    tx.lock(by.owner())
+    Publisher { id: by.id.to_int() else panic("an account's id is a number") }
+  }
+}
+
+data OfAddOn { add_on: Name }
+
+// The publisher of the add-on in the path. Other publishers get 404.
+pub check Author { pub readonly add_on: Name }
+
+pub Author is verbs.Caller<Text> {
+  checks = ["publisher", "author"]
+  fn admit(take by: SignedIn<Text>, given: OfAddOn, edit tx: Tx) -> Author {
+    own = own_add_ons(Publisher.admit(by, (), edit tx))
+    Author {
+      add_on: error.found(tx.one<Name>("select name from {own} where name = {given.add_on}")),
+    }
+  }
+}
+
 // ## The operator's tables
 
 pub type Tenants {}
@@ -97,6 +126,34 @@ pub fn all_tenants(operator: Staff<Text>) -> sql.Writable<Tenants, sql.Everyone>
 
 pub fn all_accounts(operator: Staff<Text>) -> sql.Writable<Accounts, sql.Everyone> {
   Accounts.whole().for_staff(operator)
+}
+
+// ## The catalog
+// Anyone may read it, and a publisher adds to their own part.
+
+pub type AddOns {}
+AddOns is tables.Shared { name = "add_on" }
+
+pub type Releases {}
+Releases is tables.Shared { name = "release" }
+
+pub type ReleasePieces {}
+ReleasePieces is tables.Shared { name = "release_piece" }
+
+pub fn add_ons() -> sql.Rows<AddOns> { AddOns.rows().read_only() }
+pub fn releases() -> sql.Rows<Releases> { Releases.rows().read_only() }
+pub fn release_pieces() -> sql.Rows<ReleasePieces> { ReleasePieces.rows().read_only() }
+
+pub fn own_add_ons(publisher: Publisher) -> sql.Writable<AddOns, sql.Everyone> {
+  AddOns.rows().restrict_to("publisher_id = {publisher.id}")
+}
+
+pub fn own_releases(author: Author) -> sql.Writable<Releases, sql.Everyone> {
+  Releases.rows().restrict_to("add_on = {author.add_on}")
+}
+
+pub fn own_release_pieces(author: Author) -> sql.Writable<ReleasePieces, sql.Everyone> {
+  ReleasePieces.rows().restrict_to("add_on = {author.add_on}")
 }
 
 // ## A tenant's tables

@@ -24,5 +24,25 @@ pub Migrations is db.Schema {
           check ((role = 'publisher') = (tenant_id is null)))
         """,
     ),
+    db.step(
+      "create_catalog",
+      """
+        create table add_on (
+          name text primary key,
+          publisher_id bigint not null references account);
+        create index add_on_by_publisher on add_on (publisher_id);
+        create table release (
+          add_on text not null references add_on,
+          version int not null,
+          primary key (add_on, version));
+        create table release_piece (
+          add_on text not null,
+          version int not null,
+          name text not null,
+          definition jsonb not null,
+          primary key (add_on, version, name),
+          foreign key (add_on, version) references release)
+        """,
+    ),
   ]
 }

@@ -10,10 +10,13 @@ import server/db { Db }
 import server/http
 import ./access
 import ./accounts
+import ./catalog
 import ./database
+import ./refusals
 
 fn add_routes(edit router: http.Router<Text>) {
   accounts.add_routes(edit router)
+  catalog.add_routes(edit router)
   router.health("/healthz", () => true)
 }
 
@@ -46,7 +49,7 @@ fn main() {
         port,
         http_config,
         request => access.sign_in(request, operator_token),
-        http.json_errors,
+        refusals.respond,
         add_routes,
       )
     }

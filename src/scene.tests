@@ -3,9 +3,10 @@
 import json
 import keys { FakeKeys }
 import server/db { Schema }
-import server/scenarios { TestClient, as_user }
+import server/scenarios { Reply, TestClient, as_user }
 import server/test_db
 import ./database
+import ./definitions { Manifest }
 import ./main
 
 const operator_token: Str = "the operator's token for tests"
@@ -38,5 +39,18 @@ pub fn new_firm(name: Str) -> Firm {
     path: "/tenants/{id}",
     administrator: new_client("{name} administrator", "administrator", id),
     member: new_client("{name} member", "member", id),
+  }
+}
+
+pub fn release(publisher: TestClient, add_on: Str, version: Int, pieces: Manifest) -> Reply {
+  body = json.object().put("version", version).put("pieces", pieces).finish()
+  publisher.post("/add-ons/{add_on}/releases", body)
+}
+
+// Registers an add-on, and publishes these releases as versions 1, 2 and so on.
+pub fn offer(publisher: TestClient, add_on: Str, releases: [Manifest]) {
+  expect publisher.post("/add-ons", json.object().put("name", add_on).finish()).status() == 201
+  for index, pieces in releases {
+    expect release(publisher, add_on, index + 1, pieces).status() == 201
   }
 }
