@@ -1,0 +1,34 @@
+// A tenant's configuration, as plain values.
+import json { Json }
+import ./definitions { Choice, Definition, Name }
+
+pub data Piece is Json {
+  // What's in force for this tenant.
+  definition: Definition,
+
+  // The customer built, changed or adopted it, or it was handed over to them.
+  is_customers: Bool,
+
+  // Each installed add-on that ships it, and how that add-on defines it.
+  shipped: Map<Name, Definition>,
+}
+
+pub type Pieces = Map<Name, Piece>
+
+// What the tenant's records hold.
+pub data Usage {
+  // How many values each field holds. An empty one may be left out.
+  values: Map<Name, Int> = Map(),
+
+  // The options that records have chosen, each with its pick list's name.
+  chosen: Set<(Name, Choice)> = Set(),
+}
+
+pub fn Usage.values_in(self, field: Name) -> Int { @values.get(field) else 0 }
+
+// Whether records have chosen an option of the list `name` that `wanted` doesn't offer.
+pub fn Usage.would_lose_option(self, name: Name, current: Definition, wanted: Definition) -> Bool {
+  current is :pick_list(now)
+    and wanted is :pick_list(next)
+    and now.options.any(option => not next.options.has(option) and @chosen.has((name, option)))
+}

@@ -1,0 +1,92 @@
+import ./samples { field, loyalty, pick_list, rule, view }
+
+fn moved(pieces: Pieces, add_on: Name, release: Manifest, usage: Usage = Usage {}) -> Pieces {
+  apply(pieces, usage, Move { add_on, release })
+}
+
+fn installed() -> Pieces { moved(Map(), "loyalty", loyalty()) }
+fn removed(pieces: Pieces) -> Pieces { moved(pieces, "loyalty", Map()) }
+fn own(definition: Definition) -> Piece { Piece { definition, is_customers: true, shipped: Map() } }
+fn only(name: Name, definition: Definition) -> Manifest { Map.of_pairs([(name, definition)]) }
+fn names(pieces: Pieces) -> Text { pieces.keys().sorted().join(" ") }
+
+fn loyalty_with(name: Name, definition: Definition) -> Manifest {
+  var release = loyalty()
+  release[name] = definition
+  release
+}
+
+test "an untouched add-on is removed without a trace" {
+  expect names(installed()) == "members renewal renews tier tiers"
+  expect removed(installed()).is_empty()
+}
+
+test "a customer's rule keeps its view, that view's fields and their pick list" {
+  var pieces = installed()
+  pieces["mine"] = own(rule("renews", "members"))
+  after = removed(pieces)
+  expect names(after) == "members mine renews tier tiers"
+  expect after.all((_, piece) => piece == own(piece.definition))
+}
+
+test "a field with data goes only if its exact count is confirmed" {
+  usage = Usage { values: Map.of_pairs([("tier", 3)]) }
+  (count, left) = each((2, "tier tiers"), (3, ""), (4, "tier tiers"))
+  move = Move { add_on: "loyalty", release: Map(), confirmed: Map.of_pairs([("tier", count)]) }
+  expect names(apply(installed(), usage, move)) == left
+  expect names(moved(installed(), "loyalty", Map(), usage)) == "tier tiers"
+}
+
+test "a confirmation doesn't delete a field that the customer's view uses" {
+  var pieces = installed()
+  pieces["mine"] = own(view(["renews"]))
+  counts: Map<Name, Int> = Map.of_pairs([("renews", 3)])
+  move = Move { add_on: "loyalty", release: Map(), confirmed: counts }
+  expect names(apply(pieces, Usage { values: counts }, move)) == "mine renews"
+}
+
+test "a shared piece goes with the last add-on that ships it" {
+  both = moved(installed(), "billing", only("renews", field(:date, "Due")))
+  expect both["renews"].definition == field(:date)
+  expect names(removed(both)) == "renews" and not removed(both)["renews"].is_customers
+  expect moved(removed(both), "billing", Map()).is_empty()
+}
+
+test "a shared piece is replaced once its add-ons agree" {
+  renamed = field(:date, "Due")
+  both = moved(installed(), "billing", only("renews", field(:date)))
+  first = moved(both, "billing", only("renews", renamed))
+  expect first["renews"].definition == field(:date)
+  expect moved(first, "loyalty", loyalty_with("renews", renamed))["renews"].definition == renamed
+}
+
+test "an installation doesn't replace a piece, even if its other add-on would agree" {
+  renamed = only("renews", field(:date, "Due"))
+  behind = removed(moved(installed(), "billing", renamed))
+  expect behind["renews"].definition == field(:date)
+  expect moved(moved(behind, "audit", renamed), "audit", Map()) == behind
+}
+
+test "an upgrade replaces a piece, unless it's the customer's" {
+  is_customers = each(false, true)
+  var pieces = installed()
+  pieces["members"].is_customers = is_customers
+  after = moved(pieces, "loyalty", loyalty_with("members", view(["tier"])))
+  expect after["members"].definition
+    == if is_customers { view(["tier", "renews"]) } else { view(["tier"]) }
+}
+
+test "an upgrade doesn't take away an option that a record has chosen" {
+  usage = Usage { chosen: Set.of([("tiers", "gold")]) }
+  (wanted, expected) = each(
+    (pick_list(["silver"]), pick_list(["silver", "gold"])),
+    (pick_list(["gold"]), pick_list(["gold"])),
+  )
+  after = moved(installed(), "loyalty", loyalty_with("tiers", wanted), usage)
+  expect after["tiers"].definition == expected
+}
+
+test "a name that's taken by a piece of another shape stops the move" {
+  pieces: Pieces = Map.of_pairs([("renews", own(field(:text)))])
+  expect moved(pieces, "loyalty", loyalty()) fails Clash { names: ["renews"] }
+}
