@@ -8,3 +8,6 @@ limits src/main.stet
   // One file says which rows a statement can reach. Plain SQL can reach any.
   only src/access may use server/tables
   nobody may use db.unchecked
+
+  // Every change to a tenant's pieces goes through storage.save.
+  only src/storage may use src/access.editable_pieces, src/access.piece_uses

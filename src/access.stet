@@ -11,7 +11,7 @@ import server/http { SignedIn, Staff }
 import server/owned
 import server/tables
 import server/verbs
-import ./definitions { Name }
+import ./definitions { AddOnName }
 
 // ## Callers
 
@@ -70,6 +70,18 @@ pub Member is verbs.Caller<Text> {
   }
 }
 
+// An administrator of the tenant in the path. Only they change its configuration.
+pub check Administrator { pub readonly tenant: Tenant }
+
+pub Administrator is verbs.Caller<Text> {
+  checks = ["member", "administrator"]
+  fn admit(take by: SignedIn<Text>, given: InTenant, edit tx: Tx) -> Administrator {
+    (tenant, membership) = Accounts.admit_in(edit tx, by.owner(), "{given.tenant}")
+    if membership.role is not :administrator { fail error.forbidden() }
+    Administrator { tenant }
+  }
+}
+
 // A publisher, whose changes take turns.
 pub check Publisher { pub readonly id: Int }
 
@@ -82,17 +94,17 @@ pub Publisher is verbs.Caller<Text> {
   }
 }
 
-data OfAddOn { add_on: Name }
+data OfAddOn { add_on: AddOnName }
 
 // The publisher of the add-on in the path. Other publishers get 404.
-pub check Author { pub readonly add_on: Name }
+pub check Author { pub readonly add_on: AddOnName }
 
 pub Author is verbs.Caller<Text> {
   checks = ["publisher", "author"]
   fn admit(take by: SignedIn<Text>, given: OfAddOn, edit tx: Tx) -> Author {
     own = own_add_ons(Publisher.admit(by, (), edit tx))
     Author {
-      add_on: error.found(tx.one<Name>("select name from {own} where name = {given.add_on}")),
+      add_on: error.found(tx.one<AddOnName>("select name from {own} where name = {given.add_on}")),
     }
   }
 }
@@ -159,3 +171,29 @@ pub fn own_release_pieces(author: Author) -> sql.Writable<ReleasePieces, sql.Eve
 // ## A tenant's tables
 
 pub fn own_tenant(tenant: Tenant) -> sql.Writable<Tenants> { Tenants.writable(tenant) }
+
+pub type PieceRows {}
+
+PieceRows is tables.OfTenant {
+  Tenant = Customer
+  name = "piece"
+  tenant_column = "tenant_id"
+}
+
+pub type PieceUses {}
+
+PieceUses is tables.OfTenant {
+  Tenant = Customer
+  name = "piece_use"
+  tenant_column = "tenant_id"
+}
+
+pub fn pieces(tenant: Tenant) -> sql.Rows<PieceRows> { PieceRows.readable(tenant) }
+
+pub fn editable_pieces(administrator: Administrator) -> sql.Writable<PieceRows> {
+  PieceRows.writable(administrator.tenant)
+}
+
+pub fn piece_uses(administrator: Administrator) -> sql.Writable<PieceUses> {
+  PieceUses.writable(administrator.tenant)
+}

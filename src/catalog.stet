@@ -10,7 +10,7 @@ import server/row
 import server/row_ids
 import server/verbs { Verbs }
 import ./access { Author, Publisher }
-import ./definitions { Definition, Manifest, Name }
+import ./definitions { AddOnName, Definition, Manifest, Name }
 import ./refusals
 
 const max_add_ons_per_publisher = 100
@@ -27,7 +27,7 @@ pub fn add_routes(edit router: http.Router<Text>) {
   })
 }
 
-data AddOn is Json, Row { name: Name, latest_version: Version? }
+data AddOn is Json, Row { name: AddOnName, latest_version: Version? }
 
 fn list_add_ons(_: SignedIn<Text>, paging: owned.Wanted<100>) -> Page<AddOn> {
   rows: sql.Rows<AddOn> = """
@@ -38,7 +38,7 @@ fn list_add_ons(_: SignedIn<Text>, paging: owned.Wanted<100>) -> Page<AddOn> {
   db.page<AddOn>(rows, "name", paging.page())
 }
 
-data NewAddOn is Json { name: Name }
+data NewAddOn is Json { name: AddOnName }
 NewAddOn is row_ids.Searchable { skip name }  // An add-on is never deleted.
 
 fn register(publisher: Publisher, edit tx: Tx, new: NewAddOn) -> Created<NewAddOn> {
@@ -64,7 +64,7 @@ fn register(publisher: Publisher, edit tx: Tx, new: NewAddOn) -> Created<NewAddO
 data Release is Json { version: Version, pieces: Manifest }
 data Published is Json { version: Version }
 data ShippedPiece is Row { name: Name, definition: json.AsText<Definition> }
-data ShippedRow is Row { add_on: Name, version: Version, piece: ShippedPiece }
+data ShippedRow is Row { add_on: AddOnName, version: Version, piece: ShippedPiece }
 
 fn publish(author: Author, edit tx: Tx, release: Release) -> Created<Published> {
   if release.pieces.size > max_pieces_per_release {
@@ -101,12 +101,12 @@ fn publish(author: Author, edit tx: Tx, release: Release) -> Created<Published> 
   Created(Published { version: release.version })
 }
 
-fn show_release(_: SignedIn<Text>, edit tx: Tx, add_on: Name, version: Version) -> Release {
+fn show_release(_: SignedIn<Text>, edit tx: Tx, add_on: AddOnName, version: Version) -> Release {
   Release { version, pieces: manifest(edit tx, add_on, version) }
 }
 
 // Fails with 404 if there's no such release.
-pub fn manifest(edit tx: Tx, add_on: Name, version: Version) -> Manifest {
+pub fn manifest(edit tx: Tx, add_on: AddOnName, version: Version) -> Manifest {
   _ = error.found(
     tx.one<Int>(
       "select version from {access.releases()} where add_on = {add_on} and version = {version}"

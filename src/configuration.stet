@@ -1,8 +1,7 @@
 // A tenant's configuration, as plain values.
-import json { Json }
-import ./definitions { Choice, Definition, Name }
+import ./definitions { AddOnName, Choice, Definition, Name }
 
-pub data Piece is Json {
+pub data Piece {
   // What's in force for this tenant.
   definition: Definition,
 
@@ -10,7 +9,7 @@ pub data Piece is Json {
   is_customers: Bool,
 
   // Each installed add-on that ships it, and how that add-on defines it.
-  shipped: Map<Name, Definition>,
+  shipped: Map<AddOnName, Definition>,
 }
 
 pub type Pieces = Map<Name, Piece>

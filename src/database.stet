@@ -44,5 +44,26 @@ pub Migrations is db.Schema {
           foreign key (add_on, version) references release)
         """,
     ),
+    db.step(
+      "create_piece",
+      """
+        create table piece (
+          tenant_id bigint not null references tenant,
+          name text not null,
+          definition jsonb not null,
+          is_customers boolean not null,
+          shipped jsonb not null,
+          primary key (tenant_id, name),
+          constraint piece_has_owner check (is_customers or shipped <> '\{}'));
+        create table piece_use (
+          tenant_id bigint not null,
+          piece text not null,
+          used text not null,
+          primary key (tenant_id, piece, used),
+          foreign key (tenant_id, piece) references piece,
+          constraint used_piece_exists foreign key (tenant_id, used) references piece);
+        create index piece_use_by_used on piece_use (tenant_id, used)
+        """,
+    ),
   ]
 }

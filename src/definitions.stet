@@ -5,10 +5,14 @@ import json { Json }
 
 const name_bytes = ascii_set("abcdefghijklmnopqrstuvwxyz0123456789_-")
 
-// The name of a piece, an add-on or a record. It has one spelling, and can go in a path as it is.
-pub type Name = Text
-  where 1 <= it.size <= 64 and it.bytes.all(byte => name_bytes.has(byte)),
-    "must be 1 to 64 lower-case letters, digits, hyphens or underscores"
+// A name has one spelling, and can go in a path as it is.
+pub fn is_name(text: Str) -> Bool {
+  1 <= text.size <= 64 and text.bytes.all(byte => name_bytes.has(byte))
+}
+
+// A piece's name. All four kinds share one set of names in each tenant.
+pub type Name = Text where is_name(it), "must be 1 to 64 of a-z, 0-9, - and _"
+pub type AddOnName = Text where is_name(it), "must be 1 to 64 of a-z, 0-9, - and _"
 
 fn is_one_line(text: Str) -> Bool { text.bytes.all(byte => byte >= ' ') }
 
@@ -67,7 +71,7 @@ pub fn Definition.used_names(self) -> List<Name> {
 }
 
 // Whether `used`, which is called `name`, is the kind of piece that this one takes it for.
-pub fn Definition.can_use(self, name: Name, used: Definition) -> Bool {
+fn Definition.can_use(self, name: Name, used: Definition) -> Bool {
   match self {
     :pick_list(_) => false
     :field(_) => used is :pick_list(_)
@@ -78,6 +82,11 @@ pub fn Definition.can_use(self, name: Name, used: Definition) -> Bool {
       used is :field(field) and field.holds is :date
     }
   }
+}
+
+// Whether `find` has every piece that this one uses, as the right kind.
+pub fn Definition.fits_among(self, find: fn(Name) -> Definition?) -> Bool {
+  @used_names().all(name => find(name) is some(used) and @can_use(name, used))
 }
 
 // A piece's shape is its kind, and a field's type and pick list. Stored values and other pieces
@@ -99,9 +108,5 @@ pub type Manifest = Map<Name, Definition>
 // A release has to ship all that it uses. Returns the pieces that use something that's missing from
 // it, or is of the wrong kind.
 pub fn broken_pieces(manifest: Manifest) -> List<Name> {
-  manifest.keys().filter(name => {
-    not manifest[name].used_names().all(used => {
-      manifest.get(used) is some(found) and manifest[name].can_use(used, found)
-    })
-  })
+  manifest.keys().filter(name => not manifest[name].fits_among(used => manifest.get(used)))
 }

@@ -12,11 +12,13 @@ import ./access
 import ./accounts
 import ./catalog
 import ./database
+import ./pieces
 import ./refusals
 
 fn add_routes(edit router: http.Router<Text>) {
   accounts.add_routes(edit router)
   catalog.add_routes(edit router)
+  pieces.add_routes(edit router)
   router.health("/healthz", () => true)
 }
 

@@ -1,10 +1,10 @@
 // Decides what an installation, an upgrade or a removal does to a tenant's pieces. All three are
 // the same move, to a release of the add-on. A removal moves to one that ships nothing.
 import ./configuration { Piece, Pieces, Usage }
-import ./definitions { Definition, Manifest, Name }
+import ./definitions { AddOnName, Definition, Manifest, Name }
 
 pub data Move {
-  add_on: Name,
+  add_on: AddOnName,
   release: Manifest,
 
   // The fields whose data may be deleted, and how many values the administrator saw in each.
@@ -40,8 +40,8 @@ fn deliver(before: Pieces, usage: Usage, move: Move) -> Pieces {
   delivered
 }
 
-fn created(add_on: Name, definition: Definition) -> Piece {
-  var shipped = Map<Name, Definition>()
+fn created(add_on: AddOnName, definition: Definition) -> Piece {
+  var shipped = Map<AddOnName, Definition>()
   shipped[add_on] = definition
   Piece { definition, is_customers: false, shipped }
 }
@@ -63,7 +63,7 @@ fn updated(name: Name, piece: Piece, usage: Usage, move: Move) -> Piece {
 
 // A shared piece is replaced once all of its add-ons agree. One that's only now joining in never
 // replaces it, even then, since removing that add-on again couldn't undo it.
-pub fn is_held_by_sharing(piece: Piece, add_on: Name, wanted: Definition) -> Bool {
+pub fn is_held_by_sharing(piece: Piece, add_on: AddOnName, wanted: Definition) -> Bool {
   not piece.shipped.has(add_on)
     or piece.shipped.any((other, theirs) => other != add_on and theirs != wanted)
 }

@@ -1,6 +1,6 @@
 import ./samples { field, loyalty, pick_list, rule, view }
 
-fn moved(pieces: Pieces, add_on: Name, release: Manifest, usage: Usage = Usage {}) -> Pieces {
+fn moved(pieces: Pieces, add_on: AddOnName, release: Manifest, usage: Usage = Usage {}) -> Pieces {
   apply(pieces, usage, Move { add_on, release })
 }
 

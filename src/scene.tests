@@ -6,7 +6,7 @@ import server/db { Schema }
 import server/scenarios { Reply, TestClient, as_user }
 import server/test_db
 import ./database
-import ./definitions { Manifest }
+import ./definitions { Definition, Manifest }
 import ./main
 
 const operator_token: Str = "the operator's token for tests"
@@ -53,4 +53,22 @@ pub fn offer(publisher: TestClient, add_on: Str, releases: [Manifest]) {
   for index, pieces in releases {
     expect release(publisher, add_on, index + 1, pieces).status() == 201
   }
+}
+
+pub fn Firm.configuration(self) -> Reply { @member.get("{@path}/configuration") }
+
+pub fn Firm.piece_names(self) -> Text {
+  json.decode<Map<Text, json.Tree>>(@configuration().json_at("pieces")).keys().join(" ")
+}
+
+pub fn Firm.put_piece(self, name: Str, definition: Definition) -> Reply {
+  @administrator.put("{@path}/pieces/{name}", json.encode(definition))
+}
+
+pub fn Firm.build(self, name: Str, definition: Definition) {
+  expect @put_piece(name, definition).status() == 204
+}
+
+pub fn Firm.delete_piece(self, name: Str) -> Reply {
+  @administrator.delete("{@path}/pieces/{name}")
 }

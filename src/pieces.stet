@@ -1,0 +1,70 @@
+// The routes by which customers read their pieces, and build, change and delete them.
+import error
+import json { Json }
+import server/db { Tx }
+import server/http
+import server/verbs { Verbs }
+import ./access { Administrator, Member }
+import ./configuration { Piece, Pieces }
+import ./definitions { AddOnName, Definition, Name }
+import ./refusals
+import ./storage
+
+pub fn add_routes(edit router: http.Router<Text>) {
+  router.query("GET /tenants/:tenant/configuration", show_configuration)
+  router.change("PUT /tenants/:tenant/pieces/:name", put_piece)
+  router.change("DELETE /tenants/:tenant/pieces/:name", delete_piece)
+}
+
+type Owner = customer | add_on
+
+data PieceView is Json { definition: Definition, owner: Owner, add_ons: List<AddOnName> }
+data Configuration is Json { pieces: Map<Name, PieceView> }
+
+fn view_of(piece: Piece) -> PieceView {
+  PieceView {
+    definition: piece.definition,
+    owner: if piece.is_customers { :customer } else { :add_on },
+    add_ons: piece.shipped.keys().sorted(),
+  }
+}
+
+fn show_configuration(member: Member, edit tx: Tx) -> Configuration {
+  pieces = storage.pieces(edit tx, member.tenant)
+  Configuration { pieces: Map.of_pairs(pieces.map((name, piece) => (name, view_of(piece)))) }
+}
+
+// Changing an add-on's piece makes it the customer's. Saving it as it is doesn't.
+fn put_piece(administrator: Administrator, edit tx: Tx, name: Name, definition: Definition) {
+  before = storage.pieces(edit tx, administrator.tenant)
+  if not definition.fits_among(used => before.get(used)?.definition) {
+    fail refusals.broken_references([name])
+  }
+
+  var after = copy before
+  if edit after.get(name) is some(piece) {
+    if piece.definition == definition { return }
+    if not piece.definition.has_shape_of(definition) { fail refusals.shapes_differ([name]) }
+    piece.definition = definition
+    piece.is_customers = true
+  } else {
+    after[name] = Piece { definition, is_customers: true, shipped: Map() }
+  }
+
+  storage.save(edit tx, administrator, before, after)
+}
+
+fn delete_piece(administrator: Administrator, edit tx: Tx, name: Name) {
+  before = storage.pieces(edit tx, administrator.tenant)
+  piece = before.get(name) else fail error.not_found()
+  if not piece.shipped.is_empty() {
+    fail refusals.conflict([name], "shipped", "an installed add-on ships this piece")
+  }
+
+  users = before.keys().filter(user => before[user].definition.used_names().has(name))
+  if not users.is_empty() {
+    fail refusals.conflict(users, "in_use", "these pieces use it")
+  }
+
+  storage.save(edit tx, administrator, before, before.filter((other, _) => other != name))
+}
