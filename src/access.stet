@@ -197,3 +197,22 @@ pub fn editable_pieces(administrator: Administrator) -> sql.Writable<PieceRows> 
 pub fn piece_uses(administrator: Administrator) -> sql.Writable<PieceUses> {
   PieceUses.writable(administrator.tenant)
 }
+
+pub type Records {}
+
+Records is tables.OfTenant {
+  Tenant = Customer
+  name = "record"
+  tenant_column = "tenant_id"
+}
+
+pub type FieldValues {}
+
+FieldValues is tables.OfTenant {
+  Tenant = Customer
+  name = "field_value"
+  tenant_column = "tenant_id"
+}
+
+pub fn records(tenant: Tenant) -> sql.Writable<Records> { Records.writable(tenant) }
+pub fn field_values(tenant: Tenant) -> sql.Writable<FieldValues> { FieldValues.writable(tenant) }

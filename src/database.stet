@@ -65,5 +65,24 @@ pub Migrations is db.Schema {
         create index piece_use_by_used on piece_use (tenant_id, used)
         """,
     ),
+    db.step(
+      "create_record",
+      """
+        alter table tenant add column record_count bigint not null default 0;
+        create table record (
+          tenant_id bigint not null references tenant,
+          id text not null,
+          primary key (tenant_id, id));
+        create table field_value (
+          tenant_id bigint not null,
+          record_id text not null,
+          field text not null,
+          value text not null,
+          primary key (tenant_id, record_id, field),
+          foreign key (tenant_id, record_id) references record on delete cascade,
+          constraint field_exists foreign key (tenant_id, field) references piece);
+        create index field_value_by_field on field_value (tenant_id, field)
+        """,
+    ),
   ]
 }

@@ -13,12 +13,14 @@ import ./accounts
 import ./catalog
 import ./database
 import ./pieces
+import ./records
 import ./refusals
 
 fn add_routes(edit router: http.Router<Text>) {
   accounts.add_routes(edit router)
   catalog.add_routes(edit router)
   pieces.add_routes(edit router)
+  records.add_routes(edit router)
   router.health("/healthz", () => true)
 }
 

@@ -45,6 +45,12 @@ fn put_piece(administrator: Administrator, edit tx: Tx, name: Name, definition: 
   if edit after.get(name) is some(piece) {
     if piece.definition == definition { return }
     if not piece.definition.has_shape_of(definition) { fail refusals.shapes_differ([name]) }
+
+    usage = storage.usage(edit tx, administrator.tenant, before, Set.of([name]))
+    if usage.would_lose_option(name, piece.definition, definition) {
+      fail refusals.conflict([name], "holds_data", "a record has chosen an option that this drops")
+    }
+
     piece.definition = definition
     piece.is_customers = true
   } else {
@@ -54,7 +60,10 @@ fn put_piece(administrator: Administrator, edit tx: Tx, name: Name, definition: 
   storage.save(edit tx, administrator, before, after)
 }
 
-fn delete_piece(administrator: Administrator, edit tx: Tx, name: Name) {
+// How many values the administrator agrees to lose with a field.
+data Confirmation is http.Query { delete_values: Int = 0 }
+
+fn delete_piece(administrator: Administrator, edit tx: Tx, name: Name, confirmation: Confirmation) {
   before = storage.pieces(edit tx, administrator.tenant)
   piece = before.get(name) else fail error.not_found()
   if not piece.shipped.is_empty() {
@@ -66,5 +75,11 @@ fn delete_piece(administrator: Administrator, edit tx: Tx, name: Name) {
     fail refusals.conflict(users, "in_use", "these pieces use it")
   }
 
-  storage.save(edit tx, administrator, before, before.filter((other, _) => other != name))
+  held = storage.usage(edit tx, administrator.tenant, before, Set.of([name])).values_in(name)
+  if held != confirmation.delete_values {
+    fail refusals.conflict([name], "holds_data", "to delete it, confirm with delete_values={held}")
+  }
+
+  after = before.filter((other, _) => other != name)
+  storage.save(edit tx, administrator, before, after, confirmed: if held > 0 { [name] } else { [] })
 }

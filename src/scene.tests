@@ -72,3 +72,11 @@ pub fn Firm.build(self, name: Str, definition: Definition) {
 pub fn Firm.delete_piece(self, name: Str) -> Reply {
   @administrator.delete("{@path}/pieces/{name}")
 }
+
+pub fn Firm.record(self, id: Str) -> Reply { @member.get("{@path}/records/{id}") }
+
+pub fn Firm.put_record(self, id: Str, values: Str) -> Reply {
+  @member.put("{@path}/records/{id}", `{"values":` + values + "}")
+}
+
+pub fn Firm.enter(self, id: Str, values: Str) { expect @put_record(id, values).status() == 204 }

@@ -5,8 +5,8 @@ import json
 import sql { Row }
 import server/db { Tx }
 import ./access { Administrator, Tenant }
-import ./configuration { Piece, Pieces }
-import ./definitions { AddOnName, Definition, Name }
+import ./configuration { Piece, Pieces, Usage }
+import ./definitions { AddOnName, Choice, Definition, Name }
 
 const max_pieces_per_tenant = 2000
 
@@ -35,6 +35,53 @@ pub fn pieces(edit tx: Tx, tenant: Tenant) -> Pieces {
   Map.of(rows, found => (found.name, found.piece()))
 }
 
+// Only these pieces, and those that they use directly.
+pub fn pieces_and_what_they_use(edit tx: Tx, tenant: Tenant, names: [Name]) -> Pieces {
+  var found = named(edit tx, tenant, names)
+  used = found.values().flat_map(piece => piece.definition.used_names())
+  if not used.is_empty() {
+    for name, piece in named(edit tx, tenant, used) { found[name] = piece }
+  }
+
+  found
+}
+
+fn named(edit tx: Tx, tenant: Tenant, names: [Name]) -> Pieces {
+  rows = tx.all<PieceRow>("select * from {access.pieces(tenant)} where name = any({names})")
+  Map.of(rows, found => (found.name, found.piece()))
+}
+
+data CountRow is Row { field: Name, count: Int }
+data ChoiceRow is Row { field: Name, value: json.AsText<Choice> }
+
+// What the records hold, in the fields and of the pick lists that are among `names`.
+pub fn usage(edit tx: Tx, tenant: Tenant, pieces: Pieces, names: Set<Name>) -> Usage {
+  var fields = List<Name>(), list_of = Map<Name, Name>()
+  for name, piece in pieces {
+    :field(field) = piece.definition else continue
+    if names.has(name) { fields.push(name) }
+    if field.pick_list is some(list) and names.has(list) { list_of[name] = list }
+  }
+
+  values = access.field_values(tenant)
+  var found = Usage {}
+  if not fields.is_empty() {
+    counts = tx.all<CountRow>(
+      "select field, count(*) from {values} where field = any({fields}) group by field"
+    )
+    found.values = Map.of(counts, counted => (counted.field, counted.count))
+  }
+
+  if not list_of.is_empty() {
+    choices = tx.all<ChoiceRow>(
+      "select distinct field, value from {values} where field = any({list_of.keys()})"
+    )
+    found.chosen = Set.of(choices.map(choice => (list_of[choice.field], choice.value.value)))
+  }
+
+  found
+}
+
 pub fn check_quota(after: Pieces) {
   if after.size > max_pieces_per_tenant {
     fail error.conflict("a tenant may have {max_pieces_per_tenant} pieces", code: "over_quota")
@@ -44,8 +91,15 @@ pub fn check_quota(after: Pieces) {
 data UseRow is Row { piece: Name, used: Name }
 
 // Writes the difference. The rows of piece_use are only there so that a foreign key refuses to
-// delete a piece that's in use.
-pub fn save(edit tx: Tx, administrator: Administrator, before: Pieces, after: Pieces) {
+// delete a piece that's in use. Another refuses to delete a field that has values, and those are
+// only cleared from the fields in `confirmed`.
+pub fn save(
+  edit tx: Tx,
+  administrator: Administrator,
+  before: Pieces,
+  after: Pieces,
+  confirmed: [Name] = [],
+) {
   check_quota(after)
   deleted = before.keys().filter(name => not after.has(name))
   changed = after.keys().filter(name => before.get(name) != after[name])
@@ -68,5 +122,7 @@ pub fn save(edit tx: Tx, administrator: Administrator, before: Pieces, after: Pi
       .map(used => UseRow { piece: name, used })),
   )
 
+  cleared = deleted.filter(name => confirmed.has(name))
+  tx.execute("delete from {access.field_values(administrator.tenant)} where field = any({cleared})")
   tx.execute("delete from {piece_rows} where name = any({deleted})")
 }
