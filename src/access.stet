@@ -198,6 +198,20 @@ pub fn piece_uses(administrator: Administrator) -> sql.Writable<PieceUses> {
   PieceUses.writable(administrator.tenant)
 }
 
+pub type Installations {}
+
+Installations is tables.OfTenant {
+  Tenant = Customer
+  name = "installation"
+  tenant_column = "tenant_id"
+}
+
+pub fn installations(tenant: Tenant) -> sql.Rows<Installations> { Installations.readable(tenant) }
+
+pub fn editable_installations(administrator: Administrator) -> sql.Writable<Installations> {
+  Installations.writable(administrator.tenant)
+}
+
 pub type Records {}
 
 Records is tables.OfTenant {

@@ -52,9 +52,7 @@ pub Migrations is db.Schema {
           name text not null,
           definition jsonb not null,
           is_customers boolean not null,
-          shipped jsonb not null,
-          primary key (tenant_id, name),
-          constraint piece_has_owner check (is_customers or shipped <> '\{}'));
+          primary key (tenant_id, name));
         create table piece_use (
           tenant_id bigint not null,
           piece text not null,
@@ -82,6 +80,18 @@ pub Migrations is db.Schema {
           foreign key (tenant_id, record_id) references record on delete cascade,
           constraint field_exists foreign key (tenant_id, field) references piece);
         create index field_value_by_field on field_value (tenant_id, field)
+        """,
+    ),
+    db.step(
+      "create_installation",
+      """
+        create table installation (
+          tenant_id bigint not null references tenant,
+          add_on text not null,
+          version int not null,
+          primary key (tenant_id, add_on),
+          foreign key (add_on, version) references release);
+        create index installation_by_add_on on installation (add_on, tenant_id)
         """,
     ),
   ]

@@ -12,6 +12,7 @@ import ./access
 import ./accounts
 import ./catalog
 import ./database
+import ./installations
 import ./pieces
 import ./records
 import ./refusals
@@ -21,6 +22,7 @@ fn add_routes(edit router: http.Router<Text>) {
   catalog.add_routes(edit router)
   pieces.add_routes(edit router)
   records.add_routes(edit router)
+  installations.add_routes(edit router)
   router.health("/healthz", () => true)
 }
 

@@ -5,6 +5,7 @@ import server/db { Tx }
 import server/http
 import server/verbs { Verbs }
 import ./access { Administrator, Member }
+import ./catalog { Version }
 import ./configuration { Piece, Pieces }
 import ./definitions { AddOnName, Definition, Name }
 import ./refusals
@@ -19,7 +20,7 @@ pub fn add_routes(edit router: http.Router<Text>) {
 type Owner = customer | add_on
 
 data PieceView is Json { definition: Definition, owner: Owner, add_ons: List<AddOnName> }
-data Configuration is Json { pieces: Map<Name, PieceView> }
+data Configuration is Json { add_ons: Map<AddOnName, Version>, pieces: Map<Name, PieceView> }
 
 fn view_of(piece: Piece) -> PieceView {
   PieceView {
@@ -31,7 +32,10 @@ fn view_of(piece: Piece) -> PieceView {
 
 fn show_configuration(member: Member, edit tx: Tx) -> Configuration {
   pieces = storage.pieces(edit tx, member.tenant)
-  Configuration { pieces: Map.of_pairs(pieces.map((name, piece) => (name, view_of(piece)))) }
+  Configuration {
+    add_ons: storage.versions(edit tx, member.tenant),
+    pieces: Map.of_pairs(pieces.map((name, piece) => (name, view_of(piece)))),
+  }
 }
 
 // Changing an add-on's piece makes it the customer's. Saving it as it is doesn't.

@@ -27,6 +27,20 @@ pub fn apply(before: Pieces, usage: Usage, move: Move) -> Pieces {
   hand_over_all_but(delivered, deleted)
 }
 
+// The pieces whose usage can matter to this move. Counting the others' values would be wasted work.
+pub fn names_at_stake(before: Pieces, move: Move) -> Set<Name> {
+  var names = Set.of(move.confirmed.keys())
+  for name, piece in before {
+    if not piece.shipped.has(move.add_on) { continue }
+    wanted = move.release.get(name)
+    if wanted is none or (piece.definition is :pick_list(_) and wanted != piece.definition) {
+      names.add(name)
+    }
+  }
+
+  names
+}
+
 // ## Delivering the release
 
 // Adds and replaces pieces, and records what the add-on now ships. It deletes nothing.

@@ -9,8 +9,7 @@ import server/http
 import server/owned
 import server/verbs { Verbs }
 import ./access { Member }
-import ./configuration { Pieces }
-import ./definitions { Name, is_name }
+import ./definitions { Definition, Field, Name, is_name }
 import ./refusals
 import ./storage
 
@@ -52,9 +51,8 @@ fn with_values(edit tx: Tx, member: Member, ids: [RecordId]) -> List<Record> {
   records.values()
 }
 
-// Whether there's a field called `name`, and it can hold this value.
-fn accepts(pieces: Pieces, name: Name, value: Tree) -> Bool {
-  :field(field) = (pieces.get(name) else return false).definition else return false
+// `lists` has the field's pick list, if it has one.
+fn can_hold(field: Field, value: Tree, lists: Map<Name, Definition>) -> Bool {
   match field.holds {
     :text =>
       value.as_text() is some(text) and text.size <= max_text_bytes and not text.contains("\0")
@@ -62,7 +60,7 @@ fn accepts(pieces: Pieces, name: Name, value: Tree) -> Bool {
     :date => value.as_text() is some(text) and time.Date.parse(text) is not none
     :checkbox => value is :bool(_)
     :choice => field.pick_list is some(list)
-      and pieces[list].definition is :pick_list(offered)
+      and lists[list] is :pick_list(offered)
       and offered.options.any(option => value.as_text() == option)
   }
 }
@@ -71,8 +69,15 @@ data NewRecord is Json { values: Map<Name, Tree> }
 
 // Creates the record, or replaces all of its values.
 fn put_record(member: Member, edit tx: Tx, id: RecordId, new: NewRecord) {
-  pieces = storage.pieces_and_what_they_use(edit tx, member.tenant, new.values.keys())
-  misfits = new.values.keys().filter(name => not accepts(pieces, name, new.values[name]))
+  names = new.values.keys()
+  fields = storage.definitions_of(edit tx, member.tenant, names)
+  list_names =
+    fields.filter_map((_, found) => if found is :field(field) { field.pick_list } else { none })
+  lists = storage.definitions_of(edit tx, member.tenant, list_names)
+  misfits = names.filter(name => {
+    not (fields.get(name) is some(:field(field)) and can_hold(field, new.values[name], lists))
+  })
+
   if not misfits.is_empty() {
     fail refusals.conflict(misfits, "bad_value", "these aren't fields, or can't hold their values")
   }

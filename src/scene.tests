@@ -80,3 +80,25 @@ pub fn Firm.put_record(self, id: Str, values: Str) -> Reply {
 }
 
 pub fn Firm.enter(self, id: Str, values: Str) { expect @put_record(id, values).status() == 204 }
+
+pub fn Firm.definition(self, name: Str) -> Definition {
+  json.decode<Definition>(@configuration().json_at("pieces.{name}.definition"))
+}
+
+// The body of a change.
+pub fn change(
+  action: Str,
+  add_on: Str,
+  version: Int? = none,
+  delete_data: List<(Text, Int)> = [],
+) -> Text {
+  json.object()
+    .put("action", action)
+    .put("add_on", add_on)
+    .put("version", version)
+    .put("delete_data", Map.of_pairs(delete_data))
+    .finish()
+}
+
+pub fn Firm.try_change(self, body: Str) -> Reply { @administrator.post("{@path}/changes", body) }
+pub fn Firm.make(self, body: Str) { expect @try_change(body).status() == 204 }

@@ -5,50 +5,47 @@ import json
 import sql { Row }
 import server/db { Tx }
 import ./access { Administrator, Tenant }
+import ./catalog { Version }
 import ./configuration { Piece, Pieces, Usage }
 import ./definitions { AddOnName, Choice, Definition, Name }
 
 const max_pieces_per_tenant = 2000
 
-data PieceRow is Row {
-  name: Name,
-  definition: json.AsText<Definition>,
-  is_customers: Bool,
-  shipped: json.AsText<Map<AddOnName, Definition>>,
-}
+data PieceRow is Row { name: Name, definition: json.AsText<Definition>, is_customers: Bool }
+data ShippedRow is Row { add_on: AddOnName, name: Name, definition: json.AsText<Definition> }
 
 fn PieceRow.of(name: Name, piece: Piece) -> PieceRow {
-  PieceRow {
-    name,
-    definition: json.AsText(piece.definition),
-    is_customers: piece.is_customers,
-    shipped: json.AsText(piece.shipped),
-  }
+  PieceRow { name, definition: json.AsText(piece.definition), is_customers: piece.is_customers }
 }
 
-fn PieceRow.piece(self) -> Piece {
-  Piece { definition: @definition.value, is_customers: @is_customers, shipped: @shipped.value }
-}
-
+// Who ships a piece isn't stored with it, since that follows from the releases that are installed.
 pub fn pieces(edit tx: Tx, tenant: Tenant) -> Pieces {
-  rows = tx.all<PieceRow>("select * from {access.pieces(tenant)} order by name")
-  Map.of(rows, found => (found.name, found.piece()))
-}
+  var found = Pieces()
+  for stored in tx.all<PieceRow>("select * from {access.pieces(tenant)} order by name") {
+    found[stored.name] = Piece {
+      definition: stored.definition.value,
+      is_customers: stored.is_customers,
+      shipped: Map(),
+    }
+  }
 
-// Only these pieces, and those that they use directly.
-pub fn pieces_and_what_they_use(edit tx: Tx, tenant: Tenant, names: [Name]) -> Pieces {
-  var found = named(edit tx, tenant, names)
-  used = found.values().flat_map(piece => piece.definition.used_names())
-  if not used.is_empty() {
-    for name, piece in named(edit tx, tenant, used) { found[name] = piece }
+  shipped_rows = tx.all<ShippedRow>("""
+    select add_on, name, definition
+    from {access.installations(tenant)} join {access.release_pieces()} using (add_on, version)
+    """)
+  for shipped in shipped_rows {
+    edit piece = found.get(shipped.name) else panic("a tenant has all that its add-ons ship")
+    piece.shipped[shipped.add_on] = shipped.definition.value
   }
 
   found
 }
 
-fn named(edit tx: Tx, tenant: Tenant, names: [Name]) -> Pieces {
+// The definitions of whichever of these pieces exist.
+pub fn definitions_of(edit tx: Tx, tenant: Tenant, names: [Name]) -> Map<Name, Definition> {
+  if names.is_empty() { return Map() }
   rows = tx.all<PieceRow>("select * from {access.pieces(tenant)} where name = any({names})")
-  Map.of(rows, found => (found.name, found.piece()))
+  Map.of(rows, stored => (stored.name, stored.definition.value))
 }
 
 data CountRow is Row { field: Name, count: Int }
@@ -109,9 +106,7 @@ pub fn save(
     piece_rows,
     changed.map(name => PieceRow.of(name, after[name])),
     on_conflict: """
-      (name) do update
-      set definition = excluded.definition, is_customers = excluded.is_customers,
-        shipped = excluded.shipped
+      (name) do update set definition = excluded.definition, is_customers = excluded.is_customers
       """,
   )
 
@@ -125,4 +120,26 @@ pub fn save(
   cleared = deleted.filter(name => confirmed.has(name))
   tx.execute("delete from {access.field_values(administrator.tenant)} where field = any({cleared})")
   tx.execute("delete from {piece_rows} where name = any({deleted})")
+}
+
+data InstallationRow is Row { add_on: AddOnName, version: Version }
+
+// The installed add-ons.
+pub fn versions(edit tx: Tx, tenant: Tenant) -> Map<AddOnName, Version> {
+  rows = tx.all<InstallationRow>("select * from {access.installations(tenant)} order by add_on")
+  Map.of(rows, found => (found.add_on, found.version))
+}
+
+// With no version, this records that the add-on was removed.
+pub fn save_version(
+  edit tx: Tx,
+  administrator: Administrator,
+  add_on: AddOnName,
+  version: Version?,
+) {
+  rows = access.editable_installations(administrator)
+  tx.execute("delete from {rows} where add_on = {add_on}")
+  if version is some(installed) {
+    tx.insert(rows, InstallationRow { add_on, version: installed })
+  }
 }

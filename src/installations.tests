@@ -1,0 +1,129 @@
+import keys
+import server/scenarios
+import server/test_db
+import ./definitions { Manifest }
+import ./samples { field, loyalty, pick_list, rule, view }
+import ./scene { Firm, change, new_client, new_firm, with_server }
+
+with scenarios
+with keys.Keys, keys.KeyChecks = scene.fake_keys()
+
+// Version 2 drops the rule and an option, narrows the view and adds a field.
+fn loyalty_2() -> Manifest {
+  var release = loyalty()
+  release.swap_remove("renewal")
+  release["tiers"] = pick_list(["silver"])
+  release["members"] = view(["tier"])
+  release["points"] = field(:number)
+  release
+}
+
+// Offers loyalty, and billing, which shares its date. Returns a firm that has neither.
+fn marketplace() -> Firm {
+  pat = new_client("Pat", "publisher")
+  scene.offer(pat, "loyalty", [loyalty(), loyalty_2()])
+  scene.offer(pat, "billing", [Map.of_pairs([("renews", field(:date)), ("due", rule("renews"))])])
+  new_firm("Acme")
+}
+
+fn firm_with_loyalty() -> Firm {
+  acme = marketplace()
+  acme.make(change("install", "loyalty", 1))
+  acme
+}
+
+fn configuration_rows() -> List<List<Text?>> {
+  test_db.rows("select * from piece order by name")
+    + test_db.rows("select * from piece_use order by piece, used")
+    + test_db.rows("select * from installation order by add_on")
+    + test_db.rows("select * from field_value")
+}
+
+test "installing and removing leaves even the rows as they were" {
+  with_server(() => {
+    acme = marketplace()
+    acme.build("tiers", pick_list(["mine"]))
+    acme.make(change("install", "billing", 1))
+    acme.enter("ann", `{"renews":"2027-05-01"}`)
+    (shown, rows) = (acme.configuration().body, configuration_rows())
+
+    acme.make(change("install", "loyalty", 1))
+    expect acme.piece_names() == "due members renewal renews tier tiers"
+    expect acme.configuration().json_at("add_ons") == `{"billing":1,"loyalty":1}`
+    acme.make(change("remove", "loyalty"))
+    expect acme.configuration().body == shown and configuration_rows() == rows
+  })
+}
+
+test "a removal hands over a field that holds data, with its pick list" {
+  with_server(() => {
+    acme = firm_with_loyalty()
+    acme.enter("ann", `{"tier":"gold"}`)
+    acme.make(change("remove", "loyalty"))
+    expect acme.piece_names() == "tier tiers"
+    expect acme.configuration().text_at("pieces.tier.owner") == "customer"
+    expect acme.record("ann").json_at("values") == `{"tier":"gold"}`
+  })
+}
+
+test "a confirmation deletes only the data that it names, and only if its count is right" {
+  with_server(() => {
+    acme = firm_with_loyalty()
+    acme.enter("ann", `{"tier":"gold","renews":"2027-05-01"}`)
+    stale = acme.try_change(change("remove", "loyalty", delete_data: [("tier", 2)]))
+    expect stale.text_at("code") == "stale_confirmation" and stale.json_at("pieces") == `["tier"]`
+
+    acme.make(change("remove", "loyalty", delete_data: [("tier", 1)]))
+    expect acme.piece_names() == "renews"
+    expect acme.record("ann").json_at("values") == `{"renews":"2027-05-01"}`
+  })
+}
+
+test "a confirmed field keeps its data if another add-on ships it" {
+  with_server(() => {
+    acme = firm_with_loyalty()
+    acme.make(change("install", "billing", 1))
+    acme.enter("ann", `{"renews":"2027-05-01"}`)
+    acme.make(change("remove", "loyalty", delete_data: [("renews", 1)]))
+    expect acme.record("ann").json_at("values") == `{"renews":"2027-05-01"}`
+    expect acme.delete_piece("due").text_at("code") == "shipped"
+  })
+}
+
+test "an upgrade keeps a changed view, and holds back a list until its option is free" {
+  with_server(() => {
+    acme = firm_with_loyalty()
+    acme.build("members", view(["renews"], "Mine"))
+    acme.build("tiers", loyalty()["tiers"])  // This changes nothing, so it's still the add-on's.
+    acme.enter("ann", `{"tier":"gold"}`)
+
+    acme.make(change("upgrade", "loyalty", 2))
+    expect acme.piece_names() == "members points renews tier tiers"
+    expect acme.definition("members") == view(["renews"], "Mine")
+    expect acme.definition("tiers") == pick_list(["silver", "gold"])
+
+    acme.enter("ann", `{"tier":"silver"}`)
+    acme.make(change("upgrade", "loyalty", 2))
+    expect acme.definition("tiers") == pick_list(["silver"])
+  })
+}
+
+test "a change that makes no sense is refused, and leaves no trace" {
+  with_server(() => {
+    acme = marketplace()
+    acme.make(change("install", "loyalty", 2))
+    zenith = new_firm("Zenith")
+    zenith.build("renews", field(:text))
+    rows = configuration_rows()
+
+    expect acme.try_change(change("install", "loyalty", 2)).text_at("code") == "installed"
+    expect acme.try_change(change("upgrade", "loyalty", 1)).text_at("code") == "downgrade"
+    expect acme.try_change(change("upgrade", "billing", 1)).text_at("code") == "not_installed"
+    expect acme.try_change(change("remove", "billing")).text_at("code") == "not_installed"
+    expect acme.try_change(change("upgrade", "loyalty", 3)).status() == 404
+    expect acme.try_change(change("upgrade", "loyalty")).status() == 400
+    expect acme.member.post("{acme.path}/changes", change("remove", "loyalty")).status() == 403
+    expect zenith.try_change(change("install", "loyalty", 1)).json_at("pieces") == `["renews"]`
+    expect configuration_rows() == rows
+  })
+}
