@@ -1,19 +1,25 @@
-// The routes by which an administrator installs, upgrades and removes add-ons.
+// The routes by which an administrator previews and makes an installation, an upgrade or a removal.
+import codec
 import error
 import json { Json }
+import sha256
 import server/db { Tx }
 import server/http
+import server/row_ids
 import server/verbs { Verbs }
-import ./access { Administrator }
+import ./access { Administrator, Tenant }
 import ./catalog { Version }
+import ./configuration { Pieces }
 import ./definitions { AddOnName, Name }
 import ./planner { Move }
+import ./preview { Step }
 import ./refusals
 import ./storage
 
 const max_add_ons_per_tenant = 50
 
 pub fn add_routes(edit router: http.Router<Text>) {
+  router.query("POST /tenants/:tenant/previews", preview_change)
   router.change("POST /tenants/:tenant/changes", make_change)
 }
 
@@ -26,11 +32,45 @@ data Change is Json {
 
   // The fields that may be deleted with their data, and how many values each holds.
   delete_data: Map<Name, Int> = Map(),
+
+  // A preview's id. The change is refused unless it would still do just what that showed.
+  plan_id: Text? = none,
 } where (action is :remove) == (version is none), "needs a version, unless it's a removal"
 
-fn make_change(administrator: Administrator, edit tx: Tx, change: Change) {
-  tenant = administrator.tenant
-  check_action(change, storage.versions(edit tx, tenant))
+data Plan is Json {
+  plan_id: Text,
+  from_version: Version?,
+  to_version: Version?,
+  conflicts: Int,
+  steps: List<Step>,
+}
+
+// A plan records what was done, so a repeat may show pieces that have been deleted since.
+Plan is row_ids.Searchable { skip plan_id, steps }
+
+fn preview_change(administrator: Administrator, edit tx: Tx, change: Change) -> Plan {
+  work_out(edit tx, administrator.tenant, change).plan
+}
+
+fn make_change(administrator: Administrator, edit tx: Tx, change: Change) -> Plan {
+  outcome = work_out(edit tx, administrator.tenant, change)
+  storage.save(
+    edit tx,
+    administrator,
+    outcome.before,
+    outcome.after,
+    confirmed: change.delete_data.keys(),
+  )
+  storage.save_version(edit tx, administrator, change.add_on, change.version)
+  outcome.plan
+}
+
+data Outcome { before: Pieces, after: Pieces, plan: Plan }
+
+// Makes every check, so that a preview is refused whenever its change would be.
+fn work_out(edit tx: Tx, tenant: Tenant, change: Change) -> Outcome {
+  versions = storage.versions(edit tx, tenant)
+  check_action(change, versions)
   move = Move {
     add_on: change.add_on,
     release: if change.version is some(version) {
@@ -52,8 +92,28 @@ fn make_change(administrator: Administrator, edit tx: Tx, change: Change) {
     fail refusals.shapes_differ(clash.names)
   }
 
-  storage.save(edit tx, administrator, before, after, confirmed: move.confirmed.keys())
-  storage.save_version(edit tx, administrator, change.add_on, change.version)
+  storage.check_quota(after)
+
+  plan = plan_of(change, versions.get(change.add_on), preview.steps(before, after, usage, move))
+  if change.plan_id is some(expected) and expected != plan.plan_id {
+    fail error.conflict("the plan has changed since that preview", code: "stale_plan")
+  }
+
+  Outcome { before, after, plan }
+}
+
+// The id leaves out how many values each field holds, or no preview of a busy tenant would last.
+// The counts that matter are those in `delete_data`, which are checked by themselves.
+fn plan_of(change: Change, from_version: Version?, take steps: List<Step>) -> Plan {
+  decisions = steps.map(step => Step { ..step, values: none })
+  summary = json.encode((change.add_on, from_version, change.version, decisions))
+  Plan {
+    plan_id: codec.hex(sha256.sha256(summary)),
+    from_version,
+    to_version: change.version,
+    conflicts: steps.count(step => step.is_conflict),
+    steps,
+  }
 }
 
 // An upgrade may be to the version that's installed, which delivers what was held back before.

@@ -1,5 +1,5 @@
 import keys
-import server/scenarios
+import server/scenarios { Reply }
 import server/test_db
 import ./definitions { Manifest }
 import ./samples { field, loyalty, pick_list, rule, view }
@@ -125,5 +125,76 @@ test "a change that makes no sense is refused, and leaves no trace" {
     expect acme.member.post("{acme.path}/changes", change("remove", "loyalty")).status() == 403
     expect zenith.try_change(change("install", "loyalty", 1)).json_at("pieces") == `["renews"]`
     expect configuration_rows() == rows
+  })
+}
+
+// A line for each step, with "!" for a conflict.
+fn summary(reply: Reply) -> Text {
+  json.decode<Plan>(reply.body).steps
+    .map(step => {
+      mark = if step.is_conflict { "!" } else { "" }
+      (
+        ["{step.piece}: {step.action.name}{mark}"] + step.reasons.map(reason => Text(reason.name))
+      ).join(" ")
+    })
+    .join("\n")
+}
+
+fn as_previewed(body: Str, previewed: Reply) -> Text {
+  json.encode(Change { ..json.decode<Change>(body), plan_id: previewed.text_at("plan_id") })
+}
+
+test "a removal's preview says what happens to each piece and why, and changes nothing" {
+  with_server(() => {
+    acme = firm_with_loyalty()
+    acme.make(change("install", "billing", 1))
+    acme.build("mine", view(["tier"]))
+    acme.enter("ann", `{"tier":"gold"}`)
+    rows = configuration_rows()
+
+    previewed = acme.preview(change("remove", "loyalty"))
+    expect summary(previewed) == """
+      members: delete
+      renewal: delete
+      renews: leave_shared shared in_use
+      tier: hand_over! holds_data in_use
+      tiers: hand_over! in_use
+      """
+    expect previewed.json_at("steps.2.shared_with") == `["billing"]`
+    expect previewed.json_at("steps.3.used_by") == `["mine"]`
+      and previewed.int_at("steps.3.values") == 1
+    expect previewed.int_at("conflicts") == 2 and configuration_rows() == rows
+
+    expect acme.member.post("{acme.path}/previews", change("remove", "loyalty")).status() == 403
+    expect acme.try_change(change("remove", "loyalty")).body == previewed.body
+  })
+}
+
+test "an upgrade conflicts only where the publisher has changed something too" {
+  with_server(() => {
+    acme = firm_with_loyalty()
+    acme.build("renews", field(:date, "Mine"))
+    acme.build("members", view(["renews"], "Mine"))
+    expect summary(acme.preview(change("upgrade", "loyalty", 2))) == """
+      members: keep! owned_by_customer
+      points: create
+      renewal: delete
+      renews: keep owned_by_customer
+      tier: keep
+      tiers: replace
+      """
+  })
+}
+
+test "a change is refused if it's no longer what was previewed, but not for more of the same data" {
+  with_server(() => {
+    (acme, removal) = (firm_with_loyalty(), change("remove", "loyalty"))
+    first = acme.preview(removal)
+    acme.enter("ann", `{"tier":"gold"}`)
+    expect acme.try_change(as_previewed(removal, first)).text_at("code") == "stale_plan"
+
+    second = acme.preview(removal)
+    acme.enter("bo", `{"tier":"gold"}`)
+    acme.make(as_previewed(removal, second))
   })
 }

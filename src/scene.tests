@@ -101,4 +101,5 @@ pub fn change(
 }
 
 pub fn Firm.try_change(self, body: Str) -> Reply { @administrator.post("{@path}/changes", body) }
-pub fn Firm.make(self, body: Str) { expect @try_change(body).status() == 204 }
+pub fn Firm.make(self, body: Str) { expect @try_change(body).status() == 200 }
+pub fn Firm.preview(self, body: Str) -> Reply { @administrator.post("{@path}/previews", body) }

@@ -1,0 +1,117 @@
+// Explains a move to an administrator. The actions are read off the pieces before and after it, so
+// a preview can't say one thing while the planner does another.
+import json { Json }
+import ./configuration { Piece, Pieces, Usage }
+import ./definitions { AddOnName, Definition, Name }
+import ./planner { Move }
+
+pub type Action = create | replace | keep | leave_shared | hand_over | delete
+
+// Why a piece isn't replaced or deleted, though the release would have it so.
+pub type Reason = owned_by_customer | shared | holds_data | in_use
+
+pub data Step is Json {
+  piece: Name,
+  action: Action,
+  is_conflict: Bool,
+  reasons: List<Reason> = [],
+  shared_with: List<AddOnName> = [],
+
+  // For a piece that the add-on ships, and that the tenant doesn't have in that form.
+  current: Definition? = none,
+  proposed: Definition? = none,
+
+  // For a piece that the add-on no longer ships.
+  used_by: List<Name>? = none,
+  values: Int? = none,
+}
+
+// A step for each piece that the add-on ships, before or after the move, in order of name.
+pub fn steps(before: Pieces, after: Pieces, usage: Usage, move: Move) -> List<Step> {
+  var users = Map<Name, List<Name>>()
+  for user, piece in after {
+    for used in piece.definition.used_names() { users.get_or_insert(used, []).push(user) }
+  }
+
+  names_involved(before, move).map(name => {
+    var step = Step {
+      piece: name,
+      action: action(name, before, after, move.add_on),
+      is_conflict: is_conflict(name, before, after, move),
+      shared_with: if before.get(name) is some(piece) {
+        other_add_ons(piece, move.add_on)
+      } else {
+        []
+      },
+    }
+
+    if move.release.get(name) is some(wanted) {
+      explain_shipped(edit step, before.get(name), wanted, usage, move)
+    } else {
+      explain_dropped(edit step, before[name], users.get(name) else [], usage, move)
+    }
+
+    step
+  })
+}
+
+fn names_involved(before: Pieces, move: Move) -> List<Name> {
+  dropped = before.keys().filter(name => {
+    before[name].shipped.has(move.add_on) and not move.release.has(name)
+  })
+
+  (move.release.keys() + dropped).sorted()
+}
+
+fn other_add_ons(piece: Piece, add_on: AddOnName) -> List<AddOnName> {
+  piece.shipped.keys().filter(other => other != add_on).sorted()
+}
+
+fn action(name: Name, before: Pieces, after: Pieces, add_on: AddOnName) -> Action {
+  was = before.get(name) else return :create
+  now = after.get(name) else return :delete
+  if now.definition != was.definition { return :replace }
+  if now.shipped.is_empty() { return :hand_over }
+  if now.shipped.any((other, _) => other != add_on) { :leave_shared } else { :keep }
+}
+
+// A conflict is something new that the release asks for, and that this tenant won't get. Either a
+// definition that the publisher has changed isn't applied, or a dropped piece is handed over.
+fn is_conflict(name: Name, before: Pieces, after: Pieces, move: Move) -> Bool {
+  was = before.get(name) else return false
+  now = after.get(name) else return false
+  wanted = move.release.get(name) else return now.shipped.is_empty()
+  now.definition != wanted and was.shipped.get(move.add_on) != wanted
+}
+
+fn explain_shipped(
+  edit step: Step,
+  existing: read Piece?,
+  wanted: Definition,
+  usage: Usage,
+  move: Move,
+) {
+  if existing?.definition == wanted { return }
+  step.proposed = wanted
+  piece = existing else return
+  step.current = piece.definition
+
+  if piece.is_customers { step.reasons.push(:owned_by_customer) }
+  if not step.shared_with.is_empty() and planner.is_held_by_sharing(piece, move.add_on, wanted) {
+    step.reasons.push(:shared)
+  }
+
+  if usage.would_lose_option(step.piece, piece.definition, wanted) {
+    step.reasons.push(:holds_data)
+  }
+}
+
+fn explain_dropped(edit step: Step, piece: Piece, users: [Name], usage: Usage, move: Move) {
+  step.used_by = users.sorted()
+  if piece.definition is :field(_) { step.values = usage.values_in(step.piece) }
+
+  if piece.is_customers { step.reasons.push(:owned_by_customer) }
+  if not step.shared_with.is_empty() { step.reasons.push(:shared) }
+  if planner.holds_unconfirmed_data(step.piece, usage, move) { step.reasons.push(:holds_data) }
+  if not users.is_empty() { step.reasons.push(:in_use) }
+}
