@@ -198,3 +198,26 @@ test "a change is refused if it's no longer what was previewed, but not for more
     acme.make(as_previewed(removal, second))
   })
 }
+
+test "an adopted piece outlasts an upgrade and a removal, with what it uses" {
+  with_server(() => {
+    acme = firm_with_loyalty()
+    expect acme.set_owner("members", "customer").status() == 204
+    acme.make(change("upgrade", "loyalty", 2))
+    acme.make(change("remove", "loyalty"))
+    expect acme.piece_names() == "members renews tier tiers"
+    expect acme.definition("members") == loyalty()["members"]
+    expect acme.set_owner("members", "add_on").text_at("code") == "not_shipped"
+  })
+}
+
+test "a piece that's given back is replaced by the next upgrade" {
+  with_server(() => {
+    acme = firm_with_loyalty()
+    acme.build("members", view(["renews"], "Mine"))
+    expect acme.set_owner("members", "add_on").status() == 204
+    expect acme.definition("members") == view(["renews"], "Mine")
+    acme.make(change("upgrade", "loyalty", 1))
+    expect acme.definition("members") == loyalty()["members"]
+  })
+}

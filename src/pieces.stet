@@ -1,4 +1,4 @@
-// The routes by which customers read their pieces, and build, change and delete them.
+// The routes by which customers read their pieces, and build, change, adopt and delete them.
 import error
 import json { Json }
 import server/db { Tx }
@@ -15,6 +15,7 @@ pub fn add_routes(edit router: http.Router<Text>) {
   router.query("GET /tenants/:tenant/configuration", show_configuration)
   router.change("PUT /tenants/:tenant/pieces/:name", put_piece)
   router.change("DELETE /tenants/:tenant/pieces/:name", delete_piece)
+  router.change("PUT /tenants/:tenant/pieces/:name/owner", set_owner)
 }
 
 type Owner = customer | add_on
@@ -61,6 +62,21 @@ fn put_piece(administrator: Administrator, edit tx: Tx, name: Name, definition: 
     after[name] = Piece { definition, is_customers: true, shipped: Map() }
   }
 
+  storage.save(edit tx, administrator, before, after)
+}
+
+data NewOwner is Json { owner: Owner }
+
+// Adopts a piece, or gives it back. That doesn't change its definition, but the next upgrade may.
+fn set_owner(administrator: Administrator, edit tx: Tx, name: Name, new: NewOwner) {
+  before = storage.pieces(edit tx, administrator.tenant)
+  var after = copy before
+  edit piece = after.get(name) else fail error.not_found()
+  if new.owner is :add_on and piece.shipped.is_empty() {
+    fail refusals.conflict([name], "not_shipped", "no installed add-on ships this piece")
+  }
+
+  piece.is_customers = new.owner is :customer
   storage.save(edit tx, administrator, before, after)
 }
 

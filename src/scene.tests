@@ -103,3 +103,7 @@ pub fn change(
 pub fn Firm.try_change(self, body: Str) -> Reply { @administrator.post("{@path}/changes", body) }
 pub fn Firm.make(self, body: Str) { expect @try_change(body).status() == 200 }
 pub fn Firm.preview(self, body: Str) -> Reply { @administrator.post("{@path}/previews", body) }
+
+pub fn Firm.set_owner(self, name: Str, owner: Str) -> Reply {
+  @administrator.put("{@path}/pieces/{name}/owner", json.object().put("owner", owner).finish())
+}
