@@ -11,3 +11,6 @@ limits src/main.stet
 
   // Every change to a tenant's pieces goes through storage.save.
   only src/storage may use src/access.editable_pieces, src/access.piece_uses
+
+  // A publisher's request reaches tenants' rows only to count them.
+  only src/conflicts may use src/access.customers_of

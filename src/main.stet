@@ -11,6 +11,7 @@ import server/http
 import ./access
 import ./accounts
 import ./catalog
+import ./conflicts
 import ./database
 import ./installations
 import ./pieces
@@ -23,6 +24,7 @@ fn add_routes(edit router: http.Router<Text>) {
   pieces.add_routes(edit router)
   records.add_routes(edit router)
   installations.add_routes(edit router)
+  conflicts.add_routes(edit router)
   router.health("/healthz", () => true)
 }
 

@@ -55,6 +55,10 @@ pub fn steps(before: Pieces, after: Pieces, usage: Usage, move: Move) -> List<St
   })
 }
 
+pub fn has_conflict(before: Pieces, after: Pieces, move: Move) -> Bool {
+  names_involved(before, move).any(name => is_conflict(name, before, after, move))
+}
+
 fn names_involved(before: Pieces, move: Move) -> List<Name> {
   dropped = before.keys().filter(name => {
     before[name].shipped.has(move.add_on) and not move.release.has(name)

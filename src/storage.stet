@@ -79,8 +79,10 @@ pub fn usage(edit tx: Tx, tenant: Tenant, pieces: Pieces, names: Set<Name>) -> U
   found
 }
 
+pub fn is_over_quota(after: Pieces) -> Bool { after.size > max_pieces_per_tenant }
+
 pub fn check_quota(after: Pieces) {
-  if after.size > max_pieces_per_tenant {
+  if is_over_quota(after) {
     fail error.conflict("a tenant may have {max_pieces_per_tenant} pieces", code: "over_quota")
   }
 }
