@@ -237,7 +237,7 @@ data Installed is Row { tenant_id: Int, version: Int }
 
 // The keys to every tenant that has the author's add-on. package.stet lets only conflicts.stet call
 // this.
-pub fn customers_of(edit tx: Tx, author: Author, older_than: Int? = none) -> List<Tenant> {
+pub fn customers_of(edit tx: Tx, author: Author, older_than: Int?) -> List<Tenant> {
   var rows = Installations.whole().any_owner_read<Installed>("add_on = {author.add_on}")
   if older_than is some(version) { rows = rows.where("version < {version}") }
   tx.all<Int>("select tenant_id from {rows}").map(id => owned.any_tenant<Customer>("{id}"))

@@ -105,8 +105,13 @@ fn show_release(_: SignedIn<Text>, edit tx: Tx, add_on: AddOnName, version: Vers
   Release { version, pieces: manifest(edit tx, add_on, version) }
 }
 
+// With no version, as in a removal, the add-on ships nothing.
+pub fn manifest_or_nothing(edit tx: Tx, add_on: AddOnName, version: Version?) -> Manifest {
+  manifest(edit tx, add_on, version else return Map())
+}
+
 // Fails with 404 if there's no such release.
-pub fn manifest(edit tx: Tx, add_on: AddOnName, version: Version) -> Manifest {
+fn manifest(edit tx: Tx, add_on: AddOnName, version: Version) -> Manifest {
   _ = error.found(
     tx.one<Int>(
       "select version from {access.releases()} where add_on = {add_on} and version = {version}"

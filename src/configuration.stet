@@ -8,8 +8,9 @@ pub data Piece {
   // The customer built, changed or adopted it, or it was handed over to them.
   is_customers: Bool,
 
-  // Each installed add-on that ships it, and how that add-on defines it.
-  shipped: Map<AddOnName, Definition>,
+  // Each installed add-on that ships it, and how that add-on defines it. These can be most of a
+  // tenant's memory, so the copies of a piece share them.
+  shipped: Map<AddOnName, Frozen<Definition>>,
 }
 
 pub type Pieces = Map<Name, Piece>

@@ -1,8 +1,10 @@
 // Tells a publisher how many installations would conflict with a release, or with a removal. This
 // is the only module that reads across tenants, and all that leaves it is two counts.
+import error
 import json { Json }
 import server/db { Tx }
 import server/http
+import server/slots
 import server/verbs { Verbs }
 import ./access { Author, Tenant }
 import ./catalog { Version }
@@ -11,25 +13,36 @@ import ./preview
 import ./storage
 
 pub fn add_routes(edit router: http.Router<Text>) {
-  router.query("GET /add-ons/:add_on/releases/:version/conflicts", count_for_upgrade)
-  router.query("GET /add-ons/:add_on/removal-conflicts", count_for_removal)
+  router.with(http.Options { ..storage.route_limits(), time_limit: 5m }, group => {
+    group.read("GET /add-ons/:add_on/releases/:version/conflicts", count_for_upgrade)
+    group.read("GET /add-ons/:add_on/removal-conflicts", count_for_removal)
+  })
 }
 
 data Counts is Json { installations: Int, conflicting: Int }
 
-fn count_for_upgrade(author: Author, edit tx: Tx, version: Version) -> Counts {
-  move = Move { add_on: author.add_on, release: catalog.manifest(edit tx, author.add_on, version) }
-  count(edit tx, access.customers_of(edit tx, author, older_than: version), move)
+fn count_for_upgrade(author: Author, version: Version) -> Counts { count_in_turn(author, version) }
+fn count_for_removal(author: Author) -> Counts { count_in_turn(author, none) }
+
+// A count holds one of the database's connections for as long as it takes to visit every
+// installation. So only a few run at once, or publishers could crowd out the tenants.
+fn count_in_turn(author: Author, version: Version?) -> Counts {
+  slots.run_when_free(
+    "counts",
+    () => 2,
+    1m,
+    () => db.snapshot(tx => count(edit tx, author, version)),
+  ) else fail error.unavailable("too many counts are running")
 }
 
-fn count_for_removal(author: Author, edit tx: Tx) -> Counts {
-  count(edit tx, access.customers_of(edit tx, author), Move {
+fn count(edit tx: Tx, author: Author, version: Version?) -> Counts {
+  move = Move {
     add_on: author.add_on,
-    release: Map(),
-  })
-}
+    release: catalog.manifest_or_nothing(edit tx, author.add_on, version),
+  }
 
-fn count(edit tx: Tx, tenants: [Tenant], move: Move) -> Counts {
+  tenants = access.customers_of(edit tx, author, older_than: version)
+
   var conflicting = 0
   for tenant in tenants {
     if would_conflict(edit tx, tenant, move) { conflicting += 1 }

@@ -19,8 +19,10 @@ import ./storage
 const max_add_ons_per_tenant = 50
 
 pub fn add_routes(edit router: http.Router<Text>) {
-  router.query("POST /tenants/:tenant/previews", preview_change)
-  router.change("POST /tenants/:tenant/changes", make_change)
+  router.with(storage.route_limits(), group => {
+    group.query("POST /tenants/:tenant/previews", preview_change)
+    group.change("POST /tenants/:tenant/changes", make_change)
+  })
 }
 
 type Action = install | upgrade | remove
@@ -73,11 +75,7 @@ fn work_out(edit tx: Tx, tenant: Tenant, change: Change) -> Outcome {
   check_action(change, versions)
   move = Move {
     add_on: change.add_on,
-    release: if change.version is some(version) {
-      catalog.manifest(edit tx, change.add_on, version)
-    } else {
-      Map()
-    },
+    release: catalog.manifest_or_nothing(edit tx, change.add_on, change.version),
     confirmed: change.delete_data,
   }
 

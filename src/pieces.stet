@@ -12,10 +12,12 @@ import ./refusals
 import ./storage
 
 pub fn add_routes(edit router: http.Router<Text>) {
-  router.query("GET /tenants/:tenant/configuration", show_configuration)
-  router.change("PUT /tenants/:tenant/pieces/:name", put_piece)
-  router.change("DELETE /tenants/:tenant/pieces/:name", delete_piece)
-  router.change("PUT /tenants/:tenant/pieces/:name/owner", set_owner)
+  router.with(storage.route_limits(), group => {
+    group.query("GET /tenants/:tenant/configuration", show_configuration)
+    group.change("PUT /tenants/:tenant/pieces/:name", put_piece)
+    group.change("DELETE /tenants/:tenant/pieces/:name", delete_piece)
+    group.change("PUT /tenants/:tenant/pieces/:name/owner", set_owner)
+  })
 }
 
 type Owner = customer | add_on

@@ -55,15 +55,15 @@ fn deliver(before: Pieces, usage: Usage, move: Move) -> Pieces {
 }
 
 fn created(add_on: AddOnName, definition: Definition) -> Piece {
-  var shipped = Map<AddOnName, Definition>()
-  shipped[add_on] = definition
+  var shipped = Map<AddOnName, Frozen<Definition>>()
+  shipped[add_on] = Frozen.of(definition)
   Piece { definition, is_customers: false, shipped }
 }
 
 fn updated(name: Name, piece: Piece, usage: Usage, move: Move) -> Piece {
   var next = piece
   if move.release.get(name) is some(wanted) {
-    next.shipped[move.add_on] = wanted
+    next.shipped[move.add_on] = Frozen.of(wanted)
     may_replace = not piece.is_customers
       and not is_held_by_sharing(piece, move.add_on, wanted)
       and not usage.would_lose_option(name, piece.definition, wanted)
@@ -79,7 +79,7 @@ fn updated(name: Name, piece: Piece, usage: Usage, move: Move) -> Piece {
 // replaces it, even then, since removing that add-on again couldn't undo it.
 pub fn is_held_by_sharing(piece: Piece, add_on: AddOnName, wanted: Definition) -> Bool {
   not piece.shipped.has(add_on)
-    or piece.shipped.any((other, theirs) => other != add_on and theirs != wanted)
+    or piece.shipped.any((other, theirs) => other != add_on and theirs.value != wanted)
 }
 
 // ## Clearing away what's left

@@ -85,7 +85,8 @@ fn is_conflict(name: Name, before: Pieces, after: Pieces, move: Move) -> Bool {
   was = before.get(name) else return false
   now = after.get(name) else return false
   wanted = move.release.get(name) else return now.shipped.is_empty()
-  now.definition != wanted and was.shipped.get(move.add_on) != wanted
+  now.definition != wanted
+    and not (was.shipped.get(move.add_on) is some(last) and last.value == wanted)
 }
 
 fn explain_shipped(

@@ -4,12 +4,16 @@ import error
 import json
 import sql { Row }
 import server/db { Tx }
+import server/http
 import ./access { Administrator, Tenant }
 import ./catalog { Version }
 import ./configuration { Piece, Pieces, Usage }
 import ./definitions { AddOnName, Choice, Definition, Name }
 
 const max_pieces_per_tenant = 2000
+
+// What a route needs to load a tenant that's at all of its quotas. test/largest.py tries that.
+pub fn route_limits() -> http.Options { http.Options { cpu: 5s, memory: 1 << 30 } }
 
 data PieceRow is Row { name: Name, definition: json.AsText<Definition>, is_customers: Bool }
 data ShippedRow is Row { add_on: AddOnName, name: Name, definition: json.AsText<Definition> }
@@ -35,7 +39,7 @@ pub fn pieces(edit tx: Tx, tenant: Tenant) -> Pieces {
     """)
   for shipped in shipped_rows {
     edit piece = found.get(shipped.name) else panic("a tenant has all that its add-ons ship")
-    piece.shipped[shipped.add_on] = shipped.definition.value
+    piece.shipped[shipped.add_on] = Frozen.of(shipped.definition.value)
   }
 
   found

@@ -1,0 +1,53 @@
+#!/usr/bin/env python3
+"""Times the work that grows with the data: a publisher's count over many tenants, and a removal
+from a tenant that has as many records as it may. Run it as the scripts in test/ are. It needs psql."""
+import os
+import pathlib
+import subprocess
+import sys
+import time
+
+sys.path.insert(0, str(pathlib.Path(__file__).parent.parent / "test"))
+from harness import call, new_account, new_tenant, offer, send, server
+
+TENANTS = 20_000
+RECORDS = 1_000_000
+
+
+def sql(statements):
+    subprocess.run(["psql", os.environ["DATABASE_URL"], "-qc", statements], check=True)
+
+
+def timed(what, *request):
+    began = time.monotonic()
+    reply = call(*request)
+    print(f"{what}: {time.monotonic() - began:.2f} s")
+    return reply
+
+
+with server():
+    pieces = {f"f{n}": {"kind": "field", "label": "Field", "type": "number"} for n in range(50)}
+    publisher = new_account("publisher")
+    offer(publisher, "big", pieces)
+    tenant, admin = new_tenant()
+    call(admin, "POST", f"{tenant}/changes", {"action": "install", "add_on": "big", "version": 1})
+
+    sql(f"""
+        insert into tenant (name) select 'Copy' from generate_series(2, {TENANTS});
+        insert into installation select id, 'big', 1 from tenant where id > 1;
+        insert into piece select id, piece.name, definition, is_customers from tenant, piece where id > 1;
+        insert into record select 1, 'r' || n from generate_series(1, {RECORDS}) n;
+        insert into field_value select 1, id, field, '1' from record, unnest(array['f0', 'f1']) field;
+        update tenant set record_count = {RECORDS} where id = 1;
+        analyze tenant, installation, piece, record, field_value""")
+
+    counts = timed("count", publisher, "GET", "/add-ons/big/removal-conflicts")
+    assert counts == {"installations": TENANTS, "conflicting": 1}
+
+    assert send(admin, "PUT", f"{tenant}/records/extra", {"values": {}})[1]["code"] == "over_quota"
+    timed("write", admin, "PUT", f"{tenant}/records/r1", {"values": {"f0": 2, "f1": 2}})
+    timed("list", admin, "GET", f"{tenant}/records")
+    removal = {"action": "remove", "add_on": "big", "delete_data": {"f0": RECORDS}}
+    timed("preview", admin, "POST", f"{tenant}/previews", removal)
+    timed("remove", admin, "POST", f"{tenant}/changes", removal)
+    assert call(admin, "GET", f"{tenant}/records/r1")["values"] == {"f1": 2}

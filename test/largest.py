@@ -1,0 +1,65 @@
+#!/usr/bin/env python3
+"""Takes a tenant to the limits on add-ons, pieces and release size, and then uses each route."""
+import time
+
+from harness import call, new_account, new_tenant, offer, send, server
+
+
+def timed(what, *request):
+    began = time.monotonic()
+    reply = call(*request)
+    print(f"{what}: {time.monotonic() - began:.2f} s")
+    return reply
+
+
+def release(group, label):
+    """500 pieces in nearly 512 KiB. Short options take the most memory for their size."""
+    fields = [f"f{group}-{n}" for n in range(50)]
+    pieces = {name: {"kind": "field", "label": label, "type": "number"} for name in fields}
+    for n in range(50):
+        pieces[f"v{group}-{n}"] = {"kind": "view", "label": label, "columns": fields}
+    options = [f"{n:x}" for n in range(235)]
+    for n in range(400):
+        pieces[f"p{group}-{n}"] = {"kind": "pick_list", "label": label, "options": options}
+    return pieces
+
+
+def change(action, add_on, version=None, **rest):
+    return {"action": action, "add_on": add_on, "version": version, **rest}
+
+
+with server():
+    publisher = new_account("publisher")
+    tenant, admin = new_tenant()
+    changes = f"{tenant}/changes"
+
+    # Add-on 0 has its pieces to itself. The other 49 share three more sets.
+    for n in range(50):
+        group = 0 if n == 0 else 1 + n % 3
+        offer(publisher, f"a{n}", release(group, "x"), *([release(group, "y")] if n == 0 else []))
+        call(admin, "POST", changes, change("install", f"a{n}", 1))
+
+    offer(publisher, "extra", {})
+    assert send(admin, "POST", changes, change("install", "extra", 1))[1]["code"] == "over_quota"
+    field = {"kind": "field", "label": "Mine", "type": "number"}
+    assert send(admin, "PUT", f"{tenant}/pieces/extra", field)[1]["code"] == "over_quota"
+
+    assert len(timed("read", admin, "GET", f"{tenant}/configuration")["pieces"]) == 2000
+    timed("edit", admin, "PUT", f"{tenant}/pieces/f1-0", field)
+    timed("adopt", admin, "PUT", f"{tenant}/pieces/v1-0/owner", {"owner": "customer"})
+
+    values = {f"f{group}-{n}": n for group in range(4) for n in range(50)}
+    for n in range(100):
+        call(admin, "PUT", f"{tenant}/records/r{n}", {"values": values})
+    assert len(timed("list", admin, "GET", f"{tenant}/records")["items"]) == 100
+
+    counts = timed("count", publisher, "GET", "/add-ons/a0/removal-conflicts")
+    assert counts == {"installations": 1, "conflicting": 1}
+    plan = timed("upgrade", admin, "POST", changes, change("upgrade", "a0", 2))
+    assert [step["action"] for step in plan["steps"]] == ["replace"] * 500
+
+    removal = change("remove", "a0", delete_data={f"f0-{n}": 100 for n in range(50)})
+    preview = timed("preview", admin, "POST", f"{tenant}/previews", removal)
+    assert timed("remove", admin, "POST", changes, removal) == preview
+    assert len(call(admin, "GET", f"{tenant}/configuration")["pieces"]) == 1500
+    assert len(call(admin, "GET", f"{tenant}/records/r0")["values"]) == 150
