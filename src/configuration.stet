@@ -28,6 +28,12 @@ pub fn Usage.values_in(self, field: Name) -> Int { @values.get(field) else 0 }
 
 // Whether records have chosen an option of the list `name` that `wanted` doesn't offer.
 pub fn Usage.would_lose_option(self, name: Name, current: Definition, wanted: Definition) -> Bool {
+  claim if not result and current is :pick_list(now) and wanted is :pick_list(next) {
+    every option in now.options {
+      if @chosen.has((name, option)) { next.options.has(option) }
+    }
+  }
+
   current is :pick_list(now)
     and wanted is :pick_list(next)
     and now.options.any(option => not next.options.has(option) and @chosen.has((name, option)))

@@ -1,7 +1,7 @@
 // Decides what an installation, an upgrade or a removal does to a tenant's pieces. All three are
 // the same move, to a release of the add-on. A removal moves to one that ships nothing.
 import ./configuration { Piece, Pieces, Usage }
-import ./definitions { AddOnName, Definition, Manifest, Name }
+import ./definitions { AddOnName, Definition, Manifest, Name, refers_to }
 
 pub data Move {
   add_on: AddOnName,
@@ -16,6 +16,108 @@ pub data Clash { names: List<Name> }
 
 // Returns the tenant's pieces as they are after the move.
 pub fn apply(before: Pieces, usage: Usage, move: Move) -> Pieces {
+  // Only a clash stops a move, so nothing stops a removal.
+  claim fails == has_clash(before, move.release)
+
+  // A field that holds data stays, unless just that many values were confirmed.
+  claim if succeeds {
+    every name, count in usage.values {
+      if before.has(name) and count > 0 and move.confirmed.get(name) != count { result.has(name) }
+    }
+  }
+
+  // What's the customer's stays theirs, as it is.
+  claim if succeeds {
+    every name, piece in before {
+      if piece.is_customers {
+        result.get(name) is some(kept) and kept.is_customers and kept.definition == piece.definition
+      }
+    }
+  }
+
+  // What another add-on ships stays, and is either as it was or as that add-on defines it.
+  claim if succeeds {
+    every name, piece in before {
+      every other, theirs in piece.shipped {
+        if other != move.add_on {
+          result.get(name) is some(kept)
+            and kept.shipped.has(other)
+            and (kept.definition == piece.definition or kept.definition == theirs.value)
+        }
+      }
+    }
+  }
+
+  // Nothing is deleted from under a piece that stays.
+  claim if succeeds {
+    every _, kept in result {
+      every name, _ in before {
+        if refers_to(kept.definition, name) { result.has(name) }
+      }
+    }
+  }
+
+  // No piece changes its shape, and no pick list that stays loses an option that's been chosen.
+  claim if succeeds {
+    every name, piece in before {
+      if result.get(name) is some(kept) {
+        piece.definition.has_shape_of(kept.definition)
+          and not usage.would_lose_option(name, piece.definition, kept.definition)
+      }
+    }
+  }
+
+  // The release is delivered. A piece that's new, or that's this add-on's alone, is as it defines
+  // it, unless that would lose an option.
+  claim if succeeds {
+    every name, wanted in move.release {
+      result.get(name) is some(kept) and kept.shipped.has(move.add_on) and match before.get(name) {
+        none => kept.definition == wanted
+        some(piece) => kept.definition == wanted
+          or not is_only_from(piece, move.add_on)
+          or usage.would_lose_option(name, piece.definition, wanted)
+      }
+    }
+  }
+
+  // Nothing lingers. A piece that no add-on ships is now the customer's, and has a reason to be.
+  claim if succeeds {
+    every name, kept in result {
+      (move.release.has(name) or not kept.shipped.has(move.add_on))
+        and if kept.shipped.is_empty() {
+          kept.is_customers
+            and before.get(name) is some(piece)
+            and (piece.is_customers
+              or (usage.values_in(name) > 0 and move.confirmed.get(name) != usage.values_in(name))
+              or any _, user in result { refers_to(user.definition, name) })
+        }
+    }
+  }
+
+  // The rest are for `removal_undoes_installation`. Joining or leaving a piece that someone else
+  // has changes nothing else about it.
+  claim if succeeds {
+    every name, piece in before {
+      if has_other_owner(piece, move.add_on) {
+        result.get(name) is some(kept)
+          and has_same_other_owners(kept, piece, move.add_on)
+          and kept.shipped.has(move.add_on) == move.release.has(name)
+          and (kept.definition == piece.definition
+            or (piece.shipped.has(move.add_on) and move.release.has(name)))
+      }
+    }
+  }
+
+  claim if succeeds {
+    every name, kept in result { before.has(name) or is_only_from(kept, move.add_on) }
+  }
+
+  claim if succeeds and move.release.is_empty() and can_leave_cleanly(before, usage, move.add_on) {
+    every name, _ in result {
+      before.has(name) and has_other_owner(before[name], move.add_on)
+    }
+  }
+
   clashing = move.release.keys().filter(name => {
     before.get(name) is some(piece) and not piece.definition.has_shape_of(move.release[name])
   })
@@ -23,8 +125,100 @@ pub fn apply(before: Pieces, usage: Usage, move: Move) -> Pieces {
   if not clashing.is_empty() { fail Clash { names: clashing } }
 
   delivered = deliver(before, usage, move)
-  deleted = without_used(delivered, unwanted(delivered, usage, move))
-  hand_over_all_but(delivered, deleted)
+  candidates = unwanted(delivered, usage, move)
+  deleted = without_used(delivered, candidates)
+  spec is_clean_removal = move.release.is_empty() and can_leave_cleanly(before, usage, move.add_on)
+  prove if is_clean_removal {
+    every name, piece in before { candidates.has(name) != has_other_owner(piece, move.add_on) }
+  }
+
+  prove if is_clean_removal {
+    every name in candidates { not is_used_outside(delivered, candidates, name) }
+  }
+
+  after = hand_over_all_but(delivered, deleted)
+  prove every name: Name {
+    if is_used_outside(delivered, deleted, name) {
+      any _, user in after { refers_to(user.definition, name) }
+    }
+  }
+
+  after
+}
+
+// The requirements hold of any stored tenant that doesn't have the add-on. `later` is the usage at
+// the removal, by when nothing has been entered in the new fields.
+pub proof fn removal_undoes_installation(
+  before: Pieces,
+  usage: Usage,
+  later: Usage,
+  install: Move,
+  removal: Move,
+) {
+  require removal.add_on == install.add_on and removal.release.is_empty()
+  require every _, piece in before {
+    not piece.shipped.has(install.add_on) and has_other_owner(piece, install.add_on)
+  }
+
+  require every _, piece in before {
+    every name: Name {
+      if refers_to(piece.definition, name) { before.has(name) }
+    }
+  }
+
+  require every name, _ in later.values { before.has(name) }
+
+  claim if apply(before, usage, install) returns installed {
+    if apply(installed, later, removal) returns removed { removed == before }
+  }
+
+  if apply(before, usage, install) returns installed {
+    prove can_leave_cleanly(installed, later, install.add_on)
+    if apply(installed, later, removal) returns removed {
+      prove every name, _ in removed { before.has(name) }
+      prove every name, piece in before {
+        removed.get(name) is some(kept)
+          and kept.definition == piece.definition
+          and has_same_other_owners(kept, piece, install.add_on)
+          and not kept.shipped.has(install.add_on)
+      }
+
+      prove every name, piece in before { removed[name].shipped == piece.shipped }
+      prove every name, piece in before { removed[name] == piece }
+    }
+  }
+}
+
+spec fn has_clash(pieces: Pieces, release: Manifest) -> Bool {
+  any name, wanted in release {
+    pieces.get(name) is some(piece) and not piece.definition.has_shape_of(wanted)
+  }
+}
+
+spec fn has_other_owner(piece: Piece, add_on: AddOnName) -> Bool {
+  piece.is_customers or any other, _ in piece.shipped { other != add_on }
+}
+
+spec fn has_same_other_owners(a: Piece, b: Piece, add_on: AddOnName) -> Bool {
+  a.is_customers == b.is_customers and every other: AddOnName {
+    other == add_on or a.shipped.get(other) == b.shipped.get(other)
+  }
+}
+
+// The pieces that nobody else owns hold no data, and nobody else's pieces use them.
+spec fn can_leave_cleanly(pieces: Pieces, usage: Usage, add_on: AddOnName) -> Bool {
+  every name, piece in pieces {
+    has_other_owner(piece, add_on)
+      or (usage.values_in(name) == 0 and every _, user in pieces {
+        not (has_other_owner(user, add_on) and refers_to(user.definition, name))
+      })
+  }
+}
+
+spec fn is_only_from(piece: Piece, add_on: AddOnName) -> Bool {
+  not piece.is_customers
+    and piece.shipped.has(add_on)
+    and every other, _ in piece.shipped { other == add_on }
 }
 
 // The pieces whose usage can matter to this move. Counting the others' values would be wasted work.
@@ -45,6 +239,17 @@ pub fn names_at_stake(before: Pieces, move: Move) -> Set<Name> {
 
 // Adds and replaces pieces, and records what the add-on now ships. It deletes nothing.
 fn deliver(before: Pieces, usage: Usage, move: Move) -> Pieces {
+  claim every name: Name {
+    result.has(name) == (before.has(name) or move.release.has(name))
+  }
+
+  claim every name, piece in before { is_update_of(result[name], name, piece, usage, move) }
+  claim every name, definition in move.release {
+    if not before.has(name) {
+      is_only_from(result[name], move.add_on) and result[name].definition == definition
+    }
+  }
+
   var delivered = Pieces()
   for name, piece in before { delivered[name] = updated(name, piece, usage, move) }
   for name, definition in move.release {
@@ -60,19 +265,36 @@ fn created(add_on: AddOnName, definition: Definition) -> Piece {
   Piece { definition, is_customers: false, shipped }
 }
 
+spec fn is_update_of(next: Piece, name: Name, piece: Piece, usage: Usage, move: Move) -> Bool {
+  has_same_other_owners(next, piece, move.add_on)
+    and next.shipped.has(move.add_on) == move.release.has(name)
+    and next.definition
+      == if move.release.get(name) is some(wanted)
+          and may_replace(name, piece, wanted, usage, move) {
+            wanted
+          } else {
+            piece.definition
+          }
+}
+
 fn updated(name: Name, piece: Piece, usage: Usage, move: Move) -> Piece {
+  claim is_update_of(result, name, piece, usage, move)
+
   var next = piece
   if move.release.get(name) is some(wanted) {
     next.shipped[move.add_on] = Frozen.of(wanted)
-    may_replace = not piece.is_customers
-      and not is_held_by_sharing(piece, move.add_on, wanted)
-      and not usage.would_lose_option(name, piece.definition, wanted)
-    if may_replace { next.definition = wanted }
+    if may_replace(name, piece, wanted, usage, move) { next.definition = wanted }
   } else {
     next.shipped.swap_remove(move.add_on)
   }
 
   next
+}
+
+fn may_replace(name: Name, piece: Piece, wanted: Definition, usage: Usage, move: Move) -> Bool {
+  not piece.is_customers
+    and not is_held_by_sharing(piece, move.add_on, wanted)
+    and not usage.would_lose_option(name, piece.definition, wanted)
 }
 
 // A shared piece is replaced once all of its add-ons agree. One that's only now joining in never
@@ -91,6 +313,14 @@ pub fn holds_unconfirmed_data(name: Name, usage: Usage, move: Move) -> Bool {
 
 // The pieces that have no reason of their own to stay.
 fn unwanted(pieces: Pieces, usage: Usage, move: Move) -> Set<Name> {
+  claim every name: Name {
+    result.has(name)
+      == (pieces.get(name) is some(piece)
+        and not piece.is_customers
+        and piece.shipped.is_empty()
+        and not holds_unconfirmed_data(name, usage, move))
+  }
+
   var names = Set<Name>()
   for name, piece in pieces {
     is_wanted = piece.is_customers
@@ -105,15 +335,33 @@ fn unwanted(pieces: Pieces, usage: Usage, move: Move) -> Set<Name> {
 // Spares whatever a surviving piece uses. That one then survives too, so this repeats. The longest
 // chain is a rule, a view, a field and a pick list.
 fn without_used(pieces: Pieces, candidates: Set<Name>) -> Set<Name> {
+  claim every name in result { candidates.has(name) }
+  claim every name in candidates { result.has(name) != is_used_outside(pieces, result, name) }
+  claim if every name in candidates { not is_used_outside(pieces, candidates, name) } {
+    every name in candidates { result.has(name) }
+  }
+
   var unused = copy candidates
   loop {
+    invariant every name in unused { candidates.has(name) }
+    invariant every name in candidates { unused.has(name) or is_used_outside(pieces, unused, name) }
+    invariant if every name in candidates { not is_used_outside(pieces, candidates, name) } {
+      identical(unused, candidates)
+    }
+
     needed = used_by_all_but(pieces, unused)
     if not unused.has_any(needed) { return unused }
     unused.remove_all(needed)
   }
 }
 
+spec fn is_used_outside(pieces: Pieces, left_out: Set<Name>, name: Name) -> Bool {
+  any user, piece in pieces { not left_out.has(user) and refers_to(piece.definition, name) }
+}
+
 fn used_by_all_but(pieces: Pieces, left_out: Set<Name>) -> Set<Name> {
+  claim every name: Name { result.has(name) == is_used_outside(pieces, left_out, name) }
+
   var used = Set<Name>()
   for name, piece in pieces {
     if not left_out.has(name) { used.extend(piece.definition.used_names()) }
@@ -124,6 +372,16 @@ fn used_by_all_but(pieces: Pieces, left_out: Set<Name>) -> Set<Name> {
 
 // Leaves out the deleted pieces. A survivor that no add-on ships becomes the customer's.
 fn hand_over_all_but(pieces: Pieces, deleted: Set<Name>) -> Pieces {
+  claim every name: Name {
+    result.has(name) == (pieces.has(name) and not deleted.has(name))
+  }
+
+  claim every name, piece in result {
+    piece.definition == pieces[name].definition
+      and identical(piece.shipped, pieces[name].shipped)
+      and piece.is_customers == (pieces[name].is_customers or piece.shipped.is_empty())
+  }
+
   var kept = Pieces()
   for name, piece in pieces {
     if not deleted.has(name) {
