@@ -1,0 +1,65 @@
+// The proof that removing an add-on undoes installing it.
+part of planner
+
+// The requirements hold of any stored tenant that doesn't have the add-on. `later` is the usage at
+// the removal, by when nothing has been entered in the new fields.
+pub proof fn removal_undoes_installation(
+  before: Pieces,
+  usage: Usage,
+  later: Usage,
+  install: Move,
+  removal: Move,
+) {
+  require removal.add_on == install.add_on and removal.release.is_empty()
+  require every _, piece in before {
+    not piece.shipped.has(install.add_on) and has_other_owner(piece, install.add_on)
+  }
+
+  require every _, piece in before {
+    every name: Name {
+      if refers_to(piece.definition, name) { before.has(name) }
+    }
+  }
+
+  require every name, _ in later.values { before.has(name) }
+
+  claim if apply(before, usage, install) returns installed {
+    if apply(installed, later, removal) returns removed { removed == before }
+  }
+
+  if apply(before, usage, install) returns installed {
+    prove can_leave_cleanly(installed, later, install.add_on)
+    if apply(installed, later, removal) returns removed {
+      prove every name, _ in removed { before.has(name) }
+      prove every name, piece in before {
+        removed.get(name) is some(kept)
+          and kept.definition == piece.definition
+          and has_same_other_owners(kept, piece, install.add_on)
+          and not kept.shipped.has(install.add_on)
+      }
+
+      prove every name, piece in before { removed[name].shipped == piece.shipped }
+      prove every name, piece in before { removed[name] == piece }
+    }
+  }
+}
+
+spec fn has_other_owner(piece: Piece, add_on: AddOnName) -> Bool {
+  piece.is_customers or any other, _ in piece.shipped { other != add_on }
+}
+
+spec fn has_same_other_owners(a: Piece, b: Piece, add_on: AddOnName) -> Bool {
+  a.is_customers == b.is_customers and every other: AddOnName {
+    other == add_on or a.shipped.get(other) == b.shipped.get(other)
+  }
+}
+
+// The pieces that nobody else owns hold no data, and nobody else's pieces use them.
+spec fn can_leave_cleanly(pieces: Pieces, usage: Usage, add_on: AddOnName) -> Bool {
+  every name, piece in pieces {
+    has_other_owner(piece, add_on)
+      or (usage.values_in(name) == 0 and every _, user in pieces {
+        not (has_other_owner(user, add_on) and refers_to(user.definition, name))
+      })
+  }
+}
