@@ -1,0 +1,147 @@
+// What has to hold across routes: under races and faults, in the database, and between tenants.
+import json
+import keys
+import tasks
+import server/access_test { Customer }
+import server/db
+import server/scenarios
+import server/test_db
+import ./samples { field, loyalty, view }
+import ./scene { Firm, change, new_client, new_firm, with_server }
+
+with scenarios
+with keys.Keys, keys.KeyChecks = scene.fake_keys()
+
+// Loyalty is installed, and billing, which shares its date, is on offer.
+fn firm_with_loyalty() -> Firm {
+  (pat, acme) = (new_client("Pat", "publisher"), new_firm("Acme"))
+  scene.offer(pat, "loyalty", [loyalty()])
+  scene.offer(pat, "billing", [Map.of_pairs([("renews", field(:date))])])
+  acme.make(change("install", "loyalty", 1))
+  acme
+}
+
+// Returns the statuses of a removal and of another call that's made at the same time.
+fn race(firm: Firm, removal: Str, other: fn() -> scenarios.Reply) -> (Int, Int) {
+  statuses = simulate(only: [], () => tasks.map_index(2, index => {
+    if index == 0 { firm.try_change(removal).status() } else { other().status() }
+  }))
+
+  (statuses[0], statuses[1])
+}
+
+test "a value that's entered during a confirmed removal is either kept or refused" {
+  with_server(() => {
+    acme = firm_with_loyalty()
+    acme.enter("ann", `{"tier":"gold"}`)
+    removal = change("remove", "loyalty", delete_data: [("tier", 1)])
+    statuses = race(acme, removal, () => acme.put_record("bo", `{"tier":"gold"}`))
+    if statuses == (409, 204) {
+      expect ["ann", "bo"].all(id => acme.record(id).text_at("values.tier") == "gold")
+    } else {
+      expect statuses == (200, 409) and acme.piece_names() == ""
+    }
+  })
+}
+
+test "a view that's built during a removal either keeps its field or is refused" {
+  with_server(() => {
+    acme = firm_with_loyalty()
+    statuses = race(acme, change("remove", "loyalty"), () => acme.put_piece("mine", view(["tier"])))
+    expect (statuses, acme.piece_names()) is ((200, 204), "mine tier tiers") | ((200, 409), "")
+  })
+}
+
+test "an add-on that's installed during another's removal gets the piece that they share" {
+  with_server(() => {
+    acme = firm_with_loyalty()
+    install = change("install", "billing", 1)
+    expect race(acme, change("remove", "loyalty"), () => acme.try_change(install)) == (200, 200)
+    expect acme.piece_names() == "renews"
+    expect acme.configuration().text_at("pieces.renews.owner") == "add_on"
+  })
+}
+
+test "whatever fails, a removal is done in full or not at all, and a retry gets its plan" {
+  set_time_limit(5m)
+  with_server(() => {
+    acme = firm_with_loyalty()
+    acme.enter("ann", `{"tier":"gold","renews":"2027-05-01"}`)
+    removal = change("remove", "loyalty", delete_data: [("tier", 1)])
+    (before, plan) = (acme.configuration().body, acme.preview(removal).body)
+    retrying = acme.administrator.with_header("idempotency-key", "k")
+
+    _ = simulate(() => retrying.post("{acme.path}/changes", removal))
+    if acme.configuration().body == before {
+      expect acme.record("ann").text_at("values.tier") == "gold"
+    } else {
+      expect acme.piece_names() == "renews" and acme.configuration().json_at("add_ons") == `{}`
+    }
+
+    expect retrying.post("{acme.path}/changes", removal).body == plan
+    expect acme.piece_names() == "renews"
+    expect acme.record("ann").json_at("values") == `{"renews":"2027-05-01"}`
+  })
+}
+
+test "the database itself refuses to delete a field that's in use, or that has values" {
+  with_server(() => {
+    acme = firm_with_loyalty()
+    acme.build("notes", field(:text))
+    acme.enter("ann", `{"notes":"kept"}`)
+    with db.Pool = db.new_pool(), db.Db = test_db.of_scene() {
+      for (name, constraint) in [("renews", "used_piece_exists"), ("notes", "field_exists")] {
+        expect db.transaction(tx => tx.execute("delete from piece where name = {name}")) fails e
+          and e.cause == :foreign_key(constraint)
+      }
+    }
+  })
+}
+
+// Sends each of a tenant's routes a request that works, for the test below to copy.
+fn set_up_customer(name: Str) -> Customer {
+  (firm, publisher) = (new_firm(name), new_client("Publisher", "publisher"))
+  (_, tenant) = firm.path.cut_last('/')
+  add_on = "loyalty-{tenant else panic("a firm's path ends with its id")}"
+  scene.offer(publisher, add_on, [loyalty()])
+  for (action, version) in [
+    ("install", some(1)),
+    ("remove", none),
+    ("install", some(1)),
+    ("upgrade", some(1)),
+  ] {
+    _ = firm.preview(change(action, add_on, version))
+    firm.make(change(action, add_on, version))
+  }
+
+  for piece in ["notes", "spare", "unwanted"] { firm.build(piece, field(:text, "{name} notes")) }
+  for id in ["ann", "bo"] {
+    firm.enter(id, json.object().put("notes", name).put("tier", "gold").finish())
+  }
+
+  expect firm.delete_piece("unwanted").status() == 204
+  expect firm.set_owner("tier", "customer").status() == 204
+
+  Customer {
+    people: [firm.administrator, firm.member],
+    never_changes: [
+      ([firm.member], "select * from piece"),
+      ([firm.member], "select * from installation"),
+    ],
+  }
+}
+
+// This finds each route by itself, and fails if one tenant can see or change another's data.
+test "each route keeps tenants apart" {
+  set_time_limit(5m)
+  access_test.run(
+    with_server,
+    set_up_customer,
+    [
+      :untested("/accounts/*"),  // These are the operator's.
+      :untested("POST /tenants"),
+      :untested("/add-ons/*"),  // catalog.tests and conflicts.tests try the publishers' routes.
+    ],
+    read_rows: test_db.rows,
+  )
+}

@@ -1,0 +1,30 @@
+#!/usr/bin/env python3
+"""Races two copies of the built server on one database, and then restarts it."""
+from concurrent.futures import ThreadPoolExecutor
+
+from harness import PORT, call, new_account, new_tenant, offer, send, server
+
+OTHER_PORT = PORT + 1
+INSTALL = {"action": "install", "add_on": "loyalty", "version": 1}
+REMOVE = {"action": "remove", "add_on": "loyalty"}
+VALUES = {"points": 5}
+
+with server(), server(OTHER_PORT), ThreadPoolExecutor(2) as pool:
+    points = {"kind": "field", "label": "Points", "type": "number"}
+    offer(new_account("publisher"), "loyalty", {"points": points})
+
+    # One copy removes the add-on while the other enters a value in its field.
+    saved = {}
+    for _ in range(40):
+        tenant, admin = new_tenant()
+        call(admin, "POST", f"{tenant}/changes", INSTALL)
+        removal = pool.submit(call, admin, "POST", f"{tenant}/changes", REMOVE)
+        entry = pool.submit(send, admin, "PUT", f"{tenant}/records/ann", {"values": VALUES}, OTHER_PORT)
+        outcome = (removal.result()["steps"][0]["action"], entry.result()[0])
+        assert outcome in [("hand_over", 204), ("delete", 409)], outcome
+        saved[tenant, admin] = [{"id": "ann", "values": VALUES}] if outcome[1] == 204 else []
+
+# Both were killed, and every value that was accepted is still there.
+with server():
+    for (tenant, admin), records in saved.items():
+        assert call(admin, "GET", f"{tenant}/records")["items"] == records
