@@ -17,7 +17,11 @@ const max_records_per_tenant = 1_000_000
 const max_text_bytes = 10_000
 
 pub fn add_routes(edit router: http.Router<Text>) {
-  router.query("GET /tenants/:tenant/records", list_records)
+  // A page may have 200,000 values.
+  router.with(
+    http.Options { cpu: 2s },
+    group => group.query("GET /tenants/:tenant/records", list_records),
+  )
   router.query("GET /tenants/:tenant/records/:id", show_record)
   router.change("PUT /tenants/:tenant/records/:id", put_record)
   router.change("DELETE /tenants/:tenant/records/:id", delete_record)

@@ -63,3 +63,20 @@ with server():
     assert timed("remove", admin, "POST", changes, removal) == preview
     assert len(call(admin, "GET", f"{tenant}/configuration")["pieces"]) == 1500
     assert len(call(admin, "GET", f"{tenant}/records/r0")["values"]) == 150
+
+    # Another tenant has nothing but fields, and a page of records that fill them all.
+    tenant, admin = new_tenant()
+    names = [f"n{n}" for n in range(2000)]
+    for n in range(4):
+        offer(publisher, f"wide{n}", {name: field for name in names[n::4]})
+        call(admin, "POST", f"{tenant}/changes", change("install", f"wide{n}", 1))
+    for n in range(100):
+        call(admin, "PUT", f"{tenant}/records/r{n}", {"values": {name: n for name in names}})
+    page = timed("wide list", admin, "GET", f"{tenant}/records")
+    assert [len(record["values"]) for record in page["items"]] == [2000] * 100
+
+    too_many = {"version": 2, "pieces": {name: field for name in names[:501]}}
+    assert send(publisher, "POST", "/add-ons/extra/releases", too_many)[0] == 400
+    for n in range(100 - len(call(publisher, "GET", "/add-ons")["items"])):
+        offer(publisher, f"spare{n}")
+    assert send(publisher, "POST", "/add-ons", {"name": "one-more"})[1]["code"] == "over_quota"
