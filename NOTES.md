@@ -15,3 +15,27 @@
 4. Installing an add-on and removing it at once leaves my configuration exactly as it was.
 5. An upgrade or a removal does all that its preview showed, or nothing.
 6. No other tenant sees or changes what's mine, and a publisher sees only counts.
+
+## Other rules
+- A tenant's pick lists, fields, views and rules share one set of names. Two add-ons share a piece by
+  shipping the same name, and an add-on may share one that the customer built.
+- A piece's kind, and a field's type and pick list, never change. A release that changes them from any
+  earlier one is refused. So is an installation or an upgrade that needs a name which the tenant has
+  for a piece of another shape, and publishers count that, or going over a quota, as a conflict.
+- A release ships everything that its pieces use, and never changes. Versions count up from 1.
+- An installation or a removal never changes a piece's definition. So a shared piece stays as it was
+  when one of its add-ons leaves, until another is upgraded.
+- An upgrade may skip versions, but not go back. One to the installed version delivers whatever was
+  held back and no longer has to be. A definition is only a conflict in the upgrade that brings it.
+- Saving a piece just as it is doesn't make it the customer's. Changing it back doesn't return it.
+- A piece that was handed over stays the customer's if its add-on is installed again.
+- An administrator can't take an option off a pick list while a record has chosen it.
+- Any stored value is data, even an empty text or a false checkbox.
+- Views and reminder rules are stored for the platform to use. This service shows no view and sends
+  no reminder.
+- A tenant may have 50 add-ons, 2,000 pieces and 1,000,000 records. A publisher may have 100 add-ons,
+  each with 10,000 releases of up to 500 pieces and 512 KiB. Other bodies may be 64 KiB.
+- A pick list may have 250 options, a view 50 columns, and a text value 10,000 bytes. A reminder may
+  be up to 3,650 days ahead.
+- Each copy of the server runs two publishers' counts at a time. A count may wait a minute for its
+  turn, and take five minutes in all.

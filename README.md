@@ -2,3 +2,104 @@
 
 An HTTP service on Postgres that installs, upgrades and removes a business platform's add-ons, and
 preserves the fields, views and rules that customers have adopted or changed.
+
+## Running it
+
+    stet build
+    export ADMIN_TOKEN=$(openssl rand -hex 16)
+    DATABASE_URL=postgres://localhost/add_ons tmp/main &
+
+It needs Postgres 14 or later, and creates its own tables. It listens on `HOST` and `PORT`, which
+default to 127.0.0.1:8080. Any number of copies can share a database. `ADMIN_TOKEN` is the platform
+operator's bearer token, and the operator hands out everyone else's. On an empty database:
+
+```sh
+api() { curl -sS "127.0.0.1:${PORT:-8080}$2" -H "Authorization: Bearer $1" --json "$3" -X "${4:-POST}"; echo; }
+api $ADMIN_TOKEN /tenants '{"name": "Acme"}'
+api $ADMIN_TOKEN /accounts '{"name": "Ann", "role": "administrator", "tenant": 1}'
+api $ADMIN_TOKEN /accounts '{"name": "Pat", "role": "publisher"}'
+ANN=$(api $ADMIN_TOKEN /accounts/1/token '' | cut -d'"' -f4)
+PAT=$(api $ADMIN_TOKEN /accounts/2/token '' | cut -d'"' -f4)
+
+api $PAT /add-ons '{"name": "loyalty"}'
+api $PAT /add-ons/loyalty/releases '{"version": 1, "pieces": {
+  "tiers": {"kind": "pick_list", "label": "Tiers", "options": ["silver", "gold"]},
+  "tier": {"kind": "field", "label": "Tier", "type": "choice", "pick_list": "tiers"},
+  "renews": {"kind": "field", "label": "Renews on", "type": "date"},
+  "members": {"kind": "view", "label": "Members", "columns": ["tier", "renews"]},
+  "renewal": {"kind": "rule", "label": "Call them", "date_field": "renews", "days_before": 7, "view": "members"}}}'
+
+api $ANN /tenants/1/changes '{"action": "install", "add_on": "loyalty", "version": 1}'
+api $ANN /tenants/1/records/bo '{"values": {"tier": "gold"}}' PUT
+
+# A removal would hand over the field that holds data, and its pick list. Pat sees only a count.
+api $ANN /tenants/1/previews '{"action": "remove", "add_on": "loyalty"}'
+api $PAT /add-ons/loyalty/removal-conflicts '' GET
+
+# Ann confirms that its one value may go, so everything is deleted.
+api $ANN /tenants/1/changes '{"action": "remove", "add_on": "loyalty", "delete_data": {"tier": 1}}'
+```
+
+## Routes
+
+| Who | Route | What it does |
+|-|-|-|
+| Operator | `POST /tenants`, `POST /accounts` | Adds a tenant, or a `member`, `administrator` or `publisher` |
+| | `POST /accounts/:id/token` | Makes a token, and ends the last one |
+| Anyone signed in | `GET /add-ons`, `GET /add-ons/:add_on/releases/:version` | Reads the catalog |
+| Publisher | `POST /add-ons`, `POST /add-ons/:add_on/releases` | Registers an add-on, or publishes its next version |
+| | `GET /add-ons/:add_on/releases/:version/conflicts` | Counts the older `installations`, and those `conflicting` with this version |
+| | `GET /add-ons/:add_on/removal-conflicts` | The same, for removing it from every installation |
+| Member or administrator | `GET /tenants/:tenant`, `GET …/configuration` | Reads the tenant, and its add-ons and pieces |
+| | `GET …/records`, `GET PUT DELETE …/records/:id` | Reads, replaces or deletes data |
+| Administrator | `PUT …/pieces/:name` | Builds a piece, or changes one, which makes it the customer's |
+| | `PUT …/pieces/:name/owner` | Adopts a piece with `{"owner": "customer"}`, or gives it back with `"add_on"` |
+| | `DELETE …/pieces/:name?delete_values=N` | Deletes a piece that nothing ships or uses. N confirms how many values it holds |
+| | `POST …/previews`, `POST …/changes` | Previews or makes an `install`, an `upgrade` or a `remove` |
+
+A field's `type` is `text`, `number`, `date`, `checkbox` or `choice`. A list takes `?limit=`, and
+`?after=` with the last page's `next`. A write may have an `Idempotency-Key`. A refusal has an
+`error`, and a 409 also has a `code` and may name the `pieces` at fault.
+
+## Plans
+
+A preview and a change take the same body, and reply with the same plan. Pass a preview's `plan_id`
+to have the change refused if the plan is no longer that one. A plan has a step for each of the
+add-on's pieces, with one of these actions, and the `reasons` why it was spared.
+
+| Action | When |
+|-|-|
+| `create` | The tenant has no piece of that name |
+| `replace` | An upgrade defines it differently, it isn't the customer's, any add-ons that share it agree, and no chosen option would be lost |
+| `leave_shared` | Another add-on ships it too, so it stays as it is |
+| `keep` | The add-on still ships it, and it stays as it is |
+| `hand_over` | No add-on ships it any more, but it's the customer's, holds data, or is used by a piece that stays |
+| `delete` | No add-on ships it any more, and nothing else keeps it |
+
+A step is a conflict if it's a `hand_over`, or if the publisher has a new definition that isn't
+applied. Conflicts don't stop a change. `delete_data` confirms that fields may go with their data,
+and has to give the `values` that the preview showed for each. A confirmed field still stays if
+anything else keeps it.
+
+## What's proved and what's tested
+
+These are proved of the code that decides an installation, an upgrade or a removal
+(src/planner.stet), for any pieces and any counts of data that it's given:
+
+- A field that holds data stays, unless exactly that many values were confirmed.
+- Nothing is deleted that another add-on ships, or that a surviving piece uses.
+- The customer's pieces stay theirs, and aren't changed.
+- A pick list that stays doesn't lose an option that a record has chosen.
+- The tenant ends up with every piece of the release, and a piece that no add-on ships is only left
+  behind for one of the reasons for `hand_over`.
+- Installing and then removing, with no data entered in the new fields, gives back the same pieces.
+  That assumes that each piece had an owner, and that no piece or value referred to a missing one.
+
+The rest is only tested: counting the data, loading and saving, the administrator's own edits, what
+a preview says, the publishers' counts, and who may call what. The tests include random histories,
+races, crashes and lost replies. At run time, foreign keys also refuse to delete a piece that's in
+use, or a field whose values weren't cleared by a confirmation.
+
+test/largest.py takes a tenant to its quotas of add-ons and pieces, where a change takes under a
+second and the server about 400 MB. In slow/scale.py, a count over 20,000 installations of 50 pieces
+takes 5 s.
