@@ -1,10 +1,12 @@
-// Plays random histories against the real server, and checks the rules after every step. The checks
-// are written from the spec, and see only what the API shows.
+// Plays random histories against the real server. Every reply, and both tenants' state after every
+// step, have to be just what model.tests says. The spec's rules are also checked by themselves, in
+// case the model shares a mistake with the server.
 import json { Json }
 import keys
 import random { Rng }
-import server/scenarios { TestClient }
+import server/scenarios { Reply, TestClient }
 import ./definitions { Choice, Definition, Manifest, Name }
+import ./model { Configuration, Refusal, Step, needs }
 import ./samples { choice_of, field, pick_list, rule, view }
 import ./scene { Firm, change, new_client, new_firm, with_server }
 
@@ -44,15 +46,6 @@ fn random_definition(edit rng: Rng, name: Str, has_other_shape: Bool) -> Definit
   }
 }
 
-fn needs(definition: Definition) -> List<Name> {
-  match definition {
-    :pick_list(_) => []
-    :field(it) => [it.pick_list].filter_map(name => name)
-    :view(it) => it.columns
-    :rule(it) => [some(it.date_field), it.view].filter_map(name => name)
-  }
-}
-
 fn random_release(edit rng: Rng, add_on: Str) -> Manifest {
   var release = Manifest()
   for name in names {
@@ -65,65 +58,87 @@ fn random_release(edit rng: Rng, add_on: Str) -> Manifest {
   release
 }
 
-// ## The tenants
+// ## One tenant's steps
 
-data SeenPiece is Json { definition: Definition, owner: Text, add_ons: List<Text> }
-data Seen is Json { add_ons: Map<Text, Int>, pieces: Map<Text, SeenPiece> }
-data SeenRecord is Json { id: Text, values: Map<Name, Text> }
-data SeenStep is Json { piece: Text, action: Text, reasons: List<Text> }
+data Record is Json { id: Text, values: Map<Name, Text> }
 
-// A tenant, its configuration as it was last seen, and the records that it should have.
-data Customer {
-  firm: Firm,
-  seen: Seen = Seen { add_ons: Map(), pieces: Map() },
-  records: Map<Text, Map<Name, Text>> = Map(),
+data Plan is Json {
+  plan_id: Text,
+  from_version: Int?,
+  to_version: Int?,
+  conflicts: Int,
+  steps: List<Step>,
 }
 
-fn Customer.look(self) -> Seen { json.decode<Seen>(@firm.configuration().body) }
+data Change is Json {
+  action: Text,
+  add_on: Text,
+  version: Int?,
+  delete_data: Map<Name, Int>,
+  plan_id: Text? = none,
+}
 
-fn Customer.values_in(self, name: Name) -> Int { @records.count((_, values) => values.has(name)) }
+data Customer { firm: Firm, expected: model.Tenant }
 
-fn Customer.forget_values(edit self, name: Name) {
-  for id in @records.keys() { @records[id].swap_remove(name) }
+fn Customer.look(self) -> Configuration {
+  json.decode_strict<Configuration>(@firm.configuration().body)
+}
+
+fn expect_refusal(reply: Reply, refusal: Refusal) {
+  if refusal.code is some(code) {
+    expect reply.status() == 409 and reply.text_at("code") == code
+    if not refusal.pieces.is_empty() {
+      expect reply.json_at("pieces") == json.encode(refusal.pieces)
+    }
+  } else {
+    expect reply.status() == 404
+  }
+}
+
+// Has the model make the edit that the server replied to.
+fn Customer.follow(edit self, reply: Reply, make: fn(edit model.Tenant) fails Refusal) {
+  make(edit @expected) catch refusal { return expect_refusal(reply, refusal) }
+  expect reply.status() == 204
 }
 
 fn Customer.enter_data(edit self, edit rng: Rng) {
   id = pick(edit rng, record_ids)
   if rng.below(6) == 0 {
-    expect @firm.member.delete("{@firm.path}/records/{id}").status()
-      == if @records.swap_remove(id) is none { 404 } else { 204 }
-    return
+    reply = @firm.member.delete("{@firm.path}/records/{id}")
+    return @follow(reply, tenant => tenant.delete_record(id))
   }
 
   var values = Map<Name, Text>()
   for name in pick_some(edit rng, fields) {
-    if not @seen.pieces.has(name) and rng.below(8) > 0 { continue }
+    if not @expected.configuration.pieces.has(name) and rng.below(8) > 0 { continue }
     values[name] = if name is "renews" | "notes" { "2027-05-01" } else { pick(edit rng, options) }
   }
 
-  reply = @firm.put_record(id, json.encode(values))
-  if reply.status() == 204 {
-    @records[id] = values
-  } else {
-    expect reply.text_at("code") == "bad_value"
-  }
+  @follow(@firm.put_record(id, json.encode(values)), tenant => tenant.put_record(id, values))
 }
 
 fn Customer.customize(edit self, edit rng: Rng) {
   name = pick(edit rng, names + ["mine"])
-  reply = match rng.below(8) {
-    0 | 1 => @firm.put_piece(name, random_definition(edit rng, name, rng.below(4) == 0))
-    2 => @firm.set_owner(name, "customer")
-    3 | 4 => @firm.set_owner(name, "add_on")
+  match rng.below(8) {
+    0 | 1 => {
+      definition = random_definition(edit rng, name, rng.below(4) == 0)
+      @follow(@firm.put_piece(name, definition), tenant => tenant.put_piece(name, definition))
+    }
+    2..=4 => {
+      owner = if rng.below(3) == 0 { "customer" } else { "add_on" }
+      @follow(@firm.set_owner(name, owner), tenant => tenant.set_owner(name, owner))
+    }
     else => {
-      count = pick(edit rng, [0, @values_in(name), @values_in(name), @values_in(name) + 1])
-      deletion = @firm.delete_piece("{name}?delete_values={count}")
-      if deletion.status() == 204 and count == @values_in(name) { @forget_values(name) }
-      deletion
+      held = @expected.values_in(name)
+      count = pick(edit rng, [0, held, held, held + 1])
+      reply = @firm.delete_piece("{name}?delete_values={count}")
+      @follow(reply, tenant => tenant.delete_piece(name, count))
     }
   }
+}
 
-  expect reply.status() is 204 | 404 | 409
+fn Customer.edit_something(edit self, edit rng: Rng) {
+  if rng.below(2) == 0 { @enter_data(edit rng) } else { @customize(edit rng) }
 }
 
 // Sees that installing an add-on and removing it at once would leave no trace.
@@ -139,19 +154,67 @@ fn Customer.try_out(self, add_on: Str, version: Int) {
   expect @firm.configuration().body == before
 }
 
-fn Customer.move(edit self, edit rng: Rng, action: Str, add_on: Str, version: Int?) {
-  confirmed = fields.filter(name => @values_in(name) > 0 and rng.below(2) == 0)
-  body = change(action, add_on, version, confirmed.map(name => (name, @values_in(name))))
-  previewed = @firm.preview(body)
-  expect @firm.try_change(body).body == previewed.body
+// Returns the plan, or none if it's rightly refused.
+fn Customer.preview(self, asked: Change) -> Plan? {
+  reply = @firm.preview(json.encode(asked))
+  var trial = copy @expected
+  steps = trial.move(asked.add_on, asked.version, asked.delete_data) catch refusal {
+    expect_refusal(reply, refusal)
+    return none
+  }
 
-  (before, after) = (@seen, @look())
-  if previewed.status() != 200 {
-    expect previewed.text_at("code") == "shape_differs" and after == before
+  plan = json.decode_strict<Plan>(reply.body)
+  expect plan.steps == steps and plan.conflicts == steps.count(step => step.is_conflict)
+  expect plan.from_version == @expected.configuration.add_ons.get(asked.add_on)
+    and plan.to_version == asked.version
+  plan
+}
+
+fn Plan.decisions(self) -> List<Step> { @steps.map(step => Step { ..step, values: none }) }
+
+// Previews a change, sometimes does other things, and then asks for it, often by its plan's id.
+fn Customer.move(edit self, edit rng: Rng, action: Str, add_on: Str, version: Int?) {
+  confirmed =
+    fields.filter(name => rng.below(if @expected.values_in(name) > 0 { 2 } else { 8 }) == 0)
+  delete_data = Map.of(confirmed, name => (name, @expected.values_in(name)))
+  var asked = Change { action, add_on, version, delete_data }
+
+  first = @preview(asked)
+  for _ in 0..pick(edit rng, [0, 0, 1, 3]) { @edit_something(edit rng) }
+  latest = @preview(asked)
+  if rng.below(3) > 0 { asked.plan_id = first?.plan_id }
+
+  before = @look()
+  previewed = @firm.preview(json.encode(asked))
+  reply = @firm.try_change(json.encode(asked))
+  expect reply.body == previewed.body
+  plan = latest else {
+    expect reply.status() == 409
     return
   }
 
-  steps = json.decode<List<SeenStep>>(previewed.json_at("steps"))
+  if first is some(earlier) {
+    is_same = earlier.decisions() == plan.decisions()
+    expect (earlier.plan_id == plan.plan_id) == is_same
+    if asked.plan_id is not none and not is_same {
+      return expect_refusal(reply, Refusal { code: "stale_plan" })
+    }
+  }
+
+  expect json.decode<Plan>(reply.body) == plan
+  after = @look()
+  check_move(before, after, plan.steps)
+  for name in fields {
+    held = @expected.values_in(name)
+    if held > 0 and delete_data.get(name) != held { expect after.pieces.has(name) }
+  }
+
+  _ = @expected.move(add_on, version, delete_data)
+}
+
+// ## The rules
+
+fn check_move(before: Configuration, after: Configuration, steps: [Step]) {
   for name, was in before.pieces {
     said = steps.first_where(step => step.piece == name)?.action
     now = after.pieces.get(name)
@@ -168,62 +231,61 @@ fn Customer.move(edit self, edit rng: Rng, action: Str, add_on: Str, version: In
     if step.action == "hand_over" { expect not step.reasons.is_empty() }
     if step.action is "create" | "replace" | "delete" { expect step.reasons.is_empty() }
   }
-
-  for name in confirmed {
-    if not after.pieces.has(name) { @forget_values(name) }
-  }
 }
 
-fn Customer.check(self, releases: Map<Text, List<Manifest>>) {
-  listed = json.decode<List<SeenRecord>>(@firm.member.get("{@firm.path}/records").json_at("items"))
-  expect Map.of(listed, record => (record.id, record.values)) == @records
-  for _, values in @records {
-    for name, chosen in values {
-      for list in needs(@seen.pieces[name].definition) {
-        expect @seen.pieces[list].definition is :pick_list(offered)
+fn Customer.check(self) {
+  seen = @look()
+  expect seen == @expected.configuration
+  listed = json.decode<List<Record>>(@firm.member.get("{@firm.path}/records").json_at("items"))
+  expect Map.of(listed, record => (record.id, record.values)) == @expected.records
+
+  for record in listed {
+    for name, chosen in record.values {
+      for list in needs(seen.pieces[name].definition) {
+        expect seen.pieces[list].definition is :pick_list(offered)
           and offered.options.any(option => option == chosen)
       }
     }
   }
 
-  for _, piece in @seen.pieces {
-    expect needs(piece.definition).all(used => @seen.pieces.has(used))
+  for _, piece in seen.pieces {
+    expect needs(piece.definition).all(used => seen.pieces.has(used))
     expect piece.owner == "customer" or not piece.add_ons.is_empty()
   }
 
-  for add_on, version in @seen.add_ons {
-    expect releases[add_on][version - 1].all((name, _) => @seen.pieces.has(name))
+  for add_on, version in seen.add_ons {
+    expect @expected.releases[add_on][version - 1].all((name, _) => seen.pieces.has(name))
   }
 }
 
 // ## A history
 
-data World { customers: List<Customer>, publisher: TestClient, releases: Map<Text, List<Manifest>> }
+data World { customers: List<Customer>, publisher: TestClient }
 
 // The publisher's counts agree with the tenants' own previews. With no version, it's a removal.
-fn World.check_counts(self, add_on: Str, version: Int?) {
+fn World.check_counts(self, add_on: Text, version: Int?) {
   action = if version is none { "remove" } else { "upgrade" }
-  previews = @customers
-    .filter(customer => customer.seen.add_ons.get(add_on) is some(has) and has < (version else 4))
-    .map(customer => customer.firm.preview(change(action, add_on, version)))
-  conflicting = previews.count(reply => reply.status() == 409 or reply.int_at("conflicts") > 0)
+  var installations = 0, conflicting = 0
+  for customer in @customers {
+    current = customer.expected.configuration.add_ons.get(add_on) else continue
+    if version is some(next) and next <= current { continue }
+    installations += 1
+    plan = customer.preview(Change { action, add_on, version, delete_data: Map() })
+    if plan?.conflicts != 0 { conflicting += 1 }
+  }
 
   path = if version is some(next) { "releases/{next}/conflicts" } else { "removal-conflicts" }
   expect @publisher.get("/add-ons/{add_on}/{path}").body
-    == json.object().put("installations", previews.size).put("conflicting", conflicting).finish()
+    == json.object().put("installations", installations).put("conflicting", conflicting).finish()
 }
 
 fn World.change_add_on(edit self, edit rng: Rng, at: Int) {
   add_on = pick(edit rng, add_ons)
-  if @customers[at].seen.add_ons.get(add_on) is some(current) {
+  if @customers[at].expected.configuration.add_ons.get(add_on) is some(current) {
     version: Int? = if rng.below(2) == 0 { none } else { min(current + rng.below(3), 3) }
+    action = if version is none { "remove" } else { "upgrade" }
     @check_counts(add_on, version)
-    @customers[at].move(
-      edit rng,
-      if version is none { "remove" } else { "upgrade" },
-      add_on,
-      version,
-    )
+    @customers[at].move(edit rng, action, add_on, version)
   } else {
     version = 1 + rng.below(2)
     @customers[at].try_out(add_on, version)
@@ -231,37 +293,32 @@ fn World.change_add_on(edit self, edit rng: Rng, at: Int) {
   }
 }
 
-fn World.take_step(edit self, edit rng: Rng) {
-  at = rng.below(@customers.size)
-  match rng.below(7) {
-    0 | 1 => @customers[at].enter_data(edit rng)
-    2 | 3 => @customers[at].customize(edit rng)
-    else => @change_add_on(edit rng, at)
-  }
-
-  for index, edit customer in @customers {
-    seen = customer.look()
-    if index != at { expect seen == customer.seen }
-    customer.seen = seen
-    customer.check(@releases)
-  }
-}
-
 test "no history loses data, overwrites the customer or strays from its preview" {
   set_time_limit(5m)
   var rng = random.new(each(0..16))
   with_server(() => {
-    var world = World {
-      customers: ["Acme", "Zenith"].map(name => Customer { firm: new_firm(name) }),
-      publisher: new_client("Pat", "publisher"),
-      releases: Map(),
-    }
-
+    publisher = new_client("Pat", "publisher")
+    var releases = Map<Text, List<Manifest>>()
     for add_on in add_ons {
-      world.releases[add_on] = List.filled_by(3, _ => random_release(edit rng, add_on))
-      scene.offer(world.publisher, add_on, world.releases[add_on])
+      releases[add_on] = List.filled_by(3, _ => random_release(edit rng, add_on))
+      scene.offer(publisher, add_on, releases[add_on])
     }
 
-    for _ in 0..100 { world.take_step(edit rng) }
+    customers = ["Acme", "Zenith"].map(name => Customer {
+      firm: new_firm(name),
+      expected: model.Tenant { releases },
+    })
+
+    var world = World { customers, publisher }
+    for _ in 0..100 {
+      at = rng.below(2)
+      if rng.below(2) == 0 {
+        world.customers[at].edit_something(edit rng)
+      } else {
+        world.change_add_on(edit rng, at)
+      }
+
+      for customer in world.customers { customer.check() }
+    }
   })
 }

@@ -186,6 +186,17 @@ test "an upgrade conflicts only where the publisher has changed something too" {
   })
 }
 
+test "an installation's preview says that a list which it would share has a chosen option" {
+  with_server(() => {
+    acme = marketplace()
+    acme.build("tiers", pick_list(["bronze"]))
+    acme.build("tier", loyalty()["tier"])
+    acme.enter("ann", `{"tier":"bronze"}`)
+    expect summary(acme.preview(change("install", "loyalty", 1)))
+      .ends_with("tiers: keep! owned_by_customer holds_data")
+  })
+}
+
 test "a change is refused if it's no longer what was previewed, but not for more of the same data" {
   with_server(() => {
     (acme, removal) = (firm_with_loyalty(), change("remove", "loyalty"))

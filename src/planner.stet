@@ -164,14 +164,16 @@ spec fn is_only_from(piece: Piece, add_on: AddOnName) -> Bool {
 pub fn names_at_stake(before: Pieces, move: Move) -> Set<Name> {
   var names = Set.of(move.confirmed.keys())
   for name, piece in before {
-    if not piece.shipped.has(move.add_on) { continue }
-    wanted = move.release.get(name)
-    if wanted is none or (piece.definition is :pick_list(_) and wanted != piece.definition) {
-      names.add(name)
-    }
+    if is_at_stake(name, piece, move) { names.add(name) }
   }
 
   names
+}
+
+// A list counts even if the add-on is only now joining in, since its preview gives every reason.
+fn is_at_stake(name: Name, piece: Piece, move: Move) -> Bool {
+  wanted = move.release.get(name) else return piece.shipped.has(move.add_on)
+  piece.definition is :pick_list(_) and wanted != piece.definition
 }
 
 // ## Delivering the release

@@ -1,0 +1,234 @@
+// A slow, plain model of one tenant, written from README.md and NOTES.md. It says what each request
+// should answer and leave behind. It calls none of the server's code, and always counts all of the
+// data, so keep it apart from the code that it checks.
+import json { Json }
+import ./definitions { Definition, Manifest, Name }
+
+// These three are as the API shows them.
+pub data Piece is Json { definition: Definition, owner: Text, add_ons: List<Text> }
+
+pub data Configuration is Json { add_ons: Map<Text, Int> = Map(), pieces: Map<Name, Piece> = Map() }
+
+pub data Step is Json {
+  piece: Name,
+  action: Text,
+  is_conflict: Bool = false,
+  reasons: List<Text> = [],
+  shared_with: List<Text> = [],
+  current: Definition? = none,
+  proposed: Definition? = none,
+  used_by: List<Name>? = none,
+  values: Int? = none,
+}
+
+// A 409, or with no code, a 404.
+pub data Refusal { code: Text? = none, pieces: List<Name> = [] }
+
+pub data Tenant {
+  releases: Map<Text, List<Manifest>>,
+  configuration: Configuration = Configuration {},
+  records: Map<Text, Map<Name, Text>> = Map(),
+}
+
+pub fn needs(definition: Definition) -> List<Name> {
+  match definition {
+    :pick_list(_) => []
+    :field(it) => [it.pick_list].filter_map(name => name)
+    :view(it) => it.columns
+    :rule(it) => [some(it.date_field), it.view].filter_map(name => name)
+  }
+}
+
+fn shape(definition: Definition) -> Text {
+  match definition {
+    :pick_list(_) => "pick list"
+    :field(it) => "{it.holds.name} field {it.pick_list else ""}"
+    :view(_) => "view"
+    :rule(_) => "rule"
+  }
+}
+
+fn offers(definition: Definition, value: Str) -> Bool {
+  definition is :pick_list(list) and list.options.any(option => option == value)
+}
+
+fn refuse_if_any(code: Str, pieces: [Name]) {
+  if not pieces.is_empty() { fail Refusal { code, pieces: pieces.sorted() } }
+}
+
+fn users(pieces: Map<Name, Piece>, name: Name) -> List<Name> {
+  pieces.keys().filter(user => needs(pieces[user].definition).has(name)).sorted()
+}
+
+pub fn Tenant.values_in(self, name: Name) -> Int { @records.count((_, values) => values.has(name)) }
+
+fn Tenant.loses_choice(self, name: Name, wanted: Definition) -> Bool {
+  wanted is :pick_list(_) and users(@configuration.pieces, name).any(field => {
+    @records.any((_, values) => values.get(field) is some(value) and not offers(wanted, value))
+  })
+}
+
+fn Tenant.drop(edit self, name: Name) {
+  @configuration.pieces.swap_remove(name)
+  for id in @records.keys() { @records[id].swap_remove(name) }
+}
+
+// ## Records, and an administrator's own edits
+
+// A history only has values that suit their field's type, so just a choice can be wrong.
+pub fn Tenant.put_record(edit self, id: Str, values: Map<Name, Text>) {
+  pieces = @configuration.pieces
+  refuse_if_any("bad_value", values.keys().filter(name => {
+    not pieces.has(name)
+      or needs(pieces[name].definition)
+        .any(list => not offers(pieces[list].definition, values[name]))
+  }))
+
+  @records[id] = values
+}
+
+pub fn Tenant.delete_record(edit self, id: Str) {
+  if @records.swap_remove(id) is none { fail Refusal {} }
+}
+
+// In a history a name is always of one kind, so a reference is only broken if its piece is missing.
+pub fn Tenant.put_piece(edit self, name: Name, definition: Definition) {
+  if needs(definition).any(used => not @configuration.pieces.has(used)) {
+    fail Refusal { code: "broken_reference", pieces: [name] }
+  }
+
+  was = @configuration.pieces.get(name)
+  if was is some(piece) {
+    if piece.definition == definition { return }
+    if shape(piece.definition) != shape(definition) { refuse_if_any("shape_differs", [name]) }
+    if @loses_choice(name, definition) { refuse_if_any("holds_data", [name]) }
+  }
+
+  @configuration.pieces[name] = Piece {
+    definition,
+    owner: "customer",
+    add_ons: was?.add_ons else [],
+  }
+}
+
+pub fn Tenant.set_owner(edit self, name: Name, owner: Str) {
+  edit piece = @configuration.pieces.get(name) else fail Refusal {}
+  if owner == "add_on" and piece.add_ons.is_empty() { refuse_if_any("not_shipped", [name]) }
+  piece.owner = owner
+}
+
+pub fn Tenant.delete_piece(edit self, name: Name, delete_values: Int) {
+  piece = @configuration.pieces.get(name) else fail Refusal {}
+  if not piece.add_ons.is_empty() { refuse_if_any("shipped", [name]) }
+  refuse_if_any("in_use", users(@configuration.pieces, name))
+  if delete_values != @values_in(name) { refuse_if_any("holds_data", [name]) }
+  @drop(name)
+}
+
+// ## Installing, upgrading and removing
+
+fn Tenant.installed(self, add_on: Str) -> Manifest {
+  @releases[add_on][(@configuration.add_ons.get(add_on) else return Map()) - 1]
+}
+
+fn those_that_hold(reasons: [(Str, Bool)]) -> List<Text> {
+  reasons.filter(reason => reason.1).map(reason => Text(reason.0))
+}
+
+fn Tenant.step_for_shipped(self, add_on: Str, name: Name, wanted: Definition) -> Step {
+  was = @configuration.pieces.get(name)
+    else return Step { piece: name, action: "create", proposed: wanted }
+  others = was.add_ons.filter(other => other != add_on)
+  spared = if others.is_empty() { "keep" } else { "leave_shared" }
+  if was.definition == wanted {
+    return Step { piece: name, action: spared, shared_with: others }
+  }
+
+  last = @installed(add_on).get(name)
+  reasons = those_that_hold([
+    ("owned_by_customer", was.owner == "customer"),
+    ("shared", others.any(other => last is none or @installed(other)[name] != wanted)),
+    ("holds_data", @loses_choice(name, wanted)),
+  ])
+
+  Step {
+    piece: name,
+    action: if reasons.is_empty() { "replace" } else { spared },
+    is_conflict: not reasons.is_empty() and last != wanted,
+    reasons,
+    shared_with: others,
+    current: was.definition,
+    proposed: wanted,
+  }
+}
+
+// With no version, this is a removal.
+pub fn Tenant.move(edit self, add_on: Str, version: Int?, confirmed: Map<Name, Int>) -> List<Step> {
+  release = if version is some(number) { @releases[add_on][number - 1] } else { Manifest() }
+  refuse_if_any(
+    "stale_confirmation",
+    confirmed.keys().filter(name => confirmed[name] != @values_in(name)),
+  )
+  refuse_if_any("shape_differs", release.keys().filter(name => {
+    @configuration.pieces.get(name) is some(was) and shape(was.definition) != shape(release[name])
+  }))
+
+  var steps = release.map((name, wanted) => @step_for_shipped(add_on, name, wanted))
+  for step in steps {
+    was = @configuration.pieces.get(step.piece)
+    @configuration.pieces[step.piece] = Piece {
+      definition: match was {
+        some(piece) if step.action != "replace" => piece.definition
+        else => release[step.piece]
+      },
+      owner: was?.owner else "add_on",
+      add_ons: (step.shared_with + [Text(add_on)]).sorted(),
+    }
+  }
+
+  // A piece's users are of the kinds before its own, so their fate is known by its turn.
+  dropped = @installed(add_on).filter((name, _) => not release.has(name))
+  for kind in ["rule", "view", "field", "pick list"] {
+    for name, definition in dropped {
+      if shape(definition).contains(kind) { steps.push(@leave(add_on, name, confirmed.has(name))) }
+    }
+  }
+
+  @configuration.add_ons.swap_remove(add_on)
+  if version is some(number) { @configuration.add_ons[add_on] = number }
+  steps.sorted_by(step => step.piece)
+}
+
+fn Tenant.leave(edit self, add_on: Str, name: Name, is_confirmed: Bool) -> Step {
+  was = @configuration.pieces[name]
+  others = was.add_ons.filter(other => other != add_on)
+  (used_by, values) = (users(@configuration.pieces, name), @values_in(name))
+  reasons = those_that_hold([
+    ("owned_by_customer", was.owner == "customer"),
+    ("shared", not others.is_empty()),
+    ("holds_data", values > 0 and not is_confirmed),
+    ("in_use", not used_by.is_empty()),
+  ])
+
+  action = if reasons.is_empty() {
+    "delete"
+  } else if others.is_empty() {
+    "hand_over"
+  } else {
+    "leave_shared"
+  }
+
+  @configuration.pieces[name].add_ons = others
+  if action == "hand_over" { @configuration.pieces[name].owner = "customer" }
+  if action == "delete" { @drop(name) }
+
+  Step {
+    piece: name,
+    action,
+    is_conflict: action == "hand_over",
+    reasons,
+    shared_with: others,
+    used_by,
+    values: if was.definition is :field(_) { values } else { none },
+  }
+}
