@@ -1,14 +1,13 @@
 // The routes by which customers read their pieces, and build, change, adopt and delete them.
-import error
 import json { Json }
 import server/db { Tx }
 import server/http
 import server/verbs { Verbs }
 import ./access { Administrator, Member }
 import ./catalog { Version }
-import ./configuration { Piece, Pieces }
+import ./configuration { Piece }
 import ./definitions { AddOnName, Definition, Name }
-import ./refusals
+import ./edits
 import ./storage
 
 pub fn add_routes(edit router: http.Router<Text>) {
@@ -41,44 +40,18 @@ fn show_configuration(member: Member, edit tx: Tx) -> Configuration {
   }
 }
 
-// Changing an add-on's piece makes it the customer's. Saving it as it is doesn't.
 fn put_piece(administrator: Administrator, edit tx: Tx, name: Name, definition: Definition) {
   before = storage.pieces(edit tx, administrator.tenant)
-  if not definition.fits_among(used => before.get(used)?.definition) {
-    fail refusals.broken_references([name])
-  }
-
-  var after = copy before
-  if edit after.get(name) is some(piece) {
-    if piece.definition == definition { return }
-    if not piece.definition.has_shape_of(definition) { fail refusals.shapes_differ([name]) }
-
-    usage = storage.usage(edit tx, administrator.tenant, before, Set.of([name]))
-    if usage.would_lose_option(name, piece.definition, definition) {
-      fail refusals.conflict([name], "holds_data", "a record has chosen an option that this drops")
-    }
-
-    piece.definition = definition
-    piece.is_customers = true
-  } else {
-    after[name] = Piece { definition, is_customers: true, shipped: Map() }
-  }
-
-  storage.save(edit tx, administrator, before, after)
+  at_stake = if definition is :pick_list(_) { Set.of([name]) } else { Set<Name>() }
+  usage = storage.usage(edit tx, administrator.tenant, before, at_stake)
+  storage.save(edit tx, administrator, before, edits.put(before, usage, name, definition))
 }
 
 data NewOwner is Json { owner: Owner }
 
-// Adopts a piece, or gives it back. That doesn't change its definition, but the next upgrade may.
 fn set_owner(administrator: Administrator, edit tx: Tx, name: Name, new: NewOwner) {
   before = storage.pieces(edit tx, administrator.tenant)
-  var after = copy before
-  edit piece = after.get(name) else fail error.not_found()
-  if new.owner is :add_on and piece.shipped.is_empty() {
-    fail refusals.conflict([name], "not_shipped", "no installed add-on ships this piece")
-  }
-
-  piece.is_customers = new.owner is :customer
+  after = edits.set_owner(before, name, is_customers: new.owner is :customer)
   storage.save(edit tx, administrator, before, after)
 }
 
@@ -87,21 +60,8 @@ data Confirmation is http.Query { delete_values: Int = 0 }
 
 fn delete_piece(administrator: Administrator, edit tx: Tx, name: Name, confirmation: Confirmation) {
   before = storage.pieces(edit tx, administrator.tenant)
-  piece = before.get(name) else fail error.not_found()
-  if not piece.shipped.is_empty() {
-    fail refusals.conflict([name], "shipped", "an installed add-on ships this piece")
-  }
-
-  users = before.keys().filter(user => before[user].definition.used_names().has(name))
-  if not users.is_empty() {
-    fail refusals.conflict(users, "in_use", "these pieces use it")
-  }
-
-  held = storage.usage(edit tx, administrator.tenant, before, Set.of([name])).values_in(name)
-  if held != confirmation.delete_values {
-    fail refusals.conflict([name], "holds_data", "to delete it, confirm with delete_values={held}")
-  }
-
-  after = before.filter((other, _) => other != name)
-  storage.save(edit tx, administrator, before, after, confirmed: if held > 0 { [name] } else { [] })
+  usage = storage.usage(edit tx, administrator.tenant, before, Set.of([name]))
+  after = edits.delete(before, usage, name, confirmation.delete_values)
+  confirmed = if confirmation.delete_values > 0 { [name] } else { List<Name>() }
+  storage.save(edit tx, administrator, before, after, confirmed)
 }
