@@ -12,6 +12,7 @@ import server/verbs { Verbs }
 import ./access { Author, Publisher }
 import ./definitions { AddOnName, Definition, Manifest, Name }
 import ./refusals
+import ./rules
 
 const max_add_ons_per_publisher = 100
 const max_pieces_per_release = 500
@@ -91,14 +92,21 @@ fn publish(author: Author, edit tx: Tx, release: Release) -> Created<Published> 
     fail refusals.shapes_differ(reshaped.map(piece => piece.name))
   }
 
+  save_release(edit tx, author, release)
+  Created(Published { version: release.version })
+}
+
+// A tenant is only kept whole by releases that ship all that they use.
+fn save_release(edit tx: Tx, author: Author, release: Release) {
+  proved require rules.ships_all_it_uses(release.pieces)
+
+  (releases, pieces) = (access.own_releases(author), access.own_release_pieces(author))
   tx.execute("insert into {releases} (add_on, version) values ({author.add_on}, {release.version})")
   _ = tx.insert_all(pieces, release.pieces.map((name, definition) => ShippedRow {
     add_on: author.add_on,
     version: release.version,
     piece: ShippedPiece { name, definition: json.AsText(definition) },
   }))
-
-  Created(Published { version: release.version })
 }
 
 fn show_release(_: SignedIn<Text>, edit tx: Tx, add_on: AddOnName, version: Version) -> Release {

@@ -17,6 +17,9 @@ pub type Pieces = Map<Name, Piece>
 
 // What the tenant's records hold.
 pub data Usage {
+  // The pieces that were looked at. The rest says nothing about any other.
+  counted: Set<Name> = Set(),
+
   // How many values each field holds. An empty one may be left out.
   values: Map<Name, Int> = Map(),
 

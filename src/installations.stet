@@ -9,7 +9,7 @@ import server/row_ids
 import server/verbs { Verbs }
 import ./access { Administrator, Tenant }
 import ./catalog { Version }
-import ./configuration { Pieces }
+import ./configuration { Pieces, Usage }
 import ./definitions { AddOnName, Name }
 import ./planner { Move }
 import ./preview { Step }
@@ -56,18 +56,19 @@ fn preview_change(administrator: Administrator, edit tx: Tx, change: Change) -> 
 
 fn make_change(administrator: Administrator, edit tx: Tx, change: Change) -> Plan {
   outcome = work_out(edit tx, administrator.tenant, change)
-  storage.save(
+  storage.save_move(
     edit tx,
     administrator,
     outcome.before,
     outcome.after,
-    confirmed: change.delete_data.keys(),
+    outcome.usage,
+    outcome.move,
+    change.version,
   )
-  storage.save_version(edit tx, administrator, change.add_on, change.version)
   outcome.plan
 }
 
-data Outcome { before: Pieces, after: Pieces, plan: Plan }
+data Outcome { before: Pieces, after: Pieces, usage: Usage, move: Move, plan: Plan }
 
 // Makes every check, so that a preview is refused whenever its change would be.
 fn work_out(edit tx: Tx, tenant: Tenant, change: Change) -> Outcome {
@@ -97,7 +98,7 @@ fn work_out(edit tx: Tx, tenant: Tenant, change: Change) -> Outcome {
     fail error.conflict("the plan has changed since that preview", code: "stale_plan")
   }
 
-  Outcome { before, after, plan }
+  Outcome { before, after, usage, move, plan }
 }
 
 // The id leaves out how many values each field holds, or no preview of a busy tenant would last.

@@ -5,7 +5,7 @@ import server/http
 import server/verbs { Verbs }
 import ./access { Administrator, Member }
 import ./catalog { Version }
-import ./configuration { Piece }
+import ./configuration { Piece, Usage }
 import ./definitions { AddOnName, Definition, Name }
 import ./edits
 import ./storage
@@ -44,7 +44,8 @@ fn put_piece(administrator: Administrator, edit tx: Tx, name: Name, definition: 
   before = storage.pieces(edit tx, administrator.tenant)
   at_stake = if definition is :pick_list(_) { Set.of([name]) } else { Set<Name>() }
   usage = storage.usage(edit tx, administrator.tenant, before, at_stake)
-  storage.save(edit tx, administrator, before, edits.put(before, usage, name, definition))
+  after = edits.put(before, usage, name, definition)
+  storage.save_edit(edit tx, administrator, before, after, usage, name)
 }
 
 data NewOwner is Json { owner: Owner }
@@ -52,7 +53,7 @@ data NewOwner is Json { owner: Owner }
 fn set_owner(administrator: Administrator, edit tx: Tx, name: Name, new: NewOwner) {
   before = storage.pieces(edit tx, administrator.tenant)
   after = edits.set_owner(before, name, is_customers: new.owner is :customer)
-  storage.save(edit tx, administrator, before, after)
+  storage.save_edit(edit tx, administrator, before, after, Usage {}, name)
 }
 
 // How many values the administrator agrees to lose with a field.
@@ -62,6 +63,6 @@ fn delete_piece(administrator: Administrator, edit tx: Tx, name: Name, confirmat
   before = storage.pieces(edit tx, administrator.tenant)
   usage = storage.usage(edit tx, administrator.tenant, before, Set.of([name]))
   after = edits.delete(before, usage, name, confirmation.delete_values)
-  confirmed = if confirmation.delete_values > 0 { [name] } else { List<Name>() }
-  storage.save(edit tx, administrator, before, after, confirmed)
+  confirmed = Map.of_pairs([(name, confirmation.delete_values)])
+  storage.save_edit(edit tx, administrator, before, after, usage, name, confirmed)
 }

@@ -2,6 +2,7 @@
 // the same move, to a release of the add-on. A removal moves to one that ships nothing.
 import ./configuration { Piece, Pieces, Usage }
 import ./definitions { AddOnName, Definition, Manifest, Name, refers_to }
+import ./rules
 
 part round_trip
 
@@ -96,6 +97,19 @@ pub fn apply(before: Pieces, usage: Usage, move: Move) -> Pieces {
     }
   }
 
+  // What storage.save_move requires. Data is only safe if all that's at stake was counted.
+  claim if succeeds and rules.is_whole(before) and rules.ships_all_it_uses(move.release) {
+    rules.is_whole(result)
+  }
+
+  claim if succeeds
+      and rules.is_whole(before)
+      and counts_all_at_stake(usage.counted, before, move) {
+    rules.keeps_data(before, result, usage, move.confirmed)
+  }
+
+  claim if succeeds { rules.keeps_shipped(before, result, moving: move.add_on) }
+
   // The rest are for round_trip.stet. Joining or leaving a piece that someone else
   // has changes nothing else about it.
   claim if succeeds {
@@ -138,6 +152,15 @@ pub fn apply(before: Pieces, usage: Usage, move: Move) -> Pieces {
     every name in candidates { not is_used_outside(delivered, candidates, name) }
   }
 
+  // Only a piece that this add-on shipped can have lost its last owner.
+  prove if rules.is_whole(before) {
+    every name, piece in before {
+      if candidates.has(name) {
+        piece.shipped.has(piece.shipped.entry_list()[0].key) and piece.shipped.has(move.add_on)
+      }
+    }
+  }
+
   after = hand_over_all_but(delivered, deleted)
   prove every name: Name {
     if is_used_outside(delivered, deleted, name) {
@@ -162,12 +185,20 @@ spec fn is_only_from(piece: Piece, add_on: AddOnName) -> Bool {
 
 // The pieces whose usage can matter to this move. Counting the others' values would be wasted work.
 pub fn names_at_stake(before: Pieces, move: Move) -> Set<Name> {
+  claim counts_all_at_stake(result, before, move)
+
   var names = Set.of(move.confirmed.keys())
   for name, piece in before {
     if is_at_stake(name, piece, move) { names.add(name) }
   }
 
   names
+}
+
+spec fn counts_all_at_stake(counted: Set<Name>, before: Pieces, move: Move) -> Bool {
+  (every name, _ in move.confirmed { counted.has(name) }) and every name, piece in before {
+    if is_at_stake(name, piece, move) { counted.has(name) }
+  }
 }
 
 // A list counts even if the add-on is only now joining in, since its preview gives every reason.

@@ -1,8 +1,8 @@
 // The proof that removing an add-on undoes installing it.
 part of planner
 
-// The requirements hold of any stored tenant that doesn't have the add-on. `later` is the usage at
-// the removal, by when nothing has been entered in the new fields.
+// This is about any tenant that doesn't have the add-on, since every save leaves a tenant whole.
+// `later` is the usage at the removal, by when nothing has been entered in the new fields.
 pub proof fn removal_undoes_installation(
   before: Pieces,
   usage: Usage,
@@ -11,21 +11,20 @@ pub proof fn removal_undoes_installation(
   removal: Move,
 ) {
   require removal.add_on == install.add_on and removal.release.is_empty()
-  require every _, piece in before {
-    not piece.shipped.has(install.add_on) and has_other_owner(piece, install.add_on)
-  }
-
-  require every _, piece in before {
-    every name: Name {
-      if refers_to(piece.definition, name) { before.has(name) }
-    }
-  }
-
+  require rules.is_whole(before)
+  require every _, piece in before { not piece.shipped.has(install.add_on) }
   require every name, _ in later.values { before.has(name) }
 
   claim if apply(before, usage, install) returns installed {
     if apply(installed, later, removal) returns removed { removed == before }
   }
+
+  // A piece that isn't the customer's is shipped by some add-on, which can't be this one.
+  prove every _, piece in before {
+    piece.is_customers or piece.shipped.has(piece.shipped.entry_list()[0].key)
+  }
+
+  prove every _, piece in before { has_other_owner(piece, install.add_on) }
 
   if apply(before, usage, install) returns installed {
     prove can_leave_cleanly(installed, later, install.add_on)

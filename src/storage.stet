@@ -1,5 +1,5 @@
 // Loads and saves a tenant's pieces. Every change to them is worked out in memory, under the
-// tenant's lock, and then goes through `save`.
+// tenant's lock, and then goes through `save`, which has to be proved to keep rules.stet.
 import error
 import json
 import sql { Row }
@@ -9,6 +9,8 @@ import ./access { Administrator, Tenant }
 import ./catalog { Version }
 import ./configuration { Piece, Pieces, Usage }
 import ./definitions { AddOnName, Choice, Definition, Name }
+import ./planner { Move }
+import ./rules
 
 const max_pieces_per_tenant = 2000
 
@@ -57,6 +59,8 @@ data ChoiceRow is Row { field: Name, value: json.AsText<Choice> }
 
 // What the records hold, in the fields and of the pick lists that are among `names`.
 pub fn usage(edit tx: Tx, tenant: Tenant, pieces: Pieces, names: Set<Name>) -> Usage {
+  claim if succeeds { identical(result.counted, names) }
+
   var fields = List<Name>(), list_of = Map<Name, Name>()
   for name, piece in pieces {
     :field(field) = piece.definition else continue
@@ -65,7 +69,7 @@ pub fn usage(edit tx: Tx, tenant: Tenant, pieces: Pieces, names: Set<Name>) -> U
   }
 
   values = access.field_values(tenant)
-  var found = Usage {}
+  var found = Usage { counted: names }
   if not fields.is_empty() {
     counts = tx.all<CountRow>(
       "select field, count(*) from {values} where field = any({fields}) group by field"
@@ -91,17 +95,65 @@ pub fn check_quota(after: Pieces) {
   }
 }
 
+// Saves an administrator's edit of the piece `name`.
+pub fn save_edit(
+  edit tx: Tx,
+  administrator: Administrator,
+  before: Pieces,
+  after: Pieces,
+  usage: Usage,
+  name: Name,
+  confirmed: Map<Name, Int> = Map(),
+) {
+  proved require if rules.is_whole(before) { rules.is_whole(after) }
+  proved require rules.keeps_data(before, after, usage, confirmed)
+  proved require rules.keeps_shipped(before, after, moving: none)
+  proved require rules.keeps_customers(before, after, edited: name)
+  proved require rules.marks_changes(before, after)
+
+  save(edit tx, administrator, before, after, confirmed)
+}
+
+// Saves a move to `version`, or with no version, a removal.
+pub fn save_move(
+  edit tx: Tx,
+  administrator: Administrator,
+  before: Pieces,
+  after: Pieces,
+  usage: Usage,
+  move: Move,
+  version: Version?,
+) {
+  proved require if rules.is_whole(before) and rules.ships_all_it_uses(move.release) {
+    rules.is_whole(after)
+  }
+
+  proved require if rules.is_whole(before) {
+    rules.keeps_data(before, after, usage, move.confirmed)
+  }
+
+  proved require rules.keeps_shipped(before, after, moving: move.add_on)
+  proved require every name: Name {
+    rules.ships(after, move.add_on, name) == move.release.has(name)
+  }
+
+  proved require rules.keeps_customers(before, after, edited: none)
+
+  save(edit tx, administrator, before, after, move.confirmed)
+  save_version(edit tx, administrator, move.add_on, version)
+}
+
 data UseRow is Row { piece: Name, used: Name }
 
 // Writes the difference. The rows of piece_use are only there so that a foreign key refuses to
 // delete a piece that's in use. Another refuses to delete a field that has values, and those are
 // only cleared from the fields in `confirmed`.
-pub fn save(
+fn save(
   edit tx: Tx,
   administrator: Administrator,
   before: Pieces,
   after: Pieces,
-  confirmed: [Name] = [],
+  confirmed: Map<Name, Int>,
 ) {
   check_quota(after)
   deleted = before.keys().filter(name => not after.has(name))
@@ -123,7 +175,7 @@ pub fn save(
       .map(used => UseRow { piece: name, used })),
   )
 
-  cleared = deleted.filter(name => confirmed.has(name))
+  cleared = deleted.filter(name => confirmed.get(name) is some(count) and count > 0)
   tx.execute("delete from {access.field_values(administrator.tenant)} where field = any({cleared})")
   tx.execute("delete from {piece_rows} where name = any({deleted})")
 }
@@ -137,12 +189,7 @@ pub fn versions(edit tx: Tx, tenant: Tenant) -> Map<AddOnName, Version> {
 }
 
 // With no version, this records that the add-on was removed.
-pub fn save_version(
-  edit tx: Tx,
-  administrator: Administrator,
-  add_on: AddOnName,
-  version: Version?,
-) {
+fn save_version(edit tx: Tx, administrator: Administrator, add_on: AddOnName, version: Version?) {
   rows = access.editable_installations(administrator)
   tx.execute("delete from {rows} where add_on = {add_on}")
   if version is some(installed) {

@@ -1,0 +1,80 @@
+// The rules about a change to a tenant's pieces, for proofs. storage.stet requires them of every
+// save, so a route that could break one isn't proved. They're written from NOTES.md, and call none
+// of the code that they judge.
+import ./configuration { Pieces, Usage }
+import ./definitions { AddOnName, Definition, Manifest, Name, refers_to }
+
+// Every piece has an owner, and all that it uses. A new tenant has no pieces, so it starts whole.
+pub spec fn is_whole(pieces: Pieces) -> Bool {
+  every _, piece in pieces {
+    (piece.is_customers or not piece.shipped.is_empty()) and every name: Name {
+      if refers_to(piece.definition, name) { pieces.has(name) }
+    }
+  }
+}
+
+pub spec fn ships_all_it_uses(release: Manifest) -> Bool {
+  every _, definition in release {
+    every name: Name {
+      if refers_to(definition, name) { release.has(name) }
+    }
+  }
+}
+
+// Rule 1. A piece is only deleted once it's been counted, and is empty or has just as many values
+// as were confirmed. One that stays can still hold what it held.
+pub spec fn keeps_data(
+  before: Pieces,
+  after: Pieces,
+  usage: Usage,
+  confirmed: Map<Name, Int>,
+) -> Bool {
+  every name, piece in before {
+    match after.get(name) {
+      some(kept) => holds_as_much(name, piece.definition, kept.definition, usage)
+      none => usage.counted.has(name)
+        and if usage.values.get(name) is some(count) and count > 0 { confirmed.get(name) == count }
+    }
+  }
+}
+
+spec fn holds_as_much(name: Name, was: Definition, now: Definition, usage: Usage) -> Bool {
+  match was {
+    :field(field) =>
+      now is :field(kept) and kept.holds == field.holds and kept.pick_list == field.pick_list
+    :pick_list(list) => now is :pick_list(kept) and every option in list.options {
+      kept.options.has(option) or (usage.counted.has(name) and not usage.chosen.has((name, option)))
+    }
+    :view(_) => now is :view(_)
+    :rule(_) => now is :rule(_)
+  }
+}
+
+// Rule 2. Every add-on but the one that's moving still has just the pieces that it ships.
+pub spec fn keeps_shipped(before: Pieces, after: Pieces, moving: AddOnName?) -> Bool {
+  every add_on: AddOnName {
+    every name: Name {
+      moving == add_on or ships(after, add_on, name) == ships(before, add_on, name)
+    }
+  }
+}
+
+pub spec fn ships(pieces: Pieces, add_on: AddOnName, name: Name) -> Bool {
+  pieces.get(name) is some(piece) and piece.shipped.has(add_on)
+}
+
+// Rule 3. The customer's pieces stay theirs, as they are, apart from one that they're editing.
+pub spec fn keeps_customers(before: Pieces, after: Pieces, edited: Name?) -> Bool {
+  every name, piece in before {
+    if piece.is_customers and edited != name {
+      after.get(name) is some(kept) and kept.is_customers and kept.definition == piece.definition
+    }
+  }
+}
+
+// Whatever an edit builds or changes becomes the customer's, so that rule 3 covers it from then on.
+pub spec fn marks_changes(before: Pieces, after: Pieces) -> Bool {
+  every name, kept in after {
+    kept.is_customers or (before.get(name) is some(piece) and piece.definition == kept.definition)
+  }
+}
