@@ -8,15 +8,43 @@ import system
 import server/config
 import server/db { Db }
 import server/http
-import ./access
+import ./access { Tenant }
 import ./accounts
 import ./catalog
+import ./configuration { Pieces, Usage }
 import ./conflicts
 import ./database
 import ./installations
 import ./pieces
 import ./records
 import ./refusals
+import ./storage
+
+// storage.stet holds each save to the rules, given the pieces before it and their usage. These say
+// that no route makes those up. They're read from the same tenant, in the same transaction.
+claim before storage.save_edit(_, administrator, before, _, usage, _, _) inside db.change {
+  were_read(administrator.tenant, before, usage)
+}
+
+claim before storage.save_move(_, administrator, before, _, usage, move, version) inside db.change {
+  were_read(administrator.tenant, before, usage)
+    and last catalog.manifest_or_nothing(_, add_on, number) returned release
+    and add_on == move.add_on
+    and number == version
+    and identical(release, move.release)
+}
+
+spec fn were_read(tenant: Tenant, before: Pieces, usage: Usage) -> Bool {
+  last storage.pieces(_, read_from) returned pieces
+    and identical(read_from, tenant)
+    and identical(pieces, before)
+    and (after storage.save returned _ { storage.pieces returned _ })
+    and (usage.counted.is_empty()
+      or (last storage.usage(_, counted_in, among, _) returned found
+        and identical(counted_in, tenant)
+        and identical(among, before)
+        and identical(found, usage)))
+}
 
 fn add_routes(edit router: http.Router<Text>) {
   accounts.add_routes(edit router)

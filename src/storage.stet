@@ -54,37 +54,76 @@ pub fn definitions_of(edit tx: Tx, tenant: Tenant, names: [Name]) -> Map<Name, D
   Map.of(rows, stored => (stored.name, stored.definition.value))
 }
 
-data CountRow is Row { field: Name, count: Int }
-data ChoiceRow is Row { field: Name, value: json.AsText<Choice> }
-
 // What the records hold, in the fields and of the pick lists that are among `names`.
 pub fn usage(edit tx: Tx, tenant: Tenant, pieces: Pieces, names: Set<Name>) -> Usage {
   claim if succeeds { identical(result.counted, names) }
 
-  var fields = List<Name>(), list_of = Map<Name, Name>()
+  // The database is asked about each of those fields, and its counts are passed on.
+  claim if succeeds {
+    last count_values(_, asked, fields) returned counts
+      and identical(asked, tenant)
+      and identical(result.values, counts)
+      and every name, piece in pieces {
+        if names.has(name) and piece.definition is :field(_) { fields.has(name) }
+      }
+  }
+
+  // It's asked about every field that uses one of those lists, and no choice is left out.
+  claim if succeeds {
+    last choices_in(_, asked, fields) returned choices
+      and identical(asked, tenant)
+      and every name, piece in pieces {
+        if piece.definition is :field(field) and field.pick_list is some(list) and names.has(list) {
+          fields.has(name) and every choice in choices {
+            if choice.field == name { result.chosen.has((list, choice.value.value)) }
+          }
+        }
+      }
+  }
+
+  fields = pieces.keys().filter(name => names.has(name) and pieces[name].definition is :field(_))
+  list_of = choice_fields(pieces, lists: names)
+  values = count_values(edit tx, tenant, fields)
+  choices = choices_in(edit tx, tenant, list_of.keys())
+  chosen = Set.of(choices.map(choice => (list_of[choice.field], choice.value.value)))
+  Usage { counted: names, values, chosen }
+}
+
+// The fields that use any of these pick lists, each with the one that it uses.
+fn choice_fields(pieces: Pieces, lists: Set<Name>) -> Map<Name, Name> {
+  claim every name, piece in pieces {
+    if piece.definition is :field(field) and field.pick_list is some(list) and lists.has(list) {
+      result.get(name) == list
+    }
+  }
+
+  var list_of = Map<Name, Name>()
   for name, piece in pieces {
     :field(field) = piece.definition else continue
-    if names.has(name) { fields.push(name) }
-    if field.pick_list is some(list) and names.has(list) { list_of[name] = list }
+    if field.pick_list is some(list) and lists.has(list) { list_of[name] = list }
   }
 
-  values = access.field_values(tenant)
-  var found = Usage { counted: names }
-  if not fields.is_empty() {
-    counts = tx.all<CountRow>(
-      "select field, count(*) from {values} where field = any({fields}) group by field"
-    )
-    found.values = Map.of(counts, counted => (counted.field, counted.count))
-  }
+  list_of
+}
 
-  if not list_of.is_empty() {
-    choices = tx.all<ChoiceRow>(
-      "select distinct field, value from {values} where field = any({list_of.keys()})"
-    )
-    found.chosen = Set.of(choices.map(choice => (list_of[choice.field], choice.value.value)))
-  }
+data CountRow is Row { field: Name, count: Int }
 
-  found
+fn count_values(edit tx: Tx, tenant: Tenant, fields: List<Name>) -> Map<Name, Int> {
+  if fields.is_empty() { return Map() }
+  counts = tx.all<CountRow>("""
+    select field, count(*) from {access.field_values(tenant)} where field = any({fields})
+    group by field
+    """)
+  Map.of(counts, counted => (counted.field, counted.count))
+}
+
+data ChoiceRow is Row { field: Name, value: json.AsText<Choice> }
+
+fn choices_in(edit tx: Tx, tenant: Tenant, fields: List<Name>) -> List<ChoiceRow> {
+  if fields.is_empty() { return [] }
+  tx.all<ChoiceRow>(
+    "select distinct field, value from {access.field_values(tenant)} where field = any({fields})"
+  )
 }
 
 pub fn is_over_quota(after: Pieces) -> Bool { after.size > max_pieces_per_tenant }
