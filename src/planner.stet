@@ -110,6 +110,23 @@ pub fn apply(before: Pieces, usage: Usage, move: Move) -> Pieces {
 
   claim if succeeds { rules.keeps_shipped(before, result, moving: move.add_on) }
 
+  // For preview_rules.stet, this is just when a piece is replaced, and when it may be deleted.
+  claim if succeeds {
+    every name, piece in before {
+      match result.get(name) {
+        some(kept) => is_update_of(
+          Piece { ..kept, is_customers: piece.is_customers },
+          name,
+          piece,
+          usage,
+          move,
+        ) and kept.is_customers == (piece.is_customers or kept.shipped.is_empty())
+        none =>
+          not has_other_owner(piece, move.add_on) and not holds_unconfirmed_data(name, usage, move)
+      }
+    }
+  }
+
   // The rest are for round_trip.stet. Joining or leaving a piece that someone else
   // has changes nothing else about it.
   claim if succeeds {

@@ -2,8 +2,11 @@
 // a preview can't say one thing while the planner does another.
 import json { Json }
 import ./configuration { Piece, Pieces, Usage }
-import ./definitions { AddOnName, Definition, Name }
+import ./definitions { AddOnName, Definition, Name, refers_to }
 import ./planner { Move }
+import ./rules
+
+part preview_rules
 
 pub type Action = create | replace | keep | leave_shared | hand_over | delete
 
@@ -28,38 +31,27 @@ pub data Step is Json {
 
 // A step for each piece that the add-on ships, before or after the move, in order of name.
 pub fn steps(before: Pieces, after: Pieces, usage: Usage, move: Move) -> List<Step> {
-  var users = Map<Name, List<Name>>()
-  for user, piece in after {
-    for used in piece.definition.used_names() { users.get_or_insert(used, []).push(user) }
+  claim every name: Name {
+    is_involved(name, before, move) == any step in result { step.piece == name }
   }
 
-  names_involved(before, move).map(name => {
-    var step = Step {
-      piece: name,
-      action: action(name, before, after, move.add_on),
-      is_conflict: is_conflict(name, before, after, move),
-      shared_with: if before.get(name) is some(piece) {
-        other_add_ons(piece, move.add_on)
-      } else {
-        []
-      },
-    }
+  claim every step in result { describes(step, before, after, usage, move) }
 
-    if move.release.get(name) is some(wanted) {
-      explain_shipped(edit step, before.get(name), wanted, usage, move)
-    } else {
-      explain_dropped(edit step, before[name], users.get(name) else [], usage, move)
-    }
-
-    step
-  })
+  users = users_in(after)
+  names_involved(before, move).map(name => step_for(name, before, after, users, usage, move))
 }
 
 pub fn has_conflict(before: Pieces, after: Pieces, move: Move) -> Bool {
+  claim result == any name: Name {
+    is_involved(name, before, move) and conflicts(name, before, after, move)
+  }
+
   names_involved(before, move).any(name => is_conflict(name, before, after, move))
 }
 
 fn names_involved(before: Pieces, move: Move) -> List<Name> {
+  claim every name: Name { result.has(name) == is_involved(name, before, move) }
+
   dropped = before.keys().filter(name => {
     before[name].shipped.has(move.add_on) and not move.release.has(name)
   })
@@ -67,7 +59,65 @@ fn names_involved(before: Pieces, move: Move) -> List<Name> {
   (move.release.keys() + dropped).sorted()
 }
 
+type Users = Map<Name, List<Name>>
+
+// The pieces that use each piece.
+fn users_in(pieces: Pieces) -> Users {
+  claim lists_users(result, pieces)
+
+  var users = Users()
+  for user, piece in pieces { add_user(edit users, user, piece.definition.used_names()) }
+
+  users
+}
+
+fn add_user(edit users: Users, user: Name, used: [Name]) {
+  claim every name: Name { users.has(name) == ((old users).has(name) or used.has(name)) }
+  claim if every _, found in old users { not found.is_empty() } {
+    every _, found in users { not found.is_empty() }
+  }
+
+  for name in used { users.get_or_insert(name, []).push(user) }
+}
+
+fn step_for(
+  name: Name,
+  before: Pieces,
+  after: Pieces,
+  users: Users,
+  usage: Usage,
+  move: Move,
+) -> Step {
+  proved require lists_users(users, after)
+  claim result.piece == name and describes(result, before, after, usage, move)
+
+  var step = Step {
+    piece: name,
+    action: action(name, before, after, move.add_on),
+    is_conflict: is_conflict(name, before, after, move),
+    shared_with: if before.get(name) is some(piece) {
+      other_add_ons(piece, move.add_on)
+    } else {
+      []
+    },
+  }
+
+  if move.release.get(name) is some(wanted) {
+    explain_shipped(edit step, before.get(name), wanted, usage, move)
+  } else {
+    explain_dropped(edit step, before[name], users.get(name) else [], usage, move)
+  }
+
+  step
+}
+
 fn other_add_ons(piece: Piece, add_on: AddOnName) -> List<AddOnName> {
+  claim every other: AddOnName {
+    result.has(other) == (other != add_on and piece.shipped.has(other))
+  }
+
+  claim result.is_empty() != is_shared(piece, add_on)
+
   piece.shipped.keys().filter(other => other != add_on).sorted()
 }
 
@@ -82,6 +132,8 @@ fn action(name: Name, before: Pieces, after: Pieces, add_on: AddOnName) -> Actio
 // A conflict is something new that the release asks for, and that this tenant won't get. Either a
 // definition that the publisher has changed isn't applied, or a dropped piece is handed over.
 fn is_conflict(name: Name, before: Pieces, after: Pieces, move: Move) -> Bool {
+  claim result == conflicts(name, before, after, move)
+
   was = before.get(name) else return false
   now = after.get(name) else return false
   wanted = move.release.get(name) else return now.shipped.is_empty()

@@ -1,0 +1,184 @@
+// What a preview has to say, written from README.md, and the proof that it's true of the move.
+part of preview
+
+spec fn is_involved(name: Name, before: Pieces, move: Move) -> Bool {
+  move.release.has(name) or rules.ships(before, move.add_on, name)
+}
+
+spec fn is_shared(piece: Piece, add_on: AddOnName) -> Bool {
+  any other, _ in piece.shipped { other != add_on }
+}
+
+spec fn lists_users(users: Users, pieces: Pieces) -> Bool {
+  (every _, found in users { not found.is_empty() }) and every name: Name {
+    users.has(name) == any _, user in pieces { refers_to(user.definition, name) }
+  }
+}
+
+spec fn describes(step: Step, before: Pieces, after: Pieces, usage: Usage, move: Move) -> Bool {
+  step.is_conflict == conflicts(step.piece, before, after, move) and match before.get(step.piece) {
+    none => step.action is :create
+      and step.reasons.is_empty()
+      and step.proposed == move.release.get(step.piece)
+      and step.current is none
+      and step.values is none
+    some(was) => has_right_action(step, was, after, move.add_on)
+      and match move.release.get(step.piece) {
+        some(wanted) => explains_shipped(step, was, wanted, usage, move.add_on)
+        none => explains_dropped(step, was, after, usage, move)
+      }
+  }
+}
+
+spec fn has_right_action(step: Step, was: Piece, after: Pieces, add_on: AddOnName) -> Bool {
+  now = after.get(step.piece) else return step.action is :delete
+  is_same = now.definition == was.definition
+  match step.action {
+    :create | :delete => false
+    :replace => not is_same
+    :leave_shared => is_same and is_shared(now, add_on)
+    :keep => is_same and not now.shipped.is_empty() and not is_shared(now, add_on)
+    :hand_over => is_same and now.shipped.is_empty()
+  }
+}
+
+// A piece is handed over, or the publisher has a new definition for it that isn't applied.
+spec fn conflicts(name: Name, before: Pieces, after: Pieces, move: Move) -> Bool {
+  before.get(name) is some(was) and after.get(name) is some(now) and match move.release.get(name) {
+    none => now.shipped.is_empty()
+    some(wanted) => now.definition != wanted
+      and if was.shipped.get(move.add_on) is some(last) { last.value != wanted }
+  }
+}
+
+spec fn explains_shipped(
+  step: Step,
+  was: Piece,
+  wanted: Definition,
+  usage: Usage,
+  add_on: AddOnName,
+) -> Bool {
+  if was.definition == wanted {
+    return step.reasons.is_empty()
+      and step.current is none
+      and step.proposed is none
+      and step.values is none
+  }
+
+  is_disputed = any other, theirs in was.shipped {
+    other != add_on and (theirs.value != wanted or not was.shipped.has(add_on))
+  }
+
+  loses_choice = was.definition is :pick_list(now)
+    and wanted is :pick_list(next)
+    and any option in now.options {
+      usage.chosen.has((step.piece, option)) and not next.options.has(option)
+    }
+
+  step.current == was.definition
+    and step.proposed == wanted
+    and step.values is none
+    and step.reasons.has(:owned_by_customer) == was.is_customers
+    and step.reasons.has(:shared) == is_disputed
+    and step.reasons.has(:holds_data) == loses_choice
+    and not step.reasons.has(:in_use)
+}
+
+spec fn explains_dropped(step: Step, was: Piece, after: Pieces, usage: Usage, move: Move) -> Bool {
+  held = usage.values.get(step.piece) else 0
+  step.current is none
+    and step.proposed is none
+    and (if was.definition is :field(_) { step.values == held } else { step.values is none })
+    and step.reasons.has(:owned_by_customer) == was.is_customers
+    and step.reasons.has(:shared) == is_shared(was, move.add_on)
+    and step.reasons.has(:holds_data) == (held > 0 and move.confirmed.get(step.piece) != held)
+    and step.reasons.has(:in_use) == any _, user in after { refers_to(user.definition, step.piece) }
+}
+
+// Nothing happens that a preview didn't show.
+pub proof fn shows_every_change(before: Pieces, usage: Usage, move: Move, name: Name) {
+  require rules.is_whole(before)
+
+  claim if planner.apply(before, usage, move) returns after {
+    after.get(name) == before.get(name)
+      or any step in steps(before, after, usage, move) { step.piece == name }
+  }
+
+  if planner.apply(before, usage, move) returns after and not is_involved(name, before, move) {
+    prove after.has(name) == before.has(name)
+    if before.get(name) is some(was) and after.get(name) is some(now) {
+      prove every add_on: AddOnName { now.shipped.get(add_on) == was.shipped.get(add_on) }
+      prove was.is_customers or now.shipped.has(was.shipped.entry_list()[0].key)
+      prove now.definition == was.definition and now.is_customers == was.is_customers
+      prove every add_on, theirs in was.shipped {
+        now.shipped.has(add_on) and now.shipped[add_on] == theirs
+      }
+
+      prove every add_on, theirs in now.shipped {
+        was.shipped.has(add_on) and was.shipped[add_on] == theirs
+      }
+
+      prove now.shipped == was.shipped
+      prove now == was
+    }
+  }
+}
+
+// A piece ends up as the release has it, or gone if the release drops it, unless its step gives a
+// reason. One whose step gives a reason keeps its definition.
+pub proof fn spares_just_for_reasons(before: Pieces, usage: Usage, move: Move, step: Step) {
+  require rules.is_whole(before)
+
+  claim if planner.apply(before, usage, move) returns after
+      and steps(before, after, usage, move).has(step) {
+    if step.reasons.is_empty() {
+      after.get(step.piece)?.definition == move.release.get(step.piece)
+    } else {
+      after.get(step.piece) is some(now) and before.get(step.piece)?.definition == now.definition
+    }
+  }
+
+  if planner.apply(before, usage, move) returns after
+      and steps(before, after, usage, move).has(step) {
+    prove is_involved(step.piece, before, move)
+    prove describes(step, before, after, usage, move)
+    prove step.reasons.is_empty() or step.reasons.has(step.reasons[0])
+    if before.get(step.piece) is some(was) {
+      if move.release.get(step.piece) is some(wanted) {
+        prove explains_shipped(step, was, wanted, usage, move.add_on)
+        prove was.is_customers or was.shipped.has(was.shipped.entry_list()[0].key)
+        prove after.has(step.piece)
+        if was.definition != wanted {
+          prove step.reasons.has(:holds_data)
+            == usage.would_lose_option(step.piece, was.definition, wanted)
+          prove was.is_customers
+            or step.reasons.has(:shared) == planner.is_held_by_sharing(was, move.add_on, wanted)
+        }
+
+        prove after[step.piece].definition
+          == if step.reasons.is_empty() { wanted } else { was.definition }
+      } else {
+        prove explains_dropped(step, was, after, usage, move)
+        if after.get(step.piece) is some(now) {
+          prove now.shipped.is_empty() or now.shipped.has(now.shipped.entry_list()[0].key)
+          prove now.shipped.is_empty() or is_shared(was, move.add_on)
+          prove not step.reasons.is_empty()
+        } else {
+          prove not step.reasons.has(:owned_by_customer) and not step.reasons.has(:shared)
+          prove not step.reasons.has(:holds_data)
+          prove not step.reasons.has(:in_use)
+          prove step.reasons.is_empty()
+        }
+      }
+    }
+  }
+}
+
+// Whatever a step says about data comes from a piece that was counted.
+pub proof fn counts_what_it_shows(before: Pieces, after: Pieces, usage: Usage, move: Move) {
+  claim every step in steps(before, after, usage, move) {
+    if not move.release.has(step.piece) or step.current is some(:pick_list(_)) {
+      planner.names_at_stake(before, move).has(step.piece)
+    }
+  }
+}
