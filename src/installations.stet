@@ -51,10 +51,36 @@ data Plan is Json {
 Plan is row_ids.Searchable { skip plan_id, steps }
 
 fn preview_change(administrator: Administrator, edit tx: Tx, change: Change) -> Plan {
+  claim if succeeds {
+    last work_out(_, _, asked) returned outcome
+      and identical(asked, change)
+      and identical(result, outcome.plan)
+  }
+
   work_out(edit tx, administrator.tenant, change).plan
 }
 
 fn make_change(administrator: Administrator, edit tx: Tx, change: Change) -> Plan {
+  // What's saved is what the administrator asked for, with no confirmation that they didn't give.
+  claim before storage.save_move(_, _, _, _, _, move, version) {
+    move.add_on == change.add_on
+      and version == change.version
+      and identical(move.confirmed, change.delete_data)
+  }
+
+  // It's the planner's answer, and the reply describes it.
+  claim if succeeds {
+    last storage.save_move(_, _, before, after, usage, move, _) returned _
+      and planner.apply(before, usage, move) returns planned
+      and identical(after, planned)
+      and identical(result.steps, preview.steps(before, after, usage, move))
+  }
+
+  // Nothing is saved unless the plan still has the id that was previewed.
+  claim before storage.save_move {
+    last work_out returned outcome and if change.plan_id is some(id) { outcome.plan.plan_id == id }
+  }
+
   outcome = work_out(edit tx, administrator.tenant, change)
   storage.save_move(
     edit tx,
@@ -104,6 +130,9 @@ fn work_out(edit tx: Tx, tenant: Tenant, change: Change) -> Outcome {
 // The id leaves out how many values each field holds, or no preview of a busy tenant would last.
 // The counts that matter are those in `delete_data`, which are checked by themselves.
 fn plan_of(change: Change, from_version: Version?, take steps: List<Step>) -> Plan {
+  claim identical(result.steps, old steps)
+  claim result.conflicts == result.steps.count(step => step.is_conflict)
+
   decisions = steps.map(step => Step { ..step, values: none })
   summary = json.encode((change.add_on, from_version, change.version, decisions))
   Plan {

@@ -210,6 +210,34 @@ test "a change is refused if it's no longer what was previewed, but not for more
   })
 }
 
+test "a plan's id depends on all that the plan shows, apart from how many values there are" {
+  (removal, step) = (
+    Change { action: :remove, add_on: "a" },
+    Step { piece: "p", action: :delete, is_conflict: false },
+  )
+  plans = [
+    plan_of(removal, 1, []),
+    plan_of(removal, 2, []),
+    plan_of(Change { ..removal, add_on: "b" }, 1, []),
+    plan_of(Change { ..removal, action: :upgrade, version: 1 }, 1, []),
+  ]
+    + [
+      step,
+      Step { ..step, piece: "q" },
+      Step { ..step, action: :hand_over },
+      Step { ..step, is_conflict: true },
+      Step { ..step, reasons: [:in_use] },
+      Step { ..step, shared_with: ["b"] },
+      Step { ..step, current: field(:text) },
+      Step { ..step, proposed: field(:text) },
+      Step { ..step, used_by: ["q"] },
+    ].map(changed => plan_of(removal, 1, [changed]))
+
+  expect Set.of(plans.map(plan => plan.plan_id)).size == plans.size
+  expect plan_of(removal, 1, [Step { ..step, values: 7 }]).plan_id
+    == plan_of(removal, 1, [step]).plan_id
+}
+
 test "an adopted piece outlasts an upgrade and a removal, with what it uses" {
   with_server(() => {
     acme = firm_with_loyalty()
