@@ -27,6 +27,10 @@ fn count_for_removal(author: Author) -> Counts { count_in_turn(author, none) }
 // A count holds one of the database's connections for as long as it takes to visit every
 // installation. So only a few run at once, or publishers could crowd out the tenants.
 fn count_in_turn(author: Author, version: Version?) -> Counts {
+  claim if succeeds {
+    any count(_, _, counted) returned counts { counted == version and counts == result }
+  }
+
   slots.run_when_free(
     "counts",
     () => 2,
@@ -36,6 +40,34 @@ fn count_in_turn(author: Author, version: Version?) -> Counts {
 }
 
 fn count(edit tx: Tx, author: Author, version: Version?) -> Counts {
+  // Each tenant is asked once, about this release. The reply is just how many there are, and how
+  // many said yes.
+  claim before would_conflict(_, tenant, move) {
+    last access.customers_of(_, _, older_than) returned tenants
+      and older_than == version
+      and identical(tenants.get(would_conflict.calls.size), some(tenant))
+      and last catalog.manifest_or_nothing(_, add_on, number) returned release
+      and add_on == author.add_on
+      and number == version
+      and move.add_on == add_on
+      and identical(move.release, release)
+      and move.confirmed.is_empty()
+  }
+
+  claim if succeeds {
+    last access.customers_of returned tenants
+      and would_conflict.calls.size == tenants.size
+      and result == Counts {
+        installations: tenants.size,
+        conflicting: would_conflict.calls.count(call => call.result == some(true)),
+      }
+  }
+
+  // Only a failed read refuses a count, so a refusal can't tell what a tenant has.
+  claim if fails {
+    catalog.manifest_or_nothing failed _ or access.customers_of failed _ or would_conflict failed _
+  }
+
   move = Move {
     add_on: author.add_on,
     release: catalog.manifest_or_nothing(edit tx, author.add_on, version),
@@ -44,7 +76,10 @@ fn count(edit tx: Tx, author: Author, version: Version?) -> Counts {
   tenants = access.customers_of(edit tx, author, older_than: version)
 
   var conflicting = 0
-  for tenant in tenants {
+  for at, tenant in tenants {
+    invariant would_conflict.calls.size == at
+    invariant conflicting == would_conflict.calls.count(call => call.result == some(true))
+
     if would_conflict(edit tx, tenant, move) { conflicting += 1 }
   }
 
@@ -53,6 +88,23 @@ fn count(edit tx: Tx, author: Author, version: Version?) -> Counts {
 
 // Whether the tenant's own preview would show a conflict, or be refused.
 fn would_conflict(edit tx: Tx, tenant: Tenant, move: Move) -> Bool {
+  claim if fails { storage.pieces failed _ or storage.usage failed _ }
+  claim if succeeds {
+    last storage.usage(_, counted_in, before, names) returned usage
+      and last storage.pieces(_, read_from) returned pieces
+      and identical(read_from, tenant)
+      and identical(counted_in, tenant)
+      and identical(pieces, before)
+      and identical(names, planner.names_at_stake(before, move))
+      and if planner.apply(before, usage, move) returns after {
+        result
+          == (storage.is_over_quota(after)
+            or any step in preview.steps(before, after, usage, move) { step.is_conflict })
+      } else {
+        result
+      }
+  }
+
   before = storage.pieces(edit tx, tenant)
   usage = storage.usage(edit tx, tenant, before, planner.names_at_stake(before, move))
   after = planner.apply(before, usage, move) catch planner.Clash(_) { return true }
