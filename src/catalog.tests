@@ -26,7 +26,8 @@ test "only a publisher registers an add-on, and only its own publisher releases 
 
     expect quinn.post("/add-ons", `{"name":"loyalty"}`).text_at("code") == "name_taken"
     expect scene.release(quinn, "loyalty", 1, loyalty()).status() == 404
-    for other in [new_firm("Acme").administrator, operator()] {
+    acme = new_firm("Acme")
+    for other in [acme.administrator, acme.member, operator()] {
       expect other.post("/add-ons", `{"name":"mine"}`).status() == 403
       expect scene.release(other, "loyalty", 1, loyalty()).status() == 403
     }

@@ -4,6 +4,7 @@ import keys
 import tasks
 import server/access_test { Customer }
 import server/db
+import server/request_search
 import server/scenarios
 import server/test_db
 import ./samples { field, loyalty, view }
@@ -98,7 +99,8 @@ test "the database itself refuses to delete a field that's in use, or that has v
   })
 }
 
-// Sends each of a tenant's routes a request that works, for the test below to copy.
+// Sends each route a request that works, for the tests below to copy. A customer here is a tenant,
+// and the publisher of an add-on that it has.
 fn set_up_customer(name: Str) -> Customer {
   (firm, publisher) = (new_firm(name), new_client("Publisher", "publisher"))
   (_, tenant) = firm.path.cut_last('/')
@@ -121,27 +123,70 @@ fn set_up_customer(name: Str) -> Customer {
 
   expect firm.delete_piece("unwanted").status() == 204
   expect firm.set_owner("tier", "customer").status() == 204
+  expect publisher.get("/add-ons/{add_on}/removal-conflicts").status() == 200
+  expect publisher.get("/add-ons/{add_on}/releases/1/conflicts").status() == 200
 
+  employees = [firm.administrator, firm.member]
   Customer {
-    people: [firm.administrator, firm.member],
-    never_changes: [
-      ([firm.member], "select * from piece"),
-      ([firm.member], "select * from installation"),
+    people: [firm.administrator, firm.member, publisher],
+    staff: [scene.operator()],
+    staff_only: ["POST /tenants", "/accounts/*"],
+    refused: [
+      (publisher, "/tenants/*"),
+      (scene.operator(), "/tenants/:tenant/*"),
+      (firm.administrator, publishers_routes),
+      (firm.member, publishers_routes),
+      (scene.operator(), publishers_routes),
     ],
+    never_changes: [
+      ([firm.member, publisher], "select * from piece"),
+      ([firm.member, publisher], "select * from installation"),
+      ([publisher], "select * from field_value"),
+      (employees, "select * from release_piece"),
+      (employees + [publisher], "select id, role, tenant_id, token_hash::text from account"),
+    ],
+    never_sees: [([publisher], "select definition ->> 'label' from piece where name = 'notes'")],
   }
 }
 
-// This finds each route by itself, and fails if one tenant can see or change another's data.
+const publishers_routes: Text = "/add-ons/:add_on/* except /add-ons/:add_on/releases/:version"
+
+// This finds each route by itself, and fails if one tenant can see or change another's data, or if
+// anyone can use a route that isn't for their role.
 test "each route keeps tenants apart" {
   set_time_limit(5m)
   access_test.run(
     with_server,
     set_up_customer,
     [
-      :untested("/accounts/*"),  // These are the operator's.
-      :untested("POST /tenants"),
-      :untested("/add-ons/*"),  // catalog.tests and conflicts.tests try the publishers' routes.
+      // Anyone may read the catalog, and any tenant may install what's in it.
+      :shared_input("POST /tenants/:tenant/changes", "add_on"),
+      :shared_input("POST /tenants/:tenant/previews", "add_on"),
+      :shared_reply("GET /add-ons"),
+      :shared("GET /add-ons/:add_on/releases/:version"),
+
+      // This test has to repeat a request, and a name is only free once. catalog.tests tries each
+      // role.
+      :untested("POST /add-ons"),
     ],
     read_rows: test_db.rows,
   )
+}
+
+// The test above can't try a role on a request that only works once.
+test "only a tenant's own administrator deletes its piece" {
+  with_server(() => {
+    (acme, zenith) = (new_firm("Acme"), new_firm("Zenith"))
+    acme.build("notes", field(:text))
+    for outsider in [zenith.administrator, new_client("Pat", "publisher"), scene.operator()] {
+      expect outsider.delete("{acme.path}/pieces/notes").status() == 404
+    }
+
+    expect zenith.delete_piece("notes").status() == 404 and acme.piece_names() == "notes"
+  })
+}
+
+test "no sequence of requests breaks a constraint or gets a 500" (seed: request_search.Seed) {
+  set_time_limit(5m)
+  request_search.run(with_server, seed, set_up_customer, requests: 250)
 }
