@@ -11,6 +11,7 @@ sys.path.insert(0, str(pathlib.Path(__file__).parent.parent / "test"))
 from harness import call, new_account, new_tenant, offer, send, server
 
 TENANTS = 20_000
+BATCH = 200
 RECORDS = 1_000_000
 
 
@@ -32,10 +33,17 @@ with server():
     tenant, admin = new_tenant()
     call(admin, "POST", f"{tenant}/changes", {"action": "install", "add_on": "big", "version": 1})
 
+    sql(f"insert into tenant (name) select 'Copy' from generate_series(2, {TENANTS})")
+
+    # The database's rules keep a note of each piece until the commit, so these go in batches.
+    for first in range(2, TENANTS + 1, BATCH):
+        batch = f"id between {first} and {first + BATCH - 1}"
+        sql(f"""
+            insert into installation select id, 'big', 1 from tenant where {batch};
+            insert into piece select id, piece.name, definition, is_customers from tenant, piece
+              where {batch} and tenant_id = 1""")
+
     sql(f"""
-        insert into tenant (name) select 'Copy' from generate_series(2, {TENANTS});
-        insert into installation select id, 'big', 1 from tenant where id > 1;
-        insert into piece select id, piece.name, definition, is_customers from tenant, piece where id > 1;
         insert into record select 1, 'r' || n from generate_series(1, {RECORDS}) n;
         insert into field_value select 1, id, field, '1' from record, unnest(array['f0', 'f1']) field;
         update tenant set record_count = {RECORDS} where id = 1;

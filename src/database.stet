@@ -1,5 +1,6 @@
 // The tables. Every statement in the program is checked against them.
 import server/db
+import server/db_rules
 import server/idempotency_sql
 
 pub type Migrations {}
@@ -94,5 +95,101 @@ pub Migrations is db.Schema {
         create index installation_by_add_on on installation (add_on, tenant_id)
         """,
     ),
+
+    // The proofs stop at what storage.stet is asked to save. The steps from here on check the rows
+    // that it wrote, at each commit. Older builds keep these rules too.
+    db_rules.on_update("release_is_never_edited", "release_piece", "false").ignorable(),
+    db_rules.on_delete("release_is_never_cut", "release_piece", "false").ignorable(),
+    db_rules.on_update(
+      "piece_keeps_its_shape",
+      "piece",
+      """
+        new.tenant_id = old.tenant_id and new.name = old.name
+          and new.definition -> 'kind' = old.definition -> 'kind'
+          and new.definition -> 'type' is not distinct from old.definition -> 'type'
+          and new.definition -> 'pick_list' is not distinct from old.definition -> 'pick_list'
+        """,
+    ).ignorable(),
+
+    // With the foreign key on piece_use, this means that no reference dangles.
+    db_rules.always(
+      "uses_are_recorded",
+      "piece",
+      """
+        jsonb_path_query_array(piece.definition, '$.pick_list')
+          || jsonb_path_query_array(piece.definition, '$.columns[*]')
+          || jsonb_path_query_array(piece.definition, '$.date_field')
+          || jsonb_path_query_array(piece.definition, '$.view')
+        <@ (select coalesce(jsonb_agg(used), '[]') from piece_use
+          where piece_use.tenant_id = piece.tenant_id and piece_use.piece = piece.name)
+        """,
+    ).ignorable(),
+
+    // The next two are plain triggers, which rely on the tenant's lock to order its writes. As
+    // db_rules, one would slow the writing of every value, and the other would have all tenants'
+    // changes take turns, since they share release_piece. They raise the error that db_rules does.
+    db.step(
+      "check_chosen_options",
+      """
+        create function check_chosen_options() returns trigger language plpgsql as $$
+        begin
+          if not (new.definition -> 'options') @> (
+            select coalesce(jsonb_agg(chosen.value::jsonb), '[]') from (
+              select distinct value from piece_use join field_value using (tenant_id)
+              where tenant_id = new.tenant_id and used = new.name and field = piece_use.piece) chosen)
+          then
+            raise sqlstate '23R01' using constraint = 'chosen_options_stay';
+          end if;
+          return null;
+        end $$;
+        create constraint trigger chosen_options_stay after update on piece
+          initially deferred for each row
+          when (new.definition -> 'options' <> old.definition -> 'options'
+            and not (new.definition -> 'options') @> (old.definition -> 'options'))
+          execute function check_chosen_options()
+        """,
+    ).ignorable(),
+
+    // A tenant has all that its add-ons ship, and every other piece is the customer's.
+    db.step(
+      "check_owners",
+      """
+        create function check_owner(of_tenant bigint, of_name text) returns void language plpgsql
+          set enable_seqscan = off set jit = off as $$
+        declare
+          is_shipped boolean := exists (
+            select from installation join release_piece using (add_on, version)
+            where tenant_id = of_tenant and name = of_name);
+          is_own boolean := (
+            select is_customers from piece where tenant_id = of_tenant and name = of_name);
+        begin
+          if is_shipped and is_own is null then
+            raise sqlstate '23R01' using constraint = 'shipped_piece_exists';
+          elsif not is_shipped and not is_own then
+            raise sqlstate '23R01' using constraint = 'piece_has_owner';
+          end if;
+        end $$;
+
+        create function check_owner_of_piece() returns trigger language plpgsql as $$
+        begin
+          perform check_owner(coalesce(new.tenant_id, old.tenant_id), coalesce(new.name, old.name));
+          return null;
+        end $$;
+        create constraint trigger piece_has_owner
+          after insert or update of is_customers or delete on piece
+          initially deferred for each row execute function check_owner_of_piece();
+
+        create function check_owners_in_release() returns trigger language plpgsql as $$
+        begin
+          perform check_owner(old.tenant_id, name) from release_piece
+            where add_on = old.add_on and version = old.version;
+          perform check_owner(new.tenant_id, name) from release_piece
+            where add_on = new.add_on and version = new.version;
+          return null;
+        end $$;
+        create constraint trigger release_has_pieces after insert or update or delete on installation
+          initially deferred for each row execute function check_owners_in_release()
+        """,
+    ).ignorable(),
   ]
 }

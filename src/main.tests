@@ -1,13 +1,15 @@
 // What has to hold across routes: under races and faults, in the database, and between tenants.
 import json
 import keys
+import sql
 import tasks
 import server/access_test { Customer }
 import server/db
 import server/request_search
 import server/scenarios
 import server/test_db
-import ./samples { field, loyalty, view }
+import ./definitions { Definition }
+import ./samples { choice_of, field, loyalty, pick_list, rule, view }
 import ./scene { Firm, change, new_client, new_firm, with_server }
 
 with scenarios
@@ -50,6 +52,21 @@ test "a view that's built during a removal either keeps its field or is refused"
     acme = firm_with_loyalty()
     statuses = race(acme, change("remove", "loyalty"), () => acme.put_piece("mine", view(["tier"])))
     expect (statuses, acme.piece_names()) is ((200, 204), "mine tier tiers") | ((200, 409), "")
+  })
+}
+
+test "an option that's chosen while it's being dropped is either kept or refused" {
+  with_server(() => {
+    acme = firm_with_loyalty()
+    statuses = simulate(only: [], () => tasks.map_index(2, index => {
+      if index == 0 {
+        acme.put_piece("tiers", pick_list(["silver"])).status()
+      } else {
+        acme.put_record("ann", `{"tier":"gold"}`).status()
+      }
+    }))
+
+    expect (statuses[0], statuses[1]) is (204, 409) | (409, 204)
   })
 }
 
@@ -96,6 +113,81 @@ test "the database itself refuses to delete a field that's in use, or that has v
           and e.cause == :foreign_key(constraint)
       }
     }
+  })
+}
+
+fn expect_broken(name: Str, statement: sql.Statement) {
+  with db.Pool = db.new_pool(), db.Db = test_db.of_scene() {
+    expect db.transaction(tx => tx.execute(statement)) fails e
+      and e.cause == :rejected
+      and "{e}".contains(name)
+  }
+}
+
+fn redefine(name: Str, definition: Definition) -> sql.Statement {
+  "update piece set definition = {json.AsText(definition)} where name = {name}"
+}
+
+test "the database itself refuses to lose a chosen option, or to change a piece's shape" {
+  with_server(() => {
+    acme = firm_with_loyalty()
+    acme.build("last_tier", choice_of("tiers"))
+    acme.build("sizes", pick_list(["gold"]))
+    acme.enter("ann", `{"tier":"gold","last_tier":"silver"}`)
+
+    expect_broken("chosen_options_stay", redefine("tiers", pick_list(["silver", "bronze"])))
+    expect_broken("chosen_options_stay", redefine("tiers", pick_list(["gold"])))
+    expect_broken("piece_keeps_its_shape", redefine("renews", field(:text)))
+    expect_broken("piece_keeps_its_shape", redefine("tier", choice_of("sizes")))
+    expect_broken("piece_keeps_its_shape", redefine("members", pick_list(["gold"])))
+
+    // Another list may drop an option of that name.
+    acme.build("sizes", pick_list(["small"]))
+  })
+}
+
+test "the database itself refuses to leave a tenant less than whole" {
+  with_server(() => {
+    acme = firm_with_loyalty()
+    acme.build("notes", field(:text))
+    zenith = new_firm("Zenith")
+
+    expect_broken("uses_are_recorded", redefine("members", view(["missing"])))
+    expect_broken("uses_are_recorded", redefine("renewal", rule("missing")))
+    expect_broken("uses_are_recorded", redefine("renewal", rule("renews", "missing")))
+    expect_broken("uses_are_recorded", "delete from piece_use where piece = 'tier'")
+
+    expect_broken("piece_has_owner", "update piece set is_customers = false")
+    expect_broken("piece_has_owner", "delete from installation")
+    expect_broken(
+      "piece_has_owner",
+      """
+        insert into piece select 2, name, definition, false from piece where name = 'renews'
+        """,
+    )
+
+    expect_broken("shipped_piece_exists", "insert into installation values (2, 'billing', 1)")
+    zenith.make(change("install", "billing", 1))
+    expect_broken("shipped_piece_exists", "delete from piece where tenant_id = 2")
+
+    expect_broken("piece_has_owner", "update installation set add_on = 'billing'")
+    expect_broken("release_is_never_edited", "update release_piece set name = name || 's'")
+    expect_broken("release_is_never_cut", "delete from release_piece")
+  })
+}
+
+test "the database's rules can be added to rows that an older build wrote" {
+  inserts: List<Sql> = [
+    "insert into tenant (name) values ('Acme')",
+    `insert into piece values (1, 'due', '{"kind":"field","label":"A","type":"date"}', true)`,
+    `insert into piece values (1, 'all', '{"kind":"view","label":"A","columns":["due"]}', true)`,
+    "insert into piece_use values (1, 'all', 'due')",
+  ]
+
+  test_db.run(main, database.Migrations.steps[..8], inserts: inserts, scene: () => {
+    expect_broken("uses_are_recorded", "delete from piece_use")
+    administrator = new_client("Ann", "administrator", 1)
+    expect administrator.delete("/tenants/1/pieces/all").status() == 204
   })
 }
 
