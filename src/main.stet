@@ -34,6 +34,8 @@ claim before storage.save_move(_, administrator, before, _, usage, move, version
     and identical(release, move.release)
 }
 
+claim never uses storage.save except [storage.save_edit, storage.save_move]
+
 spec fn were_read(tenant: Tenant, before: Pieces, usage: Usage) -> Bool {
   last storage.pieces(_, read_from) returned pieces
     and identical(read_from, tenant)
