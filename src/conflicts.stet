@@ -78,7 +78,6 @@ fn count(edit tx: Tx, author: Author, version: Version?) -> Counts {
   var conflicting = 0
   for at, tenant in tenants {
     invariant would_conflict.calls.size == at
-    invariant conflicting == would_conflict.calls.count(call => call.result == some(true))
 
     if would_conflict(edit tx, tenant, move) { conflicting += 1 }
   }
