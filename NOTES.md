@@ -6,7 +6,9 @@
 - **What does "adopted" mean?** Here an administrator adopts a piece by asking to, or by changing it.
   Entering data or building on a piece keeps it from being deleted, but upgrades still reach it.
 - **Should small counts be hidden from publishers?** Here they're exact. A publisher who knows that
-  they have only one customer can tell whether that customer would conflict, but not over what.
+  they have only one customer can tell whether that customer would conflict. No reply says over
+  what, but they can work it out by publishing releases that each change one piece, and so even test
+  whether that customer has a piece of a given name. Hiding small counts would make that harder.
 
 ## Rules that must always hold
 1. A field that holds my data is never removed unless I confirm it.
@@ -15,6 +17,7 @@
 4. Installing an add-on and removing it at once leaves my configuration exactly as it was.
 5. An upgrade or a removal does all that its preview showed, or nothing.
 6. No other tenant sees or changes what's mine, and a publisher sees only counts.
+7. Every piece of mine has an owner and all that it uses, and I have all that my add-ons ship.
 
 ## Other rules
 - A tenant's pick lists, fields, views and rules share one set of names. Two add-ons share a piece by

@@ -83,23 +83,57 @@ anything else keeps it.
 
 ## What's proved and what's tested
 
-These are proved of the code that decides an installation, an upgrade or a removal
-(src/planner.stet), for any pieces and any counts of data that it's given:
+**Proved of every route that saves pieces,** including any that's added later (src/rules.stet, and
+the claims in src/main.stet). Each save is judged by the pieces and counts that were read from that
+tenant in the same transaction.
 
-- A field that holds data stays, unless exactly that many values were confirmed.
+- A field is only deleted after its values were counted, and then only if it's empty or exactly that
+  many were confirmed. A pick list that stays only loses an option after its fields were looked at,
+  and no record had chosen it. A field that stays keeps its type and its pick list.
 - Nothing is deleted that another add-on ships, or that a surviving piece uses.
-- The customer's pieces stay theirs, and aren't changed.
-- A pick list that stays doesn't lose an option that a record has chosen.
-- The tenant ends up with every piece of the release, and a piece that no add-on ships is only left
-  behind for one of the reasons for `hand_over`.
+- No installation, upgrade or removal changes or deletes a piece of the customer's. An
+  administrator's edit touches only the one that it names, and what it changes becomes theirs.
+- A tenant stays *whole*: every piece has an owner, and no piece refers to a missing one. The tenant
+  has every piece that its add-ons ship. A new tenant is whole, and a release is only stored if it
+  ships all that it uses. The proofs rely on both, and say less of a tenant that was damaged by hand.
+
+**Proved of the code that decides,** for a tenant that's whole:
+
+- The planner only refuses a move for a clash of shapes, and an edit is only refused for the reasons
+  that this page and NOTES.md give. The comparison of shapes, and of the kinds that a piece may use,
+  is shared with those claims, and is only tested.
+- A piece that no add-on ships is only left behind for one of the reasons for `hand_over`.
 - Installing and then removing, with no data entered in the new fields, gives back the same pieces.
-  That assumes that each piece had an owner, and that no piece or value referred to a missing one.
+- A plan has a step for every piece that changes. Each step's `action`, `is_conflict`, `reasons`,
+  `current`, `proposed` and `values` are as described above. A piece ends up as the release has it,
+  or gone if the release drops it, unless its step gives a reason, and then it keeps its definition.
+- A change saves the planner's answer, with just the confirmations that were sent, and replies with
+  the steps of what it saved. It saves nothing if the plan's id isn't the `plan_id` that was sent.
+- A publisher's counts are how many tenants were found, and how many of those would get a conflict,
+  a clash or too many pieces. Counting only fails if a read does, so no refusal tells what a tenant
+  has. The compiler lets no other module list an add-on's tenants.
 
-The rest is only tested: counting the data, loading and saving, the administrator's own edits, what
-a preview says, the publishers' counts, and who may call what. The tests include random histories,
-races, crashes and lost replies. At run time, foreign keys also refuse to delete a piece that's in
-use, or a field whose values weren't cleared by a confirmation.
+**Checked by the database on every commit** (src/database.stet), since a proof can't see what a SQL
+statement does. It refuses to delete a piece that's in use, or a field that still has values. It
+refuses to drop a chosen option, to change a piece's shape, to leave a piece without an owner or a
+reference dangling, to leave out a piece that an installed add-on ships, and to edit or delete a
+release's pieces. The checks of options and owners rely on the tenant's lock, which only this
+service takes, and don't look at older rows until those are written.
 
-test/largest.py takes a tenant to its quotas of add-ons and pieces, where a change takes under a
+**Only tested:**
+
+- The SQL that counts values, finds an add-on's tenants, and loads and saves pieces, installations
+  and records. That includes clearing a confirmed field's values, and passing an edit's request on.
+- That a record's values fit their fields, and a step's `shared_with` and `used_by`.
+- That a `plan_id` changes whenever its plan does, and that a change is saved in full or not at all.
+- Who may call what, and that tenants are kept apart. The general test of access finds each route by
+  itself, apart from `POST /add-ons`, which has its own scenes.
+- That no reply to a publisher depends on tenants' data except through the counts. How long a count
+  takes isn't hidden or tested.
+
+Random histories of two tenants check every reply against a plain model (src/model.tests). Other
+tests have races, crashes, lost replies and generated requests.
+
+test/largest.py takes a tenant to its quotas of add-ons and pieces, where a change takes about a
 second and the server about 400 MB. In slow/scale.py, a count over 20,000 installations of 50 pieces
-takes 5 s.
+takes 5 to 13 s, depending on the machine.

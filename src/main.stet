@@ -21,7 +21,8 @@ import ./refusals
 import ./storage
 
 // storage.stet holds each save to the rules, given the pieces before it and their usage. These say
-// that no route makes those up. They're read from the same tenant, in the same transaction.
+// that no route makes those up. They're read from the same tenant, in the same transaction, and
+// since any earlier save.
 claim before storage.save_edit(_, administrator, before, _, usage, _, _) inside db.change {
   were_read(administrator.tenant, before, usage)
 }

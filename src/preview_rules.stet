@@ -108,6 +108,8 @@ pub proof fn shows_every_change(before: Pieces, usage: Usage, move: Move, name: 
     prove after.has(name) == before.has(name)
     if before.get(name) is some(was) and after.get(name) is some(now) {
       prove every add_on: AddOnName { now.shipped.get(add_on) == was.shipped.get(add_on) }
+
+      // It isn't handed over, since whichever add-on shipped it still does.
       prove was.is_customers or now.shipped.has(was.shipped.entry_list()[0].key)
       prove now.definition == was.definition and now.is_customers == was.is_customers
       prove every add_on, theirs in was.shipped {
@@ -142,6 +144,8 @@ pub proof fn spares_just_for_reasons(before: Pieces, usage: Usage, move: Move, s
       and steps(before, after, usage, move).has(step) {
     prove is_involved(step.piece, before, move)
     prove describes(step, before, after, usage, move)
+
+    // The steps that name a first item give the prover an example of what a list or a Map holds.
     prove step.reasons.is_empty() or step.reasons.has(step.reasons[0])
     if before.get(step.piece) is some(was) {
       if move.release.get(step.piece) is some(wanted) {

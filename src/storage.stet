@@ -1,5 +1,6 @@
 // Loads and saves a tenant's pieces. Every change to them is worked out in memory, under the
-// tenant's lock, and then goes through `save`, which has to be proved to keep rules.stet.
+// tenant's lock, and then goes through `save_edit` or `save_move`, whose callers have to prove
+// that it keeps the rules in rules.stet.
 import error
 import json
 import sql { Row }
@@ -184,9 +185,9 @@ pub fn save_move(
 
 data UseRow is Row { piece: Name, used: Name }
 
-// Writes the difference. The rows of piece_use are only there so that a foreign key refuses to
-// delete a piece that's in use. Another refuses to delete a field that has values, and those are
-// only cleared from the fields in `confirmed`.
+// Writes the difference. The rows of piece_use are only there for the database's own checks,
+// such as the foreign key that refuses to delete a piece that's in use. Another refuses to delete a
+// field that has values, and those are only cleared from the fields in `confirmed`.
 fn save(
   edit tx: Tx,
   administrator: Administrator,
