@@ -3,12 +3,7 @@ import error
 import ./configuration { Piece, Pieces, Usage }
 import ./definitions { Definition, Name, refers_to }
 import ./refusals
-
-spec fn leaves_the_rest(before: Pieces, after: Pieces, name: Name) -> Bool {
-  every other: Name {
-    other == name or identical(after.get(other), before.get(other))
-  }
-}
+import ./rules
 
 fn fits(definition: Definition, pieces: Pieces) -> Bool {
   claim if result {
@@ -38,7 +33,7 @@ pub fn put(before: Pieces, usage: Usage, name: Name, definition: Definition) -> 
     }
   }
 
-  claim if succeeds { leaves_the_rest(before, result, name) }
+  claim if succeeds { rules.leaves_the_rest(before, result, name) }
 
   if not fits(definition, before) { fail refusals.broken_references([name]) }
 
@@ -64,7 +59,7 @@ pub fn set_owner(before: Pieces, name: Name, is_customers: Bool) -> Pieces {
     == (before.get(name) is some(piece) and (is_customers or not piece.shipped.is_empty()))
   claim if succeeds {
     identical(result.get(name), some(Piece { ..before[name], is_customers }))
-      and leaves_the_rest(before, result, name)
+      and rules.leaves_the_rest(before, result, name)
   }
 
   var after = copy before
@@ -85,7 +80,7 @@ pub fn delete(before: Pieces, usage: Usage, name: Name, confirmed: Int) -> Piece
       and usage.values_in(name) == confirmed
       and every _, user in before { not refers_to(user.definition, name) })
   claim if succeeds {
-    not result.has(name) and leaves_the_rest(before, result, name)
+    not result.has(name) and rules.leaves_the_rest(before, result, name)
   }
 
   piece = before.get(name) else fail error.not_found()

@@ -63,12 +63,19 @@ pub spec fn ships(pieces: Pieces, add_on: AddOnName, name: Name) -> Bool {
   pieces.get(name) is some(piece) and piece.shipped.has(add_on)
 }
 
-// Rule 3. The customer's pieces stay theirs, as they are, apart from one that they're editing.
-pub spec fn keeps_customers(before: Pieces, after: Pieces, edited: Name?) -> Bool {
+// Rule 3. The customer's pieces stay theirs, as they are.
+pub spec fn keeps_customers(before: Pieces, after: Pieces) -> Bool {
   every name, piece in before {
-    if piece.is_customers and edited != name {
+    if piece.is_customers {
       after.get(name) is some(kept) and kept.is_customers and kept.definition == piece.definition
     }
+  }
+}
+
+// An administrator's edit is of one piece.
+pub spec fn leaves_the_rest(before: Pieces, after: Pieces, name: Name) -> Bool {
+  every other: Name {
+    other == name or identical(after.get(other), before.get(other))
   }
 }
 

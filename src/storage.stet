@@ -148,7 +148,7 @@ pub fn save_edit(
   proved require if rules.is_whole(before) { rules.is_whole(after) }
   proved require rules.keeps_data(before, after, usage, confirmed)
   proved require rules.keeps_shipped(before, after, moving: none)
-  proved require rules.keeps_customers(before, after, edited: name)
+  proved require rules.leaves_the_rest(before, after, name)
   proved require rules.marks_changes(before, after)
 
   save(edit tx, administrator, before, after, confirmed)
@@ -177,7 +177,7 @@ pub fn save_move(
     rules.ships(after, move.add_on, name) == move.release.has(name)
   }
 
-  proved require rules.keeps_customers(before, after, edited: none)
+  proved require rules.keeps_customers(before, after)
 
   save(edit tx, administrator, before, after, move.confirmed)
   save_version(edit tx, administrator, move.add_on, version)
