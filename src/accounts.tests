@@ -1,6 +1,10 @@
 import keys
+import tasks
 import server/scenarios { anonymous }
-import ./scene { new_client, new_firm, operator, with_server, with_token }
+import ./samples { loyalty }
+import ./scene {
+  after, change, lock_table, new_client, new_firm, operator, with_server, with_token,
+}
 
 with scenarios
 with Keys, keys.KeyChecks = scene.fake_keys()
@@ -32,6 +36,28 @@ test "only the operator hands out tokens, and a new token ends the last one" {
     expect new_client("Pat", "publisher").post("/accounts/1/token", "").status() == 403
     expect operator().post("/accounts/1/token", "").status() == 201
     expect acme.administrator.get(acme.path).status() == 401
+  })
+}
+
+test "a removal that's waiting for its turn doesn't outlast its token" {
+  with_server(() => {
+    acme = new_firm("Acme")
+    scene.offer(new_client("Pat", "publisher"), "loyalty", [loyalty()])
+    acme.make(change("install", "loyalty", 1))
+    acme.enter("ann", `{"tier":"gold"}`)
+    acme.enter("bo", `{}`)
+
+    (_, _, removal, replacement) = tasks.all(
+      () => lock_table("record", 20s),
+      () => after(1s, () => acme.member.delete("{acme.path}/records/bo")),
+      () => after(2s, () => acme.try_change(change("remove", "loyalty", delete_data: [
+        ("tier", 1),
+      ]))),
+      () => after(3s, () => operator().post("/accounts/1/token", "")),
+    )
+
+    expect replacement.status() == 201
+    expect removal.status() == 401 and acme.record("ann").text_at("values.tier") == "gold"
   })
 }
 

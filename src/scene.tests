@@ -3,7 +3,7 @@
 import json
 import keys { FakeKeys }
 import server/db { Schema }
-import server/scenarios { Reply, TestClient, as_user }
+import server/scenarios { Reply, TestClient, as_user, wait }
 import server/test_db
 import ./database
 import ./definitions { Definition, Manifest }
@@ -17,6 +17,23 @@ pub fn fake_keys() -> FakeKeys {
 }
 
 pub fn with_server(scene: fn()) { test_db.run(main.main, database.Migrations.steps, scene) }
+
+// A statement takes none of a scene's time. So this makes requests slow, by locking a table that
+// they need. It's a batched read because a transaction's function may not wait.
+pub fn lock_table(name: Str, span: Duration) {
+  with db.Pool = db.new_pool(), db.Db = test_db.of_scene() {
+    db.transaction(tx => tx.execute("""
+      create or replace function lock_table(name text) returns int language plpgsql
+        as $$ begin execute 'lock table ' || name; return 1; end $$
+      """))
+    db.each_batch<Int>("select lock_table({name})", _ => wait(span))
+  }
+}
+
+pub fn after(delay: Duration, call: fn() -> Reply) -> Reply {
+  wait(delay)
+  call()
+}
 
 pub fn with_token(name: Str, token: Str) -> TestClient {
   as_user(name).with_header("authorization", "Bearer {token}")
