@@ -61,6 +61,58 @@ test "a removal that's waiting for its turn doesn't outlast its token" {
   })
 }
 
+// A request that works for each route that an account may call, with the account's id.
+fn requests_to_every_route() -> List<(Int, Text, Text, Text)> {
+  (administrator, member, publisher) = (1, 2, 3)
+  removal = change("remove", "loyalty")
+  [
+    (member, "GET", "/add-ons", `{}`),
+    (member, "GET", "/add-ons/loyalty/releases/1", `{}`),
+    (member, "GET", "/tenants/1", `{}`),
+    (member, "GET", "/tenants/1/configuration", `{}`),
+    (member, "PUT", "/tenants/1/records/ann", `{"values":{}}`),
+    (member, "GET", "/tenants/1/records", `{}`),
+    (member, "GET", "/tenants/1/records/ann", `{}`),
+    (member, "DELETE", "/tenants/1/records/ann", `{}`),
+    (administrator, "PUT", "/tenants/1/pieces/notes", `{"kind":"field","label":"A","type":"text"}`),
+    (administrator, "PUT", "/tenants/1/pieces/tier/owner", `{"owner":"customer"}`),
+    (administrator, "DELETE", "/tenants/1/pieces/notes", `{}`),
+    (administrator, "POST", "/tenants/1/previews", removal),
+    (administrator, "POST", "/tenants/1/changes", removal),
+    (publisher, "POST", "/add-ons", `{"name":"billing"}`),
+    (publisher, "POST", "/add-ons/loyalty/releases", `{"version":2,"pieces":{}}`),
+    (publisher, "GET", "/add-ons/loyalty/releases/1/conflicts", `{}`),
+    (publisher, "GET", "/add-ons/loyalty/removal-conflicts", `{}`),
+  ]
+}
+
+test "every route refuses a token that was replaced after its request was signed in" {
+  with_server(() => {
+    acme = new_firm("Acme")
+    scene.offer(new_client("Pat", "publisher"), "loyalty", [loyalty()])
+    acme.make(change("install", "loyalty", 1))
+
+    var let_in = List<Text>()
+    for (account, method, path, body) in requests_to_every_route() {
+      replace_token = "/accounts/{account}/token"
+      last = with_token("last", operator().post(replace_token, "").text_at("token"))
+      (reply, replacement) = tasks.all(
+        () => last.with_slow_body(1s).call(method, path, body),
+        () => after(500ms, () => operator().post(replace_token, "")),
+      )
+
+      if reply.status() != 401 {
+        let_in.push("{method} {path}")
+      } else {
+        expect with_token("new", replacement.text_at("token")).call(method, path, body).status()
+          < 300
+      }
+    }
+
+    expect let_in == []
+  })
+}
+
 test "a publisher has no tenant, and everyone else has a real one" {
   with_server(() => {
     _ = new_firm("Acme")
