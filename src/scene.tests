@@ -1,6 +1,7 @@
 // What the scenes share. They run the real server beside an empty database, on a simulated network
 // and clock.
 import json
+import tasks
 import keys { FakeKeys }
 import server/db { Schema }
 import server/scenarios { Reply, TestClient, as_user, wait }
@@ -19,14 +20,19 @@ pub fn fake_keys() -> FakeKeys {
 pub fn with_server(scene: fn()) { test_db.run(main.main, database.Migrations.steps, scene) }
 
 // A statement takes none of a scene's time. So this makes requests slow, by locking a table that
-// they need. It's a batched read because a transaction's function may not wait.
+// they need. It's done in a snapshot, because a change may not wait.
 pub fn lock_table(name: Str, span: Duration) {
-  with db.Pool = db.new_pool(), db.Db = test_db.of_scene() {
+  var holder = test_db.of_scene()
+  holder.idle_transaction_timeout = none
+  with db.Pool = db.new_pool(), db.Db = holder {
     db.transaction(tx => tx.execute("""
       create or replace function lock_table(name text) returns int language plpgsql
         as $$ begin execute 'lock table ' || name; return 1; end $$
       """))
-    db.each_batch<Int>("select lock_table({name})", _ => wait(span))
+    db.snapshot(tx => {
+      _ = tx.one<Int>("select lock_table({name})")
+      _ = tasks.sleep(span)
+    })
   }
 }
 
