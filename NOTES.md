@@ -18,6 +18,7 @@
 5. An upgrade or a removal does all that its preview showed, or nothing.
 6. No other tenant sees or changes what's mine, and a publisher sees only counts.
 7. Every piece of mine has an owner and all that it uses, and I have all that my add-ons ship.
+8. Once my token is replaced, a request of mine that was still waiting to be let in is refused.
 
 ## Other rules
 - A tenant's pick lists, fields, views and rules share one set of names. Two add-ons share a piece by

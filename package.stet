@@ -9,6 +9,9 @@ limits src/main.stet
   only src/access may use server/tables
   nobody may use db.unchecked
 
+  // The callers in src/access check a token again when its request's turn comes. This one wouldn't.
+  only src/access may use http.SignedIn.admit
+
   // Every change to a tenant's pieces goes through storage.save.
   only src/storage may use src/access.editable_pieces, src/access.piece_uses
   only src/storage may use src/access.editable_installations

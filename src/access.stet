@@ -31,22 +31,52 @@ pub const operator_rank = 2
 // The operator has no account, and no account has this id.
 const operator_id: Str = "0"
 
+// Who sent a request, and by which token. The operator's has no hash, since it's never replaced.
+pub type Login { account: Text, token_hash: [u8; 32]? = none }
+
 data TokenOwner is Row { id: Int, role: Role }
 
 // The operator's token is a setting. Every other is stored, as its hash.
-pub fn sign_in(request: http.SignInRequest, operator_token: keys.Key) -> auth.SignIn<Text> {
+pub fn sign_in(request: http.SignInRequest, operator_token: keys.Key) -> auth.SignIn<Login> {
   proof = auth.verify_key("ADMIN_TOKEN", request.bearer(), operator_token) catch e {
     return auth.key_unavailable(e)
   }
 
   if proof is not none {
-    return auth.by_proof_lookup(proof, _ => :found(copy operator_id, operator_rank))
+    return auth.by_proof_lookup_with_id<Login>(
+      proof,
+      _ => :found(Login { account: operator_id }, operator_rank),
+      login => login.account,
+    )
   }
 
-  auth.by_hash(request.bearer(), hash => {
-    owner = Accounts.whole().find_by_token<TokenOwner>("token_hash", hash) else return :unknown
-    :found("{owner.id}", owner.role.rank)
-  })
+  auth.by_hash_with_id<Login>(
+    request.bearer(),
+    hash => {
+      owner = Accounts.whole().find_by_token<TokenOwner>("token_hash", hash) else return :unknown
+      :found(Login { account: "{owner.id}", token_hash: hash }, owner.role.rank)
+    },
+    login => login.account,
+  )
+}
+
+// A token can be replaced while its request waits. So each kind of caller below checks it again,
+// once it has any lock that it needs.
+fn check_token(edit tx: Tx, login: Login) {
+  hash = login.token_hash else return
+  owners = Accounts.whole().any_owner_read<TokenOwner>("token_hash = {hash}")
+  if tx.one<Int>("select id from {owners}") is none { fail error.new(401, code: "token_replaced") }
+}
+
+// Anyone who's signed in. A route takes this in place of the library's SignedIn.
+pub check AnyCaller {}
+
+pub AnyCaller is verbs.Caller<Login> {
+  checks = ["token"]
+  fn admit(take by: SignedIn<Login>, _given: (), edit tx: Tx) -> AnyCaller {
+    check_token(edit tx, by.id)
+    AnyCaller {}
+  }
 }
 
 pub type Customer {}
@@ -62,10 +92,11 @@ data Membership is Row { role: Role }
 // locks the tenant until the commit.
 pub check Member { pub readonly tenant: Tenant }
 
-pub Member is verbs.Caller<Text> {
-  checks = ["member"]
-  fn admit(take by: SignedIn<Text>, given: InTenant, edit tx: Tx) -> Member {
+pub Member is verbs.Caller<Login> {
+  checks = ["token", "member"]
+  fn admit(take by: SignedIn<Login>, given: InTenant, edit tx: Tx) -> Member {
     (tenant, _) = Accounts.admit_in(edit tx, by.owner(), "{given.tenant}")
+    check_token(edit tx, by.id)
     Member { tenant }
   }
 }
@@ -73,10 +104,11 @@ pub Member is verbs.Caller<Text> {
 // An administrator of the tenant in the path. Only they change its configuration.
 pub check Administrator { pub readonly tenant: Tenant }
 
-pub Administrator is verbs.Caller<Text> {
-  checks = ["member", "administrator"]
-  fn admit(take by: SignedIn<Text>, given: InTenant, edit tx: Tx) -> Administrator {
+pub Administrator is verbs.Caller<Login> {
+  checks = ["token", "member", "administrator"]
+  fn admit(take by: SignedIn<Login>, given: InTenant, edit tx: Tx) -> Administrator {
     (tenant, membership) = Accounts.admit_in(edit tx, by.owner(), "{given.tenant}")
+    check_token(edit tx, by.id)
     if membership.role is not :administrator { fail error.forbidden() }
     Administrator { tenant }
   }
@@ -85,12 +117,13 @@ pub Administrator is verbs.Caller<Text> {
 // A publisher, whose changes take turns.
 pub check Publisher { pub readonly id: Int }
 
-pub Publisher is verbs.Caller<Text> {
-  checks = ["publisher"]
-  fn admit(take by: SignedIn<Text>, _given: (), edit tx: Tx) -> Publisher {
+pub Publisher is verbs.Caller<Login> {
+  checks = ["token", "publisher"]
+  fn admit(take by: SignedIn<Login>, _given: (), edit tx: Tx) -> Publisher {
     if by.role != Role.publisher.rank { fail error.forbidden() }
     tx.lock(by.owner())
-    Publisher { id: by.id.to_int() else panic("an account's id is a number") }
+    check_token(edit tx, by.id)
+    Publisher { id: by.id.account.to_int() else panic("an account's id is a number") }
   }
 }
 
@@ -99,9 +132,9 @@ data OfAddOn { add_on: AddOnName }
 // The publisher of the add-on in the path. Other publishers get 404.
 pub check Author { pub readonly add_on: AddOnName }
 
-pub Author is verbs.Caller<Text> {
-  checks = ["publisher", "author"]
-  fn admit(take by: SignedIn<Text>, given: OfAddOn, edit tx: Tx) -> Author {
+pub Author is verbs.Caller<Login> {
+  checks = ["token", "publisher", "author"]
+  fn admit(take by: SignedIn<Login>, given: OfAddOn, edit tx: Tx) -> Author {
     own = own_add_ons(Publisher.admit(by, (), edit tx))
     Author {
       add_on: error.found(tx.one<AddOnName>("select name from {own} where name = {given.add_on}")),
@@ -132,11 +165,11 @@ Accounts is tables.Admits {
   member_column = "id"
 }
 
-pub fn all_tenants(operator: Staff<Text>) -> sql.Writable<Tenants, sql.Everyone> {
+pub fn all_tenants(operator: Staff<Login>) -> sql.Writable<Tenants, sql.Everyone> {
   Tenants.whole().for_staff(operator)
 }
 
-pub fn all_accounts(operator: Staff<Text>) -> sql.Writable<Accounts, sql.Everyone> {
+pub fn all_accounts(operator: Staff<Login>) -> sql.Writable<Accounts, sql.Everyone> {
   Accounts.whole().for_staff(operator)
 }
 

@@ -7,9 +7,9 @@ import server/db { Tx }
 import server/http { Created, Staff }
 import server/row
 import server/verbs { Verbs }
-import ./access { Member, Role }
+import ./access { Login, Member, Role }
 
-pub fn add_routes(edit router: http.Router<Text>) {
+pub fn add_routes(edit router: http.Router<Login>) {
   router.change("POST /tenants", add_tenant)
   router.query("GET /tenants/:tenant", show_tenant)
   router.change("POST /accounts", add_account)
@@ -23,7 +23,7 @@ type DisplayName = Text where 1 <= it.char_count() <= 100
 data NewTenant is Json { name: DisplayName }
 data Added is Json, Row { id: Int }
 
-fn add_tenant(operator: Staff<Text>, edit tx: Tx, new: NewTenant) -> Created<Added> {
+fn add_tenant(operator: Staff<Login>, edit tx: Tx, new: NewTenant) -> Created<Added> {
   Created(
     row.required(
       tx.execute_one<Added>(
@@ -41,7 +41,7 @@ fn show_tenant(member: Member, edit tx: Tx) -> TenantView {
 
 data NewAccount is Json { name: DisplayName, role: Role, tenant: Int? = none }
 
-fn add_account(operator: Staff<Text>, edit tx: Tx, new: NewAccount) -> Created<Added> {
+fn add_account(operator: Staff<Login>, edit tx: Tx, new: NewAccount) -> Created<Added> {
   if (new.role is :publisher) != (new.tenant is none) {
     fail error.bad_request("a publisher has no tenant, and everyone else needs one")
   }
@@ -57,7 +57,7 @@ fn add_account(operator: Staff<Text>, edit tx: Tx, new: NewAccount) -> Created<A
 }
 
 // The account's last token stops working.
-fn replace_token(operator: Staff<Text>, edit tx: Tx, id: Int) -> http.Response {
+fn replace_token(operator: Staff<Login>, edit tx: Tx, id: Int) -> http.Response {
   token = auth.new_token()
   tx.must_change(
     "update {access.all_accounts(operator)} set token_hash = {token.hash} where id = {id}"

@@ -4,12 +4,12 @@ import error
 import json { Json }
 import sql { Row }
 import server/db { Page, Tx }
-import server/http { Created, SignedIn }
+import server/http { Created }
 import server/owned
 import server/row
 import server/row_ids
 import server/verbs { Verbs }
-import ./access { Author, Publisher }
+import ./access { AnyCaller, Author, Login, Publisher }
 import ./definitions { AddOnName, Definition, Manifest, Name }
 import ./refusals
 import ./rules
@@ -19,7 +19,7 @@ const max_pieces_per_release = 500
 
 pub type Version = Int where 1 <= it <= 10_000
 
-pub fn add_routes(edit router: http.Router<Text>) {
+pub fn add_routes(edit router: http.Router<Login>) {
   router.read("GET /add-ons", list_add_ons)
   router.query("GET /add-ons/:add_on/releases/:version", show_release)
   router.change("POST /add-ons", register)
@@ -30,7 +30,7 @@ pub fn add_routes(edit router: http.Router<Text>) {
 
 data AddOn is Json, Row { name: AddOnName, latest_version: Version? }
 
-fn list_add_ons(_: SignedIn<Text>, paging: owned.Wanted<100>) -> Page<AddOn> {
+fn list_add_ons(_: AnyCaller, paging: owned.Wanted<100>) -> Page<AddOn> {
   rows: sql.Rows<AddOn> = """
     select name, (select max(version) from {access.releases()} where release.add_on = add_on.name)
       as latest_version
@@ -109,7 +109,7 @@ fn save_release(edit tx: Tx, author: Author, release: Release) {
   }))
 }
 
-fn show_release(_: SignedIn<Text>, edit tx: Tx, add_on: AddOnName, version: Version) -> Release {
+fn show_release(_: AnyCaller, edit tx: Tx, add_on: AddOnName, version: Version) -> Release {
   Release { version, pieces: manifest(edit tx, add_on, version) }
 }
 

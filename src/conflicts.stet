@@ -6,13 +6,13 @@ import server/db { Tx }
 import server/http
 import server/slots
 import server/verbs { Verbs }
-import ./access { Author, Tenant }
+import ./access { Author, Login, Tenant }
 import ./catalog { Version }
 import ./planner { Move }
 import ./preview
 import ./storage
 
-pub fn add_routes(edit router: http.Router<Text>) {
+pub fn add_routes(edit router: http.Router<Login>) {
   router.with(http.Options { ..storage.route_limits(), time_limit: 5m }, group => {
     group.read("GET /add-ons/:add_on/releases/:version/conflicts", count_for_upgrade)
     group.read("GET /add-ons/:add_on/removal-conflicts", count_for_removal)

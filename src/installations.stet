@@ -7,7 +7,7 @@ import server/db { Tx }
 import server/http
 import server/row_ids
 import server/verbs { Verbs }
-import ./access { Administrator, Tenant }
+import ./access { Administrator, Login, Tenant }
 import ./catalog { Version }
 import ./configuration { Pieces, Usage }
 import ./definitions { AddOnName, Name }
@@ -18,7 +18,7 @@ import ./storage
 
 const max_add_ons_per_tenant = 50
 
-pub fn add_routes(edit router: http.Router<Text>) {
+pub fn add_routes(edit router: http.Router<Login>) {
   router.with(storage.route_limits(), group => {
     group.query("POST /tenants/:tenant/previews", preview_change)
     group.change("POST /tenants/:tenant/changes", make_change)

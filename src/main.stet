@@ -8,7 +8,7 @@ import system
 import server/config
 import server/db { Db }
 import server/http
-import ./access { Tenant }
+import ./access { Login, Tenant }
 import ./accounts
 import ./catalog
 import ./configuration { Pieces, Usage }
@@ -49,7 +49,7 @@ spec fn were_read(tenant: Tenant, before: Pieces, usage: Usage) -> Bool {
         and identical(found, usage)))
 }
 
-fn add_routes(edit router: http.Router<Text>) {
+fn add_routes(edit router: http.Router<Login>) {
   accounts.add_routes(edit router)
   catalog.add_routes(edit router)
   pieces.add_routes(edit router)

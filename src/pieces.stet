@@ -3,14 +3,14 @@ import json { Json }
 import server/db { Tx }
 import server/http
 import server/verbs { Verbs }
-import ./access { Administrator, Member }
+import ./access { Administrator, Login, Member }
 import ./catalog { Version }
 import ./configuration { Piece, Usage }
 import ./definitions { AddOnName, Definition, Name }
 import ./edits
 import ./storage
 
-pub fn add_routes(edit router: http.Router<Text>) {
+pub fn add_routes(edit router: http.Router<Login>) {
   router.with(storage.route_limits(), group => {
     group.query("GET /tenants/:tenant/configuration", show_configuration)
     group.change("PUT /tenants/:tenant/pieces/:name", put_piece)

@@ -8,7 +8,7 @@ import server/db { Page, Tx }
 import server/http
 import server/owned
 import server/verbs { Verbs }
-import ./access { Member }
+import ./access { Login, Member }
 import ./definitions { Definition, Field, Name, is_name }
 import ./refusals
 import ./storage
@@ -16,7 +16,7 @@ import ./storage
 const max_records_per_tenant = 1_000_000
 const max_text_bytes = 10_000
 
-pub fn add_routes(edit router: http.Router<Text>) {
+pub fn add_routes(edit router: http.Router<Login>) {
   // A page may have 200,000 values.
   router.with(
     http.Options { cpu: 2s },

@@ -1,8 +1,8 @@
 // What the scenes share. They run the real server beside an empty database, on a simulated network
 // and clock.
 import json
-import tasks
 import keys { FakeKeys }
+import tasks
 import server/db { Schema }
 import server/scenarios { Reply, TestClient, as_user, wait }
 import server/test_db
