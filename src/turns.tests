@@ -2,15 +2,15 @@
 import keys
 import tasks
 import server/scenarios { Reply, wait }
-import ./samples { field }
-import ./scene { lock_table, new_firm, with_server }
+import ./samples { field, loyalty }
+import ./scene { change, lock_table, new_client, new_firm, operator, with_server }
 
 with scenarios
 with keys.Keys, keys.KeyChecks = scene.fake_keys()
 
-fn is_prompt(call: fn() -> Reply) -> Bool {
+fn is_prompt(status: Int, call: fn() -> Reply) -> Bool {
   began = Clock.now()
-  call().status() < 300 and Clock.now() - began < 1s
+  call().status() == status and Clock.now() - began < 1s
 }
 
 test "a tenant's writes that wait behind its slow change don't stop another tenant's read" {
@@ -25,8 +25,57 @@ test "a tenant's writes that wait behind its slow change don't stop another tena
       },
       () => {
         wait(3s)
-        expect is_prompt(() => zenith.configuration())
+        expect is_prompt(200, () => zenith.configuration())
       },
+    )
+  })
+}
+
+type Flood = writes | reads | previews | counts | refused_releases | refused_writes_by_a_stranger
+
+test "no customer's flood holds up anyone else, and all of it is answered in the end" {
+  flood = each(Flood.all)
+  with_server(() => {
+    (acme, zenith, mallory) = (new_firm("Acme"), new_firm("Zenith"), new_firm("Mallory"))
+    (pat, quinn) = (new_client("Pat", "publisher"), new_client("Quinn", "publisher"))
+    scene.offer(pat, "loyalty", [loyalty()])
+    scene.offer(quinn, "billing", [])
+    acme.make(change("install", "loyalty", 1))
+    acme.enter("ann", `{"tier":"gold"}`)
+    members = List.filled_by(10, n => new_client("Member {n}", "member", 1))
+
+    (_, replies, _) = tasks.all(
+      () => lock_table(if flood is :refused_releases { "release" } else { "field_value" }, 10s),
+      () => {
+        wait(1s)
+        tasks.map_index(20, n => match flood {
+          :writes => members[n % 10].put("{acme.path}/records/r{n}", `{"values":{}}`)
+          :reads => members[n % 10].get("{acme.path}/records")
+          :previews => acme.preview(change("remove", "loyalty"))
+          :counts => pat.get("/add-ons/loyalty/removal-conflicts")
+          :refused_releases => scene.release(pat, "loyalty", 1, Map())
+          :refused_writes_by_a_stranger =>
+            mallory.member.with_slow_body(9s).put("{zenith.path}/records/ann", `{"values":{}}`)
+        })
+      },
+      () => {
+        wait(3s)
+        expect is_prompt(200, () => zenith.configuration())
+
+        // Any other write of a tenant's would need the table that's locked.
+        expect is_prompt(404, () => zenith.member.delete("{zenith.path}/records/missing"))
+        expect is_prompt(200, () => quinn.get("/add-ons/billing/removal-conflicts"))
+        expect is_prompt(201, () => operator().post("/accounts/5/token", ""))
+      },
+    )
+
+    expect replies.all(
+      reply => reply.status() == match flood {
+        :writes => 204
+        :reads | :previews | :counts => 200
+        :refused_releases => 409
+        :refused_writes_by_a_stranger => 404
+      }
     )
   })
 }
