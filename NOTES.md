@@ -19,6 +19,7 @@
 6. No other tenant sees or changes what's mine, and a publisher sees only counts.
 7. Every piece of mine has an owner and all that it uses, and I have all that my add-ons ship.
 8. Once my token is replaced, a request of mine that was still waiting to be let in is refused.
+9. No one other tenant or publisher can take all of the database's connections, or both turns to count.
 
 ## Other rules
 - A tenant's pick lists, fields, views and rules share one set of names. Two add-ons share a piece by
@@ -41,5 +42,7 @@
   each with 10,000 releases of up to 500 pieces and 512 KiB. Other bodies may be 64 KiB.
 - A pick list may have 250 options, a view 50 columns, and a text value 10,000 bytes. A reminder may
   be up to 3,650 days ahead.
-- Each copy of the server runs two publishers' counts at a time. A count may wait a minute for its
-  turn, and take five minutes in all.
+- Each copy of the server runs two writes and four reads at a time for each tenant or publisher. The
+  rest wait, and get 503 if their turn hasn't come in 30 s.
+- Each copy runs two counts at a time, of different publishers. A count may wait a minute for that,
+  and take five minutes in all.

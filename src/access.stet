@@ -31,10 +31,22 @@ pub const operator_rank = 2
 // The operator has no account, and no account has this id.
 const operator_id: Str = "0"
 
-// Who sent a request, and by which token. The operator's has no hash, since it's never replaced.
-pub type Login { account: Text, token_hash: [u8; 32]? = none }
+// Who sent a request.
+pub type Login {
+  account: Text,
 
-data TokenOwner is Row { id: Int, role: Role }
+  // The operator has none, since that token is never replaced.
+  token_hash: [u8; 32]? = none,
+
+  // Whose share of the server it uses. All of a tenant's people have one between them.
+  pub readonly customer: Text,
+}
+
+data TokenOwner is Row { id: Int, role: Role, tenant_id: Int? }
+
+fn TokenOwner.customer(self) -> Text {
+  if @tenant_id is some(tenant) { "tenant {tenant}" } else { "publisher {@id}" }
+}
 
 // The operator's token is a setting. Every other is stored, as its hash.
 pub fn sign_in(request: http.SignInRequest, operator_token: keys.Key) -> auth.SignIn<Login> {
@@ -45,7 +57,7 @@ pub fn sign_in(request: http.SignInRequest, operator_token: keys.Key) -> auth.Si
   if proof is not none {
     return auth.by_proof_lookup_with_id<Login>(
       proof,
-      _ => :found(Login { account: operator_id }, operator_rank),
+      _ => :found(Login { account: operator_id, customer: "operator" }, operator_rank),
       login => login.account,
     )
   }
@@ -54,10 +66,11 @@ pub fn sign_in(request: http.SignInRequest, operator_token: keys.Key) -> auth.Si
     request.bearer(),
     hash => {
       owner = Accounts.whole().find_by_token<TokenOwner>("token_hash", hash) else return :unknown
-      :found(Login { account: "{owner.id}", token_hash: hash }, owner.role.rank)
+      login = Login { account: "{owner.id}", token_hash: hash, customer: owner.customer() }
+      :found(login, owner.role.rank)
     },
     login => login.account,
-  )
+  ).limit_by_tenant(login => login.customer)
 }
 
 // A token can be replaced while its request waits. So each kind of caller below checks it again,

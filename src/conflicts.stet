@@ -25,7 +25,8 @@ fn count_for_upgrade(author: Author, version: Version) -> Counts { count_in_turn
 fn count_for_removal(author: Author) -> Counts { count_in_turn(author, none) }
 
 // A count holds one of the database's connections for as long as it takes to visit every
-// installation. So only a few run at once, or publishers could crowd out the tenants.
+// installation. So only a few run at once, or publishers could crowd out the tenants. Only one of
+// those is any one publisher's, or they could crowd out each other.
 fn count_in_turn(author: Author, version: Version?) -> Counts {
   claim if succeeds {
     any count(_, _, counted) returned counts { counted == version and counts == result }
@@ -35,6 +36,7 @@ fn count_in_turn(author: Author, version: Version?) -> Counts {
     "counts",
     () => 2,
     1m,
+    max_per_tenant: 1,
     () => db.snapshot(tx => count(edit tx, author, version)),
   ) else fail error.unavailable("too many counts are running")
 }

@@ -19,6 +19,7 @@ import ./pieces
 import ./records
 import ./refusals
 import ./storage
+import ./turns
 
 // storage.stet holds each save to the rules, given the pieces before it and their usage. These say
 // that no route makes those up. They're read from the same tenant, in the same transaction, and
@@ -69,7 +70,7 @@ fn main() {
     fail config.invalid("ADMIN_TOKEN", "it's under 16 bytes, so it could be guessed")
   }
 
-  http_config = http.Config { max_body: 65_536, staff_role: access.operator_rank }
+  http_config = http.Config { max_body: turns.max_body, staff_role: access.operator_rank }
 
   // Check the settings first, since a migration can't be undone.
   http_config.validate(host)
@@ -90,6 +91,7 @@ fn main() {
         request => access.sign_in(request, operator_token),
         refusals.respond,
         add_routes,
+        order: turns.InTurn {},
       )
     }
   })

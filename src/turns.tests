@@ -3,7 +3,7 @@ import keys
 import tasks
 import server/scenarios { Reply, wait }
 import ./samples { field, loyalty }
-import ./scene { change, lock_table, new_client, new_firm, operator, with_server }
+import ./scene { after, change, lock_table, new_client, new_firm, operator, with_server }
 
 with scenarios
 with keys.Keys, keys.KeyChecks = scene.fake_keys()
@@ -77,5 +77,47 @@ test "no customer's flood holds up anyone else, and all of it is answered in the
         :refused_writes_by_a_stranger => 404
       }
     )
+  })
+}
+
+test "a tenant can still read during its own slow change" {
+  with_server(() => {
+    acme = new_firm("Acme")
+    _ = tasks.all(
+      () => lock_table("field_value", 10s),
+      () => tasks.map_index(20, n => after(1s, () => acme.put_record("r{n}", `{}`))),
+      () => {
+        wait(3s)
+        expect is_prompt(200, () => acme.configuration())
+      },
+    )
+  })
+}
+
+test "a tenant's slow clients don't hold up its other people" {
+  with_server(() => {
+    acme = new_firm("Acme")
+    slow = acme.member.with_slow_body(10s)
+    (replies, _) = tasks.all(
+      () => tasks.map_index(5, n => slow.put("{acme.path}/records/r{n}", `{"values":{}}`)),
+      () => {
+        wait(3s)
+        expect is_prompt(204, () => acme.put_piece("notes", field(:text)))
+      },
+    )
+
+    expect replies.all(reply => reply.status() == 204)
+  })
+}
+
+test "a request is refused as usual, whether or not it takes a turn" {
+  with_server(() => {
+    acme = new_firm("Acme")
+    too_large = `{"values":{}}` + " ".repeat(65_536)
+    expect acme.member.put("{acme.path}/records/ann", too_large).status() == 413
+    expect scenarios.anonymous().put("{acme.path}/records/ann", too_large).status() == 401
+    expect acme.member.get("/missing").status() == 404
+    expect acme.member.post("{acme.path}/configuration", "").status() == 405
+    expect scenarios.anonymous().get("/healthz").status() == 200
   })
 }
