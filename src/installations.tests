@@ -1,9 +1,10 @@
 import keys
+import tasks
 import server/scenarios { Reply }
 import server/test_db
 import ./definitions { Manifest }
 import ./samples { field, loyalty, pick_list, rule, view }
-import ./scene { Firm, change, new_client, new_firm, with_server }
+import ./scene { Firm, after, change, lock_table, new_client, new_firm, with_server }
 
 with scenarios
 with keys.Keys, keys.KeyChecks = scene.fake_keys()
@@ -258,5 +259,21 @@ test "a piece that's given back is replaced by the next upgrade" {
     expect acme.definition("members") == view(["renews"], "Mine")
     acme.make(change("upgrade", "loyalty", 1))
     expect acme.definition("members") == loyalty()["members"]
+  })
+}
+
+// That's about how long it takes to delete a million values from each of 70 fields.
+test "a confirmed removal may take 45 s" {
+  with_server(() => {
+    acme = firm_with_loyalty()
+    acme.enter("ann", `{"tier":"gold"}`)
+    (_, removal) = tasks.all(
+      () => lock_table("field_value", 46s),
+      () => after(1s, () => acme.try_change(change("remove", "loyalty", delete_data: [
+        ("tier", 1),
+      ]))),
+    )
+
+    expect removal.status() == 200 and acme.piece_names() == ""
   })
 }
