@@ -10,7 +10,7 @@ import server/scenarios
 import server/test_db
 import ./definitions { Definition }
 import ./samples { choice_of, field, loyalty, pick_list, rule, view }
-import ./scene { Firm, change, new_client, new_firm, with_server }
+import ./scene { Firm, after, change, lock_table, new_client, new_firm, with_server }
 
 with scenarios
 with keys.Keys, keys.KeyChecks = scene.fake_keys()
@@ -99,6 +99,42 @@ test "whatever fails, a removal is done in full or not at all, and a retry gets 
     expect retrying.post("{acme.path}/changes", removal).body == plan
     expect acme.piece_names() == "renews"
     expect acme.record("ann").json_at("values") == `{"renews":"2027-05-01"}`
+  })
+}
+
+test "each route that goes through all of a tenant's values may take minutes" {
+  (method, path, body) = each(
+    ("POST", "previews", change("remove", "loyalty")),
+    ("POST", "changes", change("remove", "loyalty", delete_data: [("tier", 1)])),
+    ("PUT", "pieces/tiers", json.encode(pick_list(["gold"]))),
+    ("DELETE", "pieces/notes?delete_values=1", Text("")),
+  )
+
+  with_server(() => {
+    acme = firm_with_loyalty()
+    acme.build("notes", field(:text))
+    acme.enter("ann", `{"tier":"gold","notes":"a"}`)
+    patient = acme.administrator.with_timeout(10m)
+    (_, reply) = tasks.all(
+      () => lock_table("field_value", 9m),
+      () => after(1s, () => patient.call(method, "{acme.path}/{path}", body)),
+    )
+
+    expect reply.status() < 300
+  })
+}
+
+test "a publisher's count may take minutes" {
+  with_server(() => {
+    (pat, acme) = (new_client("Pat", "publisher"), new_firm("Acme"))
+    scene.offer(pat, "loyalty", [loyalty()])
+    acme.make(change("install", "loyalty", 1))
+    (_, reply) = tasks.all(
+      () => lock_table("field_value", 4m),
+      () => after(1s, () => pat.with_timeout(5m).get("/add-ons/loyalty/removal-conflicts")),
+    )
+
+    expect reply.body == `{"installations":1,"conflicting":0}`
   })
 }
 
