@@ -42,6 +42,8 @@
   each with 10,000 releases of up to 500 pieces and 512 KiB. Other bodies may be 64 KiB.
 - A pick list may have 250 options, a view 50 columns, and a text value 10,000 bytes. A reminder may
   be up to 3,650 days ahead.
+- A preview, a change or an edit of a piece may take 30 minutes. The tenant's other writes wait for a
+  change, and a record's gets 503 after 30 s.
 - Each copy of the server runs two writes and four reads at a time for each tenant or publisher. The
   rest wait, and get 503 if their turn hasn't come in 30 s.
 - Each copy runs two counts at a time, of different publishers. A count may wait a minute for that,

@@ -16,7 +16,8 @@ import ./rules
 const max_pieces_per_tenant = 2000
 
 // What a route needs to load a tenant that's at all of its quotas. test/largest.py tries that.
-pub fn route_limits() -> http.Options { http.Options { cpu: 5s, memory: 1 << 30 } }
+// Counting or deleting its values can take minutes, so it gets as long as a transaction may last.
+pub fn route_limits() -> http.Options { http.Options { cpu: 5s, memory: 1 << 30, time_limit: 30m } }
 
 data PieceRow is Row { name: Name, definition: json.AsText<Definition>, is_customers: Bool }
 data ShippedRow is Row { add_on: AddOnName, name: Name, definition: json.AsText<Definition> }
