@@ -1,0 +1,48 @@
+#!/usr/bin/env python3
+"""Sees that a request's work doesn't grow with the number of releases that an add-on has had. It goes
+by how many rows Postgres read, which doesn't depend on the machine's speed. It needs psql."""
+import os
+import subprocess
+import time
+
+from harness import call, new_account, offer, server
+
+RELEASES = 1000
+FIELD = {"kind": "field", "label": "Field", "type": "number"}
+PIECES = {f"f{n}": FIELD for n in range(100)}
+
+
+def sql(statements):
+    return subprocess.check_output(["psql", os.environ["DATABASE_URL"], "-qAtc", statements], text=True)
+
+
+def rows_read_so_far():
+    # A connection reports what it has read when it ends.
+    while int(sql("""
+            select count(*) from pg_stat_activity where datname = current_database()
+              and backend_type = 'client backend' and pid <> pg_backend_pid()""")):
+        time.sleep(0.05)
+    return int(sql("""
+        select seq_tup_read + (select sum(idx_tup_read) from pg_stat_user_indexes where relid = t.relid)
+        from pg_stat_user_tables t where relname = 'release_piece'"""))
+
+
+def expect_little_work(token, method, path, body=None):
+    before = rows_read_so_far()
+    with server():
+        call(token, method, path, body)
+    read = rows_read_so_far() - before
+    assert read <= 20 * len(PIECES), f"{method} {path} read {read} of the releases' pieces"
+
+
+with server():
+    publisher = new_account("publisher")
+    offer(publisher, "old", PIECES)
+
+sql(f"""
+    insert into release select 'old', generate_series(2, {RELEASES});
+    insert into release_piece select add_on, n, name, definition
+      from generate_series(2, {RELEASES}) n, release_piece;
+    analyze release, release_piece""")
+
+expect_little_work(publisher, "POST", "/add-ons/old/releases", {"version": RELEASES + 1, "pieces": PIECES})
