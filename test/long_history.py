@@ -5,7 +5,7 @@ import os
 import subprocess
 import time
 
-from harness import call, new_account, offer, server
+from harness import call, new_account, new_tenant, offer, server
 
 RELEASES = 1000
 FIELD = {"kind": "field", "label": "Field", "type": "number"}
@@ -38,6 +38,7 @@ def expect_little_work(token, method, path, body=None):
 with server():
     publisher = new_account("publisher")
     offer(publisher, "old", PIECES)
+    tenant, admin = new_tenant()
 
 sql(f"""
     insert into release select 'old', generate_series(2, {RELEASES});
@@ -45,4 +46,22 @@ sql(f"""
       from generate_series(2, {RELEASES}) n, release_piece;
     analyze release, release_piece""")
 
-expect_little_work(publisher, "POST", "/add-ons/old/releases", {"version": RELEASES + 1, "pieces": PIECES})
+# Each route that reads the releases' pieces.
+changes = f"{tenant}/changes"
+upgrade = {"action": "upgrade", "add_on": "old", "version": RELEASES}
+expect_little_work(admin, "GET", f"/add-ons/old/releases/{RELEASES}")
+expect_little_work(admin, "POST", changes, {"action": "install", "add_on": "old", "version": 1})
+expect_little_work(admin, "GET", f"{tenant}/configuration")
+expect_little_work(admin, "PUT", f"{tenant}/pieces/mine", FIELD)
+expect_little_work(admin, "PUT", f"{tenant}/pieces/f0/owner", {"owner": "customer"})
+expect_little_work(admin, "DELETE", f"{tenant}/pieces/mine")
+expect_little_work(publisher, "GET", f"/add-ons/old/releases/{RELEASES}/conflicts")
+expect_little_work(publisher, "GET", "/add-ons/old/removal-conflicts")
+expect_little_work(admin, "POST", f"{tenant}/previews", upgrade)
+expect_little_work(admin, "POST", changes, upgrade)
+expect_little_work(admin, "POST", changes, {"action": "remove", "add_on": "old"})
+
+# Names that every release has had, and names that none has, which sort before and after those.
+for n, prefix in enumerate(["f", "a", "z"], 1):
+    pieces = {prefix + name[1:]: FIELD for name in PIECES}
+    expect_little_work(publisher, "POST", "/add-ons/old/releases", {"version": RELEASES + n, "pieces": pieces})
