@@ -82,10 +82,7 @@ fn publish(author: Author, edit tx: Tx, release: Release) -> Created<Published> 
   }
 
   // A customer may upgrade from any earlier release, so all of them count.
-  pieces = access.own_release_pieces(author)
-  earlier = tx.all<ShippedPiece>("""
-    select distinct on (name) name, definition from {pieces} where name = any({release.pieces.keys()})
-    """)
+  earlier = earlier_pieces(edit tx, author, release.pieces.keys())
   reshaped =
     earlier.filter(piece => not release.pieces[piece.name].has_shape_of(piece.definition.value))
   if not reshaped.is_empty() {
@@ -94,6 +91,18 @@ fn publish(author: Author, edit tx: Tx, release: Release) -> Created<Published> 
 
   save_release(edit tx, author, release)
   Created(Published { version: release.version })
+}
+
+// One earlier piece for each of these names that has any, since they all have the same shape.
+// Asking for the first at or after a name makes Postgres seek it in the index. With `=`, it may
+// scan.
+fn earlier_pieces(edit tx: Tx, author: Author, names: List<Name>) -> List<ShippedPiece> {
+  tx.all<ShippedPiece>("""
+    select found.name, found.definition from unnest({names}::text[]) wanted (name), lateral (
+      select name, definition from {access.own_release_pieces(author)}
+      where release_piece.name >= wanted.name order by name limit 1) found
+    where found.name = wanted.name
+    """)
 }
 
 // A tenant is only kept whole by releases that ship all that they use.

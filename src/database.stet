@@ -191,5 +191,14 @@ pub Migrations is db.Schema {
           initially deferred for each row execute function check_owners_in_release()
         """,
     ).ignorable(),
+
+    // It has the version too, so that it's just as good if Postgres picks it for check_owner.
+    db.step(
+      "index_release_piece_by_name",
+      """
+        create index concurrently if not exists release_piece_by_name
+          on release_piece (add_on, name, version)
+        """,
+    ),
   ]
 }
