@@ -37,6 +37,12 @@ pub fn Usage.would_lose_option(self, name: Name, current: Definition, wanted: De
     }
   }
 
+  claim if result {
+    current is :pick_list(now)
+      and wanted is :pick_list(next)
+      and any option in now.options { @chosen.has((name, option)) and not next.options.has(option) }
+  }
+
   current is :pick_list(now)
     and wanted is :pick_list(next)
     and now.options.any(option => not next.options.has(option) and @chosen.has((name, option)))

@@ -36,7 +36,10 @@ claim before storage.save_move(_, administrator, before, _, usage, move, version
     and identical(release, move.release)
 }
 
+// There's no other way to write pieces or installations, even inside storage.stet.
 claim never uses storage.save except [storage.save_edit, storage.save_move]
+claim never uses access.editable_pieces except [storage.save]
+claim never uses access.editable_installations except [storage.save_move]
 
 spec fn were_read(tenant: Tenant, before: Pieces, usage: Usage) -> Bool {
   last storage.pieces(_, read_from) returned pieces

@@ -60,6 +60,14 @@ fn set_owner(administrator: Administrator, edit tx: Tx, name: Name, new: NewOwne
 data Confirmation is http.Query { delete_values: Int = 0 }
 
 fn delete_piece(administrator: Administrator, edit tx: Tx, name: Name, confirmation: Confirmation) {
+  // The only confirmation is the one that was sent, for the piece that was named.
+  claim if succeeds {
+    storage.save_edit.calls.size == 1
+      and last storage.save_edit(_, _, _, _, _, edited, given) returned _
+      and edited == name
+      and every field, count in given { field == name and count == confirmation.delete_values }
+  }
+
   before = storage.pieces(edit tx, administrator.tenant)
   usage = storage.usage(edit tx, administrator.tenant, before, Set.of([name]))
   after = edits.delete(before, usage, name, confirmation.delete_values)
