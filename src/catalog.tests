@@ -19,6 +19,19 @@ test "a published release can be read by any customer" {
   })
 }
 
+test "pages give each add-on once" {
+  with_server(() => {
+    pat = new_client("Pat", "publisher")
+    scene.offer(pat, "loyalty", [loyalty()])
+    scene.offer(pat, "billing", [])
+
+    first = pat.get("/add-ons?limit=1")
+    expect first.json_at("items") == `[{"name":"billing"}]`
+    expect pat.get("/add-ons?limit=1&after={first.text_at("next")}").body
+      == `{"items":[{"name":"loyalty","latest_version":1}]}`
+  })
+}
+
 test "only a publisher registers an add-on, and only its own publisher releases it" {
   with_server(() => {
     (pat, quinn) = (new_client("Pat", "publisher"), new_client("Quinn", "publisher"))

@@ -37,6 +37,19 @@ test "a record is saved, replaced, listed and deleted" {
   })
 }
 
+test "pages give each record once, with its values" {
+  with_server(() => {
+    acme = firm_with_fields()
+    for id in ["cy", "ann", "bo"] { acme.enter(id, json.object().put("text", id).finish()) }
+
+    first = acme.member.get("{acme.path}/records?limit=2")
+    expect first.json_at("items")
+      == `[{"id":"ann","values":{"text":"ann"}},{"id":"bo","values":{"text":"bo"}}]`
+    expect acme.member.get("{acme.path}/records?limit=2&after={first.text_at("next")}").body
+      == `{"items":[{"id":"cy","values":{"text":"cy"}}]}`
+  })
+}
+
 test "a value has to fit its field" {
   with_server(() => {
     acme = firm_with_fields()
