@@ -9,6 +9,18 @@
   they have only one customer can tell whether that customer would conflict. No reply says over
   what, but they can work it out by publishing releases that each change one piece, and so even test
   whether that customer has a piece of a given name. Hiding small counts would make that harder.
+- **Should a publisher be able to count over any release?** Here they can, so even large counts answer
+  questions. A release that drops an option counts the customers whose records have chosen it, and one
+  that clashes with a rival's piece counts those who have the rival's add-on. A count also takes longer
+  the more values there are. The alternative is to ration counts, or to have the operator approve releases.
+- **Does a confirmation cover values that were entered after the preview?** Here it does, if the field
+  holds as many as before, as when one record is deleted and another added. The alternative is to
+  refuse after any write to the field, and then a busy tenant would have to pause its work to confirm.
+- **Should a piece be handed over if only another add-on's piece uses it?** Here it is. If two add-ons
+  share a view and both are removed, the first one's empty field can be left as the customer's. The
+  alternative is to delete it with its last user.
+- **Should a customer have a quota of bytes or requests?** Here there's none, so the other quotas let a
+  tenant store about 64 GB of values, and a publisher 500 GB of releases.
 
 ## Rules that must always hold
 1. A field that holds my data is never removed unless I confirm it.

@@ -10,7 +10,8 @@ preserves the fields, views and rules that customers have adopted or changed.
     DATABASE_URL=postgres://localhost/add_ons tmp/main &
 
 It needs Postgres 14 or later, and creates its own tables. It listens on `HOST` and `PORT`, which
-default to 127.0.0.1:8080. Any number of copies can share a database. `ADMIN_TOKEN` is the platform
+default to 127.0.0.1:8080. Any number of copies can share a database. One customer may use six of a
+copy's connections, so don't set `SQL_POOL` below its default of 16. `ADMIN_TOKEN` is the platform
 operator's bearer token, and the operator hands out everyone else's. On an empty database:
 
 ```sh
@@ -88,8 +89,10 @@ the claims in src/main.stet). Each save is judged by the pieces and counts that 
 tenant in the same transaction.
 
 - A field is only deleted after its values were counted, and then only if it's empty or exactly that
-  many were confirmed. A pick list that stays only loses an option after its fields were looked at,
-  and no record had chosen it. A field that stays keeps its type and its pick list.
+  many were confirmed. That the confirmation came from the request is proved of today's two routes
+  that take one, and a new one would need its own claim.
+- A pick list that stays only loses an option after its fields were looked at, and no record had
+  chosen it. A field that stays keeps its type and its pick list.
 - Nothing is deleted that another add-on ships, or that a surviving piece uses.
 - No installation, upgrade or removal changes or deletes a piece of the customer's. An
   administrator's edit touches only the one that it names, and what it changes becomes theirs.
@@ -110,8 +113,8 @@ tenant in the same transaction.
 - A change saves the planner's answer, with just the confirmations that were sent, and replies with
   the steps of what it saved. It saves nothing if the plan's id isn't the `plan_id` that was sent.
 - A publisher's counts are how many tenants were found, and how many of those would get a conflict,
-  a clash or too many pieces. Counting only fails if a read does, so no refusal tells what a tenant
-  has. The compiler lets no other module list an add-on's tenants.
+  a clash or too many pieces. Counting only fails if a read does or it runs out of time or memory,
+  and never over what a piece is. The compiler lets no other module list an add-on's tenants.
 
 **Checked by the database on every commit** (src/database.stet), since a proof can't see what a SQL
 statement does. It refuses to delete a piece that's in use, or a field that still has values. It
@@ -123,11 +126,16 @@ service takes, and don't look at older rows until those are written.
 **Only tested:**
 
 - The SQL that counts values, finds an add-on's tenants, and loads and saves pieces, installations
-  and records. That includes clearing a confirmed field's values, and passing an edit's request on.
+  and records. That includes clearing a confirmed field's values, and passing on the definition or
+  the owner that an edit asks for.
+- That a change is refused for a wrong version, a stale confirmation or a quota, and for no other
+  reason but a clash or a stale plan.
 - That a record's values fit their fields, and a step's `shared_with` and `used_by`.
 - That a `plan_id` changes whenever its plan does, and that a change is saved in full or not at all.
 - Who may call what, and that tenants are kept apart. The general test of access finds each route by
   itself, apart from `POST /add-ons`, which has its own scenes.
+- That a replaced token is refused even if its request was already waiting, and that one customer's
+  flood of requests doesn't hold up another. Three that flood at once still can.
 - That no reply to a publisher depends on tenants' data except through the counts. How long a count
   takes isn't hidden or tested.
 
@@ -135,5 +143,6 @@ Random histories of two tenants check every reply against a plain model (src/mod
 tests have races, crashes, lost replies and generated requests.
 
 test/largest.py takes a tenant to its quotas of add-ons and pieces, where a change takes about a
-second and the server about 400 MB. In slow/scale.py, a count over 20,000 installations of 50 pieces
-takes 5 to 13 s, depending on the machine.
+second and the server about 400 MB. Four reads of that tenant at once take 1.3 GB. In slow/scale.py, a
+count over 20,000 installations of 50 pieces takes 5 to 13 s, depending on the machine. A removal
+takes about half a second for each million values that it deletes.
