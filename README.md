@@ -144,5 +144,5 @@ tests have races, crashes, lost replies and generated requests.
 
 test/largest.py takes a tenant to its quotas of add-ons and pieces, where a change takes about a
 second and the server about 400 MB. Four reads of that tenant at once take 1.3 GB. In slow/scale.py, a
-count over 20,000 installations of 50 pieces takes 5 to 13 s, depending on the machine. A removal
-takes about half a second for each million values that it deletes.
+count over 20,000 installations of 50 pieces takes about 5 s, or up to 35 s just after they're loaded. A
+removal takes up to a second for each million values that it deletes.
