@@ -1,6 +1,6 @@
 import keys
 import tasks
-import server/scenarios { Reply }
+import server/scenarios { Reply, kill, start }
 import server/test_db
 import ./definitions { Manifest }
 import ./samples { field, loyalty, pick_list, rule, view }
@@ -275,5 +275,126 @@ test "a confirmed removal may take 45 s" {
     )
 
     expect removal.status() == 200 and acme.piece_names() == ""
+  })
+}
+
+// ## Confirming with a preview's id
+
+// Version 1 of crm is installed, and two records have notes. Version 2 drops that field.
+fn firm_with_notes() -> Firm {
+  scene.offer(new_client("Pat", "publisher"), "crm", [
+    Map.of_pairs([("notes", field(:text)), ("score", field(:number))]),
+    Map.of_pairs([("score", field(:number))]),
+  ])
+
+  acme = new_firm("Acme")
+  acme.make(change("install", "crm", 1))
+  acme.enter("bo", `{"notes":"call back","score":1}`)
+  acme.enter("cy", `{"notes":"paid"}`)
+  acme
+}
+
+const refund: Str = `{"notes":"refund of 900 agreed"}`
+
+fn removal_of_notes() -> Text { change("remove", "crm", delete_data: [("notes", 2)]) }
+
+// Previews a change, and returns the body that confirms it.
+fn Firm.confirmation(self, body: Str) -> Text { as_previewed(body, @preview(body)) }
+
+fn Firm.expect_refused(self, body: Str, code: Str) {
+  rows = configuration_rows()
+  for reply in [@preview(body), @try_change(body)] {
+    expect reply.status() == 409 and reply.text_at("code") == code
+  }
+
+  expect configuration_rows() == rows
+}
+
+test "a value that's changed after a preview is only deleted after another" {
+  body = each(removal_of_notes(), change("upgrade", "crm", 2, delete_data: [("notes", 2)]))
+  with_server(() => {
+    acme = firm_with_notes()
+    confirmation = acme.confirmation(body)
+    acme.enter("cy", refund)
+    acme.expect_refused(confirmation, "stale_plan")
+    expect acme.configuration().json_at("add_ons") == `{"crm":1}`
+    expect acme.record("cy").json_at("values") == refund
+
+    acme.make(acme.confirmation(body))
+    expect acme.piece_names() == "score" and acme.record("cy").json_at("values") == `{}`
+  })
+}
+
+test "a plan is stale once a value that it would delete is on another record" {
+  with_server(() => {
+    acme = firm_with_notes()
+    confirmation = acme.confirmation(removal_of_notes())
+    expect acme.member.delete("{acme.path}/records/cy").status() == 204
+    acme.enter("di", `{"notes":"paid"}`)
+    acme.expect_refused(confirmation, "stale_plan")
+  })
+}
+
+test "a plan is stale once two records have exchanged values that it would delete" {
+  with_server(() => {
+    acme = firm_with_notes()
+    confirmation = acme.confirmation(removal_of_notes())
+    acme.enter("bo", `{"notes":"paid","score":1}`)
+    acme.enter("cy", `{"notes":"call back"}`)
+    acme.expect_refused(confirmation, "stale_plan")
+  })
+}
+
+test "another value makes the count stale, and correcting the count doesn't revive the plan" {
+  with_server(() => {
+    acme = firm_with_notes()
+    previewed = acme.preview(removal_of_notes())
+    acme.enter("di", `{"notes":"new"}`)
+    acme.expect_refused(as_previewed(removal_of_notes(), previewed), "stale_confirmation")
+
+    corrected = change("remove", "crm", delete_data: [("notes", 3)])
+    acme.expect_refused(as_previewed(corrected, previewed), "stale_plan")
+  })
+}
+
+test "a plan outlasts work on other fields and in other tenants, and a restart" {
+  with_server(() => {
+    (acme, zenith) = (firm_with_notes(), new_firm("Zenith"))
+    zenith.make(change("install", "crm", 1))
+    confirmation = acme.confirmation(removal_of_notes())
+    acme.enter("bo", `{"notes":"call back","score":2}`)
+    acme.enter("di", `{"score":5}`)
+    zenith.enter("cy", refund)
+    kill()
+    start([])
+
+    acme.make(confirmation)
+    expect acme.piece_names() == "score"
+    expect acme.configuration().text_at("pieces.score.owner") == "customer"
+    expect acme.member.get("{acme.path}/records").json_at("items")
+      == `[{"id":"bo","values":{"score":2}},{"id":"cy","values":{}},{"id":"di","values":{"score":5}}]`
+  })
+}
+
+test "a plan outlasts work on a field that stays though it was confirmed" {
+  with_server(() => {
+    acme = firm_with_notes()
+    acme.build("mine", view(["notes"]))
+    confirmation = acme.confirmation(removal_of_notes())
+    acme.enter("cy", refund)
+    acme.make(confirmation)
+    expect acme.configuration().text_at("pieces.notes.owner") == "customer"
+    expect acme.record("bo").text_at("values.notes") == "call back"
+    expect acme.record("cy").json_at("values") == refund
+  })
+}
+
+test "a change with no plan_id goes by the count alone" {
+  with_server(() => {
+    acme = firm_with_notes()
+    expect acme.preview(removal_of_notes()).status() == 200
+    acme.enter("cy", refund)
+    acme.make(removal_of_notes())
+    expect acme.piece_names() == "score" and acme.record("cy").json_at("values") == `{}`
   })
 }
