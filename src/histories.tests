@@ -19,6 +19,7 @@ with keys.Keys, keys.KeyChecks = scene.fake_keys()
 const add_ons: List<Text> = ["a", "b", "c"]
 const record_ids: List<Text> = ["ann", "bo", "cy"]
 const options: List<Choice> = ["silver", "gold", `"rosé" \ <1>`]
+const dates: List<Text> = ["2027-05-01", "2027-05-02"]
 const fields: List<Name> = ["tier", "last_tier", "size", "renews", "notes"]
 
 // A piece comes after those that it may use.
@@ -44,6 +45,10 @@ fn random_definition(edit rng: Rng, name: Str, has_other_shape: Bool) -> Definit
     "renewal" => if is_first { rule("renews", "members") } else { rule("renews") }
     else => view(if is_first { ["tier", "renews"] } else { pick_some(edit rng, fields) })
   }
+}
+
+fn random_value(edit rng: Rng, field: Str) -> Text {
+  if field is "renews" | "notes" { pick(edit rng, dates) } else { pick(edit rng, options) }
 }
 
 fn random_release(edit rng: Rng, add_on: Str) -> Manifest {
@@ -111,10 +116,35 @@ fn Customer.enter_data(edit self, edit rng: Rng) {
   var values = Map<Name, Text>()
   for name in pick_some(edit rng, fields) {
     if not @expected.configuration.pieces.has(name) and rng.below(8) > 0 { continue }
-    values[name] = if name is "renews" | "notes" { "2027-05-01" } else { pick(edit rng, options) }
+    values[name] = random_value(edit rng, name)
   }
 
+  @put_record(id, values)
+}
+
+fn Customer.put_record(edit self, id: Str, values: Map<Name, Text>) {
   @follow(@firm.put_record(id, json.encode(values)), tenant => tenant.put_record(id, values))
+}
+
+// Saves two records, and leaves each field with as many values as it had. One field's values are
+// exchanged between them, or drawn again.
+fn Customer.rework_data(edit self, edit rng: Rng) {
+  held = fields.filter(name => @expected.values_in(name) > 0)
+  if held.is_empty() { return }
+  (name, is_exchange) = (pick(edit rng, held), rng.below(2) == 0)
+  left_out = pick(edit rng, record_ids)
+  ids = record_ids.filter(id => id != left_out)
+  records = ids.map(id => copy @expected.records.get(id) else Map<Name, Text>())
+  for at, id in ids {
+    var values = records[at].filter((other, _) => other != name)
+    if is_exchange {
+      if records[1 - at].get(name) is some(theirs) { values[name] = theirs }
+    } else if records[at].has(name) {
+      values[name] = random_value(edit rng, name)
+    }
+
+    @put_record(id, values)
+  }
 }
 
 fn Customer.customize(edit self, edit rng: Rng) {
@@ -180,7 +210,9 @@ fn Customer.move(edit self, edit rng: Rng, action: Str, add_on: Str, version: In
   var asked = Change { action, add_on, version, delete_data }
 
   first = @preview(asked)
+  at_first = copy @expected
   for _ in 0..pick(edit rng, [0, 0, 1, 3]) { @edit_something(edit rng) }
+  for _ in 0..rng.below(3) { @rework_data(edit rng) }
   latest = @preview(asked)
   if rng.below(3) > 0 { asked.plan_id = first?.plan_id }
 
@@ -195,6 +227,7 @@ fn Customer.move(edit self, edit rng: Rng, action: Str, add_on: Str, version: In
 
   if first is some(earlier) {
     is_same = earlier.decisions() == plan.decisions()
+      and at_first.values_lost(earlier.steps) == @expected.values_lost(plan.steps)
     expect (earlier.plan_id == plan.plan_id) == is_same
     if asked.plan_id is not none and not is_same {
       return expect_refusal(reply, Refusal { code: "stale_plan" })
@@ -207,6 +240,15 @@ fn Customer.move(edit self, edit rng: Rng, action: Str, add_on: Str, version: In
   for name in fields {
     held = @expected.values_in(name)
     if held > 0 and delete_data.get(name) != held { expect after.pieces.has(name) }
+  }
+
+  // Whatever the plan said, a value only goes under a preview's id if its record held it then.
+  if asked.plan_id is not none {
+    for id, values in @expected.records {
+      for name, value in values {
+        expect after.pieces.has(name) or at_first.records.get(id)?.get(name) == value
+      }
+    }
   }
 
   _ = @expected.move(add_on, version, delete_data)
@@ -319,6 +361,33 @@ test "no history loses data, overwrites the customer or strays from its preview"
       }
 
       for customer in world.customers { customer.check() }
+    }
+  })
+}
+
+// Few of a long history's changes delete any data, since its fields are soon the customer's.
+test "a preview's id lasts just as long as its decisions and the values that it would delete" {
+  set_time_limit(5m)
+  var rng = random.new(each(0..8))
+  with_server(() => {
+    publisher = new_client("Pat", "publisher")
+    for round in 0..20 {
+      add_on = "a{round}"
+      releases = Map.of_pairs([(add_on, List.filled_by(2, _ => random_release(edit rng, add_on)))])
+      scene.offer(publisher, add_on, releases[add_on])
+      var customer = Customer {
+        firm: new_firm("Firm {round}"),
+        expected: model.Tenant { releases },
+      }
+
+      customer.firm.make(change("install", add_on, 1))
+      _ = customer.expected.move(add_on, 1, Map())
+
+      for _ in 0..6 { customer.enter_data(edit rng) }
+      customer.customize(edit rng)
+      (action, version) = pick(edit rng, [("remove", none), ("remove", none), ("upgrade", some(2))])
+      customer.move(edit rng, action, add_on, version)
+      customer.check()
     }
   })
 }

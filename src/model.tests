@@ -62,6 +62,20 @@ fn users(pieces: Map<Name, Piece>, name: Name) -> List<Name> {
 
 pub fn Tenant.values_in(self, name: Name) -> Int { @records.count((_, values) => values.has(name)) }
 
+// The values that these steps would delete, by record and field.
+pub fn Tenant.values_lost(self, steps: [Step]) -> Map<(Text, Name), Text> {
+  var lost = Map<(Text, Name), Text>()
+  for id, values in @records {
+    for name, value in values {
+      if steps.any(step => step.piece == name and step.action == "delete") {
+        lost[(id, name)] = value
+      }
+    }
+  }
+
+  lost
+}
+
 fn Tenant.loses_choice(self, name: Name, wanted: Definition) -> Bool {
   wanted is :pick_list(_) and users(@configuration.pieces, name).any(field => {
     @records.any((_, values) => values.get(field) is some(value) and not offers(wanted, value))
