@@ -13,9 +13,6 @@
   questions. A release that drops an option counts the customers whose records have chosen it, and one
   that clashes with a rival's piece counts those who have the rival's add-on. A count also takes longer
   the more values there are. The alternative is to ration counts, or to have the operator approve releases.
-- **Does a confirmation cover values that were entered after the preview?** Here it does, if the field
-  holds as many as before, as when one record is deleted and another added. The alternative is to
-  refuse after any write to the field, and then a busy tenant would have to pause its work to confirm.
 - **Should a piece be handed over if only another add-on's piece uses it?** Here it is. If two add-ons
   share a view and both are removed, the first one's empty field can be left as the customer's. The
   alternative is to delete it with its last user.
@@ -32,6 +29,10 @@
 7. Every piece of mine has an owner and all that it uses, and I have all that my add-ons ship.
 8. Once my token is replaced, a request of mine that was still waiting to be let in is refused.
 9. No one other tenant or publisher can take all of the database's connections, or both turns to count.
+10. When I confirm with a preview's `plan_id`, no value is deleted unless that record held it at that
+    preview.
+11. Work on data that a change wouldn't delete never gets it refused, unless the plan's decisions or a
+    count that I confirmed have changed.
 
 ## Other rules
 - A tenant's pick lists, fields, views and rules share one set of names. Two add-ons share a piece by
@@ -48,6 +49,8 @@
 - A piece that was handed over stays the customer's if its add-on is installed again.
 - An administrator can't take an option off a pick list while a record has chosen it.
 - Any stored value is data, even an empty text or a false checkbox.
+- To a `plan_id`, 12.5, 12.50 and 1.25e1 are the same value. A number of over 1,000 characters, or
+  with over four after its `e`, is only the same if it's spelled the same.
 - Views and reminder rules are stored for the platform to use. This service shows no view and sends
   no reminder.
 - A tenant may have 50 add-ons, 2,000 pieces and 1,000,000 records. A publisher may have 100 add-ons,

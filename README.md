@@ -37,8 +37,10 @@ api $ANN /tenants/1/records/bo '{"values": {"tier": "gold"}}' PUT
 api $ANN /tenants/1/previews '{"action": "remove", "add_on": "loyalty"}'
 api $PAT /add-ons/loyalty/removal-conflicts '' GET
 
-# Ann confirms that its one value may go, so everything is deleted.
-api $ANN /tenants/1/changes '{"action": "remove", "add_on": "loyalty", "delete_data": {"tier": 1}}'
+# Ann previews deleting its one value too, and confirms with that plan's id. Everything is deleted.
+REMOVAL='"action": "remove", "add_on": "loyalty", "delete_data": {"tier": 1}'
+PLAN=$(api $ANN /tenants/1/previews "{$REMOVAL}" | cut -d'"' -f4)
+api $ANN /tenants/1/changes "{$REMOVAL, \"plan_id\": \"$PLAN\"}"
 ```
 
 ## Routes
@@ -64,9 +66,8 @@ A field's `type` is `text`, `number`, `date`, `checkbox` or `choice`. A list tak
 
 ## Plans
 
-A preview and a change take the same body, and reply with the same plan. Pass a preview's `plan_id`
-to have the change refused if the plan is no longer that one. A plan has a step for each of the
-add-on's pieces, with one of these actions, and the `reasons` why it was spared.
+A preview and a change take the same body, and reply with the same plan. A plan has a step for each
+of the add-on's pieces, with one of these actions, and the `reasons` why it was spared.
 
 | Action | When |
 |-|-|
@@ -81,6 +82,24 @@ A step is a conflict if it's a `hand_over`, or if the publisher has a new defini
 applied. Conflicts don't stop a change. `delete_data` confirms that fields may go with their data,
 and has to give the `values` that the preview showed for each. A confirmed field still stays if
 anything else keeps it.
+
+To confirm a preview, send the same body as a change, with the preview's `plan_id`. That works on any
+copy of the server, and after a restart. If you export the data, do so after the preview. The change,
+or another preview with that id, gets 409 and changes nothing if:
+
+| Code | Since the preview |
+|-|-|
+| `stale_confirmation` | A count in `delete_data` has become wrong. This is checked first |
+| `stale_plan` | A field that would be deleted holds a different value, or holds one on a different record |
+| `stale_plan` | The plan's decisions have changed. Those are its versions and its steps, apart from their `values` |
+
+A new preview then gives an id that works. No other work on data makes a plan stale: not on a field
+that stays, even a confirmed one, and not saving the same value again. If a value is changed and then
+changed back, the change is accepted.
+
+**A change with no `plan_id` goes by the count alone,** and so does deleting a piece with
+`delete_values`. If the count is right, they delete whatever the field holds by then, even values
+that were entered or changed after you looked.
 
 ## What's proved and what's tested
 

@@ -35,7 +35,8 @@ data Change is Json {
   // The fields that may be deleted with their data, and how many values each holds.
   delete_data: Map<Name, Int> = Map(),
 
-  // A preview's id. The change is refused unless it would still do just what that showed.
+  // A preview's id. The change is refused unless it would still do just what that showed, and
+  // delete just the values that were there then.
   plan_id: Text? = none,
 } where (action is :remove) == (version is none), "needs a version, unless it's a removal"
 
@@ -119,7 +120,9 @@ fn work_out(edit tx: Tx, tenant: Tenant, change: Change) -> Outcome {
 
   storage.check_quota(after)
 
-  plan = plan_of(change, versions.get(change.add_on), preview.steps(before, after, usage, move))
+  steps = preview.steps(before, after, usage, move)
+  lost = storage.fingerprint(edit tx, tenant, storage.cleared_fields(before, after, move.confirmed))
+  plan = plan_of(change, versions.get(change.add_on), steps, lost)
   if change.plan_id is some(expected) and expected != plan.plan_id {
     fail error.conflict("the plan has changed since that preview", code: "stale_plan")
   }
@@ -127,14 +130,14 @@ fn work_out(edit tx: Tx, tenant: Tenant, change: Change) -> Outcome {
   Outcome { before, after, usage, move, plan }
 }
 
-// The id leaves out how many values each field holds, or no preview of a busy tenant would last.
-// The counts that matter are those in `delete_data`, which are checked by themselves.
-fn plan_of(change: Change, from_version: Version?, take steps: List<Step>) -> Plan {
+// `lost` is the fingerprint of the values that the plan deletes. The id leaves out all other data,
+// even how many values a field holds, or no preview of a busy tenant would last.
+fn plan_of(change: Change, from_version: Version?, take steps: List<Step>, lost: Str) -> Plan {
   claim identical(result.steps, old steps)
   claim result.conflicts == result.steps.count(step => step.is_conflict)
 
   decisions = steps.map(step => Step { ..step, values: none })
-  summary = json.encode((change.add_on, from_version, change.version, decisions))
+  summary = json.encode((change.add_on, from_version, change.version, decisions)) + lost
   Plan {
     plan_id: codec.hex(sha256.sha256(summary)),
     from_version,

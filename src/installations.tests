@@ -211,16 +211,17 @@ test "a change is refused if it's no longer what was previewed, but not for more
   })
 }
 
-test "a plan's id depends on all that the plan shows, apart from how many values there are" {
+test "a plan's id depends on what it deletes and all that it shows, apart from counts of values" {
   (removal, step) = (
     Change { action: :remove, add_on: "a" },
     Step { piece: "p", action: :delete, is_conflict: false },
   )
   plans = [
-    plan_of(removal, 1, []),
-    plan_of(removal, 2, []),
-    plan_of(Change { ..removal, add_on: "b" }, 1, []),
-    plan_of(Change { ..removal, action: :upgrade, version: 1 }, 1, []),
+    plan_of(removal, 1, [], ""),
+    plan_of(removal, 1, [], "7"),
+    plan_of(removal, 2, [], ""),
+    plan_of(Change { ..removal, add_on: "b" }, 1, [], ""),
+    plan_of(Change { ..removal, action: :upgrade, version: 1 }, 1, [], ""),
   ]
     + [
       step,
@@ -232,11 +233,11 @@ test "a plan's id depends on all that the plan shows, apart from how many values
       Step { ..step, current: field(:text) },
       Step { ..step, proposed: field(:text) },
       Step { ..step, used_by: ["q"] },
-    ].map(changed => plan_of(removal, 1, [changed]))
+    ].map(changed => plan_of(removal, 1, [changed], ""))
 
   expect Set.of(plans.map(plan => plan.plan_id)).size == plans.size
-  expect plan_of(removal, 1, [Step { ..step, values: 7 }]).plan_id
-    == plan_of(removal, 1, [step]).plan_id
+  expect plan_of(removal, 1, [Step { ..step, values: 7 }], "").plan_id
+    == plan_of(removal, 1, [step], "").plan_id
 }
 
 test "an adopted piece outlasts an upgrade and a removal, with what it uses" {
@@ -396,5 +397,76 @@ test "a change with no plan_id goes by the count alone" {
     acme.enter("cy", refund)
     acme.make(removal_of_notes())
     expect acme.piece_names() == "score" and acme.record("cy").json_at("values") == `{}`
+  })
+}
+
+test "a number is the same value however it's spelled, and a text is just its characters" {
+  (name, was, now, is_same) = each(
+    ("score", "12.50", "12.5", true),
+    ("score", "100", "1.0E+2", true),
+    ("score", "-0.0", "0", true),
+    ("score", "1e-99999", "1e-99999", true),
+    ("score", "1", "-1", false),
+    ("score", "10", "100", false),
+    ("score", "9007199254740992", "9007199254740993", false),
+    ("score", "1E-99999", "2E-99999", false),
+    ("notes", `"é"`, `"\u00e9"`, true),
+    ("notes", `"12.50"`, `"12.5"`, false),
+    ("notes", `"paid"`, `"Paid"`, false),
+    ("notes", `""`, `" "`, false),
+  )
+
+  with_server(() => {
+    acme = firm_with_notes()
+    acme.enter("bo", "\{}")
+    acme.enter("cy", "\{\"{name}\":{was}}")
+    confirmation = acme.confirmation(change("remove", "crm", delete_data: [(name, 1)]))
+    acme.enter("cy", "\{\"{name}\":{now}}")
+    if is_same { acme.make(confirmation) } else { acme.expect_refused(confirmation, "stale_plan") }
+  })
+}
+
+test "the last character of the longest values counts" {
+  (name, opening, closing) = each(("notes", `"`, `"`), ("score", "0.", ""))
+  digits = "1".repeat(if name == "notes" { 9_999 } else { 60_000 })
+  with_server(() => {
+    acme = firm_with_notes()
+    acme.enter("bo", "\{}")
+    acme.enter("cy", "\{\"{name}\":{opening}{digits}1{closing}}")
+    confirmation = acme.confirmation(change("remove", "crm", delete_data: [(name, 1)]))
+    acme.enter("cy", "\{\"{name}\":{opening}{digits}2{closing}}")
+    acme.expect_refused(confirmation, "stale_plan")
+  })
+}
+
+test "a plan is stale while a record has exchanged two fields' values, and not once they're back" {
+  with_server(() => {
+    acme = new_firm("Acme")
+    scene.offer(new_client("Sam", "publisher"), "span", [
+      Map.of_pairs([("from", field(:number)), ("to", field(:number))]),
+    ])
+
+    acme.make(change("install", "span", 1))
+    acme.enter("bo", `{"from":1,"to":2}`)
+    confirmation =
+      acme.confirmation(change("remove", "span", delete_data: [("from", 1), ("to", 1)]))
+    acme.enter("bo", `{"from":2,"to":1}`)
+    acme.expect_refused(confirmation, "stale_plan")
+
+    acme.enter("bo", `{"to":2,"from":1}`)
+    acme.make(confirmation)
+  })
+}
+
+test "a value that's changed during a confirmation is either kept or refused" {
+  with_server(() => {
+    acme = firm_with_notes()
+    confirmation = acme.confirmation(removal_of_notes())
+    statuses = simulate(only: [], () => tasks.map_index(2, index => {
+      if index == 0 { acme.try_change(confirmation) } else { acme.put_record("cy", refund) }
+    })).map(reply => reply.status())
+
+    values = acme.record("cy").json_at("values")
+    expect (statuses, values) == ([409, 204], refund) or (statuses, values) == ([200, 409], `{}`)
   })
 }

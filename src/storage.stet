@@ -6,6 +6,7 @@ import json
 import sql { Row }
 import server/db { Tx }
 import server/http
+import server/row
 import ./access { Administrator, Tenant }
 import ./catalog { Version }
 import ./configuration { Piece, Pieces, Usage }
@@ -128,6 +129,32 @@ fn choices_in(edit tx: Tx, tenant: Tenant, fields: List<Name>) -> List<ChoiceRow
   )
 }
 
+// Stands for the values in these fields, and for which record holds each. It's empty for no fields.
+//
+// A sum of hashes needs no sort and no memory, however many values there are. The hash is
+// Postgres's own, of 64 bits, since SHA-256 takes six times as long and the tenant's writes wait
+// meanwhile. It doesn't resist forgery, but whoever can choose a tenant's values can delete them
+// anyway.
+//
+// A number is stored as it was spelled, and a client that reads 12.50 may save it again as 12.5, so
+// numbers are hashed in one spelling. That's not tried if the digits or the exponent are so long
+// that `numeric` might overflow.
+pub fn fingerprint(edit tx: Tx, tenant: Tenant, fields: List<Name>) -> Text {
+  if fields.is_empty() { return "" }
+  row.required(tx.one<Text>("""
+    select coalesce(sum(hashtextextended(
+      case
+        when octet_length(value) <= 1000
+          and ascii(value) between ascii('-') and ascii('9')
+          and lower(value collate "C") not like '%e_____%'
+        then trim_scale(value::numeric)::text
+        else value
+      end,
+      hashtextextended(record_id || ' ' || field, 0))), 0)::text
+    from {access.field_values(tenant)} where field = any({fields})
+    """))
+}
+
 pub fn is_over_quota(after: Pieces) -> Bool { after.size > max_pieces_per_tenant }
 
 pub fn check_quota(after: Pieces) {
@@ -184,6 +211,13 @@ pub fn save_move(
   save_version(edit tx, administrator, move.add_on, version)
 }
 
+// The fields whose values a save deletes. One that's confirmed may still have to stay.
+pub fn cleared_fields(before: Pieces, after: Pieces, confirmed: Map<Name, Int>) -> List<Name> {
+  before.keys().filter(name => {
+    not after.has(name) and confirmed.get(name) is some(count) and count > 0
+  })
+}
+
 data UseRow is Row { piece: Name, used: Name }
 
 // Writes the difference. The rows of piece_use are only there for the database's own checks,
@@ -216,7 +250,7 @@ fn save(
       .map(used => UseRow { piece: name, used })),
   )
 
-  cleared = deleted.filter(name => confirmed.get(name) is some(count) and count > 0)
+  cleared = cleared_fields(before, after, confirmed)
   tx.execute("delete from {access.field_values(administrator.tenant)} where field = any({cleared})")
   tx.execute("delete from {piece_rows} where name = any({deleted})")
 }
