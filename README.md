@@ -131,6 +131,8 @@ tenant in the same transaction.
   or gone if the release drops it, unless its step gives a reason, and then it keeps its definition.
 - A change saves the planner's answer, with just the confirmations that were sent, and replies with
   the steps of what it saved. It saves nothing if the plan's id isn't the `plan_id` that was sent.
+- That id is worked out from a fingerprint that the change has just asked for, of all the tenant's
+  fields that would lose data and no others. What the fingerprint and the id notice is only tested.
 - A publisher's counts are how many tenants were found, and how many of those would get a conflict,
   a clash or too many pieces. Counting only fails if a read does or it runs out of time or memory,
   and never over what a piece is. The compiler lets no other module list an add-on's tenants.
@@ -150,7 +152,10 @@ service takes, and don't look at older rows until those are written.
 - That a change is refused for a wrong version, a stale confirmation or a quota, and for no other
   reason but a clash or a stale plan.
 - That a record's values fit their fields, and a step's `shared_with` and `used_by`.
-- That a `plan_id` changes whenever its plan does, and that a change is saved in full or not at all.
+- That a `plan_id` changes just when its decisions do, or the values that it would delete. Those are
+  compared by a 64-bit hash, which won't miss a change by accident, but could be fooled on purpose
+  by someone who may write the tenant's records, and so could delete them anyway.
+- That a change is saved in full or not at all.
 - Who may call what, and that tenants are kept apart. The general test of access finds each route by
   itself, apart from `POST /add-ons`, which has its own scenes.
 - That a replaced token is refused even if its request was already waiting, and that one customer's

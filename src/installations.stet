@@ -82,6 +82,19 @@ fn make_change(administrator: Administrator, edit tx: Tx, change: Change) -> Pla
     last work_out returned outcome and if change.plan_id is some(id) { outcome.plan.plan_id == id }
   }
 
+  // That id was made from a fingerprint, just taken, of all the fields that lose data and no
+  // others.
+  claim before storage.save_move(_, _, before, after, usage, _, _) {
+    last storage.fingerprint(_, tenant, fields) returned fingerprint
+      and identical(tenant, administrator.tenant)
+      and (every name: Name {
+        fields.has(name) == (before.has(name) and not after.has(name) and usage.values_in(name) > 0)
+      })
+      and last plan_of(_, _, _, lost) returned plan
+      and lost == fingerprint
+      and if change.plan_id is some(id) { plan.plan_id == id }
+  }
+
   outcome = work_out(edit tx, administrator.tenant, change)
   storage.save_move(
     edit tx,
@@ -114,6 +127,7 @@ fn work_out(edit tx: Tx, tenant: Tenant, change: Change) -> Outcome {
     fail refusals.conflict(stale, "stale_confirmation", "these don't hold that many values")
   }
 
+  prove every name, count in move.confirmed { count == usage.values_in(name) }
   after = planner.apply(before, usage, move) catch planner.Clash(clash) {
     fail refusals.shapes_differ(clash.names)
   }

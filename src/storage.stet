@@ -213,6 +213,11 @@ pub fn save_move(
 
 // The fields whose values a save deletes. One that's confirmed may still have to stay.
 pub fn cleared_fields(before: Pieces, after: Pieces, confirmed: Map<Name, Int>) -> List<Name> {
+  claim every name: Name {
+    result.has(name)
+      == (before.has(name) and not after.has(name) and (confirmed.get(name) else 0) > 0)
+  }
+
   before.keys().filter(name => {
     not after.has(name) and confirmed.get(name) is some(count) and count > 0
   })
