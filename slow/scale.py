@@ -56,6 +56,12 @@ with server():
     timed("write", admin, "PUT", f"{tenant}/records/r1", {"values": {"f0": 2, "f1": 2}})
     timed("list", admin, "GET", f"{tenant}/records")
     removal = {"action": "remove", "add_on": "big", "delete_data": {"f0": RECORDS}}
-    timed("preview", admin, "POST", f"{tenant}/previews", removal)
-    timed("remove", admin, "POST", f"{tenant}/changes", removal)
+    stale = {**removal, "plan_id": timed("preview", admin, "POST", f"{tenant}/previews", removal)["plan_id"]}
+
+    # One value in a million changes. The service didn't write it, as with one from an older build.
+    sql("update field_value set value = '3' where record_id = 'r500000' and field = 'f0' and tenant_id = 1")
+    assert send(admin, "POST", f"{tenant}/changes", stale)[1]["code"] == "stale_plan"
+
+    fresh = {**removal, "plan_id": call(admin, "POST", f"{tenant}/previews", removal)["plan_id"]}
+    timed("remove", admin, "POST", f"{tenant}/changes", fresh)
     assert call(admin, "GET", f"{tenant}/records/r1")["values"] == {"f1": 2}

@@ -9,6 +9,12 @@ INSTALL = {"action": "install", "add_on": "loyalty", "version": 1}
 REMOVE = {"action": "remove", "add_on": "loyalty"}
 VALUES = {"points": 5}
 
+
+def confirmation(tenant, admin):
+    removal = {**REMOVE, "delete_data": {"points": 1}}
+    return {**removal, "plan_id": call(admin, "POST", f"{tenant}/previews", removal)["plan_id"]}
+
+
 with server(), server(OTHER_PORT), ThreadPoolExecutor(2) as pool:
     points = {"kind": "field", "label": "Points", "type": "number"}
     offer(new_account("publisher"), "loyalty", {"points": points})
@@ -24,7 +30,20 @@ with server(), server(OTHER_PORT), ThreadPoolExecutor(2) as pool:
         assert outcome in [("hand_over", 204), ("delete", 409)], outcome
         saved[tenant, admin] = [{"id": "ann", "values": VALUES}] if outcome[1] == 204 else []
 
+    # One copy previews deleting a value, and the other is asked to confirm.
+    firm, ann = new_tenant()
+    call(ann, "POST", f"{firm}/changes", INSTALL)
+    call(ann, "PUT", f"{firm}/records/bo", {"values": VALUES})
+    stale = confirmation(firm, ann)
+    call(ann, "PUT", f"{firm}/records/bo", {"values": {"points": 6}})
+    assert send(ann, "POST", f"{firm}/changes", stale, OTHER_PORT)[1]["code"] == "stale_plan"
+    fresh = confirmation(firm, ann)
+    call(ann, "POST", f"{firm}/previews", fresh, OTHER_PORT)
+
 # Both were killed, and every value that was accepted is still there.
 with server():
     for (tenant, admin), records in saved.items():
         assert call(admin, "GET", f"{tenant}/records")["items"] == records
+
+    call(ann, "POST", f"{firm}/changes", fresh)
+    assert call(ann, "GET", f"{firm}/records/bo")["values"] == {}
