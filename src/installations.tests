@@ -390,6 +390,21 @@ test "a plan outlasts work on a field that stays though it was confirmed" {
   })
 }
 
+test "a plan outlasts the first value and the last in a field that stays either way" {
+  with_server(() => {
+    acme = firm_with_notes()
+    acme.build("mine", view(["score"]))
+    with_score = acme.confirmation(removal_of_notes())
+    acme.enter("bo", `{"notes":"call back"}`)
+    expect acme.preview(with_score).status() == 200
+
+    without_score = acme.confirmation(removal_of_notes())
+    acme.enter("di", `{"score":5}`)
+    acme.make(without_score)
+    expect acme.record("di").json_at("values") == `{"score":5}`
+  })
+}
+
 test "a change with no plan_id goes by the count alone" {
   with_server(() => {
     acme = firm_with_notes()
