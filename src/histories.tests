@@ -200,7 +200,14 @@ fn Customer.preview(self, asked: Change) -> Plan? {
   plan
 }
 
-fn Plan.decisions(self) -> List<Step> { @steps.map(step => Step { ..step, values: none }) }
+// What's done to each piece, and all that's said of it apart from its data.
+fn Plan.decisions(self) -> List<Step> {
+  @steps.map(step => Step {
+    ..step,
+    values: none,
+    reasons: step.reasons.filter(reason => reason != "holds_data"),
+  })
+}
 
 // Previews a change, sometimes does other things, and then asks for it, often by its plan's id.
 fn Customer.move(edit self, edit rng: Rng, action: Str, add_on: Str, version: Int?) {
