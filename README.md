@@ -91,11 +91,11 @@ or another preview with that id, gets 409 and changes nothing if:
 |-|-|
 | `stale_confirmation` | A count in `delete_data` has become wrong. This is checked first |
 | `stale_plan` | A field that would be deleted holds a different value, or holds one on a different record |
-| `stale_plan` | The plan's decisions have changed. Those are its versions and its steps, apart from their `values` |
+| `stale_plan` | The plan's decisions have changed. Those are its versions and its steps, apart from `values`, and from `holds_data` where there's another reason too |
 
-A new preview then gives an id that works. No other work on data makes a plan stale: not on a field
-that stays, even a confirmed one, and not saving the same value again. If a value is changed and then
-changed back, the change is accepted.
+A new preview then gives an id that works. No other work on data makes a plan stale, such as
+changing a value in a field that stays, even a confirmed one, or saving the same value again. If a
+value is changed and then changed back, the change is accepted.
 
 **A change with no `plan_id` goes by the count alone,** and so does deleting a piece with
 `delete_values`. If the count is right, they delete whatever the field holds by then, even values

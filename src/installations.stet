@@ -150,7 +150,7 @@ fn plan_of(change: Change, from_version: Version?, take steps: List<Step>, lost:
   claim identical(result.steps, old steps)
   claim result.conflicts == result.steps.count(step => step.is_conflict)
 
-  decisions = steps.map(step => Step { ..step, values: none })
+  decisions = steps.map(step => decision_in(step))
   summary = json.encode((change.add_on, from_version, change.version, decisions)) + lost
   Plan {
     plan_id: codec.hex(sha256.sha256(summary)),
@@ -159,6 +159,12 @@ fn plan_of(change: Change, from_version: Version?, take steps: List<Step>, lost:
     conflicts: steps.count(step => step.is_conflict),
     steps,
   }
+}
+
+// Data only decides a step if nothing else spares the piece.
+fn decision_in(step: Step) -> Step {
+  others = step.reasons.filter(reason => reason is not :holds_data)
+  Step { ..step, values: none, reasons: if others.is_empty() { step.reasons } else { others } }
 }
 
 // An upgrade may be to the version that's installed, which delivers what was held back before.

@@ -211,7 +211,7 @@ test "a change is refused if it's no longer what was previewed, but not for more
   })
 }
 
-test "a plan's id depends on what it deletes and all that it shows, apart from counts of values" {
+test "a plan's id depends on its decisions and on the values that it deletes, and not on counts" {
   (removal, step) = (
     Change { action: :remove, add_on: "a" },
     Step { piece: "p", action: :delete, is_conflict: false },
