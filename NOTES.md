@@ -1,23 +1,7 @@
 # Notes
 
 ## Open questions about the spec
-- **Does a field that holds data stop a removal?** Here it doesn't. Without a confirmation the
-  removal goes ahead, and the field is handed over to the customer with its data.
-- **What does "adopted" mean?** Here an administrator adopts a piece by asking to, or by changing it.
-  Entering data or building on a piece keeps it from being deleted, but upgrades still reach it.
-- **Should small counts be hidden from publishers?** Here they're exact. A publisher who knows that
-  they have only one customer can tell whether that customer would conflict. No reply says over
-  what, but they can work it out by publishing releases that each change one piece, and so even test
-  whether that customer has a piece of a given name. Hiding small counts would make that harder.
-- **Should a publisher be able to count over any release?** Here they can, so even large counts answer
-  questions. A release that drops an option counts the customers whose records have chosen it, and one
-  that clashes with a rival's piece counts those who have the rival's add-on. A count also takes longer
-  the more values there are. The alternative is to ration counts, or to have the operator approve releases.
-- **Should a piece be handed over if only another add-on's piece uses it?** Here it is. If two add-ons
-  share a view and both are removed, the first one's empty field can be left as the customer's. The
-  alternative is to delete it with its last user.
-- **Should a customer have a quota of bytes or requests?** Here there's none, so the other quotas let a
-  tenant store about 64 GB of values, and a publisher 500 GB of releases.
+None.
 
 ## Rules that must always hold
 1. A field that holds my data is never removed unless I confirm it.
@@ -35,6 +19,12 @@
     count that I confirmed have changed.
 
 ## Other rules
+- Unconfirmed data doesn't stop a removal. The field is handed over to the customer with its data.
+- An administrator adopts a piece by asking to, or by changing it. Entering data or building on a
+  piece keeps it from being deleted, but upgrades still reach it.
+- A piece that only another add-on's piece uses is handed over, and the administrator may delete it later.
+- Publishers' counts are exact, however small.
+- A publisher may count over any of its releases.
 - A tenant's pick lists, fields, views and rules share one set of names. Two add-ons share a piece by
   shipping the same name, and an add-on may share one that the customer built.
 - A piece's kind, and a field's type and pick list, never change. A release that changes them from any

@@ -43,6 +43,16 @@ PLAN=$(api $ANN /tenants/1/previews "{$REMOVAL}" | cut -d'"' -f4)
 api $ANN /tenants/1/changes "{$REMOVAL, \"plan_id\": \"$PLAN\"}"
 ```
 
+## Limits that the operator should know
+
+- **A publisher's counts can reveal things about tenants.** They're exact, and may be over any of its
+  releases, even one that's published just to ask a question. A release that drops an option counts
+  the customers who have chosen it, and one that clashes with a rival's piece counts those who have
+  the rival's add-on. With only one customer, the answers are about that customer. A count also takes
+  longer the more values there are.
+- **There's no quota of bytes or requests.** The other quotas let a tenant store about 64 GB of
+  values, and a publisher 500 GB of releases.
+
 ## Routes
 
 | Who | Route | What it does |
