@@ -179,4 +179,5 @@ tests have races, crashes, lost replies and generated requests.
 test/largest.py takes a tenant to its quotas of add-ons and pieces, where a change takes about a
 second and the server about 400 MB. Four reads of that tenant at once take 1.3 GB. In slow/scale.py, a
 count over 20,000 installations of 50 pieces takes about 5 s, or up to 35 s just after they're loaded. A
-removal takes up to a second for each million values that it deletes.
+removal takes about a second for each million values that it deletes, and its preview under half that.
+A million texts of 10,000 bytes add a few seconds to each, or more if they have to be read from disk.
