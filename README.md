@@ -141,8 +141,9 @@ tenant in the same transaction.
   or gone if the release drops it, unless its step gives a reason, and then it keeps its definition.
 - A change saves the planner's answer, with just the confirmations that were sent, and replies with
   the steps of what it saved. It saves nothing if the plan's id isn't the `plan_id` that was sent.
-- That id is worked out from a fingerprint that the change has just asked for, of all the tenant's
-  fields that would lose data and no others. What the fingerprint and the id notice is only tested.
+- Before it saves, a change asks for a fingerprint of all the fields that would lose data, and no
+  others, and gives it to the code that makes that id. That the id then follows the values is only
+  tested.
 - A publisher's counts are how many tenants were found, and how many of those would get a conflict,
   a clash or too many pieces. Counting only fails if a read does or it runs out of time or memory,
   and never over what a piece is. The compiler lets no other module list an add-on's tenants.
@@ -180,4 +181,4 @@ test/largest.py takes a tenant to its quotas of add-ons and pieces, where a chan
 second and the server about 400 MB. Four reads of that tenant at once take 1.3 GB. In slow/scale.py, a
 count over 20,000 installations of 50 pieces takes about 5 s, or up to 35 s just after they're loaded. A
 removal takes about a second for each million values that it deletes, and its preview under half that.
-A million texts of 10,000 bytes add a few seconds to each, or more if they have to be read from disk.
+Long values take longer, since each is read. By hand, a million repetitive texts of 10,000 bytes took 4 s.
