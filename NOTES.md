@@ -6,7 +6,8 @@ None.
 ## Rules that must always hold
 1. A field that holds my data is never removed unless I confirm it.
 2. Nothing is deleted while another add-on, or a view or anything else that I keep, still uses it.
-3. No upgrade or removal overwrites or deletes what I built, changed or adopted.
+3. No upgrade or removal overwrites or deletes what I built, changed or adopted. The one exception is
+   that an upgrade merges into the pieces that I name in `merge`.
 4. Installing an add-on and removing it at once leaves my configuration exactly as it was.
 5. An upgrade or a removal does all that its preview showed, or nothing.
 6. No other tenant sees or changes what's mine, and a publisher sees only counts.
@@ -17,6 +18,10 @@ None.
     preview.
 11. Work on data that a change wouldn't delete never gets it refused, unless the plan's decisions or a
     count that I confirmed have changed.
+12. A merge keeps each setting that I changed from the base, each option or column that I added to
+    it, and each option that a record has chosen. It never brings back one that I took off the base.
+13. Merging the same release again changes nothing. A piece that didn't fit wasn't merged, so it's
+    tried again.
 
 ## Other rules
 - Unconfirmed data doesn't stop a removal. The field is handed over to the customer with its data.
@@ -34,7 +39,14 @@ None.
 - An installation or a removal never changes a piece's definition. So a shared piece stays as it was
   when one of its add-ons leaves, until another is upgraded.
 - An upgrade may skip versions, but not go back. One to the installed version delivers whatever was
-  held back and no longer has to be. A definition is only a conflict in the upgrade that brings it.
+  held back and no longer has to be. A definition is only a conflict in the upgrade that brings it,
+  or in one that's asked to merge it.
+- `merge` may be empty, or name a piece twice. Even an empty one gets 400 in an installation or a
+  removal, but `null` is the same as leaving it out. `not_shipped` comes before `stale_confirmation`.
+- A piece can be merged by the first upgrade that ships it, if the customer already has it.
+- A merge keeps a chosen option even if the same upgrade deletes the only field in which it's chosen.
+- An installation that finds a matching piece doesn't give it a base, since a removal couldn't undo
+  that. Adopting a piece or giving it back leaves its base alone.
 - Saving a piece just as it is doesn't make it the customer's. Changing it back doesn't return it.
 - A piece that was handed over stays the customer's if its add-on is installed again.
 - An administrator can't take an option off a pick list while a record has chosen it.
