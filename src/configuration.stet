@@ -11,6 +11,10 @@ pub data Piece {
   // Each installed add-on that ships it, and how that add-on defines it. These can be most of a
   // tenant's memory, so the copies of a piece share them.
   shipped: Map<AddOnName, Frozen<Definition>>,
+
+  // The last add-on definition that it was created with, replaced with, merged with, or found by an
+  // upgrade to match. Where it differs from that, a merge takes it for the customer's change.
+  base: Frozen<Definition>? = none,
 }
 
 pub type Pieces = Map<Name, Piece>

@@ -200,5 +200,9 @@ pub Migrations is db.Schema {
           on release_piece (add_on, name, version)
         """,
     ),
+
+    // storage.stet says what a null means, which is right for every older row. This isn't
+    // ignorable, since an older build would leave a base behind as it replaced a piece.
+    db.step("add_piece_base", "alter table piece add column base jsonb"),
   ]
 }

@@ -118,6 +118,7 @@ fn work_out(edit tx: Tx, tenant: Tenant, change: Change) -> Outcome {
     add_on: change.add_on,
     release: catalog.manifest_or_nothing(edit tx, change.add_on, change.version),
     confirmed: change.delete_data,
+    is_upgrade: change.action is :upgrade,
   }
 
   before = storage.pieces(edit tx, tenant)

@@ -12,6 +12,10 @@ pub data Move {
 
   // The fields whose data may be deleted, and how many values the administrator saw in each.
   confirmed: Map<Name, Int> = Map(),
+
+  // An installation leaves the bases of the pieces that it finds, since a removal couldn't put them
+  // back.
+  is_upgrade: Bool = false,
 }
 
 // The release ships these names, and the tenant has them as pieces of another shape.
@@ -249,9 +253,10 @@ fn deliver(before: Pieces, usage: Usage, move: Move) -> Pieces {
 }
 
 fn created(add_on: AddOnName, definition: Definition) -> Piece {
+  base = Frozen.of(definition)
   var shipped = Map<AddOnName, Frozen<Definition>>()
-  shipped[add_on] = Frozen.of(definition)
-  Piece { definition, is_customers: false, shipped }
+  shipped[add_on] = base
+  Piece { definition, is_customers: false, shipped, base }
 }
 
 spec fn is_update_of(next: Piece, name: Name, piece: Piece, usage: Usage, move: Move) -> Bool {
@@ -271,8 +276,10 @@ fn updated(name: Name, piece: Piece, usage: Usage, move: Move) -> Piece {
 
   var next = piece
   if move.release.get(name) is some(wanted) {
-    next.shipped[move.add_on] = Frozen.of(wanted)
+    released = Frozen.of(wanted)
+    next.shipped[move.add_on] = released
     if may_replace(name, piece, wanted, usage, move) { next.definition = wanted }
+    if move.is_upgrade and next.definition == wanted { next.base = released }
   } else {
     next.shipped.swap_remove(move.add_on)
   }
@@ -359,7 +366,8 @@ fn used_by_all_but(pieces: Pieces, left_out: Set<Name>) -> Set<Name> {
   used
 }
 
-// Leaves out the deleted pieces. A survivor that no add-on ships becomes the customer's.
+// Leaves out the deleted pieces. A survivor that no add-on ships becomes the customer's, and has no
+// base.
 fn hand_over_all_but(pieces: Pieces, deleted: Set<Name>) -> Pieces {
   claim every name: Name {
     result.has(name) == (pieces.has(name) and not deleted.has(name))
@@ -374,7 +382,11 @@ fn hand_over_all_but(pieces: Pieces, deleted: Set<Name>) -> Pieces {
   var kept = Pieces()
   for name, piece in pieces {
     if not deleted.has(name) {
-      kept[name] = Piece { ..piece, is_customers: piece.is_customers or piece.shipped.is_empty() }
+      kept[name] = if piece.shipped.is_empty() {
+        Piece { ..piece, is_customers: true, base: none }
+      } else {
+        piece
+      }
     }
   }
 

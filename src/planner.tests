@@ -90,3 +90,33 @@ test "a name that's taken by a piece of another shape stops the move" {
   pieces: Pieces = Map.of_pairs([("renews", own(field(:text)))])
   expect moved(pieces, "loyalty", loyalty()) fails Clash { names: ["renews"] }
 }
+
+// ## Bases
+
+fn upgraded(pieces: Pieces, release: Manifest, usage: Usage = Usage {}) -> Pieces {
+  apply(pieces, usage, Move { add_on: "loyalty", release, is_upgrade: true })
+}
+
+test "a piece's base is what it was created or replaced with, and not what was held back" {
+  (first, second) = (loyalty()["tiers"], pick_list(["silver"]))
+  expect installed()["tiers"].base?.value == first
+  expect upgraded(installed(), loyalty_with("tiers", second))["tiers"].base?.value == second
+
+  usage = Usage { chosen: Set.of([("tiers", "gold")]) }
+  expect upgraded(installed(), loyalty_with("tiers", second), usage)["tiers"].base?.value == first
+}
+
+test "a piece that matches gets its base from an upgrade, and not from an installation" {
+  built: Pieces = Map.of_pairs([("renews", own(field(:date)))])
+  joined = moved(built, "loyalty", loyalty())
+  expect joined["renews"].base is none
+  expect upgraded(joined, loyalty())["renews"].base?.value == field(:date)
+  expect upgraded(built, loyalty())["renews"].base?.value == field(:date)
+}
+
+test "a piece loses its base when it's handed over, and not while another add-on ships it" {
+  var both = moved(installed(), "billing", only("renews", field(:date, "Due")))
+  both["renews"].is_customers = true
+  expect removed(both)["renews"].base?.value == field(:date)
+  expect moved(removed(both), "billing", Map())["renews"].base is none
+}

@@ -20,22 +20,52 @@ const max_pieces_per_tenant = 2000
 // Counting or deleting its values can take minutes, so it gets as long as a transaction may last.
 pub fn route_limits() -> http.Options { http.Options { cpu: 5s, memory: 1 << 30, time_limit: 30m } }
 
-data PieceRow is Row { name: Name, definition: json.AsText<Definition>, is_customers: Bool }
+data PieceRow is Row {
+  name: Name,
+  definition: json.AsText<Definition>,
+  is_customers: Bool,
+
+  // SQL's null stands for the usual base, and JSON's for none.
+  base: json.AsText<Definition?>?,
+}
+
 data ShippedRow is Row { add_on: AddOnName, name: Name, definition: json.AsText<Definition> }
 
+// Most pieces have this base, so it isn't stored. So do all that are from before bases were kept.
+fn usual_base(definition: Definition, is_customers: Bool) -> Definition? {
+  if is_customers { none } else { definition }
+}
+
 fn PieceRow.of(name: Name, piece: Piece) -> PieceRow {
-  PieceRow { name, definition: json.AsText(piece.definition), is_customers: piece.is_customers }
+  base = piece.base?.value
+  is_usual = base == usual_base(piece.definition, piece.is_customers)
+  PieceRow {
+    name,
+    definition: json.AsText(piece.definition),
+    is_customers: piece.is_customers,
+    base: if is_usual { none } else { json.AsText(base) },
+  }
+}
+
+fn PieceRow.piece(self) -> Piece {
+  base = match @base {
+    some(stored) => stored.value
+    none => usual_base(@definition.value, @is_customers)
+  }
+
+  Piece {
+    definition: @definition.value,
+    is_customers: @is_customers,
+    shipped: Map(),
+    base: base.map(definition => Frozen.of(definition)),
+  }
 }
 
 // Who ships a piece isn't stored with it, since that follows from the releases that are installed.
 pub fn pieces(edit tx: Tx, tenant: Tenant) -> Pieces {
   var found = Pieces()
   for stored in tx.all<PieceRow>("select * from {access.pieces(tenant)} order by name") {
-    found[stored.name] = Piece {
-      definition: stored.definition.value,
-      is_customers: stored.is_customers,
-      shipped: Map(),
-    }
+    found[stored.name] = stored.piece()
   }
 
   shipped_rows = tx.all<ShippedRow>("""
@@ -244,7 +274,8 @@ fn save(
     piece_rows,
     changed.map(name => PieceRow.of(name, after[name])),
     on_conflict: """
-      (name) do update set definition = excluded.definition, is_customers = excluded.is_customers
+      (name) do update
+      set definition = excluded.definition, is_customers = excluded.is_customers, base = excluded.base
       """,
   )
 
