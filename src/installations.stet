@@ -35,10 +35,15 @@ data Change is Json {
   // The fields that may be deleted with their data, and how many values each holds.
   delete_data: Map<Name, Int> = Map(),
 
+  // The customer's pieces that an upgrade is to merge the publisher's changes into.
+  merge: List<Name>? = none,
+
   // A preview's id. The change is refused unless it would still do just what that showed, and
   // delete just the values that were there then.
   plan_id: Text? = none,
-} where (action is :remove) == (version is none), "needs a version, unless it's a removal"
+}
+  where (action is :remove) == (version is none), "needs a version, unless it's a removal",
+    action is :upgrade or merge is none, "can only have merge if it's an upgrade"
 
 data Plan is Json {
   plan_id: Text,
@@ -119,6 +124,12 @@ fn work_out(edit tx: Tx, tenant: Tenant, change: Change) -> Outcome {
     release: catalog.manifest_or_nothing(edit tx, change.add_on, change.version),
     confirmed: change.delete_data,
     is_upgrade: change.action is :upgrade,
+    merge: Set.of(change.merge else []),
+  }
+
+  unshipped = move.merge.keys().filter(name => not move.release.has(name))
+  if not unshipped.is_empty() {
+    fail refusals.conflict(unshipped, "not_shipped", "this release doesn't ship these pieces")
   }
 
   before = storage.pieces(edit tx, tenant)

@@ -2,8 +2,8 @@ import keys
 import tasks
 import server/scenarios { Reply, kill, start }
 import server/test_db
-import ./definitions { Manifest }
-import ./samples { field, loyalty, pick_list, rule, view }
+import ./definitions { Choice, Choices, Days, Definition, Label, Manifest, PickList, Rule }
+import ./samples { choice_of, field, loyalty, pick_list, rule, view }
 import ./scene { Firm, after, change, lock_table, new_client, new_firm, with_server }
 
 with scenarios
@@ -232,6 +232,7 @@ test "a plan's id depends on its decisions and on the values that it deletes, an
       Step { ..step, shared_with: ["b"] },
       Step { ..step, current: field(:text) },
       Step { ..step, proposed: field(:text) },
+      Step { ..step, merged: field(:text) },
       Step { ..step, used_by: ["q"] },
     ].map(changed => plan_of(removal, 1, [changed], ""))
 
@@ -483,5 +484,198 @@ test "a value that's changed during a confirmation is either kept or refused" {
 
     values = acme.record("cy").json_at("values")
     expect (statuses, values) == ([409, 204], refund) or (statuses, values) == ([200, 409], `{}`)
+  })
+}
+
+// ## Merging
+
+fn list(label: Label, options: Choices) -> Definition { :pick_list(PickList { label, options }) }
+
+fn renewal(label: Label, days_before: Days) -> Definition {
+  :rule(Rule { label, date_field: "renews", days_before })
+}
+
+fn first_tiers() -> Definition { list("Tiers", ["bronze", "silver", "gold"]) }
+fn tiers_with_staff() -> Definition { list("Tiers", ["bronze", "silver", "gold", "staff"]) }
+fn levels_with_staff() -> Definition { list("Levels", ["silver", "gold", "staff", "platinum"]) }
+
+// Version 1 of three is installed. Shop is on offer too, and ships the first version's list.
+fn firm_with_tiers() -> Firm {
+  first: Manifest = Map.of_pairs([
+    ("tiers", first_tiers()),
+    ("tier", choice_of("tiers")),
+    ("renews", field(:date)),
+    ("fax", field(:text)),
+    ("members", view(["tier", "fax"], "Members")),
+    ("renewal", renewal("Call them", 7)),
+  ])
+
+  var second = first.filter((name, _) => name != "fax")
+  second["tiers"] = list("Levels", ["silver", "gold", "platinum"])
+  second["points"] = field(:number)
+  second["members"] = view(["tier", "points"], "Members")
+  second["renewal"] = renewal("Call them", 14)
+  var third = copy second
+  third["tiers"] = list("Levels", ["silver", "gold", "platinum", "diamond"])
+
+  (pat, acme) = (new_client("Pat", "publisher"), new_firm("Acme"))
+  scene.offer(pat, "loyalty", [first, second, third])
+  scene.offer(pat, "shop", [Map.of_pairs([("tiers", first_tiers())])])
+  acme.make(change("install", "loyalty", 1))
+  acme
+}
+
+fn merging(version: Version, names: List<Name>) -> Text {
+  json.encode(Change { action: :upgrade, add_on: "loyalty", version, merge: names })
+}
+
+// Makes a change, which has to do what its preview says, and returns one line of its summary.
+fn Firm.step(self, body: Str, name: Str) -> Text {
+  previewed = @preview(body)
+  expect @try_change(as_previewed(body, previewed)).body == previewed.body
+  summary(previewed).lines().filter_map(line => line.strip_prefix("{name}: ")).join("")
+}
+
+fn Firm.owner(self, name: Str) -> Text { @configuration().text_at("pieces.{name}.owner") }
+
+test "a merged list has my option and the publisher's, and merging again changes nothing" {
+  with_server(() => {
+    acme = firm_with_tiers()
+    acme.build("tiers", tiers_with_staff())
+    expect json.decode<Step>(acme.preview(merging(2, ["tiers"])).json_at("steps.6")) == Step {
+      piece: "tiers",
+      action: :merge,
+      is_conflict: false,
+      current: tiers_with_staff(),
+      proposed: list("Levels", ["silver", "gold", "platinum"]),
+      merged: levels_with_staff(),
+    }
+
+    expect acme.step(merging(2, ["tiers"]), "tiers") == "merge"
+    expect acme.definition("tiers") == levels_with_staff() and acme.owner("tiers") == "customer"
+    acme.enter("ann", `{"tier":"platinum"}`)
+
+    rows = configuration_rows()
+    expect acme.step(merging(2, ["tiers"]), "tiers") == "merge"
+    expect configuration_rows() == rows
+  })
+}
+
+test "an option that's chosen after a merge's preview makes it stale, and then stays" {
+  with_server(() => {
+    acme = firm_with_tiers()
+    acme.build("tiers", tiers_with_staff())
+    confirmation = acme.confirmation(merging(2, ["tiers"]))
+    acme.enter("ann", `{"tier":"bronze"}`)
+    acme.expect_refused(confirmation, "stale_plan")
+
+    expect acme.step(merging(2, ["tiers"]), "tiers") == "merge! holds_data"
+    expect acme.definition("tiers")
+      == list("Levels", ["bronze", "silver", "gold", "staff", "platinum"])
+  })
+}
+
+test "a column that a merge drops no longer keeps its field, but data still does" {
+  (is_merging, has_fax, columns, fate) = each(
+    (true, false, view(["tier", "points"], "Our people"), "delete"),
+    (true, true, view(["tier", "points"], "Our people"), "hand_over! holds_data"),
+    (false, false, view(["tier", "fax"], "Our people"), "hand_over! in_use"),
+  )
+
+  with_server(() => {
+    acme = firm_with_tiers()
+    acme.build("members", view(["tier", "fax"], "Our people"))
+    if has_fax { acme.enter("ann", `{"fax":"555"}`) }
+    body = if is_merging { merging(2, ["members"]) } else { change("upgrade", "loyalty", 2) }
+    expect acme.step(body, "fax") == fate and acme.definition("members") == columns
+    expect acme.piece_names().contains("fax") == (fate != "delete")
+    if has_fax { expect acme.record("ann").text_at("values.fax") == "555" }
+  })
+}
+
+test "a setting that we both changed stays mine, and one that I didn't is the publisher's" {
+  (mine, expected, step) = each(
+    (renewal("Call them", 30), renewal("Call them", 30), "merge! both_changed"),
+    (renewal("Phone", 7), renewal("Phone", 14), "merge"),
+  )
+
+  with_server(() => {
+    acme = firm_with_tiers()
+    acme.build("renewal", mine)
+    expect acme.step(merging(2, ["renewal"]), "renewal") == step
+    expect acme.definition("renewal") == expected
+
+    // What stayed is my own change from now on.
+    expect acme.step(merging(3, ["renewal"]), "renewal") == "merge"
+    expect acme.definition("renewal") == expected
+  })
+}
+
+test "I can merge later, after a restart, and an option that I took off doesn't come back" {
+  with_server(() => {
+    acme = firm_with_tiers()
+    acme.build("tiers", tiers_with_staff())
+    acme.make(change("upgrade", "loyalty", 2))
+    kill()
+    start([])
+
+    expect acme.step(merging(2, ["tiers"]), "tiers") == "merge"
+    expect acme.definition("tiers") == levels_with_staff()
+    acme.build("tiers", list("Levels", ["silver", "gold", "staff"]))
+    acme.make(merging(3, ["tiers"]))
+    expect acme.definition("tiers") == list("Levels", ["silver", "gold", "staff", "diamond"])
+  })
+}
+
+test "a merge that doesn't fit leaves the piece and its base, and can be tried again" {
+  with_server(() => {
+    acme = firm_with_tiers()
+    added = List.filled_by(247, n => Choice("mine {n}"))
+    mine = list("Tiers", ["bronze", "silver", "gold"] + added)
+    acme.build("tiers", mine)
+    acme.enter("ann", `{"tier":"bronze"}`)
+    for _ in 0..2 {
+      expect acme.step(merging(2, ["tiers"]), "tiers") == "keep! does_not_fit"
+      expect acme.definition("tiers") == mine
+      expect acme.configuration().int_at("add_ons.loyalty") == 2
+    }
+
+    expect acme.member.delete("{acme.path}/records/ann").status() == 204
+    acme.make(merging(2, ["tiers"]))
+    expect acme.definition("tiers") == list("Levels", ["silver", "gold"] + added + ["platinum"])
+  })
+}
+
+test "a piece that was handed over has no base, so a merge only adds to it" {
+  with_server(() => {
+    acme = firm_with_tiers()
+    acme.enter("ann", `{"tier":"gold"}`)
+    acme.make(change("remove", "loyalty"))
+    acme.make(change("install", "loyalty", 2))
+    expect acme.step(merging(2, ["tiers"]), "tiers") == "merge"
+    expect acme.definition("tiers") == list("Tiers", ["bronze", "silver", "gold", "platinum"])
+  })
+}
+
+test "only an upgrade merges, only what it ships, and not what another add-on defines differently" {
+  with_server(() => {
+    acme = firm_with_tiers()
+    acme.make(change("install", "shop", 1))
+    acme.build("tiers", tiers_with_staff())
+    acme.expect_refused(merging(2, ["fax"]), "not_shipped")
+    expect acme.preview(merging(2, ["fax", "tiers", "fax"])).json_at("pieces") == `["fax"]`
+
+    rows = configuration_rows()
+    for body in [
+      `{"action":"remove","add_on":"loyalty","merge":["tiers"]}`,
+      `{"action":"remove","add_on":"loyalty","merge":[]}`,
+      `{"action":"install","add_on":"loyalty","version":2,"merge":["tiers"]}`,
+    ] {
+      expect acme.preview(body).status() == 400 and acme.try_change(body).status() == 400
+    }
+
+    expect configuration_rows() == rows
+    expect acme.step(merging(2, ["tiers"]), "tiers") == "leave_shared! owned_by_customer shared"
+    expect acme.definition("tiers") == tiers_with_staff()
   })
 }

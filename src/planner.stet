@@ -2,6 +2,7 @@
 // the same move, to a release of the add-on. A removal moves to one that ships nothing.
 import ./configuration { Piece, Pieces, Usage }
 import ./definitions { AddOnName, Definition, Manifest, Name, refers_to }
+import ./merging
 import ./rules
 
 part round_trip
@@ -16,6 +17,9 @@ pub data Move {
   // An installation leaves the bases of the pieces that it finds, since a removal couldn't put them
   // back.
   is_upgrade: Bool = false,
+
+  // The customer's pieces that the release is to be merged into.
+  merge: Set<Name> = Set(),
 }
 
 // The release ships these names, and the tenant has them as pieces of another shape.
@@ -280,6 +284,11 @@ fn updated(name: Name, piece: Piece, usage: Usage, move: Move) -> Piece {
     next.shipped[move.add_on] = released
     if may_replace(name, piece, wanted, usage, move) { next.definition = wanted }
     if move.is_upgrade and next.definition == wanted { next.base = released }
+    if should_merge(name, piece, wanted, move)
+        and merging.merge(name, piece, wanted, usage) is some(merged) {
+      next.definition = merged.definition
+      next.base = released
+    }
   } else {
     next.shipped.swap_remove(move.add_on)
   }
@@ -296,8 +305,19 @@ fn may_replace(name: Name, piece: Piece, wanted: Definition, usage: Usage, move:
 // A shared piece is replaced once all of its add-ons agree. One that's only now joining in never
 // replaces it, even then, since removing that add-on again couldn't undo it.
 pub fn is_held_by_sharing(piece: Piece, add_on: AddOnName, wanted: Definition) -> Bool {
-  not piece.shipped.has(add_on)
-    or piece.shipped.any((other, theirs) => other != add_on and theirs.value != wanted)
+  not piece.shipped.has(add_on) or is_defined_differently(piece, add_on, wanted)
+}
+
+fn is_defined_differently(piece: Piece, add_on: AddOnName, wanted: Definition) -> Bool {
+  piece.shipped.any((other, theirs) => other != add_on and theirs.value != wanted)
+}
+
+// Any other piece that's named is treated as if it weren't.
+pub fn should_merge(name: Name, piece: Piece, wanted: Definition, move: Move) -> Bool {
+  move.merge.has(name)
+    and piece.is_customers
+    and piece.definition != wanted
+    and not is_defined_differently(piece, move.add_on, wanted)
 }
 
 // ## Clearing away what's left

@@ -3,15 +3,17 @@
 import json { Json }
 import ./configuration { Piece, Pieces, Usage }
 import ./definitions { AddOnName, Definition, Name, refers_to }
+import ./merging
 import ./planner { Move }
 import ./rules
 
 part preview_rules
 
-pub type Action = create | replace | keep | leave_shared | hand_over | delete
+pub type Action = create | replace | merge | keep | leave_shared | hand_over | delete
 
-// Why a piece isn't replaced or deleted, though the release would have it so.
-pub type Reason = owned_by_customer | shared | holds_data | in_use
+// Why a piece isn't replaced or deleted, though the release would have it so, or why a merge leaves
+// out a change of the publisher's.
+pub type Reason = owned_by_customer | shared | both_changed | holds_data | in_use | does_not_fit
 
 pub data Step is Json {
   piece: Name,
@@ -23,6 +25,9 @@ pub data Step is Json {
   // For a piece that the add-on ships, and that the tenant doesn't have in that form.
   current: Definition? = none,
   proposed: Definition? = none,
+
+  // What a merge makes of those two.
+  merged: Definition? = none,
 
   // For a piece that the add-on no longer ships.
   used_by: List<Name>? = none,
@@ -42,6 +47,7 @@ pub fn steps(before: Pieces, after: Pieces, usage: Usage, move: Move) -> List<St
 }
 
 pub fn has_conflict(before: Pieces, after: Pieces, move: Move) -> Bool {
+  proved require move.merge.is_empty()
   claim result == any name: Name {
     is_involved(name, before, move) and conflicts(name, before, after, move)
   }
@@ -103,7 +109,11 @@ fn step_for(
   }
 
   if move.release.get(name) is some(wanted) {
-    explain_shipped(edit step, before.get(name), wanted, usage, move)
+    if before.get(name) is some(piece) and planner.should_merge(name, piece, wanted, move) {
+      explain_merge(edit step, piece, after[name], wanted, usage)
+    } else {
+      explain_shipped(edit step, before.get(name), wanted, usage, move)
+    }
   } else {
     explain_dropped(edit step, before[name], users.get(name) else [], usage, move)
   }
@@ -161,6 +171,22 @@ fn explain_shipped(
   if usage.would_lose_option(step.piece, piece.definition, wanted) {
     step.reasons.push(:holds_data)
   }
+}
+
+// A merge is a conflict just when it has a reason, even if the release isn't new to this tenant.
+fn explain_merge(edit step: Step, was: Piece, now: Piece, wanted: Definition, usage: Usage) {
+  step.current = was.definition
+  step.proposed = wanted
+  if merging.merge(step.piece, was, wanted, usage) is some(merged) {
+    step.action = :merge
+    step.merged = now.definition
+    if merged.both_changed { step.reasons.push(:both_changed) }
+    if merged.holds_data { step.reasons.push(:holds_data) }
+  } else {
+    step.reasons.push(:does_not_fit)
+  }
+
+  step.is_conflict = not step.reasons.is_empty()
 }
 
 fn explain_dropped(edit step: Step, piece: Piece, users: [Name], usage: Usage, move: Move) {
