@@ -679,3 +679,58 @@ test "only an upgrade merges, only what it ships, and not what another add-on de
     expect acme.definition("tiers") == tiers_with_staff()
   })
 }
+
+test "a named piece that isn't mine, or matches the release, gets the plan that it would anyway" {
+  with_server(() => {
+    acme = firm_with_tiers()
+    acme.build("renewal", renewal("Call them", 14))
+    expect acme.preview(merging(2, ["tiers", "renewal", "points"])).body
+      == acme.preview(change("upgrade", "loyalty", 2)).body
+  })
+}
+
+test "a piece is merged if another add-on agrees with the release, even as that first ships it" {
+  with_server(() => {
+    acme = firm_with_tiers()
+    acme.build("tiers", tiers_with_staff())
+    scene.offer(new_client("Sam", "publisher"), "club", [
+      Map(),
+      Map.of_pairs([("tiers", first_tiers())]),
+    ])
+
+    acme.make(change("install", "club", 1))
+    body = `{"action":"upgrade","add_on":"club","version":2,"merge":["tiers"]}`
+    expect acme.preview(body).json_at("steps.0.shared_with") == `["loyalty"]`
+    expect acme.step(body, "tiers") == "merge"
+  })
+}
+
+test "a piece that I built gets no base by being given to an add-on and taken back" {
+  with_server(() => {
+    _ = firm_with_tiers()
+    zenith = new_firm("Zenith")
+    zenith.build("tiers", list("Mine", ["staff"]))
+    zenith.make(change("install", "loyalty", 2))
+    for owner in ["add_on", "customer"] { expect zenith.set_owner("tiers", owner).status() == 204 }
+    zenith.make(merging(2, ["tiers"]))
+    expect zenith.definition("tiers") == list("Mine", ["staff", "silver", "gold", "platinum"])
+  })
+}
+
+test "an option that's chosen while a merge drops it is either kept or refused" {
+  with_server(() => {
+    acme = firm_with_tiers()
+    acme.build("tiers", tiers_with_staff())
+    statuses = simulate(only: [], () => tasks.map_index(2, index => {
+      if index == 0 {
+        acme.try_change(merging(2, ["tiers"]))
+      } else {
+        acme.put_record("ann", `{"tier":"bronze"}`)
+      }
+    })).map(reply => reply.status())
+
+    with_bronze = list("Levels", ["bronze", "silver", "gold", "staff", "platinum"])
+    outcome = (statuses, acme.definition("tiers"))
+    expect outcome == ([200, 204], with_bronze) or outcome == ([200, 409], levels_with_staff())
+  })
+}

@@ -227,6 +227,36 @@ test "the database's rules can be added to rows that an older build wrote" {
   })
 }
 
+test "of the pieces from before bases were kept, mine have none, and others' is their definition" {
+  inserts: List<Sql> = [
+    "insert into tenant (name) values ('Acme')",
+    "insert into account (name, role) values ('Pat', 'publisher')",
+    "insert into add_on values ('shop', 1)",
+    "insert into release values ('shop', 1), ('shop', 2)",
+    `
+      insert into release_piece select 'shop', version, name, definition::jsonb
+      from unnest(array['changed', 'given_back']) name, (values
+        (1, '{"kind":"pick_list","label":"List","options":["a"]}'),
+        (2, '{"kind":"pick_list","label":"List","options":["new"]}')) lists (version, definition)
+      `,
+    `
+      with installed as (insert into installation values (1, 'shop', 1))
+      insert into piece
+      select 1, name, '{"kind":"pick_list","label":"List","options":["a","b"]}', name = 'changed'
+      from unnest(array['changed', 'given_back']) name
+      `,
+  ]
+
+  test_db.run(main, database.Migrations.steps[..15], inserts: inserts, scene: () => {
+    ann = new_client("Ann", "administrator", 1)
+    acme = Firm { path: "/tenants/1", administrator: ann, member: ann }
+    for name in ["changed", "given_back"] { acme.build(name, pick_list(["a", "b", "mine"])) }
+    acme.make(`{"action":"upgrade","add_on":"shop","version":2,"merge":["changed","given_back"]}`)
+    expect acme.definition("changed") == pick_list(["a", "b", "mine", "new"])
+    expect acme.definition("given_back") == pick_list(["mine", "new"])
+  })
+}
+
 // Sends each route a request that works, for the tests below to copy. A customer here is a tenant,
 // and the publisher of an add-on that it has.
 fn set_up_customer(name: Str) -> Customer {
