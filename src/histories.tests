@@ -5,7 +5,7 @@ import json { Json }
 import keys
 import random { Rng }
 import server/scenarios { Reply, TestClient }
-import ./definitions { Choice, Definition, Manifest, Name }
+import ./definitions { Choice, Definition, Label, Manifest, Name, PickList, Rule }
 import ./model { Configuration, Refusal, Step, needs }
 import ./samples { choice_of, field, pick_list, rule, view }
 import ./scene { Firm, change, new_client, new_firm, with_server }
@@ -80,6 +80,7 @@ data Change is Json {
   add_on: Text,
   version: Int?,
   delete_data: Map<Name, Int>,
+  merge: List<Name>? = none,
   plan_id: Text? = none,
 }
 
@@ -188,7 +189,7 @@ fn Customer.try_out(self, add_on: Str, version: Int) {
 fn Customer.preview(self, asked: Change) -> Plan? {
   reply = @firm.preview(json.encode(asked))
   var trial = copy @expected
-  steps = trial.move(asked.add_on, asked.version, asked.delete_data) catch refusal {
+  steps = trial.move(asked.add_on, asked.version, asked.delete_data, asked.merge) catch refusal {
     expect_refusal(reply, refusal)
     return none
   }
@@ -215,6 +216,12 @@ fn Customer.move(edit self, edit rng: Rng, action: Str, add_on: Str, version: In
     fields.filter(name => rng.below(if @expected.values_in(name) > 0 { 2 } else { 8 }) == 0)
   delete_data = Map.of(confirmed, name => (name, @expected.values_in(name)))
   var asked = Change { action, add_on, version, delete_data }
+  if action == "upgrade" and version is some(number) and rng.below(3) > 0 {
+    release = @expected.releases[add_on][number - 1]
+    asked.merge = names.filter(name => {
+      if release.has(name) { rng.below(4) > 0 } else { rng.below(40) == 0 }
+    })
+  }
 
   first = @preview(asked)
   at_first = copy @expected
@@ -243,7 +250,7 @@ fn Customer.move(edit self, edit rng: Rng, action: Str, add_on: Str, version: In
 
   expect json.decode<Plan>(reply.body) == plan
   after = @look()
-  check_move(before, after, plan.steps)
+  check_move(before, after, plan.steps, asked.merge else [])
   for name in fields {
     held = @expected.values_in(name)
     if held > 0 and delete_data.get(name) != held { expect after.pieces.has(name) }
@@ -258,18 +265,34 @@ fn Customer.move(edit self, edit rng: Rng, action: Str, add_on: Str, version: In
     }
   }
 
-  _ = @expected.move(add_on, version, delete_data)
+  _ = @expected.move(add_on, version, delete_data, asked.merge)
+
+  // Merging the same release again would change nothing.
+  merged = plan.steps.filter(step => step.action == "merge").map(step => step.piece)
+  if not merged.is_empty() {
+    again = @preview(Change { action, add_on, version, delete_data: Map(), merge: merged })
+      else panic("it isn't refused")
+    for step in again.steps.filter(step => merged.has(step.piece)) {
+      expect step.merged == step.current and not step.is_conflict
+    }
+  }
 }
 
 // ## The rules
 
-fn check_move(before: Configuration, after: Configuration, steps: [Step]) {
+fn check_move(before: Configuration, after: Configuration, steps: [Step], named: [Name]) {
   for name, was in before.pieces {
     said = steps.first_where(step => step.piece == name)?.action
     now = after.pieces.get(name)
     expect (now is none) == (said == "delete")
-    expect (now is some(kept) and kept.definition != was.definition) == (said == "replace")
-    if was.owner == "customer" { expect now?.definition == was.definition }
+    if said == "merge" {
+      expect named.has(name) and was.owner == "customer" and now?.owner == was.owner
+      expect now?.definition == steps.first_where(step => step.piece == name)?.merged
+    } else {
+      expect (now is some(kept) and kept.definition != was.definition) == (said == "replace")
+      if was.owner == "customer" { expect now?.definition == was.definition }
+    }
+
     if said is none {
       expect now?.definition == was.definition and now?.add_ons == was.add_ons
     }
@@ -395,6 +418,76 @@ test "a preview's id lasts just as long as its decisions and the values that it 
       (action, version) = pick(edit rng, [("remove", none), ("remove", none), ("upgrade", some(2))])
       customer.move(edit rng, action, add_on, version)
       customer.check()
+    }
+  })
+}
+
+// Each setting has three values, so that mine, the base's and the release's can all differ.
+fn varied_definition(edit rng: Rng, name: Str) -> Definition {
+  labels: List<Label> = ["One", "Two", "Three"]
+  label = pick(edit rng, labels)
+  match name {
+    "tiers" | "sizes" => :pick_list(PickList { label, options: shuffled(edit rng, options) })
+    "tier" | "last_tier" => choice_of("tiers", label)
+    "size" => choice_of("sizes", label)
+    "renews" | "notes" => field(:date, label)
+    "renewal" => :rule(Rule {
+      label,
+      date_field: pick(edit rng, ["renews", "notes"]),
+      days_before: rng.below(3),
+      view: pick(edit rng, [none, some("members"), some("everyone")]),
+    })
+    else => view(shuffled(edit rng, fields), label)
+  }
+}
+
+fn shuffled<T: Copy + Equal>(edit rng: Rng, items: [T]) -> List<T> {
+  var picked = pick_some(edit rng, items)
+  rng.shuffle(edit picked)
+  picked
+}
+
+fn varied_release(edit rng: Rng) -> Manifest {
+  var release = Manifest()
+  for name in names {
+    definition = varied_definition(edit rng, name)
+    if rng.below(8) > 0 and needs(definition).all(used => release.has(used)) {
+      release[name] = definition
+    }
+  }
+
+  release
+}
+
+// In a long history, few pieces are changed by both sides and still have a base.
+test "a tenant that keeps changing its pieces gets the model's merge of release after release" {
+  set_time_limit(5m)
+  var rng = random.new(each(0..8))
+  with_server(() => {
+    publisher = new_client("Pat", "publisher")
+    for round in 0..4 {
+      add_on = "a{round}"
+      releases = Map.of_pairs([(add_on, List.filled_by(6, _ => varied_release(edit rng)))])
+      scene.offer(publisher, add_on, releases[add_on])
+      var customer = Customer {
+        firm: new_firm("Firm {round}"),
+        expected: model.Tenant { releases },
+      }
+
+      customer.firm.make(change("install", add_on, 1))
+      _ = customer.expected.move(add_on, 1, Map())
+      for _ in 0..8 {
+        for name in pick_some(edit rng, names) {
+          definition = varied_definition(edit rng, name)
+          reply = customer.firm.put_piece(name, definition)
+          customer.follow(reply, tenant => tenant.put_piece(name, definition))
+        }
+
+        for _ in 0..2 { customer.edit_something(edit rng) }
+        version = min(customer.expected.configuration.add_ons[add_on] + min(rng.below(4), 1), 6)
+        customer.move(edit rng, "upgrade", add_on, version)
+        customer.check()
+      }
     }
   })
 }

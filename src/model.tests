@@ -1,7 +1,7 @@
 // A slow, plain model of one tenant, written from README.md and NOTES.md. It says what each request
 // should answer and leave behind. It calls none of the server's code, and always counts all of the
 // data, so keep it apart from the code that it checks.
-import json { Json }
+import json { Json, Tree }
 import ./definitions { Definition, Manifest, Name }
 
 // These three are as the API shows them.
@@ -17,6 +17,7 @@ pub data Step is Json {
   shared_with: List<Text> = [],
   current: Definition? = none,
   proposed: Definition? = none,
+  merged: Definition? = none,
   used_by: List<Name>? = none,
   values: Int? = none,
 }
@@ -28,6 +29,7 @@ pub data Tenant {
   releases: Map<Text, List<Manifest>>,
   configuration: Configuration = Configuration {},
   records: Map<Text, Map<Name, Text>> = Map(),
+  bases: Map<Name, Definition> = Map(),
 }
 
 pub fn needs(definition: Definition) -> List<Name> {
@@ -84,6 +86,7 @@ fn Tenant.loses_choice(self, name: Name, wanted: Definition) -> Bool {
 
 fn Tenant.drop(edit self, name: Name) {
   @configuration.pieces.swap_remove(name)
+  @bases.swap_remove(name)
   for id in @records.keys() { @records[id].swap_remove(name) }
 }
 
@@ -176,9 +179,85 @@ fn Tenant.step_for_shipped(self, add_on: Str, name: Name, wanted: Definition) ->
   }
 }
 
+// A definition's JSON, so that all kinds are merged alike.
+fn members(definition: Definition) -> Map<Text, Tree> {
+  json.decode<Map<Text, Tree>>(json.encode(definition)) catch _ { panic("it's an object") }
+}
+
+fn items_of(definition: Definition?) -> List<Text> {
+  match definition {
+    some(:pick_list(it)) => it.options.map(option => Text(option))
+    some(:view(it)) => it.columns.map(column => Text(column))
+    else => []
+  }
+}
+
+fn Tenant.is_chosen(self, list: Name, option: Str) -> Bool {
+  @configuration.pieces[list].definition is :pick_list(_)
+    and users(@configuration.pieces, list)
+      .any(field => @records.any((_, values) => values.get(field) == option))
+}
+
+// `step` is what the piece would get if it weren't named.
+fn Tenant.step_for_named(self, step: Step) -> Step {
+  (mine, wanted) = (step.current else return step, step.proposed else return step)
+  if @configuration.pieces[step.piece].owner != "customer"
+      or step.shared_with.any(other => @installed(other)[step.piece] != wanted) {
+    return step
+  }
+
+  base = @bases.get(step.piece)
+  var merged = json.object(), both_changed = false, holds_data = false
+  for key in ["kind", "type", "pick_list", "label", "date_field", "days_before", "view"] {
+    var value = members(mine).get(key)
+    if base is some(known) {
+      (was, theirs) = (members(known).get(key), members(wanted).get(key))
+      if value == was {
+        value = theirs
+      } else if theirs != was and theirs != value {
+        both_changed = true
+      }
+    }
+
+    if value is some(setting) { merged = merged.put(key, setting) }
+  }
+
+  var items = items_of(mine)
+  for item in items_of(base) {
+    if items_of(wanted).has(item) { continue }
+    at = items.find(item) else continue
+    if @is_chosen(step.piece, item) { holds_data = true } else { _ = items.remove(at) }
+  }
+
+  for item in items_of(wanted) {
+    if not items_of(base).has(item) { items.push_unique(item) }
+  }
+
+  (key, limit) = if mine is :view(_) { ("columns", 50) } else { ("options", 250) }
+  if not items_of(mine).is_empty() and (items.is_empty() or items.size > limit) {
+    return Step { ..step, is_conflict: true, reasons: ["does_not_fit"] }
+  }
+
+  Step {
+    ..step,
+    action: "merge",
+    is_conflict: both_changed or holds_data,
+    reasons: those_that_hold([("both_changed", both_changed), ("holds_data", holds_data)]),
+    merged: json.try_decode<Definition>(merged.put(key, items).finish()),
+  }
+}
+
 // With no version, this is a removal.
-pub fn Tenant.move(edit self, add_on: Str, version: Int?, confirmed: Map<Name, Int>) -> List<Step> {
+pub fn Tenant.move(
+  edit self,
+  add_on: Str,
+  version: Int?,
+  confirmed: Map<Name, Int>,
+  merge: List<Name>? = none,
+) -> List<Step> {
   release = if version is some(number) { @releases[add_on][number - 1] } else { Manifest() }
+  named = Set.of(merge else [])
+  refuse_if_any("not_shipped", named.keys().filter(name => not release.has(name)))
   refuse_if_any(
     "stale_confirmation",
     confirmed.keys().filter(name => confirmed[name] != @values_in(name)),
@@ -187,12 +266,19 @@ pub fn Tenant.move(edit self, add_on: Str, version: Int?, confirmed: Map<Name, I
     @configuration.pieces.get(name) is some(was) and shape(was.definition) != shape(release[name])
   }))
 
-  var steps = release.map((name, wanted) => @step_for_shipped(add_on, name, wanted))
+  var steps = release
+    .map((name, wanted) => @step_for_shipped(add_on, name, wanted))
+    .map(step => if named.has(step.piece) { @step_for_named(step) } else { step })
   for step in steps {
     was = @configuration.pieces.get(step.piece)
+    is_found_to_match = @configuration.add_ons.has(add_on) and step.proposed is none
+    if step.action is "create" | "replace" | "merge" or is_found_to_match {
+      @bases[step.piece] = release[step.piece]
+    }
+
     @configuration.pieces[step.piece] = Piece {
       definition: match was {
-        some(piece) if step.action != "replace" => piece.definition
+        some(piece) if step.action != "replace" => step.merged else piece.definition
         else => release[step.piece]
       },
       owner: was?.owner else "add_on",
@@ -233,7 +319,11 @@ fn Tenant.leave(edit self, add_on: Str, name: Name, is_confirmed: Bool) -> Step 
   }
 
   @configuration.pieces[name].add_ons = others
-  if action == "hand_over" { @configuration.pieces[name].owner = "customer" }
+  if action == "hand_over" {
+    @configuration.pieces[name].owner = "customer"
+    @bases.swap_remove(name)
+  }
+
   if action == "delete" { @drop(name) }
 
   Step {
