@@ -89,6 +89,7 @@ fn count(edit tx: Tx, author: Author, version: Version?) -> Counts {
 
 // Whether the tenant's own preview would show a conflict, or be refused.
 fn would_conflict(edit tx: Tx, tenant: Tenant, move: Move) -> Bool {
+  proved require move.merge.is_empty()
   claim if fails { storage.pieces failed _ or storage.usage failed _ }
   claim if succeeds {
     last storage.usage(_, counted_in, before, names) returned usage
@@ -98,9 +99,9 @@ fn would_conflict(edit tx: Tx, tenant: Tenant, move: Move) -> Bool {
       and identical(pieces, before)
       and identical(names, planner.names_at_stake(before, move))
       and if planner.apply(before, usage, move) returns after {
-        result
-          == (storage.is_over_quota(after)
-            or any step in preview.steps(before, after, usage, move) { step.is_conflict })
+        if preview.steps(before, after, usage, move) returns steps {
+          result == (storage.is_over_quota(after) or any step in steps { step.is_conflict })
+        }
       } else {
         result
       }

@@ -59,6 +59,23 @@ pub spec fn refers_to(definition: Definition, name: Name) -> Bool {
   }
 }
 
+pub spec fn label_of(definition: Definition) -> Label {
+  match definition {
+    :pick_list(list) => list.label
+    :field(field) => field.label
+    :view(view) => view.label
+    :rule(rule) => rule.label
+  }
+}
+
+pub spec fn options_of(definition: Definition?) -> [Choice] {
+  if definition is some(:pick_list(list)) { list.options } else { [] }
+}
+
+pub spec fn columns_of(definition: Definition?) -> [Name] {
+  if definition is some(:view(view)) { view.columns } else { [] }
+}
+
 pub fn Definition.used_names(self) -> List<Name> {
   claim every name: Name { result.has(name) == refers_to(self, name) }
 

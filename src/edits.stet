@@ -27,9 +27,10 @@ pub fn put(before: Pieces, usage: Usage, name: Name, definition: Definition) -> 
   // Changing an add-on's piece makes it the customer's. Saving it as it is doesn't.
   claim if succeeds {
     result.get(name) is some(saved) and saved.definition == definition and match before.get(name) {
-      none => saved.is_customers and saved.shipped.is_empty()
+      none => saved.is_customers and saved.shipped.is_empty() and saved.base is none
       some(piece) => saved.is_customers == (piece.is_customers or piece.definition != definition)
         and identical(saved.shipped, piece.shipped)
+        and saved.base == piece.base
     }
   }
 

@@ -67,11 +67,17 @@ fn preview_change(administrator: Administrator, edit tx: Tx, change: Change) -> 
 }
 
 fn make_change(administrator: Administrator, edit tx: Tx, change: Change) -> Plan {
-  // What's saved is what the administrator asked for, with no confirmation that they didn't give.
+  // What's saved is what the administrator asked for, with no confirmation that they didn't give,
+  // and no piece to merge that they didn't name in an upgrade.
   claim before storage.save_move(_, _, _, _, _, move, version) {
     move.add_on == change.add_on
       and version == change.version
       and identical(move.confirmed, change.delete_data)
+      and move.is_upgrade == (change.action is :upgrade)
+      and every name: Name {
+        move.merge.has(name)
+          == (move.is_upgrade and change.merge is some(named) and named.has(name))
+      }
   }
 
   // It's the planner's answer, and the reply describes it.

@@ -2,8 +2,12 @@
 // tells whose each difference is.
 import ./configuration { Piece, Usage }
 import ./definitions {
-  Choice, Choices, Columns, Definition, Field, Label, Name, PickList, Rule, View,
+  Choice, Choices, Columns, Definition, Field, Label, Name, PickList, Rule, View, columns_of,
+  label_of, options_of, refers_to,
 }
+import ./rules
+
+part merging_rules
 
 pub data Merged {
   definition: Definition,
@@ -17,6 +21,16 @@ pub data Merged {
 
 // Returns none if the result would have no options or columns, or too many.
 pub fn merge(name: Name, piece: Piece, release: Definition, usage: Usage) -> Merged? {
+  claim (result is not none) == fits(name, piece, release, usage)
+  claim if result is some(merged) {
+    is_merge(merged.definition, name, piece, release, usage)
+      and merged.both_changed == have_both_changed(piece, release)
+      and merged.holds_data == spares_a_choice(name, piece, release, usage)
+  }
+
+  claim if result is some(merged) { does_no_harm(merged.definition, name, piece, release, usage) }
+  claim if piece.base?.value == release { result == Merged { definition: piece.definition } }
+
   // With no base, any setting that isn't the release's is the customer's change, and the publisher
   // has dropped nothing.
   has_base = piece.base is not none
@@ -76,6 +90,13 @@ fn all_differ<T: Equal>(mine: T, base: T, theirs: T) -> Bool {
 
 // Merges options or columns.
 fn items<T: Equal + Copy>(mine: [T], base: [T], theirs: [T], is_chosen: fn(T) -> Bool) -> List<T> {
+  claim result == merged_items(mine, base, theirs, is_chosen)
+  claim if mine.all_distinct(item => item) and theirs.all_distinct(item => item) {
+    result.all_distinct(item => item)
+  }
+
+  claim if base == theirs { result == mine }
+
   mine.filter(item => not is_dropped(item, base, theirs) or is_chosen(item))
     + theirs.filter(item => not mine.has(item) and not base.has(item))
 }

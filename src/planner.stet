@@ -37,23 +37,30 @@ pub fn apply(before: Pieces, usage: Usage, move: Move) -> Pieces {
     }
   }
 
-  // What's the customer's stays theirs, as it is.
+  // What's the customer's stays theirs, and as it is unless they named it for merging.
   claim if succeeds {
     every name, piece in before {
       if piece.is_customers {
-        result.get(name) is some(kept) and kept.is_customers and kept.definition == piece.definition
+        result.get(name) is some(kept)
+          and kept.is_customers
+          and (kept.definition == piece.definition or move.merge.has(name))
       }
     }
   }
 
-  // What another add-on ships stays, and is either as it was or as that add-on defines it.
+  // What another add-on ships stays, and is as it was, or as that add-on defines it, or has had
+  // that very definition merged into it.
   claim if succeeds {
     every name, piece in before {
       every other, theirs in piece.shipped {
         if other != move.add_on {
           result.get(name) is some(kept)
             and kept.shipped.has(other)
-            and (kept.definition == piece.definition or kept.definition == theirs.value)
+            and (kept.definition == piece.definition
+              or kept.definition == theirs.value
+              or (piece.is_customers
+                and move.merge.has(name)
+                and move.release.get(name) == theirs.value))
         }
       }
     }
@@ -117,8 +124,24 @@ pub fn apply(before: Pieces, usage: Usage, move: Move) -> Pieces {
   }
 
   claim if succeeds { rules.keeps_shipped(before, result, moving: move.add_on) }
+  claim if succeeds { rules.keeps_customers(before, result, named: move.merge) }
 
-  // For preview_rules.stet, this is just when a piece is replaced, and when it may be deleted.
+  // Each piece has the base that README.md says.
+  claim if succeeds {
+    every name, kept in result {
+      kept.base?.value == match before.get(name) {
+        none => move.release.get(name)
+        some(piece) => if kept.shipped.is_empty() {
+          none
+        } else {
+          next_base(name, piece, usage, move)
+        }
+      }
+    }
+  }
+
+  // For preview_rules.stet, this is just when a piece is replaced or merged, and when it may be
+  // deleted.
   claim if succeeds {
     every name, piece in before {
       match result.get(name) {
@@ -144,6 +167,7 @@ pub fn apply(before: Pieces, usage: Usage, move: Move) -> Pieces {
           and has_same_other_owners(kept, piece, move.add_on)
           and kept.shipped.has(move.add_on) == move.release.has(name)
           and (kept.definition == piece.definition
+            or move.merge.has(name)
             or (piece.shipped.has(move.add_on) and move.release.has(name)))
       }
     }
@@ -240,16 +264,49 @@ fn deliver(before: Pieces, usage: Usage, move: Move) -> Pieces {
     result.has(name) == (before.has(name) or move.release.has(name))
   }
 
-  claim every name, piece in before { is_update_of(result[name], name, piece, usage, move) }
+  claim every name, piece in before {
+    is_update_of(result[name], name, piece, usage, move)
+      and result[name].base?.value == next_base(name, piece, usage, move)
+  }
+
   claim every name, definition in move.release {
     if not before.has(name) {
-      is_only_from(result[name], move.add_on) and result[name].definition == definition
+      is_only_from(result[name], move.add_on)
+        and result[name].definition == definition
+        and result[name].base?.value == definition
     }
   }
 
   var delivered = Pieces()
-  for name, piece in before { delivered[name] = updated(name, piece, usage, move) }
+  for name, piece in before {
+    invariant every done: Name {
+      delivered.has(done) == (before.has(done) and not _rest.has(done))
+    }
+
+    invariant every done, next in delivered {
+      before.has(done)
+        and is_update_of(next, done, before[done], usage, move)
+        and next.base?.value == next_base(done, before[done], usage, move)
+    }
+
+    delivered[name] = updated(name, piece, usage, move)
+  }
+
+  spec existing = delivered
   for name, definition in move.release {
+    invariant every done: Name {
+      delivered.has(done) == (before.has(done) or (move.release.has(done) and not _rest.has(done)))
+    }
+
+    invariant every done, next in delivered {
+      before.has(done)
+        or (is_only_from(next, move.add_on)
+          and next.definition == move.release[done]
+          and next.base?.value == move.release[done])
+    }
+
+    invariant every done, next in existing { identical(delivered.get(done), some(next)) }
+
     if not before.has(name) { delivered[name] = created(move.add_on, definition) }
   }
 
@@ -257,6 +314,10 @@ fn deliver(before: Pieces, usage: Usage, move: Move) -> Pieces {
 }
 
 fn created(add_on: AddOnName, definition: Definition) -> Piece {
+  claim is_only_from(result, add_on)
+    and result.definition == definition
+    and result.base?.value == definition
+
   base = Frozen.of(definition)
   var shipped = Map<AddOnName, Frozen<Definition>>()
   shipped[add_on] = base
@@ -266,17 +327,34 @@ fn created(add_on: AddOnName, definition: Definition) -> Piece {
 spec fn is_update_of(next: Piece, name: Name, piece: Piece, usage: Usage, move: Move) -> Bool {
   has_same_other_owners(next, piece, move.add_on)
     and next.shipped.has(move.add_on) == move.release.has(name)
-    and next.definition
-      == if move.release.get(name) is some(wanted)
-          and may_replace(name, piece, wanted, usage, move) {
-            wanted
-          } else {
-            piece.definition
-          }
+    and match move.release.get(name) {
+      none => next.definition == piece.definition
+      some(wanted) => if is_merged(name, piece, wanted, usage, move) {
+        merging.is_merge(next.definition, name, piece, wanted, usage)
+          and merging.does_no_harm(next.definition, name, piece, wanted, usage)
+          and if piece.base?.value == wanted { next.definition == piece.definition }
+      } else {
+        next.definition
+          == if may_replace(name, piece, wanted, usage, move) { wanted } else { piece.definition }
+      }
+    }
+}
+
+spec fn is_merged(name: Name, piece: Piece, wanted: Definition, usage: Usage, move: Move) -> Bool {
+  should_merge(name, piece, wanted, move) and merging.fits(name, piece, wanted, usage)
+}
+
+spec fn next_base(name: Name, piece: Piece, usage: Usage, move: Move) -> Definition? {
+  wanted = move.release.get(name) else return piece.base?.value
+  is_taken_up = is_merged(name, piece, wanted, usage, move)
+    or (move.is_upgrade
+      and (piece.definition == wanted or may_replace(name, piece, wanted, usage, move)))
+  if is_taken_up { wanted } else { piece.base?.value }
 }
 
 fn updated(name: Name, piece: Piece, usage: Usage, move: Move) -> Piece {
   claim is_update_of(result, name, piece, usage, move)
+  claim result.base?.value == next_base(name, piece, usage, move)
 
   var next = piece
   if move.release.get(name) is some(wanted) {
@@ -397,6 +475,7 @@ fn hand_over_all_but(pieces: Pieces, deleted: Set<Name>) -> Pieces {
     piece.definition == pieces[name].definition
       and identical(piece.shipped, pieces[name].shipped)
       and piece.is_customers == (pieces[name].is_customers or piece.shipped.is_empty())
+      and piece.base == if piece.shipped.is_empty() { none } else { pieces[name].base }
   }
 
   var kept = Pieces()

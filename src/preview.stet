@@ -41,6 +41,7 @@ pub fn steps(before: Pieces, after: Pieces, usage: Usage, move: Move) -> List<St
   }
 
   claim every step in result { describes(step, before, after, usage, move) }
+  claim never panics except [merging.merge]
 
   users = users_in(after)
   names_involved(before, move).map(name => step_for(name, before, after, users, usage, move))
@@ -110,7 +111,7 @@ fn step_for(
 
   if move.release.get(name) is some(wanted) {
     if before.get(name) is some(piece) and planner.should_merge(name, piece, wanted, move) {
-      explain_merge(edit step, piece, after[name], wanted, usage)
+      explain_merge(edit step, piece, after, wanted, usage)
     } else {
       explain_shipped(edit step, before.get(name), wanted, usage, move)
     }
@@ -174,12 +175,12 @@ fn explain_shipped(
 }
 
 // A merge is a conflict just when it has a reason, even if the release isn't new to this tenant.
-fn explain_merge(edit step: Step, was: Piece, now: Piece, wanted: Definition, usage: Usage) {
+fn explain_merge(edit step: Step, was: Piece, after: Pieces, wanted: Definition, usage: Usage) {
   step.current = was.definition
   step.proposed = wanted
   if merging.merge(step.piece, was, wanted, usage) is some(merged) {
     step.action = :merge
-    step.merged = now.definition
+    step.merged = after.get(step.piece)?.definition
     if merged.both_changed { step.reasons.push(:both_changed) }
     if merged.holds_data { step.reasons.push(:holds_data) }
   } else {

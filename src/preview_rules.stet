@@ -16,18 +16,67 @@ spec fn lists_users(users: Users, pieces: Pieces) -> Bool {
 }
 
 spec fn describes(step: Step, before: Pieces, after: Pieces, usage: Usage, move: Move) -> Bool {
-  step.is_conflict == conflicts(step.piece, before, after, move) and match before.get(step.piece) {
-    none => step.action is :create
-      and step.reasons.is_empty()
-      and step.proposed == move.release.get(step.piece)
-      and step.current is none
-      and step.values is none
-    some(was) => has_right_action(step, was, after, move.add_on)
-      and match move.release.get(step.piece) {
-        some(wanted) => explains_shipped(step, was, wanted, usage, move.add_on)
-        none => explains_dropped(step, was, after, usage, move)
-      }
+  if before.get(step.piece) is some(was)
+      and move.release.get(step.piece) is some(wanted)
+      and is_to_merge(step.piece, was, wanted, move) {
+    return explains_merge(step, was, wanted, after, usage, move.add_on)
   }
+
+  step.is_conflict == conflicts(step.piece, before, after, move)
+    and step.merged is none
+    and not step.reasons.has(:both_changed)
+    and not step.reasons.has(:does_not_fit)
+    and match before.get(step.piece) {
+      none => step.action is :create
+        and step.reasons.is_empty()
+        and step.proposed == move.release.get(step.piece)
+        and step.current is none
+        and step.values is none
+      some(was) => has_right_action(step, was, after, move.add_on)
+        and match move.release.get(step.piece) {
+          some(wanted) => explains_shipped(step, was, wanted, usage, move.add_on)
+          none => explains_dropped(step, was, after, usage, move)
+        }
+    }
+}
+
+spec fn is_to_merge(name: Name, was: Piece, wanted: Definition, move: Move) -> Bool {
+  move.merge.has(name)
+    and was.is_customers
+    and was.definition != wanted
+    and every other, theirs in was.shipped { other == move.add_on or theirs.value == wanted }
+}
+
+spec fn explains_merge(
+  step: Step,
+  was: Piece,
+  wanted: Definition,
+  after: Pieces,
+  usage: Usage,
+  add_on: AddOnName,
+) -> Bool {
+  opaque
+  step.current == was.definition
+    and step.proposed == wanted
+    and step.values is none
+    and step.is_conflict != step.reasons.is_empty()
+    and if merging.fits(step.piece, was, wanted, usage) {
+      step.action is :merge
+        and step.merged == after.get(step.piece)?.definition
+        and match (
+          merging.have_both_changed(was, wanted),
+          merging.spares_a_choice(step.piece, was, wanted, usage),
+        ) {
+          (true, true) => step.reasons is [:both_changed, :holds_data]
+          (true, false) => step.reasons is [:both_changed]
+          (false, true) => step.reasons is [:holds_data]
+          (false, false) => step.reasons.is_empty()
+        }
+    } else {
+      has_right_action(step, was, after, add_on)
+        and step.merged is none
+        and step.reasons is [:does_not_fit]
+    }
 }
 
 spec fn has_right_action(step: Step, was: Piece, after: Pieces, add_on: AddOnName) -> Bool {
@@ -99,12 +148,17 @@ spec fn explains_dropped(step: Step, was: Piece, after: Pieces, usage: Usage, mo
 pub proof fn shows_every_change(before: Pieces, usage: Usage, move: Move, name: Name) {
   require rules.is_whole(before)
 
-  claim if planner.apply(before, usage, move) returns after {
-    after.get(name) == before.get(name)
-      or any step in steps(before, after, usage, move) { step.piece == name }
+  claim if planner.apply(before, usage, move) returns after
+      and steps(before, after, usage, move) returns shown {
+    after.get(name) == before.get(name) or any step in shown { step.piece == name }
   }
 
   if planner.apply(before, usage, move) returns after and not is_involved(name, before, move) {
+    prove if before.get(name) is some(was) {
+      was.is_customers
+        or (was.shipped.has(was.shipped.entry_list()[0].key) and is_shared(was, move.add_on))
+    }
+
     prove after.has(name) == before.has(name)
     if before.get(name) is some(was) and after.get(name) is some(now) {
       prove every add_on: AddOnName { now.shipped.get(add_on) == was.shipped.get(add_on) }
@@ -127,13 +181,20 @@ pub proof fn shows_every_change(before: Pieces, usage: Usage, move: Move, name: 
 }
 
 // A piece ends up as the release has it, or gone if the release drops it, unless its step gives a
-// reason. One whose step gives a reason keeps its definition.
+// reason. One whose step gives a reason keeps its definition. The exception is a step that merges,
+// whose piece ends up as it shows, and that's the merge of the release.
 pub proof fn spares_just_for_reasons(before: Pieces, usage: Usage, move: Move, step: Step) {
   require rules.is_whole(before)
 
   claim if planner.apply(before, usage, move) returns after
       and steps(before, after, usage, move).has(step) {
-    if step.reasons.is_empty() {
+    if step.action is :merge {
+      before.get(step.piece) is some(was)
+        and move.release.get(step.piece) is some(wanted)
+        and after.get(step.piece) is some(now)
+        and step.merged == now.definition
+        and merging.is_merge(now.definition, step.piece, was, wanted, usage)
+    } else if step.reasons.is_empty() {
       after.get(step.piece)?.definition == move.release.get(step.piece)
     } else {
       after.get(step.piece) is some(now) and before.get(step.piece)?.definition == now.definition
@@ -148,7 +209,12 @@ pub proof fn spares_just_for_reasons(before: Pieces, usage: Usage, move: Move, s
     // The steps that name a first item give the prover an example of what a list or a Map holds.
     prove step.reasons.is_empty() or step.reasons.has(step.reasons[0])
     if before.get(step.piece) is some(was) {
-      if move.release.get(step.piece) is some(wanted) {
+      if move.release.get(step.piece) is some(wanted)
+          and is_to_merge(step.piece, was, wanted, move) {
+        prove planner.should_merge(step.piece, was, wanted, move)
+        prove explains_merge(step, was, wanted, after, usage, move.add_on)
+      } else if move.release.get(step.piece) is some(wanted) {
+        prove not planner.should_merge(step.piece, was, wanted, move)
         prove explains_shipped(step, was, wanted, usage, move.add_on)
         prove was.is_customers or was.shipped.has(was.shipped.entry_list()[0].key)
         prove after.has(step.piece)
@@ -180,9 +246,11 @@ pub proof fn spares_just_for_reasons(before: Pieces, usage: Usage, move: Move, s
 
 // Whatever a step says about data comes from a piece that was counted.
 pub proof fn counts_what_it_shows(before: Pieces, after: Pieces, usage: Usage, move: Move) {
-  claim every step in steps(before, after, usage, move) {
-    if not move.release.has(step.piece) or step.current is some(:pick_list(_)) {
-      planner.names_at_stake(before, move).has(step.piece)
+  claim if steps(before, after, usage, move) returns shown {
+    every step in shown {
+      if not move.release.has(step.piece) or step.current is some(:pick_list(_)) {
+        planner.names_at_stake(before, move).has(step.piece)
+      }
     }
   }
 }

@@ -1,4 +1,4 @@
-// The proof that removing an add-on undoes installing it.
+// The proofs that removing an add-on undoes installing it, and that merging again changes nothing.
 part of planner
 
 // This is about any tenant that doesn't have the add-on, since every save leaves a tenant whole.
@@ -11,6 +11,7 @@ pub proof fn removal_undoes_installation(
   removal: Move,
 ) {
   require removal.add_on == install.add_on and removal.release.is_empty()
+  require not install.is_upgrade and install.merge.is_empty()
   require rules.is_whole(before)
   require every _, piece in before { not piece.shipped.has(install.add_on) }
   require every name, _ in later.values { before.has(name) }
@@ -40,6 +41,26 @@ pub proof fn removal_undoes_installation(
       prove every name, piece in before { removed[name].shipped == piece.shipped }
       prove every name, piece in before { removed[name] == piece }
     }
+  }
+}
+
+// `later` is the usage at the second upgrade, which may be anything.
+pub proof fn merging_again_changes_nothing(
+  before: Pieces,
+  usage: Usage,
+  later: Usage,
+  move: Move,
+  name: Name,
+) {
+  require before.has(name) and move.release.has(name)
+  require is_merged(name, before[name], move.release[name], usage, move)
+
+  claim if apply(before, usage, move) returns once and apply(once, later, move) returns twice {
+    once.get(name) is some(first)
+      and twice.get(name) is some(second)
+      and second.definition == first.definition
+      and second.base == first.base
+      and second.is_customers
   }
 }
 

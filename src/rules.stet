@@ -1,15 +1,19 @@
 // The rules about a change to a tenant's pieces, for proofs. storage.stet requires them of every
 // save, so a route that could break one isn't proved. They're written from NOTES.md, and call none
 // of the code that they judge.
-import ./configuration { Pieces, Usage }
-import ./definitions { AddOnName, Definition, Manifest, Name, refers_to }
+import ./configuration { Piece, Pieces, Usage }
+import ./definitions {
+  AddOnName, Definition, Manifest, Name, columns_of, label_of, options_of, refers_to,
+}
 
-// Every piece has an owner, and all that it uses. A new tenant has no pieces, so it starts whole.
+// Every piece has an owner, and all that it uses, and only one that's shipped has a base. A new
+// tenant has no pieces, so it starts whole.
 pub spec fn is_whole(pieces: Pieces) -> Bool {
   every _, piece in pieces {
-    (piece.is_customers or not piece.shipped.is_empty()) and every name: Name {
-      if refers_to(piece.definition, name) { pieces.has(name) }
-    }
+    ((piece.is_customers and piece.base is none) or not piece.shipped.is_empty())
+      and every name: Name {
+        if refers_to(piece.definition, name) { pieces.has(name) }
+      }
   }
 }
 
@@ -63,13 +67,39 @@ pub spec fn ships(pieces: Pieces, add_on: AddOnName, name: Name) -> Bool {
   pieces.get(name) is some(piece) and piece.shipped.has(add_on)
 }
 
-// Rule 3. The customer's pieces stay theirs, as they are.
-pub spec fn keeps_customers(before: Pieces, after: Pieces) -> Bool {
+// Rule 3. The customer's pieces stay theirs, and as they are unless they were named for merging.
+pub spec fn keeps_customers(before: Pieces, after: Pieces, named: Set<Name>) -> Bool {
   every name, piece in before {
     if piece.is_customers {
-      after.get(name) is some(kept) and kept.is_customers and kept.definition == piece.definition
+      after.get(name) is some(kept)
+        and kept.is_customers
+        and (kept.definition == piece.definition
+          or (named.has(name) and keeps_changes(piece, kept.definition)))
     }
   }
+}
+
+// Rule 12. All that the customer changed from the base is still so. With no base, that's
+// everything. Rule 1 covers the options that records have chosen.
+pub spec fn keeps_changes(was: Piece, now: Definition) -> Bool {
+  opaque
+  (mine, base) = (was.definition, was.base?.value)
+  (label_of(now) == label_of(mine) or (base is some(known) and label_of(known) == label_of(mine)))
+    and keeps_items(options_of(mine), options_of(base), options_of(now))
+    and keeps_items(columns_of(mine), columns_of(base), columns_of(now))
+    and if mine is :rule(my) {
+      now is :rule(kept)
+        and (kept.date_field == my.date_field
+          or (base is some(:rule(known)) and known.date_field == my.date_field))
+        and (kept.days_before == my.days_before
+          or (base is some(:rule(known)) and known.days_before == my.days_before))
+        and (kept.view == my.view or (base is some(:rule(known)) and known.view == my.view))
+    }
+}
+
+spec fn keeps_items<T: Exact + Equal>(mine: [T], base: [T], now: [T]) -> Bool {
+  (every item in mine { base.has(item) or now.has(item) })
+    and every item in base { mine.has(item) or not now.has(item) }
 }
 
 // An administrator's edit is of one piece.
@@ -83,5 +113,12 @@ pub spec fn leaves_the_rest(before: Pieces, after: Pieces, name: Name) -> Bool {
 pub spec fn marks_changes(before: Pieces, after: Pieces) -> Bool {
   every name, kept in after {
     kept.is_customers or (before.get(name) is some(piece) and piece.definition == kept.definition)
+  }
+}
+
+// An edit leaves the base alone, so that a merge can tell what it changed.
+pub spec fn keeps_bases(before: Pieces, after: Pieces) -> Bool {
+  every name, kept in after {
+    if before.get(name) is some(piece) { kept.base == piece.base } else { kept.base is none }
   }
 }

@@ -208,6 +208,7 @@ pub fn save_edit(
   proved require rules.keeps_shipped(before, after, moving: none)
   proved require rules.leaves_the_rest(before, after, name)
   proved require rules.marks_changes(before, after)
+  proved require rules.keeps_bases(before, after)
 
   save(edit tx, administrator, before, after, confirmed)
 }
@@ -235,7 +236,7 @@ pub fn save_move(
     rules.ships(after, move.add_on, name) == move.release.has(name)
   }
 
-  proved require rules.keeps_customers(before, after)
+  proved require rules.keeps_customers(before, after, named: move.merge)
 
   save(edit tx, administrator, before, after, move.confirmed)
   save_version(edit tx, administrator, move.add_on, version)
