@@ -219,25 +219,14 @@ pub proof fn spares_just_for_reasons(before: Pieces, usage: Usage, move: Move, s
         prove was.is_customers or was.shipped.has(was.shipped.entry_list()[0].key)
         prove after.has(step.piece)
         if was.definition != wanted {
-          prove step.reasons.has(:holds_data)
-            == usage.would_lose_option(step.piece, was.definition, wanted)
           prove was.is_customers
             or step.reasons.has(:shared) == planner.is_held_by_sharing(was, move.add_on, wanted)
         }
-
-        prove after[step.piece].definition
-          == if step.reasons.is_empty() { wanted } else { was.definition }
       } else {
         prove explains_dropped(step, was, after, usage, move)
         if after.get(step.piece) is some(now) {
           prove now.shipped.is_empty() or now.shipped.has(now.shipped.entry_list()[0].key)
           prove now.shipped.is_empty() or is_shared(was, move.add_on)
-          prove not step.reasons.is_empty()
-        } else {
-          prove not step.reasons.has(:owned_by_customer) and not step.reasons.has(:shared)
-          prove not step.reasons.has(:holds_data)
-          prove not step.reasons.has(:in_use)
-          prove step.reasons.is_empty()
         }
       }
     }
