@@ -52,6 +52,11 @@ api $ANN /tenants/1/changes "{$REMOVAL, \"plan_id\": \"$PLAN\"}"
   longer the more values there are.
 - **There's no quota of bytes or requests.** The other quotas let a tenant store about 64 GB of
   values, and a publisher 500 GB of releases.
+- **Pieces that were stored before merging existed have no record of their base** (see Merging). One
+  that was the customer's has none, so its first merge adds options or columns, but drops none and
+  changes no setting. It also brings back any that the customer had taken off. Any other's base is
+  the definition that it had then. A build from before merging doesn't keep bases up to date, so stop
+  those copies before anyone uses a newer one, and don't go back to one.
 
 ## Routes
 
@@ -83,15 +88,16 @@ of the add-on's pieces, with one of these actions, and the `reasons` why it was 
 |-|-|
 | `create` | The tenant has no piece of that name |
 | `replace` | An upgrade defines it differently, it isn't the customer's, any add-ons that share it agree, and no chosen option would be lost |
+| `merge` | It's the customer's, and the upgrade was asked to merge it (see Merging) |
 | `leave_shared` | Another add-on ships it too, so it stays as it is |
 | `keep` | The add-on still ships it, and it stays as it is |
 | `hand_over` | No add-on ships it any more, but it's the customer's, holds data, or is used by a piece that stays |
 | `delete` | No add-on ships it any more, and nothing else keeps it |
 
-A step is a conflict if it's a `hand_over`, or if the publisher has a new definition that isn't
-applied. Conflicts don't stop a change. `delete_data` confirms that fields may go with their data,
-and has to give the `values` that the preview showed for each. A confirmed field still stays if
-anything else keeps it.
+Apart from a merge, a step is a conflict if it's a `hand_over`, or if the publisher has a new
+definition that isn't applied. Conflicts don't stop a change. `delete_data` confirms that fields may
+go with their data, and has to give the `values` that the preview showed for each. A confirmed field
+still stays if anything else keeps it.
 
 To confirm a preview, send the same body as a change, with the preview's `plan_id`. That works on any
 copy of the server, and after a restart. If you export the data, do so after the preview. The change,
@@ -101,7 +107,7 @@ or another preview with that id, gets 409 and changes nothing if:
 |-|-|
 | `stale_confirmation` | A count in `delete_data` has become wrong. This is checked first |
 | `stale_plan` | A field that would be deleted holds a different value, or holds one on a different record |
-| `stale_plan` | The plan's decisions have changed. Those are its versions and its steps, apart from `values`, and from `holds_data` where there's another reason too |
+| `stale_plan` | The plan's decisions have changed. Those are its versions and its steps, including `merged`, but apart from `values`, and from `holds_data` where there's another reason too |
 
 A new preview then gives an id that works. No other work on data makes a plan stale, such as
 changing a value in a field that stays, even a confirmed one, or saving the same value again. If a
@@ -110,6 +116,48 @@ value is changed and then changed back, the change is accepted.
 **A change with no `plan_id` goes by the count alone,** and so does deleting a piece with
 `delete_values`. If the count is right, they delete whatever the field holds by then, even values
 that were entered or changed after you looked.
+
+## Merging
+
+An upgrade leaves the customer's pieces as they are, unless it names them in `merge`. To merge later,
+upgrade to the installed version. After the example above:
+
+```sh
+api $ANN /tenants/1/changes '{"action": "install", "add_on": "loyalty", "version": 1}'
+api $ANN /tenants/1/pieces/tiers '{"kind": "pick_list", "label": "Tiers", "options": ["silver", "gold", "staff"]}' PUT
+api $PAT /add-ons/loyalty/releases '{"version": 2, "pieces": {
+  "tiers": {"kind": "pick_list", "label": "Levels", "options": ["gold", "platinum"]}}}'
+
+# The list becomes "Levels": gold, staff, platinum. It's still Ann's.
+api $ANN /tenants/1/changes '{"action": "upgrade", "add_on": "loyalty", "version": 2, "merge": ["tiers"]}'
+```
+
+`merge` gets 400 in an installation or a removal, and 409 `not_shipped` if the release doesn't ship a
+name. Naming a piece makes no difference if it isn't the customer's, already matches the release, or
+is shared with an add-on that defines it differently from this release.
+
+A merge tells who changed what by the piece's **base**. That's the last add-on definition that it was
+created with, replaced with, merged with, or found by an upgrade to match. Edits leave the base alone,
+and so does an upgrade that holds the piece back. A piece that the customer built has none at first,
+and one that's handed over loses it.
+
+- **Settings** are the label, and a rule's `date_field`, `days_before` and `view`, even an absent one.
+  Each takes the release's value if the customer's equals the base's, and otherwise stays. If all
+  three differ, that's the reason `both_changed`.
+- **Options and columns** keep the customer's order. Those that the base has and the release lacks
+  are dropped. Those of the release that neither the customer nor the base has go at the end, in the
+  release's order. An option that a record has chosen isn't dropped, and that's the reason `holds_data`.
+- **With no base,** the settings stay, nothing is dropped, and missing options or columns go at the end.
+
+The step's action is `merge`, even if the definition comes out the same. It shows the result as
+`merged`, beside `current` and `proposed`, and is a conflict just when it has one of those two reasons.
+The piece stays the customer's, and the release's definition becomes its base, so whatever stayed
+counts as their own change from then on. What's deleted or handed over is decided afterward, so a
+column that's dropped no longer keeps its field.
+
+If the result would have no options or columns, or over 250 options or 50 columns, the piece and its
+base stay as they are. Its step is a `keep` or a `leave_shared`, and a conflict with the one reason
+`does_not_fit`. The rest of the upgrade goes ahead.
 
 ## What's proved and what's tested
 
@@ -123,8 +171,12 @@ tenant in the same transaction.
 - A pick list that stays only loses an option after its fields were looked at, and no record had
   chosen it. A field that stays keeps its type and its pick list.
 - Nothing is deleted that another add-on ships, or that a surviving piece uses.
-- No installation, upgrade or removal changes or deletes a piece of the customer's. An
-  administrator's edit touches only the one that it names, and what it changes becomes theirs.
+- No installation, upgrade or removal deletes a piece of the customer's, or changes one that wasn't
+  named for merging. That those names came from an upgrade's `merge` is proved of today's route.
+- A merge keeps each setting that the customer changed from the base, and each option or column that
+  they added to it. It never brings back one that they took off the base.
+- An administrator's edit touches only the piece that it names, and what it changes becomes theirs.
+  It leaves the base alone.
 - A tenant stays *whole*: every piece has an owner, and no piece refers to a missing one. The tenant
   has every piece that its add-ons ship. A new tenant is whole, and a release is only stored if it
   ships all that it uses. The proofs rely on both, and say less of a tenant that was damaged by hand.
@@ -137,8 +189,12 @@ tenant in the same transaction.
 - A piece that no add-on ships is only left behind for one of the reasons for `hand_over`.
 - Installing and then removing, with no data entered in the new fields, gives back the same pieces.
 - A plan has a step for every piece that changes. Each step's `action`, `is_conflict`, `reasons`,
-  `current`, `proposed` and `values` are as described above. A piece ends up as the release has it,
-  or gone if the release drops it, unless its step gives a reason, and then it keeps its definition.
+  `current`, `proposed`, `merged` and `values` are as described above. A merged piece ends up as its
+  step shows. Any other ends up as the release has it, or gone if the release drops it, unless its
+  step gives a reason, and then it keeps its definition.
+- Which pieces are merged, what each becomes, whether it fits, and every piece's base afterward are
+  as Merging says. Once a piece has been merged, merging that release again leaves its definition and
+  its base as they are, whatever the records hold by then.
 - A change saves the planner's answer, with just the confirmations that were sent, and replies with
   the steps of what it saved. It saves nothing if the plan's id isn't the `plan_id` that was sent.
 - Before it saves, a change asks for a fingerprint of all the fields that would lose data, and no
@@ -159,9 +215,9 @@ service takes, and don't look at older rows until those are written.
 
 - The SQL that counts values, finds an add-on's tenants, and loads and saves pieces, installations
   and records. That includes clearing a confirmed field's values, and passing on the definition or
-  the owner that an edit asks for.
-- That a change is refused for a wrong version, a stale confirmation or a quota, and for no other
-  reason but a clash or a stale plan.
+  the owner that an edit asks for. It also includes storing bases, and those of older pieces.
+- That a change is refused for a wrong version, a wrong `merge`, a stale confirmation or a quota, and
+  for no other reason but a clash or a stale plan.
 - That a record's values fit their fields, and a step's `shared_with` and `used_by`.
 - That a `plan_id` changes just when its decisions do, or the values that it would delete. Those are
   compared by a 64-bit hash, which won't miss a change by accident, but could be fooled on purpose
@@ -178,7 +234,9 @@ Random histories of two tenants check every reply against a plain model (src/mod
 tests have races, crashes, lost replies and generated requests.
 
 test/largest.py takes a tenant to its quotas of add-ons and pieces, where a change takes about a
-second and the server about 400 MB. Four reads of that tenant at once take 1.3 GB. In slow/scale.py, a
-count over 20,000 installations of 50 pieces takes about 5 s, or up to 35 s just after they're loaded. A
-removal takes about a second for each million values that it deletes, and its preview under half that.
-Long values take longer, since each is read. By hand, a million repetitive texts of 10,000 bytes took 4 s.
+second and the server about 400 MB. Four reads of that tenant at once take 1.3 GB. In
+test/largest_merge.py, merging 500 of its 2,000 full pick lists takes about 2.5 s and 560 MB. In
+slow/scale.py, a count over 20,000 installations of 50 pieces takes about 5 s, or up to 35 s just
+after they're loaded. A removal takes about a second for each million values that it deletes, and its
+preview under half that. Long values take longer, since each is read. By hand, a million repetitive
+texts of 10,000 bytes took 4 s.
