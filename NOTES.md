@@ -1,7 +1,9 @@
 # Notes
 
 ## Open questions about the spec
-None.
+- Should a removal take back the options that its installation added to a shared pick list? The
+  ticket that added `extend` doesn't say, but the spec and rule 4 need it when the removal comes at
+  once. So it does, however much later it comes, in a step with the new action `retract`.
 
 ## Rules that must always hold
 1. A field that holds my data is never removed unless I confirm it.
@@ -22,6 +24,9 @@ None.
     it, and each option that a record has chosen. It never brings back one that I took off the base.
 13. Merging the same release again changes nothing. A piece that didn't fit wasn't merged, so it's
     tried again.
+14. After a step that's `extend`, a record can choose every option that the release ships in that list.
+15. An installation never takes an option off a list, never reorders one, and never changes a list
+    that's mine.
 
 ## Other rules
 - Unconfirmed data doesn't stop a removal. The field is handed over to the customer with its data.
@@ -36,8 +41,15 @@ None.
   earlier one is refused. So is an installation or an upgrade that needs a name which the tenant has
   for a piece of another shape, and publishers count that, or going over a quota, as a conflict.
 - A release ships everything that its pieces use, and never changes. Versions count up from 1.
-- An installation or a removal never changes a piece's definition. So a shared piece stays as it was
-  when one of its add-ons leaves, until another is upgraded.
+- An installation only changes a piece's definition by adding options to a shared pick list, and a
+  removal only by taking such options back. Otherwise a shared piece stays as it was when one of its
+  add-ons leaves, until another is upgraded.
+- An added option goes when the last add-on that needs it is removed. Those are the one that added it,
+  and any that's installed or upgraded afterward with a release that ships it. One that shipped it
+  already, while the list went without, doesn't count, or rule 4 would break.
+- An added option stays for good if that removal finds that a record has chosen it, even in a field
+  that the removal deletes, or that the list is the customer's. So it does if that add-on stops
+  shipping the list by an upgrade, or once the list is edited or gets a new base.
 - An upgrade may skip versions, but not go back. One to the installed version delivers whatever was
   held back and no longer has to be. A definition is only a conflict in the upgrade that brings it,
   or in one that's asked to merge it.
