@@ -54,6 +54,7 @@ fn count(edit tx: Tx, author: Author, version: Version?) -> Counts {
       and move.add_on == add_on
       and identical(move.release, release)
       and move.confirmed.is_empty()
+      and move.is_upgrade == (version is not none)
   }
 
   claim if succeeds {
@@ -73,6 +74,7 @@ fn count(edit tx: Tx, author: Author, version: Version?) -> Counts {
   move = Move {
     add_on: author.add_on,
     release: catalog.manifest_or_nothing(edit tx, author.add_on, version),
+    is_upgrade: version is not none,
   }
 
   tenants = access.customers_of(edit tx, author, older_than: version)

@@ -16,7 +16,7 @@ pub data Move {
 
   // An installation leaves the bases of the pieces that it finds, since a removal couldn't put them
   // back.
-  is_upgrade: Bool = false,
+  is_upgrade: Bool,
 
   // The customer's pieces that the release is to be merged into.
   merge: Set<Name> = Set(),

@@ -1,7 +1,12 @@
 import ./samples { field, loyalty, pick_list, rule, view }
 
 fn moved(pieces: Pieces, add_on: AddOnName, release: Manifest, usage: Usage = Usage {}) -> Pieces {
-  apply(pieces, usage, Move { add_on, release })
+  is_installed = pieces.any((_, piece) => piece.shipped.has(add_on))
+  apply(pieces, usage, Move {
+    add_on,
+    release,
+    is_upgrade: is_installed and not release.is_empty(),
+  })
 }
 
 fn installed() -> Pieces { moved(Map(), "loyalty", loyalty()) }
@@ -32,7 +37,13 @@ test "a customer's rule keeps its view, that view's fields and their pick list" 
 test "a field with data goes only if its exact count is confirmed" {
   usage = Usage { values: Map.of_pairs([("tier", 3)]) }
   (count, left) = each((2, "tier tiers"), (3, ""), (4, "tier tiers"))
-  move = Move { add_on: "loyalty", release: Map(), confirmed: Map.of_pairs([("tier", count)]) }
+  move = Move {
+    add_on: "loyalty",
+    release: Map(),
+    confirmed: Map.of_pairs([("tier", count)]),
+    is_upgrade: false,
+  }
+
   expect names(apply(installed(), usage, move)) == left
   expect names(moved(installed(), "loyalty", Map(), usage)) == "tier tiers"
 }
@@ -41,7 +52,7 @@ test "a confirmation doesn't delete a field that the customer's view uses" {
   var pieces = installed()
   pieces["mine"] = own(view(["renews"]))
   counts: Map<Name, Int> = Map.of_pairs([("renews", 3)])
-  move = Move { add_on: "loyalty", release: Map(), confirmed: counts }
+  move = Move { add_on: "loyalty", release: Map(), confirmed: counts, is_upgrade: false }
   expect names(apply(pieces, Usage { values: counts }, move)) == "mine renews"
 }
 
