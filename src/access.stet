@@ -224,6 +224,9 @@ PieceRows is tables.OfTenant {
   Tenant = Customer
   name = "piece"
   tenant_column = "tenant_id"
+
+  // A piece may outlast an installation that this names. The planner takes the name out.
+  outlives = ["added_for"]
 }
 
 pub type PieceUses {}

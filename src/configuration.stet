@@ -15,6 +15,10 @@ pub data Piece {
   // The last add-on definition that it was created with, replaced with, merged with, or found by an
   // upgrade to match. Where it differs from that, a merge takes it for the customer's change.
   base: Frozen<Definition>? = none,
+
+  // The options that installations have added to a pick list since it was last edited or got a
+  // base, under each add-on that needs them. A removal takes back those that no other needs.
+  added_for: Map<AddOnName, Frozen<List<Choice>>> = Map(),
 }
 
 pub type Pieces = Map<Name, Piece>

@@ -204,5 +204,8 @@ pub Migrations is db.Schema {
     // storage.stet says what a null means, which is right for every older row. This isn't
     // ignorable, since an older build would leave a base behind as it replaced a piece.
     db.step("add_piece_base", "alter table piece add column base jsonb"),
+
+    // Nor is this, since an older build wouldn't forget a list's added options as it was edited.
+    db.step("add_piece_added_for", "alter table piece add column added_for jsonb"),
   ]
 }

@@ -45,7 +45,11 @@ pub fn put(before: Pieces, usage: Usage, name: Name, definition: Definition) -> 
       fail refusals.conflict([name], "holds_data", "a record has chosen an option that this drops")
     }
 
-    if piece.definition != definition { piece.is_customers = true }
+    if piece.definition != definition {
+      piece.is_customers = true
+      piece.added_for = Map()
+    }
+
     piece.definition = definition
   } else {
     after[name] = Piece { definition, is_customers: true, shipped: Map() }

@@ -2,6 +2,7 @@
 // the same move, to a release of the add-on. A removal moves to one that ships nothing.
 import ./configuration { Piece, Pieces, Usage }
 import ./definitions { AddOnName, Definition, Manifest, Name, refers_to }
+import ./extending
 import ./merging
 import ./rules
 
@@ -361,14 +362,23 @@ fn updated(name: Name, piece: Piece, usage: Usage, move: Move) -> Piece {
     released = Frozen.of(wanted)
     next.shipped[move.add_on] = released
     if may_replace(name, piece, wanted, usage, move) { next.definition = wanted }
-    if move.is_upgrade and next.definition == wanted { next.base = released }
+    var has_new_base = move.is_upgrade and next.definition == wanted
     if should_merge(name, piece, wanted, move)
         and merging.merge(name, piece, wanted, usage) is some(merged) {
       next.definition = merged.definition
+      has_new_base = true
+    }
+
+    if has_new_base {
       next.base = released
+      next.added_for = Map()
     }
   } else {
     next.shipped.swap_remove(move.add_on)
+    next.added_for.swap_remove(move.add_on)
+    if should_retract(piece, move) {
+      next.definition = extending.retract(name, piece, move.add_on, usage)
+    }
   }
 
   next
@@ -396,6 +406,14 @@ pub fn should_merge(name: Name, piece: Piece, wanted: Definition, move: Move) ->
     and piece.is_customers
     and piece.definition != wanted
     and not is_defined_differently(piece, move.add_on, wanted)
+}
+
+// Of a piece that the release doesn't ship. One that's deleted or handed over is left as it is.
+fn should_retract(piece: Piece, move: Move) -> Bool {
+  not move.is_upgrade
+    and not piece.is_customers
+    and piece.shipped.has(move.add_on)
+    and piece.shipped.any((other, _) => other != move.add_on)
 }
 
 // ## Clearing away what's left

@@ -1,4 +1,4 @@
-import ./samples { field, loyalty, pick_list, rule, view }
+import ./samples { choice_of, field, loyalty, pick_list, rule, view }
 
 fn moved(pieces: Pieces, add_on: AddOnName, release: Manifest, usage: Usage = Usage {}) -> Pieces {
   is_installed = pieces.any((_, piece) => piece.shipped.has(add_on))
@@ -130,4 +130,53 @@ test "a piece loses its base when it's handed over, and not while another add-on
   both["renews"].is_customers = true
   expect removed(both)["renews"].base?.value == field(:date)
   expect moved(removed(both), "billing", Map())["renews"].base is none
+}
+
+// ## Added options
+
+// Shop has added two options to loyalty's list, and club needs one of those too.
+fn extended() -> Pieces {
+  tiers = pick_list(["silver", "gold"])
+  var pieces = moved(moved(installed(), "shop", only("tiers", tiers)), "club", only("tiers", tiers))
+  pieces["tiers"].definition = pick_list(["silver", "gold", "trade", "vip"])
+  pieces["tiers"].added_for =
+    Map.of_pairs([("shop", Frozen.of(["trade", "vip"])), ("club", Frozen.of(["vip"]))])
+  pieces
+}
+
+fn without(pieces: Pieces, add_on: AddOnName, usage: Usage = Usage {}) -> Pieces {
+  moved(pieces, add_on, Map(), usage)
+}
+
+test "an added option goes with the last add-on that needs it" {
+  expect without(extended(), "shop")["tiers"].definition == pick_list(["silver", "gold", "vip"])
+  expect without(extended(), "club")["tiers"].definition == extended()["tiers"].definition
+  expect without(extended(), "loyalty")["tiers"].definition == extended()["tiers"].definition
+  expect without(without(extended(), "shop"), "club") == installed()
+  expect without(without(extended(), "club"), "shop") == installed()
+}
+
+test "an added option stays if a record has chosen it" {
+  usage = Usage { chosen: Set.of([("tiers", "trade")]) }
+  expect without(without(extended(), "shop", usage), "club")["tiers"].definition
+    == pick_list(["silver", "gold", "trade"])
+}
+
+test "added options stay on a list that's the customer's, or is handed over" {
+  var adopted = extended(), used = extended()
+  adopted["tiers"].is_customers = true
+  expect without(adopted, "shop")["tiers"].definition == extended()["tiers"].definition
+
+  used["mine"] = own(choice_of("tiers"))
+  expect without(without(without(used, "loyalty"), "club"), "shop")["tiers"]
+    == own(extended()["tiers"].definition)
+}
+
+test "added options stay if an upgrade drops the list, or makes them part of its base" {
+  tiers = extended()["tiers"].definition
+  dropped = apply(extended(), Usage {}, Move { add_on: "shop", release: Map(), is_upgrade: true })
+  expect dropped["tiers"].definition == tiers
+
+  matched = upgraded(extended(), loyalty_with("tiers", tiers))
+  expect without(without(matched, "loyalty"), "shop")["tiers"].definition == tiers
 }

@@ -9,7 +9,7 @@ import ./rules
 
 part preview_rules
 
-pub type Action = create | replace | merge | keep | leave_shared | hand_over | delete
+pub type Action = create | replace | merge | retract | keep | leave_shared | hand_over | delete
 
 // Why a piece isn't replaced or deleted, though the release would have it so, or why a merge leaves
 // out a change of the publisher's.
@@ -26,7 +26,7 @@ pub data Step is Json {
   current: Definition? = none,
   proposed: Definition? = none,
 
-  // What a merge makes of those two.
+  // What a merge makes of those two. A step that retracts shows this and `current`.
   merged: Definition? = none,
 
   // For a piece that the add-on no longer ships.
@@ -117,6 +117,10 @@ fn step_for(
     }
   } else {
     explain_dropped(edit step, before[name], users.get(name) else [], usage, move)
+    if step.action is :retract {
+      step.current = before[name].definition
+      step.merged = after.get(name)?.definition
+    }
   }
 
   step
@@ -135,7 +139,10 @@ fn other_add_ons(piece: Piece, add_on: AddOnName) -> List<AddOnName> {
 fn action(name: Name, before: Pieces, after: Pieces, add_on: AddOnName) -> Action {
   was = before.get(name) else return :create
   now = after.get(name) else return :delete
-  if now.definition != was.definition { return :replace }
+  if now.definition != was.definition {
+    return if now.shipped.has(add_on) { :replace } else { :retract }
+  }
+
   if now.shipped.is_empty() { return :hand_over }
   if now.shipped.any((other, _) => other != add_on) { :leave_shared } else { :keep }
 }

@@ -27,8 +27,12 @@ data PieceRow is Row {
 
   // SQL's null stands for the usual base, and JSON's for none.
   base: json.AsText<Definition?>?,
+
+  // It's null if no options were added.
+  added_for: json.AsText<Map<AddOnName, Frozen<List<Choice>>>>?,
 }
 
+data DefinitionRow is Row { name: Name, definition: json.AsText<Definition> }
 data ShippedRow is Row { add_on: AddOnName, name: Name, definition: json.AsText<Definition> }
 
 // Most pieces have this base, so it isn't stored. So do all that are from before bases were kept.
@@ -44,6 +48,7 @@ fn PieceRow.of(name: Name, piece: Piece) -> PieceRow {
     definition: json.AsText(piece.definition),
     is_customers: piece.is_customers,
     base: if is_usual { none } else { json.AsText(base) },
+    added_for: if piece.added_for.is_empty() { none } else { json.AsText(piece.added_for) },
   }
 }
 
@@ -58,6 +63,7 @@ fn PieceRow.piece(self) -> Piece {
     is_customers: @is_customers,
     shipped: Map(),
     base: base.map(definition => Frozen.of(definition)),
+    added_for: @added_for?.value else Map(),
   }
 }
 
@@ -83,7 +89,9 @@ pub fn pieces(edit tx: Tx, tenant: Tenant) -> Pieces {
 // The definitions of whichever of these pieces exist.
 pub fn definitions_of(edit tx: Tx, tenant: Tenant, names: [Name]) -> Map<Name, Definition> {
   if names.is_empty() { return Map() }
-  rows = tx.all<PieceRow>("select * from {access.pieces(tenant)} where name = any({names})")
+  rows = tx.all<DefinitionRow>(
+    "select name, definition from {access.pieces(tenant)} where name = any({names})"
+  )
   Map.of(rows, stored => (stored.name, stored.definition.value))
 }
 
@@ -276,7 +284,8 @@ fn save(
     changed.map(name => PieceRow.of(name, after[name])),
     on_conflict: """
       (name) do update
-      set definition = excluded.definition, is_customers = excluded.is_customers, base = excluded.base
+      set definition = excluded.definition, is_customers = excluded.is_customers,
+        base = excluded.base, added_for = excluded.added_for
       """,
   )
 

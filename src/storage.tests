@@ -1,4 +1,4 @@
-import ./samples { field }
+import ./samples { field, pick_list }
 
 test "a piece's row gives back its base, whoever owns it" {
   base: Definition? = each(none, some(field(:text)), some(field(:text, "Earlier")))
@@ -10,4 +10,15 @@ test "a piece's row gives back its base, whoever owns it" {
   }
 
   expect PieceRow.of("notes", piece).piece() == piece
+}
+
+test "a list's row gives back the options that were added to it" {
+  piece = Piece {
+    definition: pick_list(["gold", "trade", "vip"]),
+    is_customers: false,
+    shipped: Map(),
+    added_for: Map.of_pairs([("shop", Frozen.of(["trade", "vip"])), ("club", Frozen.of(["vip"]))]),
+  }
+
+  expect PieceRow.of("tiers", piece).piece() == piece
 }
