@@ -288,6 +288,10 @@ fn check_move(before: Configuration, after: Configuration, steps: [Step], named:
     if said == "merge" {
       expect named.has(name) and was.owner == "customer" and now?.owner == was.owner
       expect now?.definition == steps.first_where(step => step.piece == name)?.merged
+    } else if said == "extend" or said == "retract" {
+      step = steps.first_where(step => step.piece == name) else panic("it said so")
+      expect was.owner == "add_on" and now?.owner == was.owner
+      expect step.current == was.definition and now?.definition == step.merged
     } else {
       expect (now is some(kept) and kept.definition != was.definition) == (said == "replace")
       if was.owner == "customer" { expect now?.definition == was.definition }
@@ -301,7 +305,7 @@ fn check_move(before: Configuration, after: Configuration, steps: [Step], named:
   for step in steps {
     expect (step.action == "create") == not before.pieces.has(step.piece)
     if step.action == "hand_over" { expect not step.reasons.is_empty() }
-    if step.action is "create" | "replace" | "delete" { expect step.reasons.is_empty() }
+    if step.action is "create" | "replace" | "extend" | "delete" { expect step.reasons.is_empty() }
   }
 }
 

@@ -734,3 +734,152 @@ test "an option that's chosen while a merge drops it is either kept or refused" 
     expect outcome == ([200, 204], with_bronze) or outcome == ([200, 409], levels_with_staff())
   })
 }
+
+// ## Extending a shared list
+
+fn shop_tiers() -> Definition { list("Customer tiers", ["gold", "trade", "silver", "vip"]) }
+
+fn tiers_and(added: List<Choice>) -> Definition {
+  list("Tiers", ["bronze", "silver", "gold"] + added)
+}
+
+// Version 1 of loyalty is installed, and shop and club are on offer.
+fn firm_with_shared_tiers() -> Firm {
+  first: Manifest = Map.of_pairs([
+    ("tiers", first_tiers()),
+    ("tier", choice_of("tiers")),
+    ("members", view(["tier"])),
+  ])
+
+  var second = copy first
+  second["tiers"] = list("Tiers", ["silver", "gold", "platinum"])
+
+  (pat, acme) = (new_client("Pat", "publisher"), new_firm("Acme"))
+  scene.offer(pat, "loyalty", [first, second])
+  scene.offer(pat, "shop", [
+    Map.of_pairs([("tiers", shop_tiers()), ("shop_tier", choice_of("tiers"))]),
+  ])
+
+  scene.offer(pat, "club", [Map.of_pairs([("tiers", list("Tiers", ["vip", "founder"]))])])
+  acme.make(change("install", "loyalty", 1))
+  acme
+}
+
+fn installing(add_on: Str) -> Text { change("install", add_on, 1) }
+
+fn offer_tiers(add_on: Str, options: Choices) {
+  scene.offer(new_client("Sam", "publisher"), add_on, [
+    Map.of_pairs([("tiers", list("Tiers", options))]),
+  ])
+}
+
+test "an installation adds the options that a shared list lacks, and records can choose them" {
+  with_server(() => {
+    acme = firm_with_shared_tiers()
+    plan = json.decode<Plan>(acme.try_change(installing("shop")).body)
+    expect plan.conflicts == 0
+      and plan.steps[1] == Step {
+        piece: "tiers",
+        action: :extend,
+        is_conflict: false,
+        shared_with: ["loyalty"],
+        current: first_tiers(),
+        proposed: shop_tiers(),
+        merged: tiers_and(["trade", "vip"]),
+      }
+
+    expect acme.definition("tiers") == tiers_and(["trade", "vip"])
+    expect acme.owner("tiers") == "add_on"
+    acme.enter("ann", `{"shop_tier":"trade","tier":"vip"}`)
+  })
+}
+
+test "an extension's preview changes nothing, and is stale once another has added options" {
+  with_server(() => {
+    acme = firm_with_shared_tiers()
+    rows = configuration_rows()
+    confirmation = acme.confirmation(installing("shop"))
+    expect configuration_rows() == rows
+
+    acme.make(installing("club"))
+    expect acme.definition("tiers") == tiers_and(["vip", "founder"])
+    acme.expect_refused(confirmation, "stale_plan")
+    expect acme.step(installing("shop"), "tiers") == "extend"
+    expect acme.definition("tiers") == tiers_and(["vip", "founder", "trade"])
+  })
+}
+
+test "a list that I've adopted isn't extended" {
+  with_server(() => {
+    acme = firm_with_shared_tiers()
+    expect acme.set_owner("tiers", "customer").status() == 204
+    expect acme.step(installing("shop"), "tiers") == "leave_shared! owned_by_customer shared"
+    expect acme.definition("tiers") == first_tiers()
+  })
+}
+
+test "a list that lacks no option isn't extended, and nor is a view" {
+  with_server(() => {
+    acme = firm_with_shared_tiers()
+    scene.offer(new_client("Sam", "publisher"), "codes", [
+      Map.of_pairs([
+        ("tiers", list("Tiers", ["gold", "silver"])),
+        ("code", field(:text)),
+        ("members", view(["code"])),
+      ]),
+    ])
+
+    expect summary(acme.try_change(installing("codes"))) == """
+      code: create
+      members: leave_shared! shared
+      tiers: leave_shared! shared
+      """
+    expect acme.definition("tiers") == first_tiers()
+    expect acme.definition("members") == view(["tier"])
+  })
+}
+
+test "a list is extended to 250 options, and past that gets none" {
+  (count, has_chosen) = (each(247, 248), each(false, true))
+  added = List.filled_by(count, n => Choice("new {n}"))
+  with_server(() => {
+    acme = firm_with_shared_tiers()
+    if has_chosen { acme.enter("ann", `{"tier":"bronze"}`) }
+    offer_tiers("many", ["gold"] + added)
+    outcome = (acme.step(installing("many"), "tiers"), acme.definition("tiers"))
+    expect outcome
+      == if count == 247 {
+        ("extend", tiers_and(added))
+      } else {
+        ("leave_shared! does_not_fit", first_tiers())
+      }
+
+    expect acme.configuration().int_at("add_ons.many") == 1
+  })
+}
+
+test "an extended list outlasts a restart, and an upgrade of its first add-on" {
+  with_server(() => {
+    acme = firm_with_shared_tiers()
+    acme.make(installing("shop"))
+    kill()
+    start([])
+    expect acme.step(change("upgrade", "loyalty", 2), "tiers") == "leave_shared! shared"
+    expect acme.definition("tiers") == tiers_and(["trade", "vip"])
+  })
+}
+
+test "an upgrade that first ships a list doesn't extend it, and its publisher counts a conflict" {
+  with_server(() => {
+    (acme, sam) = (firm_with_shared_tiers(), new_client("Sam", "publisher"))
+    scene.offer(sam, "codes", [
+      Map.of_pairs([("code", field(:text))]),
+      Map.of_pairs([("code", field(:text)), ("tiers", shop_tiers())]),
+    ])
+
+    acme.make(installing("codes"))
+    expect sam.get("/add-ons/codes/releases/2/conflicts").int_at("conflicting") == 1
+    expect acme.step(change("upgrade", "codes", 2), "tiers") == "leave_shared! shared"
+    expect acme.definition("tiers") == first_tiers()
+  })
+}

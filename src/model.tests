@@ -2,7 +2,7 @@
 // should answer and leave behind. It calls none of the server's code, and always counts all of the
 // data, so keep it apart from the code that it checks.
 import json { Json, Tree }
-import ./definitions { Definition, Manifest, Name }
+import ./definitions { Definition, Manifest, Name, PickList }
 
 // These three are as the API shows them.
 pub data Piece is Json { definition: Definition, owner: Text, add_ons: List<Text> }
@@ -30,7 +30,11 @@ pub data Tenant {
   configuration: Configuration = Configuration {},
   records: Map<Text, Map<Name, Text>> = Map(),
   bases: Map<Name, Definition> = Map(),
+  loans: Set<Loan> = Set(),
 }
+
+// An option that an installation added to a list, and an add-on that needs it.
+pub data Loan { list: Name, option: Text, add_on: Text }
 
 pub fn needs(definition: Definition) -> List<Name> {
   match definition {
@@ -121,6 +125,7 @@ pub fn Tenant.put_piece(edit self, name: Name, definition: Definition) {
     if @loses_choice(name, definition) { refuse_if_any("holds_data", [name]) }
   }
 
+  @loans.retain(loan => loan.list != name)
   @configuration.pieces[name] = Piece {
     definition,
     owner: "customer",
@@ -161,6 +166,28 @@ fn Tenant.step_for_shipped(self, add_on: Str, name: Name, wanted: Definition) ->
     return Step { piece: name, action: spared, shared_with: others }
   }
 
+  if not @configuration.add_ons.has(add_on)
+      and was.owner == "add_on"
+      and (was.definition, wanted) is (:pick_list(list), :pick_list(theirs)) {
+    var options = List.filled_by(list.options.size, at => list.options[at])
+    for option in theirs.options { options.push_unique(option) }
+    step = Step {
+      piece: name,
+      action: spared,
+      shared_with: others,
+      current: was.definition,
+      proposed: wanted,
+    }
+
+    if options.size > 250 {
+      return Step { ..step, is_conflict: true, reasons: ["does_not_fit"] }
+    }
+
+    if options.size > list.options.size {
+      return Step { ..step, action: "extend", merged: :pick_list(PickList { ..list, options }) }
+    }
+  }
+
   last = @installed(add_on).get(name)
   reasons = those_that_hold([
     ("owned_by_customer", was.owner == "customer"),
@@ -196,6 +223,10 @@ fn Tenant.is_chosen(self, list: Name, option: Str) -> Bool {
   @configuration.pieces[list].definition is :pick_list(_)
     and users(@configuration.pieces, list)
       .any(field => @records.any((_, values) => values.get(field) == option))
+}
+
+fn Tenant.is_on_loan(self, list: Name, option: Str) -> Bool {
+  @loans.any(loan => loan.list == list and loan.option == option)
 }
 
 // `step` is what the piece would get if it weren't named.
@@ -274,6 +305,14 @@ pub fn Tenant.move(
     is_found_to_match = @configuration.add_ons.has(add_on) and step.proposed is none
     if step.action is "create" | "replace" | "merge" or is_found_to_match {
       @bases[step.piece] = release[step.piece]
+      @loans.retain(loan => loan.list != step.piece)
+    }
+
+    for option in items_of(release[step.piece]) {
+      is_added = step.action == "extend" and not items_of(step.current).has(option)
+      if is_added or @is_on_loan(step.piece, option) {
+        @loans.add(Loan { list: step.piece, option, add_on })
+      }
     }
 
     @configuration.pieces[step.piece] = Piece {
@@ -290,7 +329,10 @@ pub fn Tenant.move(
   dropped = @installed(add_on).filter((name, _) => not release.has(name))
   for kind in ["rule", "view", "field", "pick list"] {
     for name, definition in dropped {
-      if shape(definition).contains(kind) { steps.push(@leave(add_on, name, confirmed.has(name))) }
+      if shape(definition).contains(kind) {
+        step = @leave(add_on, name, confirmed.has(name))
+        steps.push(@end_loans(add_on, step, is_removal: version is none))
+      }
     }
   }
 
@@ -335,4 +377,25 @@ fn Tenant.leave(edit self, add_on: Str, name: Name, is_confirmed: Bool) -> Step 
     used_by,
     values: if was.definition is :field(_) { values } else { none },
   }
+}
+
+// `step` is what the piece would get if no options had been added to it.
+fn Tenant.end_loans(edit self, add_on: Str, step: Step, is_removal: Bool) -> Step {
+  ended = @loans.filter(loan => loan.list == step.piece and loan.add_on == add_on)
+  @loans.remove_all(ended)
+  if not is_removal or step.action != "leave_shared" { return step }
+
+  was = copy @configuration.pieces[step.piece]
+  :pick_list(list) = was.definition else return step
+  var options = List.filled_by(list.options.size, at => list.options[at])
+  for loan in ended {
+    if not @is_on_loan(loan.list, loan.option) and not @is_chosen(loan.list, loan.option) {
+      options.retain(option => option != loan.option)
+    }
+  }
+
+  if was.owner == "customer" or options == list.options { return step }
+  merged: Definition = :pick_list(PickList { ..list, options })
+  @configuration.pieces[step.piece].definition = merged
+  Step { ..step, action: "retract", current: was.definition, merged }
 }

@@ -16,7 +16,7 @@ pub data Move {
   confirmed: Map<Name, Int> = Map(),
 
   // An installation leaves the bases of the pieces that it finds, since a removal couldn't put them
-  // back.
+  // back. An upgrade neither adds options to a shared list nor takes them back.
   is_upgrade: Bool,
 
   // The customer's pieces that the release is to be merged into.
@@ -369,9 +369,17 @@ fn updated(name: Name, piece: Piece, usage: Usage, move: Move) -> Piece {
       has_new_base = true
     }
 
+    if should_extend(piece, wanted, move)
+        and extending.extend(piece.definition, wanted) is some(extended) {
+      next.definition = extended
+    }
+
     if has_new_base {
       next.base = released
       next.added_for = Map()
+    } else {
+      needed = extending.needed_by(move.add_on, piece, wanted, next.definition)
+      if not needed.is_empty() { next.added_for[move.add_on] = Frozen.of(needed) }
     }
   } else {
     next.shipped.swap_remove(move.add_on)
@@ -406,6 +414,14 @@ pub fn should_merge(name: Name, piece: Piece, wanted: Definition, move: Move) ->
     and piece.is_customers
     and piece.definition != wanted
     and not is_defined_differently(piece, move.add_on, wanted)
+}
+
+// An installation adds its options to another add-on's list, if they fit.
+pub fn should_extend(piece: Piece, wanted: Definition, move: Move) -> Bool {
+  not move.is_upgrade
+    and not piece.is_customers
+    and not piece.shipped.has(move.add_on)
+    and extending.lacks_options(piece.definition, wanted)
 }
 
 // Of a piece that the release doesn't ship. One that's deleted or handed over is left as it is.

@@ -136,16 +136,18 @@ test "a piece loses its base when it's handed over, and not while another add-on
 
 // Shop has added two options to loyalty's list, and club needs one of those too.
 fn extended() -> Pieces {
-  tiers = pick_list(["silver", "gold"])
-  var pieces = moved(moved(installed(), "shop", only("tiers", tiers)), "club", only("tiers", tiers))
-  pieces["tiers"].definition = pick_list(["silver", "gold", "trade", "vip"])
-  pieces["tiers"].added_for =
-    Map.of_pairs([("shop", Frozen.of(["trade", "vip"])), ("club", Frozen.of(["vip"]))])
-  pieces
+  with_shop = moved(installed(), "shop", only("tiers", pick_list(["trade", "gold", "vip"])))
+  moved(with_shop, "club", only("tiers", pick_list(["vip"])))
 }
 
 fn without(pieces: Pieces, add_on: AddOnName, usage: Usage = Usage {}) -> Pieces {
   moved(pieces, add_on, Map(), usage)
+}
+
+test "added options go at the end, and leave the list's base and its owner alone" {
+  tiers = extended()["tiers"]
+  expect tiers.definition == pick_list(["silver", "gold", "trade", "vip"])
+  expect tiers.base == installed()["tiers"].base and not tiers.is_customers
 }
 
 test "an added option goes with the last add-on that needs it" {

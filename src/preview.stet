@@ -9,10 +9,19 @@ import ./rules
 
 part preview_rules
 
-pub type Action = create | replace | merge | retract | keep | leave_shared | hand_over | delete
+pub type Action =
+  | create
+  | replace
+  | merge
+  | extend
+  | retract
+  | keep
+  | leave_shared
+  | hand_over
+  | delete
 
 // Why a piece isn't replaced or deleted, though the release would have it so, or why a merge leaves
-// out a change of the publisher's.
+// out a change of the publisher's, or why a list isn't extended.
 pub type Reason = owned_by_customer | shared | both_changed | holds_data | in_use | does_not_fit
 
 pub data Step is Json {
@@ -26,7 +35,7 @@ pub data Step is Json {
   current: Definition? = none,
   proposed: Definition? = none,
 
-  // What a merge makes of those two. A step that retracts shows this and `current`.
+  // What a merge or an extension makes of those two. A step that retracts shows this and `current`.
   merged: Definition? = none,
 
   // For a piece that the add-on no longer ships.
@@ -112,6 +121,8 @@ fn step_for(
   if move.release.get(name) is some(wanted) {
     if before.get(name) is some(piece) and planner.should_merge(name, piece, wanted, move) {
       explain_merge(edit step, piece, after, wanted, usage)
+    } else if before.get(name) is some(piece) and planner.should_extend(piece, wanted, move) {
+      explain_extension(edit step, piece, after, wanted)
     } else {
       explain_shipped(edit step, before.get(name), wanted, usage, move)
     }
@@ -140,7 +151,8 @@ fn action(name: Name, before: Pieces, after: Pieces, add_on: AddOnName) -> Actio
   was = before.get(name) else return :create
   now = after.get(name) else return :delete
   if now.definition != was.definition {
-    return if now.shipped.has(add_on) { :replace } else { :retract }
+    if not now.shipped.has(add_on) { return :retract }
+    return if was.shipped.has(add_on) { :replace } else { :extend }
   }
 
   if now.shipped.is_empty() { return :hand_over }
@@ -148,7 +160,8 @@ fn action(name: Name, before: Pieces, after: Pieces, add_on: AddOnName) -> Actio
 }
 
 // A conflict is something new that the release asks for, and that this tenant won't get. Either a
-// definition that the publisher has changed isn't applied, or a dropped piece is handed over.
+// definition that the publisher has changed isn't applied at all, or a dropped piece is handed
+// over.
 fn is_conflict(name: Name, before: Pieces, after: Pieces, move: Move) -> Bool {
   claim result == conflicts(name, before, after, move)
 
@@ -156,6 +169,7 @@ fn is_conflict(name: Name, before: Pieces, after: Pieces, move: Move) -> Bool {
   now = after.get(name) else return false
   wanted = move.release.get(name) else return now.shipped.is_empty()
   now.definition != wanted
+    and now.definition == was.definition
     and not (was.shipped.get(move.add_on) is some(last) and last.value == wanted)
 }
 
@@ -195,6 +209,16 @@ fn explain_merge(edit step: Step, was: Piece, after: Pieces, wanted: Definition,
   }
 
   step.is_conflict = not step.reasons.is_empty()
+}
+
+fn explain_extension(edit step: Step, was: Piece, after: Pieces, wanted: Definition) {
+  step.current = was.definition
+  step.proposed = wanted
+  if step.action is :extend {
+    step.merged = after.get(step.piece)?.definition
+  } else {
+    step.reasons.push(:does_not_fit)
+  }
 }
 
 fn explain_dropped(edit step: Step, piece: Piece, users: [Name], usage: Usage, move: Move) {

@@ -83,7 +83,7 @@ spec fn has_right_action(step: Step, was: Piece, after: Pieces, add_on: AddOnNam
   now = after.get(step.piece) else return step.action is :delete
   is_same = now.definition == was.definition
   match step.action {
-    :create | :merge | :retract | :delete => false
+    :create | :merge | :extend | :retract | :delete => false
     :replace => not is_same
     :leave_shared => is_same and is_shared(now, add_on)
     :keep => is_same and not now.shipped.is_empty() and not is_shared(now, add_on)
