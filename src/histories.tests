@@ -6,7 +6,7 @@ import keys
 import random { Rng }
 import server/scenarios { Reply, TestClient }
 import ./definitions { Choice, Definition, Label, Manifest, Name, PickList, Rule }
-import ./model { Configuration, Refusal, Step, needs }
+import ./model { Configuration, Refusal, Step, items_of, needs }
 import ./samples { choice_of, field, pick_list, rule, view }
 import ./scene { Firm, change, new_client, new_firm, with_server }
 
@@ -84,7 +84,10 @@ data Change is Json {
   plan_id: Text? = none,
 }
 
-data Customer { firm: Firm, expected: model.Tenant }
+// An option that an add-on ships, and that its list has had ever since that add-on's last change.
+data Offer { add_on: Text, list: Name, option: Text }
+
+data Customer { firm: Firm, expected: model.Tenant, offers: List<Offer> = [] }
 
 fn Customer.look(self) -> Configuration {
   json.decode_strict<Configuration>(@firm.configuration().body)
@@ -251,6 +254,8 @@ fn Customer.move(edit self, edit rng: Rng, action: Str, add_on: Str, version: In
   expect json.decode<Plan>(reply.body) == plan
   after = @look()
   check_move(before, after, plan.steps, asked.merge else [])
+  if action == "install" { check_installation(before, after, plan.steps) }
+  @check_offers(add_on, before, after)
   for name in fields {
     held = @expected.values_in(name)
     if held > 0 and delete_data.get(name) != held { expect after.pieces.has(name) }
@@ -309,6 +314,40 @@ fn check_move(before: Configuration, after: Configuration, steps: [Step], named:
   }
 }
 
+fn check_installation(before: Configuration, after: Configuration, steps: [Step]) {
+  for name, was in before.pieces {
+    now = after.pieces[name].definition
+    if was.owner == "add_on" and was.definition is :pick_list(list) {
+      expect now is :pick_list(kept)
+        and kept.label == list.label
+        and kept.options.first_items(list.options.size) == list.options
+    } else {
+      expect now == was.definition
+    }
+  }
+
+  for step in steps.filter(step => step.action == "extend") {
+    offered = items_of(after.pieces[step.piece].definition)
+    expect items_of(step.proposed).all(option => offered.has(option))
+  }
+}
+
+fn Offer.is_in(self, configuration: Configuration) -> Bool {
+  items_of(configuration.pieces.get(@list)?.definition).has(@option)
+}
+
+// One add-on's change never takes an option from under another.
+fn Customer.check_offers(edit self, add_on: Str, before: Configuration, after: Configuration) {
+  @offers.retain(offer => offer.add_on != add_on and offer.is_in(before))
+  expect @offers.all(offer => offer.is_in(after))
+
+  version = after.add_ons.get(add_on) else return
+  for list, definition in @expected.releases[add_on][version - 1] {
+    shipped = items_of(definition).map(option => Offer { add_on, list, option })
+    @offers += shipped.filter(offer => offer.is_in(after))
+  }
+}
+
 fn Customer.check(self) {
   seen = @look()
   expect seen == @expected.configuration
@@ -355,8 +394,7 @@ fn World.check_counts(self, add_on: Text, version: Int?) {
     == json.object().put("installations", installations).put("conflicting", conflicting).finish()
 }
 
-fn World.change_add_on(edit self, edit rng: Rng, at: Int) {
-  add_on = pick(edit rng, add_ons)
+fn World.change_add_on(edit self, edit rng: Rng, at: Int, add_on: Text) {
   if @customers[at].expected.configuration.add_ons.get(add_on) is some(current) {
     version: Int? = if rng.below(2) == 0 { none } else { min(current + rng.below(3), 3) }
     action = if version is none { "remove" } else { "upgrade" }
@@ -391,7 +429,7 @@ test "no history loses data, overwrites the customer or strays from its preview"
       if rng.below(2) == 0 {
         world.customers[at].edit_something(edit rng)
       } else {
-        world.change_add_on(edit rng, at)
+        world.change_add_on(edit rng, at, pick(edit rng, add_ons))
       }
 
       for customer in world.customers { customer.check() }
@@ -491,6 +529,57 @@ test "a tenant that keeps changing its pieces gets the model's merge of release 
         version = min(customer.expected.configuration.add_ons[add_on] + min(rng.below(4), 1), 6)
         customer.move(edit rng, "upgrade", add_on, version)
         customer.check()
+      }
+    }
+  })
+}
+
+// Sometimes it's so long that it and another can't both fit in one list.
+fn random_tiers(edit rng: Rng) -> Definition {
+  bulk = if rng.below(4) == 0 { pick(edit rng, ["x", "y"]) } else { "" }
+  pick_list(
+    shuffled(edit rng, options + [Choice("trade"), Choice("vip"), Choice("staff")])
+      + List.filled_by(if bulk == "" { 0 } else { 123 }, n => Choice("{bulk}{n}"))
+  )
+}
+
+fn release_of_tiers(edit rng: Rng) -> Manifest {
+  if rng.below(8) == 0 { return Map() }
+  Map.of_pairs([("tiers", random_tiers(edit rng)), ("tier", choice_of("tiers"))])
+}
+
+// Chooses an option, or now and then adopts the list or gives it back.
+fn Customer.use_tiers(edit self, edit rng: Rng) {
+  offered = items_of(@expected.configuration.pieces.get("tiers")?.definition)
+  if offered.is_empty() { return }
+  if rng.below(2) == 0 {
+    @put_record("ann", Map.of_pairs([("tier", pick(edit rng, offered))]))
+  } else {
+    owner = if rng.below(6) == 0 { "customer" } else { "add_on" }
+    @follow(@firm.set_owner("tiers", owner), tenant => tenant.set_owner("tiers", owner))
+  }
+}
+
+// In a long history, a list soon has every option, or is the customer's.
+test "add-ons that come and go add their options to a list, and take back just their own" {
+  set_time_limit(5m)
+  var rng = random.new(each(0..8))
+  with_server(() => {
+    publisher = new_client("Pat", "publisher")
+    for round in 0..3 {
+      rivals = List.filled_by(4, n => "a{round}-{n}")
+      var releases = Map<Text, List<Manifest>>()
+      for add_on in rivals {
+        releases[add_on] = List.filled_by(3, _ => release_of_tiers(edit rng))
+        scene.offer(publisher, add_on, releases[add_on])
+      }
+
+      customer = Customer { firm: new_firm("Firm {round}"), expected: model.Tenant { releases } }
+      var world = World { customers: [customer], publisher }
+      for _ in 0..20 {
+        world.change_add_on(edit rng, 0, pick(edit rng, rivals))
+        world.customers[0].check()
+        world.customers[0].use_tiers(edit rng)
       }
     }
   })

@@ -883,3 +883,135 @@ test "an upgrade that first ships a list doesn't extend it, and its publisher co
     expect acme.definition("tiers") == first_tiers()
   })
 }
+
+test "a removal shows that it takes back the added options, and leaves even the rows as they were" {
+  with_server(() => {
+    acme = firm_with_shared_tiers()
+    acme.enter("ann", `{"tier":"bronze"}`)
+    (shown, rows) = (acme.configuration().body, configuration_rows())
+    acme.make(installing("shop"))
+    kill()
+    start([])
+
+    plan = json.decode<Plan>(acme.try_change(change("remove", "shop")).body)
+    expect plan.conflicts == 0
+      and plan.steps[1] == Step {
+        piece: "tiers",
+        action: :retract,
+        is_conflict: false,
+        reasons: [:shared, :in_use],
+        shared_with: ["loyalty"],
+        current: tiers_and(["trade", "vip"]),
+        merged: first_tiers(),
+        used_by: ["tier"],
+      }
+
+    expect acme.configuration().body == shown and configuration_rows() == rows
+  })
+}
+
+test "an added option that's chosen after a removal's preview makes it stale, and stays for good" {
+  with_server(() => {
+    acme = firm_with_shared_tiers()
+    acme.make(installing("shop"))
+    confirmation = acme.confirmation(change("remove", "shop"))
+    acme.enter("ann", `{"tier":"gold"}`)
+    expect acme.preview(confirmation).status() == 200
+    acme.enter("ann", `{"tier":"vip"}`)
+    acme.expect_refused(confirmation, "stale_plan")
+    acme.make(change("remove", "shop"))
+    expect acme.definition("tiers") == tiers_and(["vip"])
+
+    acme.enter("ann", `{}`)
+    acme.make(installing("club"))
+    acme.make(change("remove", "club"))
+    expect acme.definition("tiers") == tiers_and(["vip"])
+  })
+}
+
+test "an added option stays if it's chosen only in a field that the removal deletes" {
+  with_server(() => {
+    acme = firm_with_shared_tiers()
+    acme.make(installing("shop"))
+    acme.enter("ann", `{"shop_tier":"trade"}`)
+    acme.make(change("remove", "shop", delete_data: [("shop_tier", 1)]))
+    expect acme.piece_names() == "members tier tiers"
+    expect acme.definition("tiers") == tiers_and(["trade"])
+  })
+}
+
+test "an added option stays for an add-on that has since been installed or upgraded to ship it" {
+  is_upgrade = each(false, true)
+  with_server(() => {
+    acme = firm_with_shared_tiers()
+    scene.offer(new_client("Sam", "publisher"), "lounge", [
+      Map(),
+      Map.of_pairs([("tiers", list("Tiers", ["vip"]))]),
+    ])
+
+    if is_upgrade { acme.make(installing("lounge")) }
+    acme.make(installing("shop"))
+    acme.make(change(if is_upgrade { "upgrade" } else { "install" }, "lounge", 2))
+    expect acme.step(change("remove", "shop"), "tiers") == "retract shared in_use"
+    expect acme.definition("tiers") == tiers_and(["vip"])
+    acme.make(change("remove", "lounge"))
+    expect acme.definition("tiers") == first_tiers()
+  })
+}
+
+test "a removal takes back an option that another add-on shipped already, and went without" {
+  with_server(() => {
+    acme = firm_with_shared_tiers()
+    acme.enter("ann", `{"tier":"bronze"}`)
+    expect acme.step(change("upgrade", "loyalty", 2), "tiers") == "keep! holds_data"
+    offer_tiers("metals", ["platinum"])
+    rows = configuration_rows()
+
+    expect acme.step(installing("metals"), "tiers") == "extend"
+    acme.make(change("remove", "metals"))
+    expect configuration_rows() == rows
+  })
+}
+
+test "a removal takes nothing off a list that I've changed since, even if I gave it back" {
+  owner = each("customer", "add_on")
+  with_server(() => {
+    acme = firm_with_shared_tiers()
+    acme.make(installing("shop"))
+    acme.build("tiers", list("Tiers", ["vip"]))
+    expect acme.set_owner("tiers", owner).status() == 204
+    acme.make(change("remove", "shop"))
+    expect acme.definition("tiers") == list("Tiers", ["vip"])
+  })
+}
+
+test "two installations at once both get their options" {
+  with_server(() => {
+    acme = firm_with_shared_tiers()
+    statuses = simulate(only: [], () => tasks.map_index(2, index => {
+      acme.try_change(installing(if index == 0 { "shop" } else { "club" }))
+    })).map(reply => reply.status())
+
+    tiers = acme.definition("tiers")
+    expect statuses == [200, 200]
+    expect tiers == tiers_and(["trade", "vip", "founder"])
+      or tiers == tiers_and(["vip", "founder", "trade"])
+  })
+}
+
+test "an option that's chosen while a removal takes it back is either kept or refused" {
+  with_server(() => {
+    acme = firm_with_shared_tiers()
+    acme.make(installing("shop"))
+    statuses = simulate(only: [], () => tasks.map_index(2, index => {
+      if index == 0 {
+        acme.try_change(change("remove", "shop"))
+      } else {
+        acme.put_record("ann", `{"tier":"vip"}`)
+      }
+    })).map(reply => reply.status())
+
+    outcome = (statuses, acme.definition("tiers"))
+    expect outcome == ([200, 204], tiers_and(["vip"])) or outcome == ([200, 409], first_tiers())
+  })
+}

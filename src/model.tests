@@ -211,7 +211,7 @@ fn members(definition: Definition) -> Map<Text, Tree> {
   json.decode<Map<Text, Tree>>(json.encode(definition)) catch _ { panic("it's an object") }
 }
 
-fn items_of(definition: Definition?) -> List<Text> {
+pub fn items_of(definition: Definition?) -> List<Text> {
   match definition {
     some(:pick_list(it)) => it.options.map(option => Text(option))
     some(:view(it)) => it.columns.map(column => Text(column))
