@@ -18,9 +18,10 @@ pub data Piece {
 
   // The options that installations have added to a pick list since it was last edited or got a
   // base, under each add-on that needs them. A removal takes back those that no other needs.
-  added_for: Map<AddOnName, Frozen<List<Choice>>> = Map(),
+  added_for: AddedOptions = Map(),
 }
 
+pub type AddedOptions = Map<AddOnName, Frozen<List<Choice>>>
 pub type Pieces = Map<Name, Piece>
 
 // What the tenant's records hold.

@@ -1,9 +1,16 @@
 // Lends a shared pick list the options that an installation needs, and takes them back at its
 // removal.
 import ./configuration { Piece, Usage }
-import ./definitions { AddOnName, Choice, Choices, Definition, Name, PickList }
+import ./definitions {
+  AddOnName, Choice, Choices, Definition, Name, PickList, label_of, options_of,
+}
+import ./rules
+
+part extending_rules
 
 pub fn lacks_options(current: Definition, release: Definition) -> Bool {
+  claim result == is_lacking(current, release)
+
   current is :pick_list(list)
     and release is :pick_list(theirs)
     and list.options != theirs.options
@@ -12,6 +19,16 @@ pub fn lacks_options(current: Definition, release: Definition) -> Bool {
 
 // Returns none if the result would have too many options.
 pub fn extend(current: Definition, release: Definition) -> Definition? {
+  claim if is_lacking(current, release) {
+    match result {
+      none => not fits(current, release)
+      some(now) => fits(current, release)
+        and is_extension(now, current, release)
+        and offers_all_of(now, release)
+        and rules.starts_as(now, current)
+    }
+  }
+
   (:pick_list(list), :pick_list(theirs)) = (current, release) else return current
   missing = theirs.options.filter(option => not list.options.has(option))
   :pick_list(PickList { ..list, options: try Choices.of(list.options + missing) })
@@ -25,24 +42,53 @@ pub fn needed_by(
   release: Definition,
   now: Definition,
 ) -> List<Choice> {
+  claim if rules.accounts_for_added(piece.definition, piece.shipped, piece.added_for)
+      and (now == piece.definition or rules.starts_as(now, piece.definition)) {
+    (every option: Choice {
+      result.has(option) == is_needed(option, add_on, piece, release, now)
+    })
+      and every option in result {
+        now is :pick_list(list) and list.options.has(option) and option != list.options[0]
+      }
+  }
+
   if piece.added_for.is_empty() and now == piece.definition { return [] }
-  (:pick_list(was), :pick_list(theirs), :pick_list(list)) =
-    (piece.definition, release, now) else return []
+  (:pick_list(was), :pick_list(list)) = (piece.definition, now) else return []
   others = added_for_others(piece, add_on)
   list.options.filter(option => {
     (piece.added_for.get(add_on) is some(added) and added.has(option))
-      or (theirs.options.has(option) and (others.has(option) or not was.options.has(option)))
+      or (release is :pick_list(theirs)
+        and theirs.options.has(option)
+        and (others.has(option) or not was.options.has(option)))
   })
 }
 
 // Takes off the options that were added for this add-on alone, unless a record has chosen them.
 pub fn retract(name: Name, piece: Piece, add_on: AddOnName, usage: Usage) -> Definition {
+  claim is_retraction(result, name, piece, add_on, usage)
+  claim piece.definition.has_shape_of(result)
+    and not usage.would_lose_option(name, piece.definition, result)
+
+  // What other add-ons need is still there, and the same option is first.
+  claim if rules.accounts_for_added(piece.definition, piece.shipped, piece.added_for) {
+    every other, added in piece.added_for {
+      other == add_on or every option in added.value {
+        result is :pick_list(list) and list.options.has(option) and option != list.options[0]
+      }
+    }
+  }
+
   :pick_list(list) = piece.definition else return piece.definition
   added = piece.added_for.get(add_on) else return piece.definition
   needed = added_for_others(piece, add_on)
   options = list.options.filter(option => {
     not added.has(option) or needed.has(option) or usage.chosen.has((name, option))
   })
+
+  // So the panic below needs a tenant that was damaged by hand.
+  prove if rules.accounts_for_added(piece.definition, piece.shipped, piece.added_for) {
+    options.has(list.options[0]) and Choices.of(options) is not none
+  }
 
   :pick_list(PickList {
     ..list,
@@ -51,6 +97,11 @@ pub fn retract(name: Name, piece: Piece, add_on: AddOnName, usage: Usage) -> Def
 }
 
 fn added_for_others(piece: Piece, add_on: AddOnName) -> Set<Choice> {
+  claim every option: Choice {
+    result.has(option)
+      == any other, added in piece.added_for { other != add_on and added.has(option) }
+  }
+
   var options = Set<Choice>()
   for other, added in piece.added_for {
     if other != add_on { options.extend(added.value) }

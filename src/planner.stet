@@ -1,7 +1,7 @@
 // Decides what an installation, an upgrade or a removal does to a tenant's pieces. All three are
 // the same move, to a release of the add-on. A removal moves to one that ships nothing.
-import ./configuration { Piece, Pieces, Usage }
-import ./definitions { AddOnName, Definition, Manifest, Name, refers_to }
+import ./configuration { AddedOptions, Piece, Pieces, Usage }
+import ./definitions { AddOnName, Choice, Definition, Manifest, Name, options_of, refers_to }
 import ./extending
 import ./merging
 import ./rules
@@ -50,7 +50,8 @@ pub fn apply(before: Pieces, usage: Usage, move: Move) -> Pieces {
   }
 
   // What another add-on ships stays, and is as it was, or as that add-on defines it, or has had
-  // that very definition merged into it.
+  // that very definition merged into it. Or an installation has added options to it, or a removal
+  // has taken its own back.
   claim if succeeds {
     every name, piece in before {
       every other, theirs in piece.shipped {
@@ -61,7 +62,13 @@ pub fn apply(before: Pieces, usage: Usage, move: Move) -> Pieces {
               or kept.definition == theirs.value
               or (piece.is_customers
                 and move.merge.has(name)
-                and move.release.get(name) == theirs.value))
+                and move.release.get(name) == theirs.value)
+              or (not move.is_upgrade
+                and if move.release.has(name) {
+                  rules.starts_as(kept.definition, piece.definition)
+                } else {
+                  extending.is_retraction(kept.definition, name, piece, move.add_on, usage)
+                }))
         }
       }
     }
@@ -126,6 +133,9 @@ pub fn apply(before: Pieces, usage: Usage, move: Move) -> Pieces {
 
   claim if succeeds { rules.keeps_shipped(before, result, moving: move.add_on) }
   claim if succeeds { rules.keeps_customers(before, result, named: move.merge) }
+  claim if succeeds {
+    rules.only_adds_options(before, result, move.add_on, named: move.merge)
+  }
 
   // Each piece has the base that README.md says.
   claim if succeeds {
@@ -141,7 +151,7 @@ pub fn apply(before: Pieces, usage: Usage, move: Move) -> Pieces {
     }
   }
 
-  // For preview_rules.stet, this is just when a piece is replaced or merged, and when it may be
+  // For preview_rules.stet, this is just when a piece's definition changes, and when it may be
   // deleted.
   claim if succeeds {
     every name, piece in before {
@@ -160,7 +170,7 @@ pub fn apply(before: Pieces, usage: Usage, move: Move) -> Pieces {
   }
 
   // The rest are for round_trip.stet. Joining or leaving a piece that someone else
-  // has changes nothing else about it.
+  // has changes nothing else about it, apart from a list's added options.
   claim if succeeds {
     every name, piece in before {
       if has_other_owner(piece, move.add_on) {
@@ -169,7 +179,8 @@ pub fn apply(before: Pieces, usage: Usage, move: Move) -> Pieces {
           and kept.shipped.has(move.add_on) == move.release.has(name)
           and (kept.definition == piece.definition
             or move.merge.has(name)
-            or (piece.shipped.has(move.add_on) and move.release.has(name)))
+            or (piece.shipped.has(move.add_on) and move.release.has(name))
+            or (not move.is_upgrade and changes_only_options(kept.definition, name, piece, usage)))
       }
     }
   }
@@ -190,7 +201,40 @@ pub fn apply(before: Pieces, usage: Usage, move: Move) -> Pieces {
 
   if not clashing.is_empty() { fail Clash { names: clashing } }
 
+  prove not has_clash(before, move.release)
   delivered = deliver(before, usage, move)
+  prove every name, piece in before {
+    is_harmless(delivered[name].definition, name, piece, usage, move)
+  } by {
+    update_is_harmless(delivered[name].definition, name, piece, usage, move)
+  }
+
+  prove every name, piece in before {
+    if move.release.get(name) is some(wanted) and is_only_from(piece, move.add_on) {
+      delivered[name].definition == wanted
+        or usage.would_lose_option(name, piece.definition, wanted)
+    }
+  } by {
+    update_is_harmless(delivered[name].definition, name, piece, usage, move)
+  }
+
+  prove if rules.is_whole(before) and rules.ships_all_it_uses(move.release) {
+    every _, piece in delivered {
+      every name: Name {
+        if refers_to(piece.definition, name) { delivered.has(name) }
+      }
+    }
+  } by {
+    prove every name, piece in before {
+      every used: Name {
+        if refers_to(delivered[name].definition, used) { delivered.has(used) }
+      }
+    } by {
+      update_is_harmless(delivered[name].definition, name, piece, usage, move)
+    }
+  }
+
+  prove rules.keeps_shipped(before, delivered, moving: move.add_on)
   candidates = unwanted(delivered, usage, move)
   deleted = without_used(delivered, candidates)
   spec is_clean_removal = move.release.is_empty() and can_leave_cleanly(before, usage, move.add_on)
@@ -275,6 +319,7 @@ fn deliver(before: Pieces, usage: Usage, move: Move) -> Pieces {
       is_only_from(result[name], move.add_on)
         and result[name].definition == definition
         and result[name].base?.value == definition
+        and result[name].added_for.is_empty()
     }
   }
 
@@ -303,7 +348,8 @@ fn deliver(before: Pieces, usage: Usage, move: Move) -> Pieces {
       before.has(done)
         or (is_only_from(next, move.add_on)
           and next.definition == move.release[done]
-          and next.base?.value == move.release[done])
+          and next.base?.value == move.release[done]
+          and next.added_for.is_empty())
     }
 
     invariant every done, next in existing { identical(delivered.get(done), some(next)) }
@@ -318,6 +364,7 @@ fn created(add_on: AddOnName, definition: Definition) -> Piece {
   claim is_only_from(result, add_on)
     and result.definition == definition
     and result.base?.value == definition
+    and result.added_for.is_empty()
 
   base = Frozen.of(definition)
   var shipped = Map<AddOnName, Frozen<Definition>>()
@@ -328,29 +375,134 @@ fn created(add_on: AddOnName, definition: Definition) -> Piece {
 spec fn is_update_of(next: Piece, name: Name, piece: Piece, usage: Usage, move: Move) -> Bool {
   has_same_other_owners(next, piece, move.add_on)
     and next.shipped.has(move.add_on) == move.release.has(name)
-    and match move.release.get(name) {
-      none => next.definition == piece.definition
-      some(wanted) => if is_merged(name, piece, wanted, usage, move) {
-        merging.is_merge(next.definition, name, piece, wanted, usage)
-          and merging.does_no_harm(next.definition, name, piece, wanted, usage)
-          and if piece.base?.value == wanted { next.definition == piece.definition }
-      } else {
-        next.definition
-          == if may_replace(name, piece, wanted, usage, move) { wanted } else { piece.definition }
-      }
+    and (move.release.has(name)
+      or has_other_owner(piece, move.add_on) == (piece.is_customers or not next.shipped.is_empty()))
+    and has_right_definition(next.definition, name, piece, usage, move)
+    and records_added_options(next.added_for, next.definition, name, piece, usage, move)
+    and if rules.accounts_for_added(piece.definition, piece.shipped, piece.added_for) {
+      rules.accounts_for_added(next.definition, next.shipped, next.added_for)
     }
+}
+
+pub spec fn has_right_definition(
+  now: Definition,
+  name: Name,
+  piece: Piece,
+  usage: Usage,
+  move: Move,
+) -> Bool {
+  opaque
+  match move.release.get(name) {
+    none => if should_retract(piece, move) {
+      extending.is_retraction(now, name, piece, move.add_on, usage)
+        and changes_only_options(now, name, piece, usage)
+    } else {
+      now == piece.definition
+    }
+    some(wanted) => if is_merged(name, piece, wanted, usage, move) {
+      merging.is_merge(now, name, piece, wanted, usage)
+        and merging.does_no_harm(now, name, piece, wanted, usage)
+        and if piece.base?.value == wanted { now == piece.definition }
+    } else if is_extended(piece, wanted, move) {
+      extending.is_extension(now, piece.definition, wanted)
+        and extending.offers_all_of(now, wanted)
+        and rules.starts_as(now, piece.definition)
+        and changes_only_options(now, name, piece, usage)
+    } else {
+      now == if may_replace(name, piece, wanted, usage, move) { wanted } else { piece.definition }
+    }
+  }
+}
+
+// It also keeps those that records have chosen.
+spec fn changes_only_options(now: Definition, name: Name, piece: Piece, usage: Usage) -> Bool {
+  now == piece.definition
+    or (piece.definition is :pick_list(_)
+      and now is :pick_list(_)
+      and not usage.would_lose_option(name, piece.definition, now))
+}
+
+// What `apply` needs to know of a piece's new definition.
+spec fn is_harmless(now: Definition, name: Name, piece: Piece, usage: Usage, move: Move) -> Bool {
+  now == piece.definition
+    or (piece.definition.has_shape_of(now)
+      and not usage.would_lose_option(name, piece.definition, now)
+      and (now is not :pick_list(_) or is_at_stake(name, piece, move))
+      and if piece.is_customers {
+        move.merge.has(name) and rules.keeps_changes(piece, now)
+      } else {
+        piece.shipped.has(move.add_on) or rules.starts_as(now, piece.definition)
+      }
+      and match move.release.get(name) {
+        none => now is :pick_list(_)
+          and not move.is_upgrade
+          and extending.is_retraction(now, name, piece, move.add_on, usage)
+        some(wanted) => (not move.is_upgrade and rules.starts_as(now, piece.definition))
+          or ((piece.is_customers or now == wanted) and every other, theirs in piece.shipped {
+            other == move.add_on or theirs.value == wanted
+          })
+      })
+}
+
+proof fn update_is_harmless(now: Definition, name: Name, piece: Piece, usage: Usage, move: Move) {
+  require has_right_definition(now, name, piece, usage, move)
+  require if move.release.get(name) is some(wanted) { piece.definition.has_shape_of(wanted) }
+  claim is_harmless(now, name, piece, usage, move)
+  claim if move.release.get(name) is some(wanted) and is_only_from(piece, move.add_on) {
+    now == wanted or usage.would_lose_option(name, piece.definition, wanted)
+  }
+
+  claim every used: Name {
+    if refers_to(now, used) {
+      refers_to(piece.definition, used)
+        or (move.release.get(name) is some(wanted) and refers_to(wanted, used))
+    }
+  }
 }
 
 spec fn is_merged(name: Name, piece: Piece, wanted: Definition, usage: Usage, move: Move) -> Bool {
   should_merge(name, piece, wanted, move) and merging.fits(name, piece, wanted, usage)
 }
 
+spec fn is_extended(piece: Piece, wanted: Definition, move: Move) -> Bool {
+  should_extend(piece, wanted, move) and extending.fits(piece.definition, wanted)
+}
+
+spec fn gets_base(name: Name, piece: Piece, wanted: Definition, usage: Usage, move: Move) -> Bool {
+  is_merged(name, piece, wanted, usage, move)
+    or may_replace(name, piece, wanted, usage, move)
+    or (move.is_upgrade and piece.definition == wanted)
+}
+
 spec fn next_base(name: Name, piece: Piece, usage: Usage, move: Move) -> Definition? {
+  opaque
   wanted = move.release.get(name) else return piece.base?.value
-  is_taken_up = is_merged(name, piece, wanted, usage, move)
-    or (move.is_upgrade
-      and (piece.definition == wanted or may_replace(name, piece, wanted, usage, move)))
-  if is_taken_up { wanted } else { piece.base?.value }
+  if gets_base(name, piece, wanted, usage, move) { wanted } else { piece.base?.value }
+}
+
+// A new base settles the added options. Otherwise only the moving add-on's needs change.
+spec fn records_added_options(
+  added_for: AddedOptions,
+  now: Definition,
+  name: Name,
+  piece: Piece,
+  usage: Usage,
+  move: Move,
+) -> Bool {
+  opaque
+  keeps_others = every other: AddOnName {
+    other == move.add_on or added_for.get(other) == piece.added_for.get(other)
+  }
+
+  wanted = move.release.get(name) else return keeps_others and not added_for.has(move.add_on)
+  if gets_base(name, piece, wanted, usage, move) { return added_for.is_empty() }
+  keeps_others
+    and if rules.accounts_for_added(piece.definition, piece.shipped, piece.added_for) {
+      every option: Choice {
+        rules.is_added_for(added_for, move.add_on, option)
+          == extending.is_needed(option, move.add_on, piece, wanted, now)
+      }
+    }
 }
 
 fn updated(name: Name, piece: Piece, usage: Usage, move: Move) -> Piece {
@@ -361,8 +513,12 @@ fn updated(name: Name, piece: Piece, usage: Usage, move: Move) -> Piece {
   if move.release.get(name) is some(wanted) {
     released = Frozen.of(wanted)
     next.shipped[move.add_on] = released
-    if may_replace(name, piece, wanted, usage, move) { next.definition = wanted }
-    var has_new_base = move.is_upgrade and next.definition == wanted
+    var has_new_base = move.is_upgrade and piece.definition == wanted
+    if may_replace(name, piece, wanted, usage, move) {
+      next.definition = wanted
+      has_new_base = true
+    }
+
     if should_merge(name, piece, wanted, move)
         and merging.merge(name, piece, wanted, usage) is some(merged) {
       next.definition = merged.definition
@@ -380,6 +536,9 @@ fn updated(name: Name, piece: Piece, usage: Usage, move: Move) -> Piece {
     } else {
       needed = extending.needed_by(move.add_on, piece, wanted, next.definition)
       if not needed.is_empty() { next.added_for[move.add_on] = Frozen.of(needed) }
+      prove if rules.accounts_for_added(piece.definition, piece.shipped, piece.added_for) {
+        rules.accounts_for_added(next.definition, next.shipped, piece.added_for)
+      }
     }
   } else {
     next.shipped.swap_remove(move.add_on)
@@ -492,6 +651,12 @@ fn used_by_all_but(pieces: Pieces, left_out: Set<Name>) -> Set<Name> {
 
   var used = Set<Name>()
   for name, piece in pieces {
+    invariant every done: Name {
+      used.has(done) == any user, other in pieces {
+        not _rest.has(user) and not left_out.has(user) and refers_to(other.definition, done)
+      }
+    }
+
     if not left_out.has(name) { used.extend(piece.definition.used_names()) }
   }
 
@@ -508,6 +673,7 @@ fn hand_over_all_but(pieces: Pieces, deleted: Set<Name>) -> Pieces {
   claim every name, piece in result {
     piece.definition == pieces[name].definition
       and identical(piece.shipped, pieces[name].shipped)
+      and identical(piece.added_for, pieces[name].added_for)
       and piece.is_customers == (pieces[name].is_customers or piece.shipped.is_empty())
       and piece.base == if piece.shipped.is_empty() { none } else { pieces[name].base }
   }

@@ -3,6 +3,7 @@
 import json { Json }
 import ./configuration { Piece, Pieces, Usage }
 import ./definitions { AddOnName, Definition, Name, refers_to }
+import ./extending
 import ./merging
 import ./planner { Move }
 import ./rules

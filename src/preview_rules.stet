@@ -22,8 +22,16 @@ spec fn describes(step: Step, before: Pieces, after: Pieces, usage: Usage, move:
     return explains_merge(step, was, wanted, after, usage, move.add_on)
   }
 
+  if before.get(step.piece) is some(was)
+      and move.release.get(step.piece) is some(wanted)
+      and is_to_extend(was, wanted, move) {
+    return step.is_conflict == conflicts(step.piece, before, after, move)
+      and has_right_action(step, was, after, move.add_on)
+      and explains_extension(step, was, wanted, after)
+  }
+
   step.is_conflict == conflicts(step.piece, before, after, move)
-    and step.merged is none
+    and (step.merged is none or not move.release.has(step.piece))
     and not step.reasons.has(:both_changed)
     and not step.reasons.has(:does_not_fit)
     and match before.get(step.piece) {
@@ -79,23 +87,44 @@ spec fn explains_merge(
     }
 }
 
+spec fn is_to_extend(was: Piece, wanted: Definition, move: Move) -> Bool {
+  not move.is_upgrade
+    and not was.shipped.has(move.add_on)
+    and not was.is_customers
+    and extending.is_lacking(was.definition, wanted)
+}
+
+spec fn explains_extension(step: Step, was: Piece, wanted: Definition, after: Pieces) -> Bool {
+  step.current == was.definition
+    and step.proposed == wanted
+    and step.values is none
+    and if step.action is :extend {
+      step.merged == after.get(step.piece)?.definition and step.reasons.is_empty()
+    } else {
+      step.merged is none and step.reasons is [:does_not_fit]
+    }
+}
+
 spec fn has_right_action(step: Step, was: Piece, after: Pieces, add_on: AddOnName) -> Bool {
   now = after.get(step.piece) else return step.action is :delete
   is_same = now.definition == was.definition
   match step.action {
-    :create | :merge | :extend | :retract | :delete => false
-    :replace => not is_same
+    :create | :merge | :delete => false
+    :replace => not is_same and was.shipped.has(add_on) and now.shipped.has(add_on)
+    :extend => not is_same and not was.shipped.has(add_on) and now.shipped.has(add_on)
+    :retract => not is_same and not now.shipped.has(add_on)
     :leave_shared => is_same and is_shared(now, add_on)
     :keep => is_same and not now.shipped.is_empty() and not is_shared(now, add_on)
     :hand_over => is_same and now.shipped.is_empty()
   }
 }
 
-// A piece is handed over, or the publisher has a new definition for it that isn't applied.
+// A piece is handed over, or the publisher has a new definition for it that isn't applied at all.
 spec fn conflicts(name: Name, before: Pieces, after: Pieces, move: Move) -> Bool {
   before.get(name) is some(was) and after.get(name) is some(now) and match move.release.get(name) {
     none => now.shipped.is_empty()
     some(wanted) => now.definition != wanted
+      and now.definition == was.definition
       and if was.shipped.get(move.add_on) is some(last) { last.value != wanted }
   }
 }
@@ -135,7 +164,13 @@ spec fn explains_shipped(
 
 spec fn explains_dropped(step: Step, was: Piece, after: Pieces, usage: Usage, move: Move) -> Bool {
   held = usage.values.get(step.piece) else 0
-  step.current is none
+  shows_options = if step.action is :retract {
+    step.current == was.definition and step.merged == after.get(step.piece)?.definition
+  } else {
+    step.current is none and step.merged is none
+  }
+
+  shows_options
     and step.proposed is none
     and (if was.definition is :field(_) { step.values == held } else { step.values is none })
     and step.reasons.has(:owned_by_customer) == was.is_customers
@@ -175,14 +210,25 @@ pub proof fn shows_every_change(before: Pieces, usage: Usage, move: Move, name: 
       }
 
       prove now.shipped == was.shipped
+      prove not was.added_for.has(move.add_on)
+      prove every add_on: AddOnName { now.added_for.get(add_on) == was.added_for.get(add_on) }
+      prove every add_on, added in was.added_for {
+        now.added_for.has(add_on) and now.added_for[add_on] == added
+      }
+
+      prove every add_on, added in now.added_for {
+        was.added_for.has(add_on) and was.added_for[add_on] == added
+      }
+
+      prove now.added_for == was.added_for
       prove now == was
     }
   }
 }
 
 // A piece ends up as the release has it, or gone if the release drops it, unless its step gives a
-// reason. One whose step gives a reason keeps its definition. The exception is a step that merges,
-// whose piece ends up as it shows, and that's the merge of the release.
+// reason. One whose step gives a reason keeps its definition. The exceptions are the steps that
+// merge, extend or retract, whose piece ends up as they show, and as README.md says.
 pub proof fn spares_just_for_reasons(before: Pieces, usage: Usage, move: Move, step: Step) {
   require rules.is_whole(before)
 
@@ -194,6 +240,18 @@ pub proof fn spares_just_for_reasons(before: Pieces, usage: Usage, move: Move, s
         and after.get(step.piece) is some(now)
         and step.merged == now.definition
         and merging.is_merge(now.definition, step.piece, was, wanted, usage)
+    } else if step.action is :extend {
+      before.get(step.piece) is some(was)
+        and move.release.get(step.piece) is some(wanted)
+        and after.get(step.piece) is some(now)
+        and step.merged == now.definition
+        and extending.is_extension(now.definition, was.definition, wanted)
+        and extending.offers_all_of(now.definition, wanted)
+    } else if step.action is :retract {
+      before.get(step.piece) is some(was)
+        and after.get(step.piece) is some(now)
+        and step.merged == now.definition
+        and extending.is_retraction(now.definition, step.piece, was, move.add_on, usage)
     } else if step.reasons.is_empty() {
       after.get(step.piece)?.definition == move.release.get(step.piece)
     } else {
@@ -213,7 +271,11 @@ pub proof fn spares_just_for_reasons(before: Pieces, usage: Usage, move: Move, s
           and is_to_merge(step.piece, was, wanted, move) {
         prove planner.should_merge(step.piece, was, wanted, move)
         prove explains_merge(step, was, wanted, after, usage, move.add_on)
+      } else if move.release.get(step.piece) is some(wanted) and is_to_extend(was, wanted, move) {
+        prove planner.should_extend(was, wanted, move)
+        prove explains_extension(step, was, wanted, after)
       } else if move.release.get(step.piece) is some(wanted) {
+        prove not planner.should_extend(was, wanted, move)
         prove not planner.should_merge(step.piece, was, wanted, move)
         prove explains_shipped(step, was, wanted, usage, move.add_on)
         prove was.is_customers or was.shipped.has(was.shipped.entry_list()[0].key)
@@ -228,6 +290,52 @@ pub proof fn spares_just_for_reasons(before: Pieces, usage: Usage, move: Move, s
           prove now.shipped.is_empty() or now.shipped.has(now.shipped.entry_list()[0].key)
           prove now.shipped.is_empty() or is_shared(was, move.add_on)
         }
+      }
+    }
+  }
+}
+
+// A list is extended just when README.md says, and otherwise the plan says that it doesn't fit.
+pub proof fn extends_whatever_fits(before: Pieces, usage: Usage, move: Move, step: Step) {
+  require rules.is_whole(before)
+
+  claim if planner.apply(before, usage, move) returns after
+      and steps(before, after, usage, move).has(step) {
+    if before.get(step.piece) is some(was)
+        and move.release.get(step.piece) is some(wanted)
+        and is_to_extend(was, wanted, move) {
+      if extending.fits(was.definition, wanted) {
+        step.action is :extend and step.reasons.is_empty() and not step.is_conflict
+      } else {
+        step.action is :leave_shared and step.reasons is [:does_not_fit] and step.is_conflict
+      }
+    } else {
+      step.action is not :extend
+    }
+  }
+
+  if planner.apply(before, usage, move) returns after
+      and steps(before, after, usage, move).has(step) {
+    prove describes(step, before, after, usage, move)
+    if before.get(step.piece) is some(was) and after.get(step.piece) is some(now) {
+      prove planner.has_right_definition(now.definition, step.piece, was, usage, move)
+      if move.release.get(step.piece) is some(wanted) and is_to_extend(was, wanted, move) {
+        prove planner.should_extend(was, wanted, move)
+        prove explains_extension(step, was, wanted, after)
+        prove (now.definition != was.definition) == extending.fits(was.definition, wanted)
+        prove was.shipped.has(was.shipped.entry_list()[0].key) and is_shared(now, move.add_on)
+      } else if move.release.get(step.piece) is some(wanted)
+          and is_to_merge(step.piece, was, wanted, move) {
+        prove planner.should_merge(step.piece, was, wanted, move)
+        prove explains_merge(step, was, wanted, after, usage, move.add_on)
+        prove merging.fits(step.piece, was, wanted, usage) or now.definition == was.definition
+        prove step.action is not :extend by {
+          unfold explains_merge(step, was, wanted, after, usage, move.add_on)
+        }
+      } else if move.release.get(step.piece) is some(wanted) {
+        prove not planner.should_extend(was, wanted, move)
+        prove not planner.should_merge(step.piece, was, wanted, move)
+        prove now.definition == was.definition or was.shipped.has(move.add_on)
       }
     }
   }

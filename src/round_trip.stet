@@ -2,7 +2,8 @@
 part of planner
 
 // This is about any tenant that doesn't have the add-on, since every save leaves a tenant whole.
-// `later` is the usage at the removal, by when nothing has been entered in the new fields.
+// `later` is the usage at the removal, by when nothing has been entered in the new fields, and no
+// record has chosen an option that a list didn't have before.
 pub proof fn removal_undoes_installation(
   before: Pieces,
   usage: Usage,
@@ -10,11 +11,16 @@ pub proof fn removal_undoes_installation(
   install: Move,
   removal: Move,
 ) {
-  require removal.add_on == install.add_on and removal.release.is_empty()
+  require removal.add_on == install.add_on and removal.release.is_empty() and not removal.is_upgrade
   require not install.is_upgrade and install.merge.is_empty()
   require rules.is_whole(before)
   require every _, piece in before { not piece.shipped.has(install.add_on) }
   require every name, _ in later.values { before.has(name) }
+  require every name, piece in before {
+    every option: Choice {
+      if later.chosen.has((name, option)) { options_of(piece.definition).has(option) }
+    }
+  }
 
   claim if apply(before, usage, install) returns installed {
     if apply(installed, later, removal) returns removed { removed == before }
@@ -28,9 +34,41 @@ pub proof fn removal_undoes_installation(
   prove every _, piece in before { has_other_owner(piece, install.add_on) }
 
   if apply(before, usage, install) returns installed {
+    prove every name, piece in installed {
+      has_other_owner(piece, install.add_on) == before.has(name)
+    }
+
+    prove every name, piece in before {
+      every used: Name {
+        if refers_to(installed[name].definition, used) { before.has(used) }
+      }
+    }
+
     prove can_leave_cleanly(installed, later, install.add_on)
     if apply(installed, later, removal) returns removed {
       prove every name, _ in removed { before.has(name) }
+      prove every name, piece in before {
+        installed.get(name) is some(joined)
+          and is_update_of(joined, name, piece, usage, install)
+          and removed.get(name) is some(left)
+          and is_update_of(left, name, joined, later, removal)
+      }
+
+      prove every name, piece in before {
+        removed[name].definition == piece.definition and removed[name].added_for == piece.added_for
+      } by {
+        leaving_undoes_joining(
+          name,
+          piece,
+          installed[name],
+          removed[name],
+          usage,
+          later,
+          install,
+          removal,
+        )
+      }
+
       prove every name, piece in before {
         removed.get(name) is some(kept)
           and kept.definition == piece.definition
@@ -39,8 +77,69 @@ pub proof fn removal_undoes_installation(
       }
 
       prove every name, piece in before { removed[name].shipped == piece.shipped }
+      prove every name, piece in before { installed[name].base == piece.base }
+      prove every name, piece in before { removed[name].base == piece.base }
       prove every name, piece in before { removed[name] == piece }
     }
+  }
+}
+
+// A piece that the tenant had gets back its definition, and its record of added options.
+proof fn leaving_undoes_joining(
+  name: Name,
+  piece: Piece,
+  joined: Piece,
+  left: Piece,
+  usage: Usage,
+  later: Usage,
+  install: Move,
+  removal: Move,
+) {
+  require removal.add_on == install.add_on and removal.release.is_empty() and not removal.is_upgrade
+  require not install.is_upgrade and install.merge.is_empty()
+  require rules.accounts_for_added(piece.definition, piece.shipped, piece.added_for)
+  require has_other_owner(piece, install.add_on) and not piece.shipped.has(install.add_on)
+  require every option: Choice {
+    if later.chosen.has((name, option)) { options_of(piece.definition).has(option) }
+  }
+
+  require is_update_of(joined, name, piece, usage, install)
+  require is_update_of(left, name, joined, later, removal)
+  claim left.definition == piece.definition and left.added_for == piece.added_for
+
+  prove not piece.added_for.has(install.add_on)
+  prove every other: AddOnName {
+    other == install.add_on or joined.added_for.get(other) == piece.added_for.get(other)
+  }
+
+  prove every add_on: AddOnName { left.added_for.get(add_on) == piece.added_for.get(add_on) }
+
+  if install.release.get(name) is some(wanted) and should_retract(joined, removal) {
+    prove every option: Choice {
+      rules.is_added_for(joined.added_for, install.add_on, option)
+        == extending.is_needed(option, install.add_on, piece, wanted, joined.definition)
+    }
+
+    prove every option in options_of(piece.definition) {
+      not extending.is_taken_back(option, name, joined, install.add_on, later)
+    }
+
+    prove every other, added in joined.added_for {
+      other == install.add_on
+        or (piece.added_for.get(other) == added
+          and every option in added.value { options_of(piece.definition).has(option) })
+    }
+
+    prove every option in options_of(wanted) {
+      if options_of(joined.definition).has(option)
+          and not options_of(piece.definition).has(option) {
+        extending.is_taken_back(option, name, joined, install.add_on, later)
+      }
+    }
+
+    extending.retraction_undoes_extension(
+      left.definition, name, joined, install.add_on, later, piece.definition, wanted,
+    )
   }
 }
 
@@ -61,6 +160,17 @@ pub proof fn merging_again_changes_nothing(
       and second.definition == first.definition
       and second.base == first.base
       and second.is_customers
+  }
+
+  if apply(before, usage, move) returns once and apply(once, later, move) returns twice {
+    prove once.has(name) and once[name].is_customers and once[name].shipped.has(move.add_on)
+    prove once[name].base?.value == next_base(name, before[name], usage, move)
+    prove once[name].base?.value == move.release[name]
+    prove twice.has(name) and twice[name].shipped.has(move.add_on)
+    prove has_right_definition(twice[name].definition, name, once[name], later, move)
+    prove twice[name].definition == once[name].definition
+    prove twice[name].base?.value == next_base(name, once[name], later, move)
+    prove twice[name].base?.value == move.release[name]
   }
 }
 

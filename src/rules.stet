@@ -1,9 +1,9 @@
 // The rules about a change to a tenant's pieces, for proofs. storage.stet requires them of every
 // save, so a route that could break one isn't proved. They're written from NOTES.md, and call none
 // of the code that they judge.
-import ./configuration { Piece, Pieces, Usage }
+import ./configuration { AddedOptions, Piece, Pieces, Usage }
 import ./definitions {
-  AddOnName, Definition, Manifest, Name, columns_of, label_of, options_of, refers_to,
+  AddOnName, Choice, Definition, Manifest, Name, columns_of, label_of, options_of, refers_to,
 }
 
 // Every piece has an owner, and all that it uses, and only one that's shipped has a base. A new
@@ -11,10 +11,30 @@ import ./definitions {
 pub spec fn is_whole(pieces: Pieces) -> Bool {
   every _, piece in pieces {
     ((piece.is_customers and piece.base is none) or not piece.shipped.is_empty())
+      and accounts_for_added(piece.definition, piece.shipped, piece.added_for)
       and every name: Name {
         if refers_to(piece.definition, name) { pieces.has(name) }
       }
   }
+}
+
+// Options are only added for an add-on that ships the list. They're on it, and never first, so it
+// still has an option without them.
+pub spec fn accounts_for_added(
+  definition: Definition,
+  shipped: Map<AddOnName, Frozen<Definition>>,
+  added_for: AddedOptions,
+) -> Bool {
+  opaque
+  every add_on, added in added_for {
+    shipped.has(add_on) and every option in added.value {
+      definition is :pick_list(list) and list.options.has(option) and option != list.options[0]
+    }
+  }
+}
+
+pub spec fn is_added_for(added_for: AddedOptions, add_on: AddOnName, option: Choice) -> Bool {
+  added_for.get(add_on) is some(added) and added.has(option)
 }
 
 pub spec fn ships_all_it_uses(release: Manifest) -> Bool {
@@ -100,6 +120,30 @@ pub spec fn keeps_changes(was: Piece, now: Definition) -> Bool {
 spec fn keeps_items<T: Exact + Equal>(mine: [T], base: [T], now: [T]) -> Bool {
   (every item in mine { base.has(item) or now.has(item) })
     and every item in base { mine.has(item) or not now.has(item) }
+}
+
+// Rule 15. All that an add-on can do to a piece that it didn't ship, and wasn't asked to merge, is
+// to add options at the end. Rule 3 covers the customer's lists.
+pub spec fn only_adds_options(
+  before: Pieces,
+  after: Pieces,
+  add_on: AddOnName,
+  named: Set<Name>,
+) -> Bool {
+  every name, piece in before {
+    if not piece.shipped.has(add_on) and not named.has(name) and after.get(name) is some(kept) {
+      kept.definition == piece.definition or starts_as(kept.definition, piece.definition)
+    }
+  }
+}
+
+pub spec fn starts_as(now: Definition, was: Definition) -> Bool {
+  opaque
+  now is :pick_list(longer)
+    and was is :pick_list(list)
+    and longer.label == list.label
+    and longer.options.size > list.options.size
+    and longer.options[..list.options.size] == list.options
 }
 
 // An administrator's edit is of one piece.

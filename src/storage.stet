@@ -9,7 +9,7 @@ import server/http
 import server/row
 import ./access { Administrator, Tenant }
 import ./catalog { Version }
-import ./configuration { Piece, Pieces, Usage }
+import ./configuration { AddedOptions, Piece, Pieces, Usage }
 import ./definitions { AddOnName, Choice, Definition, Name }
 import ./planner { Move }
 import ./rules
@@ -29,7 +29,7 @@ data PieceRow is Row {
   base: json.AsText<Definition?>?,
 
   // It's null if no options were added.
-  added_for: json.AsText<Map<AddOnName, Frozen<List<Choice>>>>?,
+  added_for: json.AsText<AddedOptions>?,
 }
 
 data DefinitionRow is Row { name: Name, definition: json.AsText<Definition> }
@@ -245,6 +245,7 @@ pub fn save_move(
   }
 
   proved require rules.keeps_customers(before, after, named: move.merge)
+  proved require rules.only_adds_options(before, after, move.add_on, named: move.merge)
 
   save(edit tx, administrator, before, after, move.confirmed)
   save_version(edit tx, administrator, move.add_on, version)
