@@ -92,7 +92,6 @@ pub proof fn retraction_undoes_extension(
 
   claim now == first
 
-  filter_all(options_of(first), option => not is_taken_back(option, name, joined, add_on, usage))
   if joined.definition != first {
     missing = missing_options(first, release)
     filter_none(missing, option => not is_taken_back(option, name, joined, add_on, usage))

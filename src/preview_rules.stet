@@ -194,7 +194,6 @@ pub proof fn shows_every_change(before: Pieces, usage: Usage, move: Move, name: 
         or (was.shipped.has(was.shipped.entry_list()[0].key) and is_shared(was, move.add_on))
     }
 
-    prove after.has(name) == before.has(name)
     if before.get(name) is some(was) and after.get(name) is some(now) {
       prove every add_on: AddOnName { now.shipped.get(add_on) == was.shipped.get(add_on) }
 
@@ -205,11 +204,6 @@ pub proof fn shows_every_change(before: Pieces, usage: Usage, move: Move, name: 
         now.shipped.has(add_on) and now.shipped[add_on] == theirs
       }
 
-      prove every add_on, theirs in now.shipped {
-        was.shipped.has(add_on) and was.shipped[add_on] == theirs
-      }
-
-      prove now.shipped == was.shipped
       prove not was.added_for.has(move.add_on)
       prove every add_on: AddOnName { now.added_for.get(add_on) == was.added_for.get(add_on) }
       prove every add_on, added in was.added_for {
@@ -284,12 +278,6 @@ pub proof fn spares_just_for_reasons(before: Pieces, usage: Usage, move: Move, s
           prove was.is_customers
             or step.reasons.has(:shared) == planner.is_held_by_sharing(was, move.add_on, wanted)
         }
-      } else {
-        prove explains_dropped(step, was, after, usage, move)
-        if after.get(step.piece) is some(now) {
-          prove now.shipped.is_empty() or now.shipped.has(now.shipped.entry_list()[0].key)
-          prove now.shipped.is_empty() or is_shared(was, move.add_on)
-        }
       }
     }
   }
@@ -320,22 +308,10 @@ pub proof fn extends_whatever_fits(before: Pieces, usage: Usage, move: Move, ste
     if before.get(step.piece) is some(was) and after.get(step.piece) is some(now) {
       prove planner.has_right_definition(now.definition, step.piece, was, usage, move)
       if move.release.get(step.piece) is some(wanted) and is_to_extend(was, wanted, move) {
-        prove planner.should_extend(was, wanted, move)
-        prove explains_extension(step, was, wanted, after)
-        prove (now.definition != was.definition) == extending.fits(was.definition, wanted)
         prove was.shipped.has(was.shipped.entry_list()[0].key) and is_shared(now, move.add_on)
       } else if move.release.get(step.piece) is some(wanted)
-          and is_to_merge(step.piece, was, wanted, move) {
-        prove planner.should_merge(step.piece, was, wanted, move)
-        prove explains_merge(step, was, wanted, after, usage, move.add_on)
-        prove merging.fits(step.piece, was, wanted, usage) or now.definition == was.definition
-        prove step.action is not :extend by {
-          unfold explains_merge(step, was, wanted, after, usage, move.add_on)
-        }
-      } else if move.release.get(step.piece) is some(wanted) {
-        prove not planner.should_extend(was, wanted, move)
+          and not is_to_merge(step.piece, was, wanted, move) {
         prove not planner.should_merge(step.piece, was, wanted, move)
-        prove now.definition == was.definition or was.shipped.has(move.add_on)
       }
     }
   }

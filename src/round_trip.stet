@@ -170,7 +170,6 @@ pub proof fn merging_again_changes_nothing(
     prove has_right_definition(twice[name].definition, name, once[name], later, move)
     prove twice[name].definition == once[name].definition
     prove twice[name].base?.value == next_base(name, once[name], later, move)
-    prove twice[name].base?.value == move.release[name]
   }
 }
 
