@@ -48,8 +48,8 @@
   and any that's installed or upgraded afterward with a release that ships it. One that shipped it
   already, while the list went without, doesn't count, or rule 4 would break.
 - An added option stays for good if that removal finds that a record has chosen it, even in a field
-  that the removal deletes, or that the list is the customer's. So it does if that add-on stops
-  shipping the list by an upgrade, or once the list is edited or gets a new base.
+  that the removal deletes, or that the list is the customer's. So it does if the last add-on that
+  needs it drops the list in an upgrade, or once the list is edited or gets a new base.
 - An upgrade may skip versions, but not go back. One to the installed version delivers whatever was
   held back and no longer has to be. A definition is only a conflict in the upgrade that brings it,
   or in one that's asked to merge it.

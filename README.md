@@ -57,6 +57,8 @@ api $ANN /tenants/1/changes "{$REMOVAL, \"plan_id\": \"$PLAN\"}"
   changes no setting. It also brings back any that the customer had taken off. Any other's base is
   the definition that it had then. A build from before merging doesn't keep bases up to date, so stop
   those copies before anyone uses a newer one, and don't go back to one.
+- **The same goes for a build from before `extend`,** which doesn't keep track of added options. An
+  add-on that such a build installed added none, and gets none now.
 
 ## Routes
 
@@ -89,15 +91,17 @@ of the add-on's pieces, with one of these actions, and the `reasons` why it was 
 | `create` | The tenant has no piece of that name |
 | `replace` | An upgrade defines it differently, it isn't the customer's, any add-ons that share it agree, and no chosen option would be lost |
 | `merge` | It's the customer's, and the upgrade was asked to merge it (see Merging) |
+| `extend` | An installation adds the options that another add-on's pick list lacks (see Shared pick lists) |
+| `retract` | A removal takes such options back, from a list that another add-on still ships |
 | `leave_shared` | Another add-on ships it too, so it stays as it is |
 | `keep` | The add-on still ships it, and it stays as it is |
 | `hand_over` | No add-on ships it any more, but it's the customer's, holds data, or is used by a piece that stays |
 | `delete` | No add-on ships it any more, and nothing else keeps it |
 
-Apart from a merge, a step is a conflict if it's a `hand_over`, or if the publisher has a new
-definition that isn't applied. Conflicts don't stop a change. `delete_data` confirms that fields may
-go with their data, and has to give the `values` that the preview showed for each. A confirmed field
-still stays if anything else keeps it.
+Apart from a merge or an `extend`, a step is a conflict if it's a `hand_over`, or if the publisher has
+a new definition that isn't applied. Conflicts don't stop a change. `delete_data` confirms that fields
+may go with their data, and has to give the `values` that the preview showed for each. A confirmed
+field still stays if anything else keeps it.
 
 To confirm a preview, send the same body as a change, with the preview's `plan_id`. That works on any
 copy of the server, and after a restart. If you export the data, do so after the preview. The change,
@@ -116,6 +120,28 @@ value is changed and then changed back, the change is accepted.
 **A change with no `plan_id` goes by the count alone,** and so does deleting a piece with
 `delete_values`. If the count is right, they delete whatever the field holds by then, even values
 that were entered or changed after you looked.
+
+## Shared pick lists
+
+When an installation ships a pick list that the tenant has from another add-on, it adds the options
+that the list lacks. They go at the end, in the release's order. The list keeps its label, its other
+options in their order, its owner and its base. So installing gold, trade, silver, vip over bronze,
+silver, gold gives bronze, silver, gold, trade, vip.
+
+The step's action is `extend`. It shows the result as `merged`, beside `current` and `proposed`. It has
+no reasons and isn't a conflict, even if the labels differ.
+
+- A list that's the customer's, or that lacks no option, stays as it is, like any other piece.
+- If the result would have over 250 options, none is added. The step is a `leave_shared`, and a
+  conflict with the one reason `does_not_fit`. The rest of the installation goes ahead.
+- A shared view gains no columns. An upgrade never extends a list, even one that it first ships.
+
+**Removing the add-on takes its added options back,** so that installing and removing leaves no trace.
+That step's action is `retract`. It shows `current` and `merged`, its reasons say why the list isn't
+deleted, and it isn't a conflict. An option stays if a record has chosen it, or for as long as an
+add-on needs it that has since been installed or upgraded with a release that ships it. Nothing is
+taken off a list that's the customer's or is handed over, or that has since been edited or got a new
+base (see Merging).
 
 ## Merging
 
@@ -175,10 +201,13 @@ tenant in the same transaction.
   named for merging. That those names came from an upgrade's `merge` is proved of today's route.
 - A merge keeps each setting that the customer changed from the base, and each option or column that
   they added to it. It never brings back one that they took off the base.
+- All that an add-on can do to a piece that it didn't ship, and wasn't asked to merge, is to add
+  options at the end of a pick list. So an installation never takes one off or reorders a list.
 - An administrator's edit touches only the piece that it names, and what it changes becomes theirs.
   It leaves the base alone.
 - A tenant stays *whole*: every piece has an owner, and no piece refers to a missing one. The tenant
-  has every piece that its add-ons ship. A new tenant is whole, and a release is only stored if it
+  has every piece that its add-ons ship. An option that's noted as added is on its list, and is noted
+  for an add-on that ships that list. A new tenant is whole, and a release is only stored if it
   ships all that it uses. The proofs rely on both, and say less of a tenant that was damaged by hand.
 
 **Proved of the code that decides,** for a tenant that's whole:
@@ -187,11 +216,16 @@ tenant in the same transaction.
   that this page and NOTES.md give. The comparison of shapes, and of the kinds that a piece may use,
   is shared with those claims, and is only tested.
 - A piece that no add-on ships is only left behind for one of the reasons for `hand_over`.
-- Installing and then removing, with no data entered in the new fields, gives back the same pieces.
+- Installing and then removing, with no data entered in the new fields and no added option chosen,
+  gives back the same pieces.
 - A plan has a step for every piece that changes. Each step's `action`, `is_conflict`, `reasons`,
-  `current`, `proposed`, `merged` and `values` are as described above. A merged piece ends up as its
-  step shows. Any other ends up as the release has it, or gone if the release drops it, unless its
-  step gives a reason, and then it keeps its definition.
+  `current`, `proposed`, `merged` and `values` are as described above. A piece that's merged,
+  extended or retracted ends up as its step shows. Any other ends up as the release has it, or gone
+  if the release drops it, unless its step gives a reason, and then it keeps its definition.
+- Which lists are extended, what each becomes and whether it fits are as Shared pick lists says. After
+  an `extend`, the list has every option that the release ships in it.
+- A `retract` takes off just the options that are noted as added for that add-on and no other, and
+  that no record has chosen.
 - Which pieces are merged, what each becomes, whether it fits, and every piece's base afterward are
   as Merging says. Once a piece has been merged, merging that release again leaves its definition and
   its base as they are, whatever the records hold by then.
@@ -215,10 +249,14 @@ service takes, and don't look at older rows until those are written.
 
 - The SQL that counts values, finds an add-on's tenants, and loads and saves pieces, installations
   and records. That includes clearing a confirmed field's values, and passing on the definition or
-  the owner that an edit asks for. It also includes storing bases, and those of older pieces.
+  the owner that an edit asks for. It also includes storing bases, and those of older pieces, and
+  which options were added for which add-on.
+- That over a whole history, one add-on's removal leaves the options that another has had the use of,
+  and that an edit makes a list's added options stay.
 - That a change is refused for a wrong version, a wrong `merge`, a stale confirmation or a quota, and
   for no other reason but a clash or a stale plan.
-- That a record's values fit their fields, and a step's `shared_with` and `used_by`.
+- That a record's values fit their fields, that it can choose any option on a list, and a
+  step's `shared_with` and `used_by`.
 - That a `plan_id` changes just when its decisions do, or the values that it would delete. Those are
   compared by a 64-bit hash, which won't miss a change by accident, but could be fooled on purpose
   by someone who may write the tenant's records, and so could delete them anyway.
@@ -236,7 +274,8 @@ tests have races, crashes, lost replies and generated requests.
 test/largest.py takes a tenant to its quotas of add-ons and pieces, where a change takes about a
 second and the server about 400 MB. Four reads of that tenant at once take 1.3 GB. In
 test/largest_merge.py, merging 500 of its 2,000 full pick lists takes about 2.5 s and 560 MB. In
-slow/scale.py, a count over 20,000 installations of 50 pieces takes about 5 s, or up to 35 s just
-after they're loaded. A removal takes about a second for each million values that it deletes, and its
-preview under half that. Long values take longer, since each is read. By hand, a million repetitive
-texts of 10,000 bytes took 4 s.
+test/largest_extension.py, extending or retracting 500 lists that 47 add-ons share takes about 3 s
+and 700 MB. In slow/scale.py, a count over 20,000 installations of 50 pieces takes about 5 s, or up
+to 35 s just after they're loaded. A removal takes about a second for each million values that it
+deletes, and its preview under half that. Long values take longer, since each is read. By hand, a
+million repetitive texts of 10,000 bytes took 4 s.
