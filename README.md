@@ -200,15 +200,18 @@ tenant in the same transaction.
 - No installation, upgrade or removal deletes a piece of the customer's, or changes one that wasn't
   named for merging. That those names came from an upgrade's `merge` is proved of today's route.
 - A merge keeps each setting that the customer changed from the base, and each option or column that
-  they added to it. It never brings back one that they took off the base.
-- All that an add-on can do to a piece that it didn't ship, and wasn't asked to merge, is to add
-  options at the end of a pick list. So an installation never takes one off or reorders a list.
+  they added to it. It never brings back one that they took off the base. An `extend` leaves the base
+  alone, so if they take off an option that it added, a merge can bring that one back.
+- Unless it's asked to merge, an add-on can change a piece that it didn't already ship in just one
+  way, by adding options at the end of a pick list. So installing a new add-on never takes an option
+  off or reorders a list.
 - An administrator's edit touches only the piece that it names, and what it changes becomes theirs.
   It leaves the base alone.
 - A tenant stays *whole*: every piece has an owner, and no piece refers to a missing one. The tenant
-  has every piece that its add-ons ship. An option that's noted as added is on its list, and is noted
-  for an add-on that ships that list. A new tenant is whole, and a release is only stored if it
-  ships all that it uses. The proofs rely on both, and say less of a tenant that was damaged by hand.
+  has every piece that its add-ons ship. Each list has a note of which options were added for which
+  add-on, and that names only options that it has and add-ons that ship it. A new tenant is whole,
+  and a release is only stored if it ships all that it uses. The proofs rely on both, and say less of
+  a tenant that was damaged by hand.
 
 **Proved of the code that decides,** for a tenant that's whole:
 
@@ -224,8 +227,8 @@ tenant in the same transaction.
   if the release drops it, unless its step gives a reason, and then it keeps its definition.
 - Which lists are extended, what each becomes and whether it fits are as Shared pick lists says. After
   an `extend`, the list has every option that the release ships in it.
-- A `retract` takes off just the options that are noted as added for that add-on and no other, and
-  that no record has chosen.
+- A `retract` takes an option off just if the list's note has it for that add-on alone, and no record
+  has chosen it.
 - Which pieces are merged, what each becomes, whether it fits, and every piece's base afterward are
   as Merging says. Once a piece has been merged, merging that release again leaves its definition and
   its base as they are, whatever the records hold by then.
@@ -251,10 +254,12 @@ service takes, and don't look at older rows until those are written.
   and records. That includes clearing a confirmed field's values, and passing on the definition or
   the owner that an edit asks for. It also includes storing bases, and those of older pieces, and
   which options were added for which add-on.
-- That over a whole history, one add-on's removal leaves the options that another has had the use of,
-  and that an edit makes a list's added options stay.
-- That a change is refused for a wrong version, a wrong `merge`, a stale confirmation or a quota, and
-  for no other reason but a clash or a stale plan.
+- That a removal leaves each option that another add-on ships, if the list has had it ever since that
+  add-on was installed or last upgraded. An option that was added after that can go.
+- That once a list is edited, no removal takes its added options back.
+- That a change is refused for installing an add-on twice or changing one that isn't installed, a wrong
+  version, a wrong `merge`, a stale confirmation or a quota, and for no other reason but a clash or a
+  stale plan.
 - That a record's values fit their fields, that it can choose any option on a list, and a
   step's `shared_with` and `used_by`.
 - That a `plan_id` changes just when its decisions do, or the values that it would delete. Those are
