@@ -57,3 +57,80 @@ ticket on shared pick lists, and `loyalty` 1 is installed first.
   Repeats with an `Idempotency-Key` were done once. One whose plan was 1.4 MB got 409 `already_done`.
 - 47 add-ons that each need 249 added options of 64 bytes in 500 lists. A read took 2 s, a removal 16 s,
   and the server 720 MB. A count over 6,000 tenants of 500 pieces took 22 s.
+
+## 2027-01-09, a second look, of 7c2e915
+
+The code is the same, so the bug above is still open. These three are new. All were seen on Postgres 15
+with its default settings.
+
+### Bug: a new tenant's records get slower to save with each one
+
+**Input.** The database has 11 tenants and 4.5 million values, and Postgres has analyzed them. (Ten
+tenants of 20,000 records were loaded by SQL, and the rest by the API.) Start the server. Add a tenant,
+install an add-on of 20 text fields, and `PUT` new records of 20 values, one after another.
+
+**The right answer.** A record takes 2 to 5 ms, as it does in an older tenant, so 17,000 take under 90 s.
+That's far below the quota, and importing its records is the first thing that a new customer does.
+
+**What it did.** The first thousand took 7 s, the tenth 22 s, and the seventeenth 96 s. I stopped there,
+at **542 s for 17,000 records**. Reading one record then took 70 ms. Postgres hadn't yet analyzed the
+table again by itself. After `analyze field_value` by hand, the next thousand took 2 s.
+
+To see it, start the server afresh. On one that had just saved 6,000 records for an older tenant, a new
+one's 20,000 took only 121 s. Going by Postgres's plans alone, it also happens with 100 tenants of equal
+size, but not with 300.
+
+### Bug: an administrator's token can't be replaced during their change, and trying holds up the operator
+
+**Input.** Tenant 1 has 1,000,000 records of 40 values, loaded by SQL. Its administrator removes the
+add-on, and confirms deleting them all, which takes 61 s. Two seconds in, the operator sends
+`POST /accounts/:id/token` for that administrator, and a second later sends it again. A second after
+that, the operator replaces the token of tenant 2's administrator.
+
+**The right answer.** The token ends when the operator asks, even if the change that was already let in
+goes on. This is the only way to shut out someone who has stolen it, and a change may take 30 minutes.
+Tenant 2's token is replaced at once, since tenant 1's work has nothing to do with it.
+
+**What it did.** Both requests for tenant 1 got 503 after 30 s, and **the old token still worked** after
+the removal. Tenant 2's replacement waited 28 s. During another slow removal, a member's token in the
+same tenant was replaced at once.
+
+### Bug: a count that's waiting for its turn outlasts its token
+
+**Input.** An add-on has 20,000 installations, loaded by SQL, so a count takes 6 to 8 s. Its publisher
+asks for `removal-conflicts`, and a second later for `releases/2/conflicts`, which waits for the first.
+A second after that, the operator replaces the publisher's token, and gets 201.
+
+**The right answer.** The second count gets 401. README.md says that "a replaced token is refused even
+if its request was already waiting", and NOTES.md has that as rule 8.
+
+**What it did.** It got its turn 6 s after the token had ended, and replied 200 with both counts. A new
+request with that token had already got 401. The harm is small, since it only gives two numbers.
+
+### For the owner to decide
+
+README.md warns of each of these, but they could hurt a user.
+
+- **An older build starts on a newer database, with only a line in its log.** Install `loyalty` and
+  `shop`, so that a list is extended. With the build of 0c43b99, cut the list down to the added options,
+  and give it back. With today's build, removing `shop` then panics and gets 500, and so does its
+  publisher's `removal-conflicts`, because of that one tenant.
+- **A publisher can check a guess at a piece that the customer built.** With one customer, who had
+  installed an empty release, a release that shipped their own pick list exactly counted 0 conflicting.
+  One with another option counted 1. The customer never installed either.
+- **Deleting a piece can lose a value that nobody saw.** Be told to confirm `delete_values=1`, delete
+  that record, save a value on another, and confirm. The new value is deleted. This route has no `plan_id`.
+
+### Also tried, with no bug found
+
+- Killing 388 database connections in 30 s, during installations, removals and records' writes, with
+  retries under an `Idempotency-Key`. Each was done once, and the tenant's count of records was right.
+- Starting today's build on a database that the build of 0c43b99 wrote, and then extending, retracting
+  and merging there. A `plan_id` from that build was refused as stale.
+- One key on a preview, its change, another body and another administrator.
+- Pieces, records and add-ons named `null`, options such as `NULL` and `{a,b}`, broken Unicode, deeply
+  nested JSON, odd `delete_values`, and a refusal that names 5,000 pieces.
+- A small tenant's writes beside the largest tenant's reads and changes, on four cores and on one, and
+  beside clients that keep hanging up. None failed, and the slowest took 1.7 s.
+- A record that chooses from 1,000 full lists, and counts over 20,000 tenants that hold data.
+- 1,600 views of 50 columns. A change took about a second, but one removal in a new tenant took 9 s.
