@@ -67,3 +67,25 @@ def offer(publisher, add_on, *releases):
     call(publisher, "POST", "/add-ons", {"name": add_on})
     for version, pieces in enumerate(releases, 1):
         call(publisher, "POST", f"/add-ons/{add_on}/releases", {"version": version, "pieces": pieces})
+
+
+def sql(statements):
+    """Runs them with psql, and returns what they print."""
+    command = ["psql", os.environ["DATABASE_URL"], "-qAtc", statements]
+    return subprocess.run(command, check=True, stdout=subprocess.PIPE, text=True).stdout
+
+
+def load_records(tenant, count, fields, value):
+    """Puts the records r1, r2 and so on straight into the database, each with `value` in `fields`."""
+    number = tenant.split("/")[-1]
+    sql(f"""
+        set enable_seqscan = off; set jit = off;
+        with added as (insert into record select {number}, 'r' || n from generate_series(1, {count}) n returning id)
+        insert into field_value select {number}, id, field, '{json.dumps(value)}' from added, unnest(array{list(fields)}) field;
+        update tenant set record_count = record_count + {count} where id = {number}""")
+
+
+def seconds(action):
+    began = time.monotonic()
+    action()
+    return time.monotonic() - began
