@@ -98,8 +98,25 @@ pub Customer is auth.TenantKind { name = "tenant" }
 // The key to one tenant's rows.
 pub type Tenant = owned.TenantOf<Customer>
 
+// Postgres plans by averages, and keeps a plan while a table grows, so it may scan a whole table
+// for a few rows. Every statement on a tenant's rows has an index, and so do the database's own
+// checks. This has them use it for the rest of the transaction. A scan that can't be avoided then
+// looks so costly that Postgres would compile it, unless `jit` is off.
+fn use_indexes(edit tx: Tx) {
+  _ = tx.one<Text>(
+    "select set_config('enable_seqscan', 'off', true) || set_config('jit', 'off', true)"
+  )
+}
+
 data InTenant { tenant: Int }
 data Membership is Row { role: Role }
+
+fn admit_to_tenant(edit tx: Tx, by: SignedIn<Login>, given: InTenant) -> (Tenant, Role) {
+  (tenant, membership) = Accounts.admit_in(edit tx, by.owner(), "{given.tenant}")
+  check_token(edit tx, by.id)
+  use_indexes(edit tx)
+  (tenant, membership.role)
+}
 
 // Anyone who belongs to the tenant in the path. Others get 404. In a change, admitting a caller
 // locks the tenant until the commit.
@@ -108,8 +125,7 @@ pub check Member { pub readonly tenant: Tenant }
 pub Member is verbs.Caller<Login> {
   checks = ["token", "member"]
   fn admit(take by: SignedIn<Login>, given: InTenant, edit tx: Tx) -> Member {
-    (tenant, _) = Accounts.admit_in(edit tx, by.owner(), "{given.tenant}")
-    check_token(edit tx, by.id)
+    (tenant, _) = admit_to_tenant(edit tx, by, given)
     Member { tenant }
   }
 }
@@ -120,9 +136,8 @@ pub check Administrator { pub readonly tenant: Tenant }
 pub Administrator is verbs.Caller<Login> {
   checks = ["token", "member", "administrator"]
   fn admit(take by: SignedIn<Login>, given: InTenant, edit tx: Tx) -> Administrator {
-    (tenant, membership) = Accounts.admit_in(edit tx, by.owner(), "{given.tenant}")
-    check_token(edit tx, by.id)
-    if membership.role is not :administrator { fail error.forbidden() }
+    (tenant, role) = admit_to_tenant(edit tx, by, given)
+    if role is not :administrator { fail error.forbidden() }
     Administrator { tenant }
   }
 }
@@ -287,6 +302,7 @@ data Installed is Row { tenant_id: Int, version: Int }
 // The keys to every tenant that has the author's add-on. package.stet lets only conflicts.stet call
 // this.
 pub fn customers_of(edit tx: Tx, author: Author, older_than: Int?) -> List<Tenant> {
+  use_indexes(edit tx)
   var rows = Installations.whole().any_owner_read<Installed>("add_on = {author.add_on}")
   if older_than is some(version) { rows = rows.where("version < {version}") }
   tx.all<Int>("select tenant_id from {rows}").map(id => owned.any_tenant<Customer>("{id}"))

@@ -207,5 +207,54 @@ pub Migrations is db.Schema {
 
     // Nor is this, since an older build wouldn't forget a list's added options as it was edited.
     db.step("add_piece_added_for", "alter table piece add column added_for jsonb"),
+
+    // Postgres takes a tenant that it hasn't seen for one with no rows, so it's content to go
+    // through all that an index has for that tenant. In the two tables that have a second index,
+    // none begins with the tenant. And the second is partial, though it leaves out no row, so that
+    // only a statement which tests its first column can use it.
+    db.step(
+      "index_field_value_of_record",
+      """
+        create unique index concurrently if not exists field_value_of_record
+          on field_value (record_id, tenant_id, field)
+        """,
+    ),
+    db.step(
+      "index_field_value_in_field",
+      """
+        create index concurrently if not exists field_value_in_field
+          on field_value (field, tenant_id) where field is not null
+        """,
+    ),
+    db.step(
+      "key_field_value_by_record",
+      """
+        alter table field_value
+          drop constraint field_value_pkey, add primary key using index field_value_of_record;
+        drop index field_value_by_field
+        """,
+    ).ignorable(),
+    db.step(
+      "index_piece_use_of_piece",
+      """
+        create unique index concurrently if not exists piece_use_of_piece
+          on piece_use (piece, tenant_id, used)
+        """,
+    ),
+    db.step(
+      "index_piece_use_of_used",
+      """
+        create index concurrently if not exists piece_use_of_used
+          on piece_use (used, tenant_id) where used is not null
+        """,
+    ),
+    db.step(
+      "key_piece_use_by_piece",
+      """
+        alter table piece_use
+          drop constraint piece_use_pkey, add primary key using index piece_use_of_piece;
+        drop index piece_use_by_used
+        """,
+    ).ignorable(),
   ]
 }
