@@ -27,7 +27,8 @@
 14. After a step that's `extend`, a record can choose every option that the release ships in that list.
 15. An installation never takes an option off a list, never reorders one, and never changes a list
     that's mine.
-16. Saving or reading one record doesn't slow down with the number of values in other records.
+16. Saving or reading one record, or taking options off a list, doesn't slow down with the number of
+    values in records and fields that it doesn't concern.
 
 ## Other rules
 - Unconfirmed data doesn't stop a removal. The field is handed over to the customer with its data.

@@ -256,5 +256,27 @@ pub Migrations is db.Schema {
         drop index piece_use_by_used
         """,
     ).ignorable(),
+
+    // This runs for each list, so it finds the list's fields first. As a join, it could go through
+    // all of the tenant's values. Postgres also expects many in any field, and would start workers.
+    db.step(
+      "check_chosen_options_by_field",
+      """
+        create or replace function check_chosen_options() returns trigger language plpgsql
+          set enable_seqscan = off set jit = off set max_parallel_workers_per_gather = 0 as $$
+        begin
+          if not (new.definition -> 'options') @> (
+            select coalesce(jsonb_agg(chosen.value::jsonb), '[]') from (
+              select distinct value from field_value
+              where tenant_id = new.tenant_id and field = any(array(
+                select piece from piece_use
+                where tenant_id = new.tenant_id and used = new.name))) chosen)
+          then
+            raise sqlstate '23R01' using constraint = 'chosen_options_stay';
+          end if;
+          return null;
+        end $$
+        """,
+    ).ignorable(),
   ]
 }
