@@ -1,9 +1,9 @@
 import keys
 import tasks
-import server/scenarios { anonymous }
+import server/scenarios { TestClient, anonymous, wait }
 import ./samples { loyalty }
 import ./scene {
-  after, change, lock_table, new_client, new_firm, operator, with_server, with_token,
+  after, change, is_prompt, lock_table, new_client, new_firm, operator, with_server, with_token,
 }
 
 with scenarios
@@ -58,6 +58,43 @@ test "a removal that's waiting for its turn doesn't outlast its token" {
 
     expect replacement.status() == 201
     expect removal.status() == 401 and acme.record("ann").text_at("values.tier") == "gold"
+  })
+}
+
+// Replaces the account's token, which has to take no time, and returns a client with the new one.
+fn replace_at_once(account: Int) -> TestClient {
+  began = Clock.now()
+  reply = operator().post("/accounts/{account}/token", "")
+  expect reply.status() == 201 and Clock.now() - began < 1s
+  with_token("account {account}", reply.text_at("token"))
+}
+
+test "an administrator's token is replaced during their removal, which is still saved in full" {
+  with_server(() => {
+    (acme, zenith) = (new_firm("Acme"), new_firm("Zenith"))
+    scene.offer(new_client("Pat", "publisher"), "loyalty", [loyalty()])
+    acme.make(change("install", "loyalty", 1))
+    acme.enter("ann", `{"tier":"gold"}`)
+
+    _ = tasks.all(
+      () => lock_table("field_value", 35s),
+      () => {
+        wait(1s)
+        acme.make(change("remove", "loyalty", delete_data: [("tier", 1)]))
+      },
+      () => {
+        wait(3s)
+        replaced = replace_at_once(1)
+        expect is_prompt(401, () => acme.administrator.get(acme.path))
+        wait(1s)
+        expect is_prompt(200, () => replace_at_once(1).get("{acme.path}/configuration"))
+        expect is_prompt(401, () => replaced.get(acme.path))
+        wait(1s)
+        expect is_prompt(200, () => replace_at_once(3).get(zenith.path))
+      },
+    )
+
+    expect acme.configuration().body == `{"add_ons":{},"pieces":{}}`
   })
 }
 

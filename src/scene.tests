@@ -41,6 +41,11 @@ pub fn after(delay: Duration, call: fn() -> Reply) -> Reply {
   call()
 }
 
+pub fn is_prompt(status: Int, call: fn() -> Reply) -> Bool {
+  began = Clock.now()
+  call().status() == status and Clock.now() - began < 1s
+}
+
 pub fn with_token(name: Str, token: Str) -> TestClient {
   as_user(name).with_header("authorization", "Bearer {token}")
 }

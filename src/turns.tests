@@ -1,17 +1,12 @@
 // However slow or many one customer's requests are, they don't hold up another's.
 import keys
 import tasks
-import server/scenarios { Reply, wait }
+import server/scenarios { wait }
 import ./samples { field, loyalty }
-import ./scene { after, change, lock_table, new_client, new_firm, operator, with_server }
+import ./scene { after, change, is_prompt, lock_table, new_client, new_firm, operator, with_server }
 
 with scenarios
 with keys.Keys, keys.KeyChecks = scene.fake_keys()
-
-fn is_prompt(status: Int, call: fn() -> Reply) -> Bool {
-  began = Clock.now()
-  call().status() == status and Clock.now() - began < 1s
-}
 
 test "a tenant's writes that wait behind its slow change don't stop another tenant's read" {
   with_server(() => {
