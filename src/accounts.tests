@@ -123,11 +123,16 @@ fn requests_to_every_route() -> List<(Int, Text, Text, Text)> {
   ]
 }
 
+// Makes the accounts and the rows that those requests need.
+fn set_up_every_route() {
+  acme = new_firm("Acme")
+  scene.offer(new_client("Pat", "publisher"), "loyalty", [loyalty()])
+  acme.make(change("install", "loyalty", 1))
+}
+
 test "every route refuses a token that was replaced after its request was signed in" {
   with_server(() => {
-    acme = new_firm("Acme")
-    scene.offer(new_client("Pat", "publisher"), "loyalty", [loyalty()])
-    acme.make(change("install", "loyalty", 1))
+    set_up_every_route()
 
     var let_in = List<Text>()
     for (account, method, path, body) in requests_to_every_route() {
@@ -147,6 +152,61 @@ test "every route refuses a token that was replaced after its request was signed
     }
 
     expect let_in == []
+  })
+}
+
+test "a token is replaced at once, wherever in whichever route its own request is held up" {
+  table = each(
+    "tenant",
+    "add_on",
+    "release",
+    "release_piece",
+    "installation",
+    "piece",
+    "piece_use",
+    "record",
+    "field_value",
+  )
+
+  with_server(() => {
+    set_up_every_route()
+    for (account, method, path, body) in requests_to_every_route() {
+      last = replace_at_once(account)
+      _ = tasks.all(
+        () => lock_table(table, 10s),
+        () => after(1s, () => last.call(method, path, body)),
+        () => {
+          wait(2s)
+          _ = replace_at_once(account)
+          expect is_prompt(401, () => last.call(method, path, body))
+        },
+      )
+    }
+  })
+}
+
+test "a token is replaced at once, however many requests anyone has running or waiting" {
+  (method, path, body) = each(
+    ("GET", "/add-ons", Text("")),
+    ("POST", "/tenants/N/previews", change("install", "loyalty", 1)),
+    ("POST", "/tenants/N/changes", change("install", "loyalty", 1)),
+  )
+
+  with_server(() => {
+    firms = List.filled_by(8, n => new_firm("Firm {n}"))
+    scene.offer(new_client("Pat", "publisher"), "loyalty", [loyalty()])
+    _ = tasks.all(
+      () => lock_table("release, tenant", 10s),
+      () => tasks.map_index(40, n => after(1s, () => {
+        firms[n % 8].administrator.call(method, path.replace("/tenants/N", firms[n % 8].path), body)
+      })),
+      () => tasks.map_index(5, _ => after(2s, () => operator().post("/tenants", `{"name":"a"}`))),
+      () => {
+        wait(3s)
+        _ = replace_at_once(1)
+        expect is_prompt(401, () => firms[0].administrator.get(firms[0].path))
+      },
+    )
   })
 }
 
