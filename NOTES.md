@@ -14,7 +14,8 @@
 5. An upgrade or a removal does all that its preview showed, or nothing.
 6. No other tenant sees or changes what's mine, and a publisher sees only counts.
 7. Every piece of mine has an owner and all that it uses, and I have all that my add-ons ship.
-8. Once my token is replaced, a request of mine that was still waiting to be let in is refused.
+8. Once the operator asks to replace my token, it ends at once, and no request that was still waiting
+   with it is let in.
 9. No one other tenant or publisher can take all of the database's connections, or both turns to count.
 10. When I confirm with a preview's `plan_id`, no value is deleted unless that record held it at that
     preview.
@@ -76,6 +77,6 @@
 - A preview, a change or an edit of a piece may take 30 minutes. The tenant's other writes wait for a
   change, and a record's gets 503 after 30 s.
 - Each copy of the server runs two writes and four reads at a time for each tenant or publisher. The
-  rest wait, and get 503 if their turn hasn't come in 30 s.
+  rest wait, and get 503 if their turn hasn't come in 30 s. Replacing a token takes no turn.
 - Each copy runs two counts at a time, of different publishers. A count may wait a minute for that,
   and take five minutes in all.

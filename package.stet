@@ -12,6 +12,10 @@ limits src/main.stet
   // The callers in src/access check a token again when its request's turn comes. This one wouldn't.
   only src/access may use http.SignedIn.admit
 
+  // Signing in and replacing a token need the few connections that transactions leave free.
+  only src/accounts may use db.must_change
+  nobody may use db.one, db.all, db.find, db.page, db.execute, db.execute_one, db.execute_all
+
   // Every change to a tenant's pieces goes through storage.save.
   only src/storage may use src/access.editable_pieces, src/access.piece_uses
   only src/storage may use src/access.editable_installations

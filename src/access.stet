@@ -111,8 +111,11 @@ fn use_indexes(edit tx: Tx) {
 data InTenant { tenant: Int }
 data Membership is Row { role: Role }
 
+// The library's own lock would take the caller's account too, and then its token couldn't be
+// replaced until the commit. That isn't needed, since an account's tenant and role never change.
 fn admit_to_tenant(edit tx: Tx, by: SignedIn<Login>, given: InTenant) -> (Tenant, Role) {
-  (tenant, membership) = Accounts.admit_in(edit tx, by.owner(), "{given.tenant}")
+  (tenant, membership) = Accounts.admit_in(edit tx, by.owner(), "{given.tenant}", lock: false)
+  tx.lock(tenant)
   check_token(edit tx, by.id)
   use_indexes(edit tx)
   (tenant, membership.role)

@@ -15,7 +15,7 @@ pub fn add_routes(edit router: http.Router<Login>) {
   router.change("POST /accounts", add_account)
 
   // A token is never stored, so a retry can't be sent the same one. It gets a new one.
-  router.change("POST /accounts/:id/token", replace_token, key: :ignored)
+  router.write("POST /accounts/:id/token", replace_token)
 }
 
 type DisplayName = Text where 1 <= it.char_count() <= 100
@@ -56,10 +56,11 @@ fn add_account(operator: Staff<Login>, edit tx: Tx, new: NewAccount) -> Created<
     """)))
 }
 
-// The account's last token stops working.
-fn replace_token(operator: Staff<Login>, edit tx: Tx, id: Int) -> http.Response {
+// The account's last token stops working. Customers may have every connection that transactions
+// can use, so this is a statement by itself, for which the library keeps others.
+fn replace_token(operator: Staff<Login>, id: Int) -> http.Response {
   token = auth.new_token()
-  tx.must_change(
+  _ = db.must_change(
     "update {access.all_accounts(operator)} set token_hash = {token.hash} where id = {id}"
   )
   http.json_with_token(201, "token", token)

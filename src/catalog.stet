@@ -20,7 +20,7 @@ const max_pieces_per_release = 500
 pub type Version = Int where 1 <= it <= 10_000
 
 pub fn add_routes(edit router: http.Router<Login>) {
-  router.read("GET /add-ons", list_add_ons)
+  router.query("GET /add-ons", list_add_ons)
   router.query("GET /add-ons/:add_on/releases/:version", show_release)
   router.change("POST /add-ons", register)
   router.with(http.Options { max_body: 512 << 10 }, group => {
@@ -30,13 +30,13 @@ pub fn add_routes(edit router: http.Router<Login>) {
 
 data AddOn is Json, Row { name: AddOnName, latest_version: Version? }
 
-fn list_add_ons(_: AnyCaller, paging: owned.Wanted<100>) -> Page<AddOn> {
+fn list_add_ons(_: AnyCaller, edit tx: Tx, paging: owned.Wanted<100>) -> Page<AddOn> {
   rows: sql.Rows<AddOn> = """
     select name, (select max(version) from {access.releases()} where release.add_on = add_on.name)
       as latest_version
     from {access.add_ons()}
     """
-  db.page<AddOn>(rows, "name", paging.page())
+  tx.page<AddOn>(rows, "name", paging.page())
 }
 
 data NewAddOn is Json { name: AddOnName }

@@ -30,6 +30,9 @@ pub InTurn is http.Order<Login> {
     // puts it in order with the other refusals.
     arrived.read_body(steps, max_body) catch error.Error { status: 413, .. } {}
 
+    // Shutting out a thief can't wait behind the operator's other writes.
+    if arrived.pattern(route) == "/accounts/:id/token" { return arrived.run(steps, route) }
+
     (kind, turns) = if route.writes { ("writes", writes_at_once) } else { ("reads", reads_at_once) }
     slots.run_when_free(
       "{kind} of {login.customer}",
