@@ -6,9 +6,10 @@ import pathlib
 import subprocess
 import sys
 import time
+from concurrent.futures import ThreadPoolExecutor
 
 sys.path.insert(0, str(pathlib.Path(__file__).parent.parent / "test"))
-from harness import call, new_account, new_tenant, offer, send, server
+from harness import OPERATOR, call, new_account, new_tenant, offer, send, server
 
 TENANTS = 20_000
 BATCH = 200
@@ -29,7 +30,7 @@ def timed(what, *request):
 with server():
     pieces = {f"f{n}": {"kind": "field", "label": "Field", "type": "number"} for n in range(50)}
     publisher = new_account("publisher")
-    offer(publisher, "big", pieces)
+    offer(publisher, "big", pieces, pieces)
     tenant, admin = new_tenant()
     call(admin, "POST", f"{tenant}/changes", {"action": "install", "add_on": "big", "version": 1})
 
@@ -51,6 +52,16 @@ with server():
 
     counts = timed("count", publisher, "GET", "/add-ons/big/removal-conflicts")
     assert counts == {"installations": TENANTS, "conflicting": 1}
+
+    # The publisher's token is replaced while their second count waits for the first.
+    with ThreadPoolExecutor(2) as pool:
+        first = pool.submit(call, publisher, "GET", "/add-ons/big/removal-conflicts")
+        time.sleep(1)
+        second = pool.submit(send, publisher, "GET", "/add-ons/big/releases/2/conflicts")
+        time.sleep(1)
+        publisher = call(OPERATOR, "POST", "/accounts/1/token")["token"]
+        assert first.result() == counts and second.result()[0] == 401
+    assert call(publisher, "GET", "/add-ons/big/releases/2/conflicts") == {**counts, "conflicting": 0}
 
     assert send(admin, "PUT", f"{tenant}/records/extra", {"values": {}})[1]["code"] == "over_quota"
     timed("write", admin, "PUT", f"{tenant}/records/r1", {"values": {"f0": 2, "f1": 2}})

@@ -98,6 +98,27 @@ test "an administrator's token is replaced during their removal, which is still 
   })
 }
 
+test "a count that's waiting for its turn doesn't outlast its token" {
+  with_server(() => {
+    (acme, pat) = (new_firm("Acme"), new_client("Pat", "publisher"))
+    scene.offer(pat, "loyalty", [loyalty(), loyalty()])
+    acme.make(change("install", "loyalty", 1))
+
+    path = "/add-ons/loyalty/releases/2/conflicts"
+    (_, first, second, replacement) = tasks.all(
+      () => lock_table("field_value", 10s),
+      () => after(1s, () => pat.get("/add-ons/loyalty/removal-conflicts")),
+      () => after(2s, () => pat.get(path)),
+      () => after(3s, () => operator().post("/accounts/3/token", "")),
+    )
+
+    expect first.status() == 200
+    expect second.status() == 401 and not second.contains("installations")
+    expect with_token("new", replacement.text_at("token")).get(path).body
+      == `{"installations":1,"conflicting":0}`
+  })
+}
+
 // A request that works for each route that an account may call, with the account's id.
 fn requests_to_every_route() -> List<(Int, Text, Text, Text)> {
   (administrator, member, publisher) = (1, 2, 3)
