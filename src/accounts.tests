@@ -176,6 +176,77 @@ test "every route refuses a token that was replaced after its request was signed
   })
 }
 
+// What a request can wait for, apart from its own body.
+type Obstacle = own_turns | own_lock | own_count | others_counts | connections
+
+fn Obstacle.holds_up(self, method: Str, path: Str) -> Bool {
+  match self {
+    :own_turns | :connections => true
+    :own_lock => method != "GET" and not path.ends_with("previews")
+    :own_count | :others_counts => path.ends_with("conflicts")
+  }
+}
+
+// Someone who runs a tenant, or publishes an add-on.
+data Busy { client: TestClient, path: Text }
+
+// Sends requests that run for as long as the table `release` is locked, and change nothing.
+fn Busy.stall(self, writes: Int, reads: Int) {
+  client = @client.with_timeout(5m)
+  _ = tasks.map_index(writes + reads, n => match (@path.starts_with("/tenants"), n < writes) {
+    (true, true) => client.post("{@path}/changes", change("install", "missing", 1))
+    (true, false) => client.post("{@path}/previews", change("install", "missing", 1))
+    (false, true) => client.post("{@path}/releases", `{"version":9,"pieces":{}}`)
+    (false, false) => client.get("{@path}/releases/9/conflicts")
+  })
+}
+
+// In the longer span, a request would give up waiting.
+test "every route refuses a token that's replaced while it waits, for whatever and however long" {
+  (obstacle, span) = (each(Obstacle.all), each(10s, 2m))
+  with_server(() => {
+    set_up_every_route()
+    colleague = Busy { client: new_client("Colleague", "administrator", 1), path: "/tenants/1" }
+    tenants = List
+      .filled_by(4, n => new_firm("Firm {n}"))
+      .map(firm => Busy { client: firm.administrator, path: firm.path })
+    rivals = List.filled_by(2, n => {
+      client = new_client("Rival {n}", "publisher")
+      scene.offer(client, "rival{n}", [])
+      Busy { client, path: "/add-ons/rival{n}" }
+    })
+
+    var unrefused = List<Text>()
+    for (account, method, path, body) in requests_to_every_route() {
+      last = replace_at_once(account).with_timeout(5m)
+      own = if account == 3 { Busy { client: last, path: "/add-ons/loyalty" } } else { colleague }
+      if obstacle.holds_up(method, path) {
+        (_, _, reply, _) = tasks.all(
+          () => lock_table("release", span),
+          () => {
+            wait(1s)
+            match obstacle {
+              :own_turns => own.stall(writes: 2, reads: 4)
+              :own_lock => own.stall(writes: 1, reads: 0)
+              :own_count => own.stall(writes: 0, reads: 1)
+              :others_counts => _ = tasks.map_index(2, n => rivals[n].stall(writes: 0, reads: 1))
+              :connections => _ = tasks.map_index(4, n => tenants[n].stall(writes: 0, reads: 4))
+            }
+          },
+          () => after(2s, () => last.call(method, path, body)),
+          () => after(3s, () => operator().post("/accounts/{account}/token", "")),
+        )
+
+        if reply.status() != 401 { unrefused.push("{method} {path}: {reply.status()}") }
+      }
+
+      expect replace_at_once(account).call(method, path, body).status() < 300
+    }
+
+    expect unrefused == []
+  })
+}
+
 test "a token is replaced at once, wherever in whichever route its own request is held up" {
   table = each(
     "tenant",
