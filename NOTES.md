@@ -78,5 +78,8 @@
   change, and a record's gets 503 after 30 s.
 - Each copy of the server runs two writes and four reads at a time for each tenant or publisher. The
   rest wait, and get 503 if their turn hasn't come in 30 s. Replacing a token takes no turn.
+- A request whose token is replaced while it waits gets 401 when that wait ends, even if it ends by
+  giving up. One that was let in goes on, but a preview, a count or a read of the configuration is
+  stopped with 401 within 30 s. A new release that can't get a connection for 30 s still gets 503.
 - Each copy runs two counts at a time, of different publishers. A count may wait a minute for that,
   and take five minutes in all.

@@ -73,12 +73,20 @@ pub fn sign_in(request: http.SignInRequest, operator_token: keys.Key) -> auth.Si
   ).limit_by_tenant(login => login.customer)
 }
 
+pub fn token_replaced() -> error.Error { error.new(401, code: "token_replaced") }
+
 // A token can be replaced while its request waits. So each kind of caller below checks it again,
 // once it has any lock that it needs.
 fn check_token(edit tx: Tx, login: Login) {
   hash = login.token_hash else return
   owners = Accounts.whole().any_owner_read<TokenOwner>("token_hash = {hash}")
-  if tx.one<Int>("select id from {owners}") is none { fail error.new(401, code: "token_replaced") }
+  if tx.one<Int>("select id from {owners}") is none { fail token_replaced() }
+}
+
+// This needs no transaction, so it works while customers have all of those.
+pub fn Login.is_replaced(self) -> Bool {
+  hash = @token_hash else return false
+  Accounts.whole().find_by_token<TokenOwner>("token_hash", hash) is none
 }
 
 // Anyone who's signed in. A route takes this in place of the library's SignedIn.
@@ -161,14 +169,16 @@ pub Publisher is verbs.Caller<Login> {
 data OfAddOn { add_on: AddOnName }
 
 // The publisher of the add-on in the path. Other publishers get 404.
-pub check Author { pub readonly add_on: AddOnName }
+pub check Author { pub readonly add_on: AddOnName, login: Login }
 
 pub Author is verbs.Caller<Login> {
   checks = ["token", "publisher", "author"]
   fn admit(take by: SignedIn<Login>, given: OfAddOn, edit tx: Tx) -> Author {
+    login = copy by.id
     own = own_add_ons(Publisher.admit(by, (), edit tx))
     Author {
       add_on: error.found(tx.one<AddOnName>("select name from {own} where name = {given.add_on}")),
+      login,
     }
   }
 }
@@ -303,8 +313,9 @@ pub fn field_values(tenant: Tenant) -> sql.Writable<FieldValues> { FieldValues.w
 data Installed is Row { tenant_id: Int, version: Int }
 
 // The keys to every tenant that has the author's add-on. package.stet lets only conflicts.stet call
-// this.
+// this. A count waits for its turn after its author is admitted, so the token is checked again.
 pub fn customers_of(edit tx: Tx, author: Author, older_than: Int?) -> List<Tenant> {
+  check_token(edit tx, author.login)
   use_indexes(edit tx)
   var rows = Installations.whole().any_owner_read<Installed>("add_on = {author.add_on}")
   if older_than is some(version) { rows = rows.where("version < {version}") }

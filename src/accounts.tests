@@ -176,6 +176,24 @@ test "every route refuses a token that was replaced after its request was signed
   })
 }
 
+test "a large release may be slow to arrive, but doesn't outlast its token" {
+  with_server(() => {
+    set_up_every_route()
+    body = `{"version":2,"pieces":{}}` + " ".repeat(100_000)
+    last = replace_at_once(3).with_slow_body(50s)
+    (reply, next) = tasks.all(
+      () => last.post("/add-ons/loyalty/releases", body),
+      () => {
+        wait(49s)
+        replace_at_once(3)
+      },
+    )
+
+    expect reply.status() == 401
+    expect next.with_slow_body(50s).post("/add-ons/loyalty/releases", body).status() == 201
+  })
+}
+
 // What a request can wait for, apart from its own body.
 type Obstacle = own_turns | own_lock | own_count | others_counts | connections
 
@@ -243,7 +261,9 @@ test "every route refuses a token that's replaced while it waits, for whatever a
       expect replace_at_once(account).call(method, path, body).status() < 300
     }
 
-    expect unrefused == []
+    // The library admits a release once before it reads the body, and answers if that times out.
+    is_timed_out = obstacle is :connections and span > 30s
+    expect unrefused == if is_timed_out { ["POST /add-ons/loyalty/releases: 503"] } else { [] }
   })
 }
 

@@ -66,18 +66,18 @@ fn count(edit tx: Tx, author: Author, version: Version?) -> Counts {
       }
   }
 
-  // Only a failed read refuses a count, so a refusal can't tell what a tenant has.
+  // Only a failed read or a replaced token refuses a count, so a refusal can't tell what a tenant
+  // has.
   claim if fails {
     catalog.manifest_or_nothing failed _ or access.customers_of failed _ or would_conflict failed _
   }
 
+  tenants = access.customers_of(edit tx, author, older_than: version)
   move = Move {
     add_on: author.add_on,
     release: catalog.manifest_or_nothing(edit tx, author.add_on, version),
     is_upgrade: version is not none,
   }
-
-  tenants = access.customers_of(edit tx, author, older_than: version)
 
   var conflicting = 0
   for at, tenant in tenants {

@@ -73,7 +73,11 @@ fn main() {
     fail config.invalid("ADMIN_TOKEN", "it's under 16 bytes, so it could be guessed")
   }
 
-  http_config = http.Config { max_body: turns.max_body, staff_role: access.operator_rank }
+  http_config = http.Config {
+    max_body: turns.max_body,
+    staff_role: access.operator_rank,
+    time_limit: turns.time_limit,
+  }
 
   // Check the settings first, since a migration can't be undone.
   http_config.validate(host)

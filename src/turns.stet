@@ -2,6 +2,7 @@
 // even while it only waits for a lock. So each customer has a few turns, and the rest of their
 // requests wait here, where they hold nothing.
 import error
+import tasks
 import server/http
 import server/slots
 import ./access { Login }
@@ -13,6 +14,21 @@ const reads_at_once = 4
 
 // For all but a release, whose route reads its own body.
 pub const max_body = 65_536
+
+// Once a request's time is up, the library answers for it, even if its token has ended. So its
+// waits end a little sooner, which leaves time to look.
+const max_wait = 30s
+const time_to_refuse = 1s
+pub const time_limit = max_wait + time_to_refuse
+
+// The customers' routes that have no time limit of their own, and no body still to read.
+const quick_routes: List<Text> = [
+  "/add-ons",
+  "/add-ons/:add_on/releases/:version",
+  "/tenants/:tenant",
+  "/tenants/:tenant/records",
+  "/tenants/:tenant/records/:id",
+]
 
 pub data InTurn {}
 
@@ -33,12 +49,29 @@ pub InTurn is http.Order<Login> {
     // Shutting out a thief can't wait behind the operator's other writes.
     if arrived.pattern(route) == "/accounts/:id/token" { return arrived.run(steps, route) }
 
-    (kind, turns) = if route.writes { ("writes", writes_at_once) } else { ("reads", reads_at_once) }
-    slots.run_when_free(
-      "{kind} of {login.customer}",
-      () => turns,
-      30s,
-      () => arrived.run(steps, route),
-    ) else fail error.unavailable("too many of this customer's requests are running")
+    patience = if quick_routes.has(arrived.pattern(route)) { max_wait } else { forever }
+    tasks.limit_waits(patience, () => {
+      in_turn(login, route.writes, () => arrived.run(steps, route))
+    }) catch e {
+      // Nobody is told to try again with a token that has ended. But a write that may have been
+      // saved still has to say so.
+      has_given_up = e.status is 503 | 504 and (not route.writes or e.had_no_effect())
+      fail if has_given_up and is_replaced(login) { access.token_replaced() } else { e }
+    }
   }
+}
+
+fn in_turn(
+  login: Login,
+  writes: Bool,
+  run: fn() -> http.Response fails error.Error,
+) -> http.Response {
+  (kind, turns) = if writes { ("writes", writes_at_once) } else { ("reads", reads_at_once) }
+  slots.run_when_free("{kind} of {login.customer}", () => turns, max_wait, run)
+    else fail error.unavailable("too many of this customer's requests are running")
+}
+
+// This only chooses between two refusals, so if the database doesn't answer, the first one stands.
+fn is_replaced(login: Login) -> Bool {
+  tasks.uncanceled(time_to_refuse, () => login.is_replaced()) catch _ { false }
 }

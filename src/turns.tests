@@ -75,6 +75,22 @@ test "no customer's flood holds up anyone else, and all of it is answered in the
   })
 }
 
+test "a request that's still waiting after 30 s is told to try again" {
+  with_server(() => {
+    acme = new_firm("Acme")
+    patient = acme.administrator.with_timeout(5m)
+    _ = tasks.all(
+      () => lock_table("release", 1m),
+      () => after(1s, () => patient.post("{acme.path}/changes", change("install", "missing", 1))),
+      () => tasks.map_index(2, n => {
+        wait(2s)
+        began = Clock.now()
+        expect acme.put_record("r{n}", `{}`).status() == 503 and 30s <= Clock.now() - began < 31s
+      }),
+    )
+  })
+}
+
 test "a tenant can still read during its own slow change" {
   with_server(() => {
     acme = new_firm("Acme")
