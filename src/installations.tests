@@ -758,6 +758,10 @@ fn firm_with_shared_tiers() -> Firm {
   scene.offer(pat, "loyalty", [first, second])
   scene.offer(pat, "shop", [
     Map.of_pairs([("tiers", shop_tiers()), ("shop_tier", choice_of("tiers"))]),
+    Map.of_pairs([
+      ("tiers", list("Customer tiers", ["gold", "trade", "silver", "vip", "staff"])),
+      ("shop_tier", choice_of("tiers")),
+    ]),
   ])
 
   scene.offer(pat, "club", [Map.of_pairs([("tiers", list("Tiers", ["vip", "founder"]))])])
@@ -1013,5 +1017,64 @@ test "an option that's chosen while a removal takes it back is either kept or re
 
     outcome = (statuses, acme.definition("tiers"))
     expect outcome == ([200, 204], tiers_and(["vip"])) or outcome == ([200, 409], first_tiers())
+  })
+}
+
+// ## Merging a list that was extended
+
+fn firm_with_shop() -> Firm {
+  acme = firm_with_shared_tiers()
+  acme.make(installing("shop"))
+  acme
+}
+
+fn merging_shop(version: Version) -> Text {
+  json.object()
+    .put("action", "upgrade")
+    .put("add_on", "shop")
+    .put("version", version)
+    .put("merge", ["tiers"])
+    .finish()
+}
+
+// Removes loyalty, merges shop's list with no conflict, and returns the options.
+fn Firm.switch_to_shop(self, version: Version) -> List<Choice> {
+  @make(change("remove", "loyalty"))
+  expect @step(merging_shop(version), "tiers") == "merge"
+  :pick_list(merged) = @definition("tiers") else panic("it's a list")
+  expect merged.label == "Customer tiers"
+  merged.options
+}
+
+test "a merge doesn't bring back an added option that I took off, and nor does merging again" {
+  with_server(() => {
+    acme = firm_with_shop()
+    acme.build("tiers", tiers_and(["trade"]))
+    expect acme.switch_to_shop(1) == ["silver", "gold", "trade"]
+
+    rows = configuration_rows()
+    expect acme.step(merging_shop(1), "tiers") == "merge"
+    expect configuration_rows() == rows
+  })
+}
+
+test "an added option that I took off in a later edit stays off, even after a restart" {
+  with_server(() => {
+    acme = firm_with_shop()
+    acme.build("tiers", tiers_and(["trade", "vip", "own"]))
+    acme.build("tiers", tiers_and(["trade", "own"]))
+    kill()
+    start([])
+    expect acme.switch_to_shop(2) == ["silver", "gold", "trade", "own", "staff"]
+  })
+}
+
+test "a merge adds an option that only a removal took back" {
+  with_server(() => {
+    acme = firm_with_shop()
+    acme.make(change("remove", "shop"))
+    expect acme.set_owner("tiers", "customer").status() == 204
+    acme.make(installing("shop"))
+    expect acme.switch_to_shop(1) == ["silver", "gold", "trade", "vip"]
   })
 }
