@@ -22,7 +22,8 @@
 11. Work on data that a change wouldn't delete never gets it refused, unless the plan's decisions or a
     count that I confirmed have changed.
 12. A merge keeps each setting that I changed from the base, each option or column that I added to
-    it, and each option that a record has chosen. It never brings back one that I took off the base.
+    it, and each option that a record has chosen. It never brings back one that I took off since the
+    piece got its base, whether it came from that base or from an installation.
 13. Merging the same release again changes nothing. A piece that didn't fit wasn't merged, so it's
     tried again.
 14. After a step that's `extend`, a record can choose every option that the release ships in that list.

@@ -584,3 +584,88 @@ test "add-ons that come and go add their options to a list, and take back just t
     }
   })
 }
+
+const few_tiers: List<Choice> = ["bronze", "silver", "gold", "trade", "vip"]
+
+fn Customer.tiers(self) -> List<Text> { items_of(@look().pieces.get("tiers")?.definition) }
+
+fn Customer.set_tiers(edit self, wanted: [Text]) {
+  if wanted.is_empty() { return }
+  definition = pick_list(wanted.map(option => Choice(option)))
+  @follow(@firm.put_piece("tiers", definition), tenant => tenant.put_piece("tiers", definition))
+}
+
+// Installs or removes the add-on, or merges its list, with at most two add-ons at a time. Returns
+// whether that was a merge.
+fn Customer.shop_around(edit self, edit rng: Rng, add_on: Text, may_leave_none: Bool) -> Bool {
+  installed = copy @expected.configuration.add_ons
+  var asked = Change { action: "remove", add_on, version: none, delete_data: Map() }
+  if installed.get(add_on) is some(current) {
+    if installed.size == 1 and not (may_leave_none and rng.below(6) == 0) {
+      version = min(current + rng.below(2), 3)
+      asked = Change { ..asked, action: "upgrade", version, merge: ["tiers"] }
+    }
+  } else {
+    if installed.size == 2 { return false }
+    @follow(@firm.set_owner("tiers", "add_on"), tenant => tenant.set_owner("tiers", "add_on"))
+    asked = Change { ..asked, action: "install", version: 1 }
+  }
+
+  plan = @preview(asked) else panic("it isn't refused")
+  @firm.make(json.encode(asked))
+  _ = @expected.move(add_on, asked.version, Map(), asked.merge)
+  plan.steps.any(step => step.action == "merge")
+}
+
+// In the other histories, an extended list is seldom edited and then merged.
+test "a merge never brings back an option that I took off, from a base or from an installation" {
+  set_time_limit(5m)
+  var rng = random.new(each(0..8))
+  with_server(() => {
+    publisher = new_client("Pat", "publisher")
+    for round in 0..4 {
+      rivals = List.filled_by(3, n => "a{round}-{n}")
+      var releases = Map<Text, List<Manifest>>()
+      for add_on in rivals {
+        releases[add_on] = List.filled_by(3, _ => Map.of_pairs([
+          ("tiers", pick_list(shuffled(edit rng, few_tiers))),
+          ("tier", choice_of("tiers")),
+        ]))
+
+        scene.offer(publisher, add_on, releases[add_on])
+      }
+
+      // In a plain round no option is my own, so all that I take off has to stay off. In the
+      // others, the model says which.
+      is_plain = round % 2 == 0
+      var customer = Customer {
+        firm: new_firm("Firm {round}"),
+        expected: model.Tenant { releases },
+      }
+
+      var taken_off = Set<Text>()
+      for _ in 0..25 {
+        base = copy customer.expected.bases.get("tiers")
+        has_merged = customer.shop_around(edit rng, pick(edit rng, rivals), not is_plain)
+        was = customer.tiers()
+        if has_merged and is_plain { expect not was.any(option => taken_off.has(option)) }
+        taken_off.retain(option => not was.has(option))
+        if customer.expected.bases.get("tiers") != base { taken_off.clear() }
+
+        option = Text(pick(edit rng, few_tiers))
+        if was.has(option) {
+          customer.set_tiers(was.filter(other => other != option))
+          if not customer.tiers().has(option) { taken_off.add(option) }
+        } else if not is_plain {
+          if rng.below(2) == 0 {
+            customer.set_tiers(was + [option])
+          } else {
+            customer.use_tiers(edit rng)
+          }
+        }
+
+        customer.check()
+      }
+    }
+  })
+}

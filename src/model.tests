@@ -31,6 +31,10 @@ pub data Tenant {
   records: Map<Text, Map<Name, Text>> = Map(),
   bases: Map<Name, Definition> = Map(),
   loans: Set<Loan> = Set(),
+
+  // The options that came from an installation, each with its list, and those that I took off.
+  added: Set<(Name, Text)> = Set(),
+  taken_off: Set<(Name, Text)> = Set(),
 }
 
 // An option that an installation added to a list, and an add-on that needs it.
@@ -88,9 +92,26 @@ fn Tenant.loses_choice(self, name: Name, wanted: Definition) -> Bool {
   })
 }
 
+fn Tenant.lose_base(edit self, name: Name) {
+  @bases.swap_remove(name)
+  @added.retain(((list, _)) => list != name)
+  @taken_off.retain(((list, _)) => list != name)
+}
+
+// The piece is about to go from `was` to `now`.
+fn Tenant.set_base(edit self, name: Name, base: Definition, was: Definition?, now: Definition) {
+  is_new = @bases.get(name) != base
+  @bases[name] = base
+  @loans.retain(loan => loan.list != name)
+  @taken_off.retain(((list, option)) => list != name or not (is_new or items_of(was).has(option)))
+  @added = @added.filter(((list, option)) => {
+    list != name or items_of(now).has(option) or @taken_off.has((list, option))
+  })
+}
+
 fn Tenant.drop(edit self, name: Name) {
   @configuration.pieces.swap_remove(name)
-  @bases.swap_remove(name)
+  @lose_base(name)
   for id in @records.keys() { @records[id].swap_remove(name) }
 }
 
@@ -123,6 +144,12 @@ pub fn Tenant.put_piece(edit self, name: Name, definition: Definition) {
     if piece.definition == definition { return }
     if shape(piece.definition) != shape(definition) { refuse_if_any("shape_differs", [name]) }
     if @loses_choice(name, definition) { refuse_if_any("holds_data", [name]) }
+  }
+
+  for option in items_of(was?.definition) {
+    if @added.has((name, option)) and not items_of(definition).has(option) {
+      @taken_off.add((name, option))
+    }
   }
 
   @loans.retain(loan => loan.list != name)
@@ -261,7 +288,9 @@ fn Tenant.step_for_named(self, step: Step) -> Step {
   }
 
   for item in items_of(wanted) {
-    if not items_of(base).has(item) { items.push_unique(item) }
+    if not items_of(base).has(item) and not @taken_off.has((step.piece, item)) {
+      items.push_unique(item)
+    }
   }
 
   (key, limit) = if mine is :view(_) { ("columns", 50) } else { ("options", 250) }
@@ -301,25 +330,27 @@ pub fn Tenant.move(
     .map((name, wanted) => @step_for_shipped(add_on, name, wanted))
     .map(step => if named.has(step.piece) { @step_for_named(step) } else { step })
   for step in steps {
-    was = @configuration.pieces.get(step.piece)
+    was = copy @configuration.pieces.get(step.piece)
+    definition = match was {
+      some(piece) if step.action != "replace" => step.merged else piece.definition
+      else => release[step.piece]
+    }
+
     is_found_to_match = @configuration.add_ons.has(add_on) and step.proposed is none
     if step.action is "create" | "replace" | "merge" or is_found_to_match {
-      @bases[step.piece] = release[step.piece]
-      @loans.retain(loan => loan.list != step.piece)
+      @set_base(step.piece, release[step.piece], was?.definition, definition)
     }
 
     for option in items_of(release[step.piece]) {
       is_added = step.action == "extend" and not items_of(step.current).has(option)
+      if is_added { @added.add((step.piece, option)) }
       if is_added or @is_on_loan(step.piece, option) {
         @loans.add(Loan { list: step.piece, option, add_on })
       }
     }
 
     @configuration.pieces[step.piece] = Piece {
-      definition: match was {
-        some(piece) if step.action != "replace" => step.merged else piece.definition
-        else => release[step.piece]
-      },
+      definition,
       owner: was?.owner else "add_on",
       add_ons: (step.shared_with + [Text(add_on)]).sorted(),
     }
@@ -363,7 +394,7 @@ fn Tenant.leave(edit self, add_on: Str, name: Name, is_confirmed: Bool) -> Step 
   @configuration.pieces[name].add_ons = others
   if action == "hand_over" {
     @configuration.pieces[name].owner = "customer"
-    @bases.swap_remove(name)
+    @lose_base(name)
   }
 
   if action == "delete" { @drop(name) }
@@ -395,6 +426,10 @@ fn Tenant.end_loans(edit self, add_on: Str, step: Step, is_removal: Bool) -> Ste
   }
 
   if was.owner == "customer" or options == list.options { return step }
+  for option in list.options.filter(option => not options.has(option)) {
+    if not @taken_off.has((step.piece, option)) { @added.swap_remove((step.piece, option)) }
+  }
+
   merged: Definition = :pick_list(PickList { ..list, options })
   @configuration.pieces[step.piece].definition = merged
   Step { ..step, action: "retract", current: was.definition, merged }
