@@ -1,9 +1,10 @@
 # Notes
 
 ## Open questions about the spec
-- Should a removal take back the options that its installation added to a shared pick list? The
-  ticket that added `extend` doesn't say, but the spec and rule 4 need it when the removal comes at
-  once. So it does, however much later it comes, in a step with the new action `retract`.
+- Does an option still count as an installation's if it stays on the list through a new base? Rule 12
+  reads that way, so it does, and stays off if I take it off afterward. A hand-over ends that.
+- Is a base new if it's the very definition that the list had as its base already? Rule 13 suggests
+  not, so what I took off stays off.
 
 ## Rules that must always hold
 1. A field that holds my data is never removed unless I confirm it.
@@ -59,6 +60,8 @@
   or in one that's asked to merge it.
 - `merge` may be empty, or name a piece twice. Even an empty one gets 400 in an installation or a
   removal, but `null` is the same as leaving it out. `not_shipped` comes before `stale_confirmation`.
+- An added option that I took off still counts as that if another installation adds it and its removal
+  takes it back, or rule 4 would break.
 - A piece can be merged by the first upgrade that ships it, if the customer already has it.
 - A merge keeps a chosen option even if the same upgrade deletes the only field in which it's chosen.
 - An installation that finds a matching piece doesn't give it a base, since a removal couldn't undo

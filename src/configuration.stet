@@ -19,6 +19,10 @@ pub data Piece {
   // The options that installations have added to a pick list since it was last edited or got a
   // base, under each add-on that needs them. A removal takes back those that no other needs.
   added_for: AddedOptions = Map(),
+
+  // The options that installations added, and that are past being taken back by a removal. If the
+  // list lacks one, the customer took it off, so a merge leaves it off.
+  settled: Set<Choice> = Set(),
 }
 
 pub type AddedOptions = Map<AddOnName, Frozen<List<Choice>>>

@@ -278,5 +278,8 @@ pub Migrations is db.Schema {
         end $$
         """,
     ).ignorable(),
+
+    // This isn't ignorable, since an older build wouldn't settle an option as a list was edited.
+    db.step("add_piece_settled", "alter table piece add column settled jsonb"),
   ]
 }

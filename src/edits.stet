@@ -2,6 +2,7 @@
 import error
 import ./configuration { Piece, Pieces, Usage }
 import ./definitions { Definition, Name, refers_to }
+import ./extending
 import ./refusals
 import ./rules
 
@@ -47,6 +48,7 @@ pub fn put(before: Pieces, usage: Usage, name: Name, definition: Definition) -> 
 
     if piece.definition != definition {
       piece.is_customers = true
+      piece.settled = extending.all_added(piece)
       piece.added_for = Map()
     }
 

@@ -96,6 +96,34 @@ pub fn retract(name: Name, piece: Piece, add_on: AddOnName, usage: Usage) -> Def
   })
 }
 
+// Every option that came from an installation, whether or not it's settled.
+pub fn all_added(piece: Piece) -> Set<Choice> {
+  var options = copy piece.settled
+  for _, added in piece.added_for { options.extend(added.value) }
+
+  options
+}
+
+// The settled options, once the add-on no longer ships the list, which has become `now`.
+pub fn settled_without(piece: Piece, add_on: AddOnName, now: Definition) -> Set<Choice> {
+  :pick_list(list) = now else return piece.settled
+  added = piece.added_for.get(add_on) else return piece.settled
+  needed = added_for_others(piece, add_on)
+  piece.settled.union(
+    Set.of(added.filter(option => not needed.has(option) and list.options.has(option)))
+  )
+}
+
+// The settled options, once the list has become `now` and has been given this base. What the
+// customer took off is forgotten, unless that's the base that it had already.
+pub fn settled_on(base: Definition, piece: Piece, now: Definition) -> Set<Choice> {
+  (:pick_list(was), :pick_list(list)) = (piece.definition, now) else return piece.settled
+  is_same_base = piece.base?.value == base
+  all_added(piece).filter(option => {
+    list.options.has(option) or (is_same_base and not was.options.has(option))
+  })
+}
+
 fn added_for_others(piece: Piece, add_on: AddOnName) -> Set<Choice> {
   claim every option: Choice {
     result.has(option)

@@ -1078,3 +1078,78 @@ test "a merge adds an option that only a removal took back" {
     expect acme.switch_to_shop(1) == ["silver", "gold", "trade", "vip"]
   })
 }
+
+// Has club offer vip in a merge, once the other add-ons are gone, and says whether the list took
+// it.
+fn Firm.takes_vip_from_club(self) -> Bool {
+  @make(installing("club"))
+  for add_on, _ in json.decode<Map<Text, Int>>(@configuration().json_at("add_ons")) {
+    if add_on != "club" { @make(change("remove", add_on)) }
+  }
+
+  @make(`{"action":"upgrade","add_on":"club","version":1,"merge":["tiers"]}`)
+  @definition("tiers") is :pick_list(merged) and merged.options.has("vip")
+}
+
+fn Firm.take_off_vip(self) {
+  :pick_list(tiers) = @definition("tiers") else panic("it's a list")
+  expect tiers.options.has("vip")
+  @build("tiers", list(tiers.label, tiers.options.filter(option => option != "vip")))
+}
+
+test "an added option that I took off stays off until the list gets another base, or loses its own" {
+  (changes, comes_back): (List<Text>, Bool) = each(
+    ([], false),
+    ([merging(1, ["tiers"])], false),
+    ([merging(2, ["tiers"])], true),
+    ([change("remove", "loyalty")], true),
+  )
+
+  with_server(() => {
+    acme = firm_with_shop()
+    acme.take_off_vip()
+    acme.make(change("remove", "shop"))
+    for body in changes { acme.make(body) }
+    expect acme.takes_vip_from_club() == comes_back
+  })
+}
+
+test "an added option that outlasted its add-on, or even its base, stays off once I take it off" {
+  gets_new_base = each(false, true)
+  with_server(() => {
+    acme = firm_with_shop()
+    acme.enter("ann", `{"tier":"vip"}`)
+    acme.make(change("remove", "shop"))
+    acme.enter("ann", `{}`)
+    expect acme.set_owner("tiers", "customer").status() == 204
+    if gets_new_base { acme.make(merging(2, ["tiers"])) }
+    acme.take_off_vip()
+    expect not acme.takes_vip_from_club()
+  })
+}
+
+test "an option that I took off stays off though another add-on has added it and taken it back" {
+  with_server(() => {
+    acme = firm_with_shop()
+    acme.take_off_vip()
+    expect acme.set_owner("tiers", "add_on").status() == 204
+    rows = configuration_rows()
+    expect acme.step(installing("club"), "tiers") == "extend"
+    acme.make(change("remove", "club"))
+    expect configuration_rows() == rows
+
+    expect acme.set_owner("tiers", "customer").status() == 204
+    expect not acme.takes_vip_from_club()
+  })
+}
+
+test "an added option that I took off and put back is mine, so a merge doesn't drop it" {
+  with_server(() => {
+    acme = firm_with_shop()
+    acme.take_off_vip()
+    acme.build("tiers", tiers_and(["vip", "trade"]))
+    acme.make(change("remove", "shop"))
+    expect acme.step(merging(2, ["tiers"]), "tiers") == "merge"
+    expect acme.definition("tiers") == list("Tiers", ["silver", "gold", "vip", "trade", "platinum"])
+  })
+}

@@ -37,9 +37,10 @@ pub fn merge(name: Name, piece: Piece, release: Definition, usage: Usage) -> Mer
   match (piece.definition, piece.base?.value else release, release) {
     (:pick_list(mine), :pick_list(base), :pick_list(theirs)) => {
       base_options: List<Choice> = if has_base { base.options } else { [] }
-      options = items(mine.options, base_options, theirs.options, option => {
-        usage.chosen.has((name, option))
-      })
+      offered =
+        theirs.options.filter(option => mine.options.has(option) or not piece.settled.has(option))
+      options =
+        items(mine.options, base_options, offered, option => { usage.chosen.has((name, option)) })
 
       Merged {
         definition: :pick_list(PickList {

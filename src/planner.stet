@@ -532,6 +532,7 @@ fn updated(name: Name, piece: Piece, usage: Usage, move: Move) -> Piece {
 
     if has_new_base {
       next.base = released
+      next.settled = extending.settled_on(wanted, piece, next.definition)
       next.added_for = Map()
     } else {
       needed = extending.needed_by(move.add_on, piece, wanted, next.definition)
@@ -546,6 +547,8 @@ fn updated(name: Name, piece: Piece, usage: Usage, move: Move) -> Piece {
     if should_retract(piece, move) {
       next.definition = extending.retract(name, piece, move.add_on, usage)
     }
+
+    next.settled = extending.settled_without(piece, move.add_on, next.definition)
   }
 
   next
@@ -664,7 +667,7 @@ fn used_by_all_but(pieces: Pieces, left_out: Set<Name>) -> Set<Name> {
 }
 
 // Leaves out the deleted pieces. A survivor that no add-on ships becomes the customer's, and has no
-// base.
+// base or settled options.
 fn hand_over_all_but(pieces: Pieces, deleted: Set<Name>) -> Pieces {
   claim every name: Name {
     result.has(name) == (pieces.has(name) and not deleted.has(name))
@@ -682,7 +685,7 @@ fn hand_over_all_but(pieces: Pieces, deleted: Set<Name>) -> Pieces {
   for name, piece in pieces {
     if not deleted.has(name) {
       kept[name] = if piece.shipped.is_empty() {
-        Piece { ..piece, is_customers: true, base: none }
+        Piece { ..piece, is_customers: true, base: none, settled: Set() }
       } else {
         piece
       }

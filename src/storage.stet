@@ -28,8 +28,9 @@ data PieceRow is Row {
   // SQL's null stands for the usual base, and JSON's for none.
   base: json.AsText<Definition?>?,
 
-  // It's null if no options were added.
+  // Each is null if it would be empty.
   added_for: json.AsText<AddedOptions>?,
+  settled: json.AsText<Set<Choice>>?,
 }
 
 data DefinitionRow is Row { name: Name, definition: json.AsText<Definition> }
@@ -49,6 +50,7 @@ fn PieceRow.of(name: Name, piece: Piece) -> PieceRow {
     is_customers: piece.is_customers,
     base: if is_usual { none } else { json.AsText(base) },
     added_for: if piece.added_for.is_empty() { none } else { json.AsText(piece.added_for) },
+    settled: if piece.settled.is_empty() { none } else { json.AsText(piece.settled) },
   }
 }
 
@@ -64,6 +66,7 @@ fn PieceRow.piece(self) -> Piece {
     shipped: Map(),
     base: base.map(definition => Frozen.of(definition)),
     added_for: @added_for?.value else Map(),
+    settled: @settled?.value else Set(),
   }
 }
 
@@ -286,7 +289,7 @@ fn save(
     on_conflict: """
       (name) do update
       set definition = excluded.definition, is_customers = excluded.is_customers,
-        base = excluded.base, added_for = excluded.added_for
+        base = excluded.base, added_for = excluded.added_for, settled = excluded.settled
       """,
   )
 

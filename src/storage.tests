@@ -18,6 +18,7 @@ test "a list's row gives back the options that were added to it" {
     is_customers: false,
     shipped: Map(),
     added_for: Map.of_pairs([("shop", Frozen.of(["trade", "vip"])), ("club", Frozen.of(["vip"]))]),
+    settled: Set.of(["gold", "staff"]),
   }
 
   expect PieceRow.of("tiers", piece).piece() == piece
