@@ -281,5 +281,19 @@ pub Migrations is db.Schema {
 
     // This isn't ignorable, since an older build wouldn't settle an option as a list was edited.
     db.step("add_piece_settled", "alter table piece add column settled jsonb"),
+
+    // An older build forgot where an option came from once no removal could take it back. So any
+    // that a list has beyond its base is taken for an installation's, which only keeps it off.
+    db.step(
+      "settle_older_options",
+      """
+        update piece set settled = (
+          select jsonb_agg(option) from (
+            select jsonb_array_elements(definition -> 'options')
+            except select jsonb_array_elements(base -> 'options')
+            except select jsonb_path_query(added_for, '$.*[*]')) beyond (option))
+        where settled is null and not (base -> 'options') @> (definition -> 'options')
+        """,
+    ).ignorable(),
   ]
 }

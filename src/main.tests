@@ -257,6 +257,45 @@ test "of the pieces from before bases were kept, mine have none, and others' is 
   })
 }
 
+test "a merge leaves off an option that was added before this was tracked, and taken off since" {
+  // On the list `left`, vip stayed after a removal. On the others, club can still take it back.
+  inserts: List<Sql> = [
+    "insert into tenant (name) values ('Acme')",
+    "insert into account (name, role) values ('Pat', 'publisher')",
+    "insert into add_on values ('shop', 1), ('club', 1)",
+    "insert into release values ('shop', 1), ('shop', 2), ('club', 1)",
+    `
+      insert into release_piece
+      select add_on, version, name,
+        jsonb_build_object('kind', 'pick_list', 'label', 'List', 'options', options::jsonb)
+      from unnest(array['lent', 'left', 'retracted']) name, (values
+        ('shop', 1, '["a"]'), ('shop', 2, '["a","vip","new"]'), ('club', 1, '["vip"]')
+      ) lists (add_on, version, options)
+      `,
+    `
+      with installed as (insert into installation values (1, 'shop', 1), (1, 'club', 1))
+      insert into piece
+      select 1, name, '{"kind":"pick_list","label":"List","options":["a","vip"]}', name = 'left',
+        '{"kind":"pick_list","label":"List","options":["a"]}',
+        case when name <> 'left' then '{"club":["vip"]}'::jsonb end
+      from unnest(array['lent', 'left', 'retracted']) name
+      `,
+  ]
+
+  test_db.run(main, database.Migrations.steps[..17], inserts: inserts, scene: () => {
+    ann = new_client("Ann", "administrator", 1)
+    acme = Firm { path: "/tenants/1", administrator: ann, member: ann }
+    for name in ["lent", "left"] { acme.build(name, pick_list(["a"])) }
+    acme.make(change("remove", "club"))
+    expect acme.set_owner("retracted", "customer").status() == 204
+    acme.make(
+      `{"action":"upgrade","add_on":"shop","version":2,"merge":["lent","left","retracted"]}`
+    )
+    for name in ["lent", "left"] { expect acme.definition(name) == pick_list(["a", "new"]) }
+    expect acme.definition("retracted") == pick_list(["a", "vip", "new"])
+  })
+}
+
 // Sends each route a request that works, for the tests below to copy. A customer here is a tenant,
 // and the publisher of an add-on that it has.
 fn set_up_customer(name: Str) -> Customer {
