@@ -35,7 +35,9 @@ pub fn put(before: Pieces, usage: Usage, name: Name, definition: Definition) -> 
     }
   }
 
-  claim if succeeds { rules.leaves_the_rest(before, result, name) }
+  claim if succeeds {
+    rules.leaves_the_rest(before, result, name) and rules.keeps_notes(before, result)
+  }
 
   if not fits(definition, before) { fail refusals.broken_references([name]) }
 

@@ -98,6 +98,12 @@ pub fn retract(name: Name, piece: Piece, add_on: AddOnName, usage: Usage) -> Def
 
 // Every option that came from an installation, whether or not it's settled.
 pub fn all_added(piece: Piece) -> Set<Choice> {
+  claim every option: Choice { result.has(option) == rules.was_added(piece, option) }
+  claim if rules.accounts_for_added(piece.definition, piece.shipped, piece.added_for)
+      and piece.shipped.is_empty() {
+    identical(result, piece.settled)
+  }
+
   var options = copy piece.settled
   for _, added in piece.added_for { options.extend(added.value) }
 
@@ -106,6 +112,12 @@ pub fn all_added(piece: Piece) -> Set<Choice> {
 
 // The settled options, once the add-on no longer ships the list, which has become `now`.
 pub fn settled_without(piece: Piece, add_on: AddOnName, now: Definition) -> Set<Choice> {
+  claim every option: Choice {
+    result.has(option)
+      == (piece.settled.has(option)
+        or (options_of(now).has(option) and is_only_for(add_on, option, piece)))
+  }
+
   :pick_list(list) = now else return piece.settled
   added = piece.added_for.get(add_on) else return piece.settled
   needed = added_for_others(piece, add_on)

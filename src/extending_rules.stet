@@ -41,6 +41,11 @@ pub spec fn is_needed(
     or (is_added and options_of(release).has(option))
 }
 
+pub spec fn is_only_for(add_on: AddOnName, option: Choice, was: Piece) -> Bool {
+  rules.is_added_for(was.added_for, add_on, option)
+    and every other, added in was.added_for { other == add_on or not added.has(option) }
+}
+
 pub spec fn is_taken_back(
   option: Choice,
   name: Name,
@@ -48,9 +53,7 @@ pub spec fn is_taken_back(
   add_on: AddOnName,
   usage: Usage,
 ) -> Bool {
-  rules.is_added_for(was.added_for, add_on, option)
-    and not usage.chosen.has((name, option))
-    and every other, added in was.added_for { other == add_on or not added.has(option) }
+  is_only_for(add_on, option, was) and not usage.chosen.has((name, option))
 }
 
 pub spec fn is_retraction(

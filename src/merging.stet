@@ -37,10 +37,13 @@ pub fn merge(name: Name, piece: Piece, release: Definition, usage: Usage) -> Mer
   match (piece.definition, piece.base?.value else release, release) {
     (:pick_list(mine), :pick_list(base), :pick_list(theirs)) => {
       base_options: List<Choice> = if has_base { base.options } else { [] }
-      offered =
-        theirs.options.filter(option => mine.options.has(option) or not piece.settled.has(option))
-      options =
-        items(mine.options, base_options, offered, option => { usage.chosen.has((name, option)) })
+      options = items(
+        mine.options,
+        base_options,
+        theirs.options,
+        is_chosen: option => usage.chosen.has((name, option)),
+        is_settled: option => piece.settled.has(option),
+      )
 
       Merged {
         definition: :pick_list(PickList {
@@ -56,7 +59,9 @@ pub fn merge(name: Name, piece: Piece, release: Definition, usage: Usage) -> Mer
       Merged {
         definition: :view(View {
           label: setting(mine.label, base.label, theirs.label),
-          columns: try Columns.of(items(mine.columns, base_columns, theirs.columns, _ => false)),
+          columns: try Columns.of(
+            items(mine.columns, base_columns, theirs.columns, _ => false, _ => false)
+          ),
         }),
         both_changed: all_differ(mine.label, base.label, theirs.label),
       }
@@ -90,8 +95,14 @@ fn all_differ<T: Equal>(mine: T, base: T, theirs: T) -> Bool {
 }
 
 // Merges options or columns.
-fn items<T: Equal + Copy>(mine: [T], base: [T], theirs: [T], is_chosen: fn(T) -> Bool) -> List<T> {
-  claim result == merged_items(mine, base, theirs, is_chosen)
+fn items<T: Equal + Copy>(
+  mine: [T],
+  base: [T],
+  theirs: [T],
+  is_chosen: fn(T) -> Bool,
+  is_settled: fn(T) -> Bool,
+) -> List<T> {
+  claim result == merged_items(mine, base, theirs, is_chosen, is_settled)
   claim if mine.all_distinct(item => item) and theirs.all_distinct(item => item) {
     result.all_distinct(item => item)
   }
@@ -99,7 +110,7 @@ fn items<T: Equal + Copy>(mine: [T], base: [T], theirs: [T], is_chosen: fn(T) ->
   claim if base == theirs { result == mine }
 
   mine.filter(item => not is_dropped(item, base, theirs) or is_chosen(item))
-    + theirs.filter(item => not mine.has(item) and not base.has(item))
+    + theirs.filter(item => not mine.has(item) and not base.has(item) and not is_settled(item))
 }
 
 fn is_dropped<T: Equal>(item: T, base: [T], theirs: [T]) -> Bool {

@@ -34,12 +34,18 @@ pub spec fn is_merge(
 
 spec fn merged_options(name: Name, was: Piece, release: Definition, usage: Usage) -> [Choice] {
   (mine, base) = (options_of(was.definition), options_of(was.base?.value))
-  merged_items(mine, base, options_of(release), option => usage.chosen.has((name, option)))
+  merged_items(
+    mine,
+    base,
+    options_of(release),
+    option => usage.chosen.has((name, option)),
+    option => was.settled.has(option),
+  )
 }
 
 spec fn merged_columns(was: Piece, release: Definition) -> [Name] {
   (mine, base) = (columns_of(was.definition), columns_of(was.base?.value))
-  merged_items(mine, base, columns_of(release), _ => false)
+  merged_items(mine, base, columns_of(release), _ => false, _ => false)
 }
 
 spec fn merged_items<T: Exact + Equal>(
@@ -47,9 +53,10 @@ spec fn merged_items<T: Exact + Equal>(
   base: [T],
   theirs: [T],
   is_chosen: fn(T) -> Bool,
+  was_added: fn(T) -> Bool,
 ) -> [T] {
   mine.filter(item => not base.has(item) or theirs.has(item) or is_chosen(item))
-    + theirs.filter(item => not mine.has(item) and not base.has(item))
+    + theirs.filter(item => not mine.has(item) and not base.has(item) and not was_added(item))
 }
 
 pub spec fn fits(name: Name, was: Piece, release: Definition, usage: Usage) -> Bool {

@@ -137,6 +137,10 @@ pub fn apply(before: Pieces, usage: Usage, move: Move) -> Pieces {
     rules.only_adds_options(before, result, move.add_on, named: move.merge)
   }
 
+  claim if succeeds and rules.is_whole(before) {
+    rules.tracks_added(before, result, move.add_on, named: move.merge)
+  }
+
   // Each piece has the base that README.md says.
   claim if succeeds {
     every name, kept in result {
@@ -181,6 +185,18 @@ pub fn apply(before: Pieces, usage: Usage, move: Move) -> Pieces {
             or move.merge.has(name)
             or (piece.shipped.has(move.add_on) and move.release.has(name))
             or (not move.is_upgrade and changes_only_options(kept.definition, name, piece, usage)))
+      }
+    }
+  }
+
+  claim if succeeds {
+    every name, piece in before {
+      if result.get(name) is some(kept) {
+        if kept.shipped.is_empty() {
+          kept.settled.is_empty()
+        } else {
+          settles_rightly(kept, name, piece, usage, move)
+        }
       }
     }
   }
@@ -312,6 +328,7 @@ fn deliver(before: Pieces, usage: Usage, move: Move) -> Pieces {
   claim every name, piece in before {
     is_update_of(result[name], name, piece, usage, move)
       and result[name].base?.value == next_base(name, piece, usage, move)
+      and keeps_track(result[name], name, piece, usage, move)
   }
 
   claim every name, definition in move.release {
@@ -333,6 +350,7 @@ fn deliver(before: Pieces, usage: Usage, move: Move) -> Pieces {
       before.has(done)
         and is_update_of(next, done, before[done], usage, move)
         and next.base?.value == next_base(done, before[done], usage, move)
+        and keeps_track(next, done, before[done], usage, move)
     }
 
     delivered[name] = updated(name, piece, usage, move)
@@ -505,7 +523,31 @@ spec fn records_added_options(
     }
 }
 
+// Short of a new base, an option is only settled as the last add-on that needs it leaves it behind.
+spec fn settles_rightly(next: Piece, name: Name, piece: Piece, usage: Usage, move: Move) -> Bool {
+  (move.release.get(name) is some(wanted) and gets_base(name, piece, wanted, usage, move))
+    or every option: Choice {
+      next.settled.has(option)
+        == (piece.settled.has(option)
+          or (not move.release.has(name)
+            and options_of(next.definition).has(option)
+            and extending.is_only_for(move.add_on, option, piece)))
+    }
+}
+
+spec fn keeps_track(next: Piece, name: Name, piece: Piece, usage: Usage, move: Move) -> Bool {
+  settles_rightly(next, name, piece, usage, move)
+    and if rules.accounts_for_added(piece.definition, piece.shipped, piece.added_for) {
+      rules.tracks_options(
+        piece,
+        next,
+        is_joining: not piece.shipped.has(move.add_on) and not move.merge.has(name),
+      )
+    }
+}
+
 fn updated(name: Name, piece: Piece, usage: Usage, move: Move) -> Piece {
+  claim keeps_track(result, name, piece, usage, move)
   claim is_update_of(result, name, piece, usage, move)
   claim result.base?.value == next_base(name, piece, usage, move)
 
@@ -678,7 +720,12 @@ fn hand_over_all_but(pieces: Pieces, deleted: Set<Name>) -> Pieces {
       and identical(piece.shipped, pieces[name].shipped)
       and identical(piece.added_for, pieces[name].added_for)
       and piece.is_customers == (pieces[name].is_customers or piece.shipped.is_empty())
-      and piece.base == if piece.shipped.is_empty() { none } else { pieces[name].base }
+      and piece.base == (if piece.shipped.is_empty() { none } else { pieces[name].base })
+      and if piece.shipped.is_empty() {
+        piece.settled.is_empty()
+      } else {
+        identical(piece, pieces[name])
+      }
   }
 
   var kept = Pieces()

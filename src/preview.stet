@@ -2,7 +2,7 @@
 // a preview can't say one thing while the planner does another.
 import json { Json }
 import ./configuration { Piece, Pieces, Usage }
-import ./definitions { AddOnName, Definition, Name, refers_to }
+import ./definitions { AddOnName, Choice, Definition, Name, refers_to }
 import ./extending
 import ./merging
 import ./planner { Move }

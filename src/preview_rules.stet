@@ -215,6 +215,10 @@ pub proof fn shows_every_change(before: Pieces, usage: Usage, move: Move, name: 
       }
 
       prove now.added_for == was.added_for
+      prove was.shipped.is_empty() or now.shipped.has(was.shipped.entry_list()[0].key)
+      prove now.base == was.base
+      prove every option: Choice { now.settled.has(option) == was.settled.has(option) }
+      prove now.settled == was.settled
       prove now == was
     }
   }
@@ -274,6 +278,13 @@ pub proof fn spares_just_for_reasons(before: Pieces, usage: Usage, move: Move, s
         prove explains_shipped(step, was, wanted, usage, move.add_on)
         prove was.is_customers or was.shipped.has(was.shipped.entry_list()[0].key)
         prove after.has(step.piece)
+        prove planner.has_right_definition(
+          after[step.piece].definition,
+          step.piece,
+          was,
+          usage,
+          move,
+        )
         if was.definition != wanted {
           prove was.is_customers
             or step.reasons.has(:shared) == planner.is_held_by_sharing(was, move.add_on, wanted)

@@ -79,6 +79,29 @@ pub proof fn removal_undoes_installation(
       prove every name, piece in before { removed[name].shipped == piece.shipped }
       prove every name, piece in before { installed[name].base == piece.base }
       prove every name, piece in before { removed[name].base == piece.base }
+      prove every name, piece in before {
+        piece.shipped.is_empty() == removed[name].shipped.is_empty()
+      }
+
+      prove every name, piece in before {
+        piece.shipped.is_empty() or installed[name].shipped.has(piece.shipped.entry_list()[0].key)
+      }
+
+      prove every name, piece in before { removed[name].settled == piece.settled } by {
+        if not piece.shipped.is_empty() {
+          leaving_settles_nothing(
+            name,
+            piece,
+            installed[name],
+            removed[name],
+            usage,
+            later,
+            install,
+            removal,
+          )
+        }
+      }
+
       prove every name, piece in before { removed[name] == piece }
     }
   }
@@ -141,6 +164,39 @@ proof fn leaving_undoes_joining(
       left.definition, name, joined, install.add_on, later, piece.definition, wanted,
     )
   }
+}
+
+// Any option that was added for the add-on, and that the list had before, is needed by another.
+proof fn leaving_settles_nothing(
+  name: Name,
+  piece: Piece,
+  joined: Piece,
+  left: Piece,
+  usage: Usage,
+  later: Usage,
+  install: Move,
+  removal: Move,
+) {
+  require removal.add_on == install.add_on and removal.release.is_empty()
+  require not install.is_upgrade and install.merge.is_empty()
+  require rules.accounts_for_added(piece.definition, piece.shipped, piece.added_for)
+  require not piece.shipped.has(install.add_on) and left.definition == piece.definition
+  require is_update_of(joined, name, piece, usage, install)
+  require settles_rightly(joined, name, piece, usage, install)
+  require settles_rightly(left, name, joined, later, removal)
+  claim left.settled == piece.settled
+
+  prove not piece.added_for.has(install.add_on)
+  prove every other: AddOnName {
+    other == install.add_on or joined.added_for.get(other) == piece.added_for.get(other)
+  }
+
+  prove every option in options_of(piece.definition) {
+    not extending.is_only_for(install.add_on, option, joined)
+  }
+
+  prove every option: Choice { joined.settled.has(option) == piece.settled.has(option) }
+  prove every option: Choice { left.settled.has(option) == piece.settled.has(option) }
 }
 
 // `later` is the usage at the second upgrade, which may be anything.

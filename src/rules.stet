@@ -6,11 +6,12 @@ import ./definitions {
   AddOnName, Choice, Definition, Manifest, Name, columns_of, label_of, options_of, refers_to,
 }
 
-// Every piece has an owner, and all that it uses, and only one that's shipped has a base. A new
-// tenant has no pieces, so it starts whole.
+// Every piece has an owner, and all that it uses, and only one that's shipped has a base or settled
+// options. A new tenant has no pieces, so it starts whole.
 pub spec fn is_whole(pieces: Pieces) -> Bool {
   every _, piece in pieces {
-    ((piece.is_customers and piece.base is none) or not piece.shipped.is_empty())
+    ((piece.is_customers and piece.base is none and piece.settled.is_empty())
+        or not piece.shipped.is_empty())
       and accounts_for_added(piece.definition, piece.shipped, piece.added_for)
       and every name: Name {
         if refers_to(piece.definition, name) { pieces.has(name) }
@@ -35,6 +36,10 @@ pub spec fn accounts_for_added(
 
 pub spec fn is_added_for(added_for: AddedOptions, add_on: AddOnName, option: Choice) -> Bool {
   added_for.get(add_on) is some(added) and added.has(option)
+}
+
+pub spec fn was_added(piece: Piece, option: Choice) -> Bool {
+  piece.settled.has(option) or any _, added in piece.added_for { added.has(option) }
 }
 
 pub spec fn ships_all_it_uses(release: Manifest) -> Bool {
@@ -100,12 +105,16 @@ pub spec fn keeps_customers(before: Pieces, after: Pieces, named: Set<Name>) -> 
 }
 
 // Rule 12. All that the customer changed from the base is still so. With no base, that's
-// everything. Rule 1 covers the options that records have chosen.
+// everything. No added option that they took off is back. Rule 1 covers the options that records
+// have chosen.
 pub spec fn keeps_changes(was: Piece, now: Definition) -> Bool {
   opaque
   (mine, base) = (was.definition, was.base?.value)
   (label_of(now) == label_of(mine) or (base is some(known) and label_of(known) == label_of(mine)))
     and keeps_items(options_of(mine), options_of(base), options_of(now))
+    and (every option in options_of(now) {
+      options_of(mine).has(option) or not was.settled.has(option)
+    })
     and keeps_items(columns_of(mine), columns_of(base), columns_of(now))
     and if mine is :rule(my) {
       now is :rule(kept)
@@ -120,6 +129,47 @@ pub spec fn keeps_changes(was: Piece, now: Definition) -> Bool {
 spec fn keeps_items<T: Exact + Equal>(mine: [T], base: [T], now: [T]) -> Bool {
   (every item in mine { base.has(item) or now.has(item) })
     and every item in base { mine.has(item) or not now.has(item) }
+}
+
+// Rule 12 goes by a list's notes of what was added. In a tenant that's whole, an option that's
+// noted and isn't on the list is a settled one. So these say that no edit loses a note, and that a
+// move only loses one with the list's base, or as it takes that option off itself. It notes all
+// that it adds to a list that it joins.
+pub spec fn keeps_notes(before: Pieces, after: Pieces) -> Bool {
+  every name, kept in after {
+    if before.get(name) is some(piece) {
+      every option: Choice {
+        if was_added(piece, option) { was_added(kept, option) }
+      }
+    }
+  }
+}
+
+pub spec fn tracks_added(
+  before: Pieces,
+  after: Pieces,
+  add_on: AddOnName,
+  named: Set<Name>,
+) -> Bool {
+  every name, kept in after {
+    if before.get(name) is some(piece) and not kept.shipped.is_empty() {
+      tracks_options(piece, kept, is_joining: not piece.shipped.has(add_on) and not named.has(name))
+    }
+  }
+}
+
+pub spec fn tracks_options(was: Piece, now: Piece, is_joining: Bool) -> Bool {
+  opaque
+  every option: Choice {
+    match (options_of(was.definition).has(option), options_of(now.definition).has(option)) {
+      (true, true) => if was_added(was, option) { was_added(now, option) }
+      (false, false) => if was_added(was, option) and now.base == was.base {
+        was_added(now, option)
+      }
+      (false, true) => if is_joining { was_added(now, option) }
+      (true, false) => true
+    }
+  }
 }
 
 // Rule 15. All that an add-on can do to a piece that it didn't ship, and wasn't asked to merge, is

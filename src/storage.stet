@@ -220,6 +220,7 @@ pub fn save_edit(
   proved require rules.leaves_the_rest(before, after, name)
   proved require rules.marks_changes(before, after)
   proved require rules.keeps_bases(before, after)
+  proved require rules.keeps_notes(before, after)
 
   save(edit tx, administrator, before, after, confirmed)
 }
@@ -249,6 +250,9 @@ pub fn save_move(
 
   proved require rules.keeps_customers(before, after, named: move.merge)
   proved require rules.only_adds_options(before, after, move.add_on, named: move.merge)
+  proved require if rules.is_whole(before) {
+    rules.tracks_added(before, after, move.add_on, named: move.merge)
+  }
 
   save(edit tx, administrator, before, after, move.confirmed)
   save_version(edit tx, administrator, move.add_on, version)
