@@ -98,10 +98,5 @@ pub proof fn retraction_undoes_extension(
   if joined.definition != first {
     missing = missing_options(first, release)
     filter_none(missing, option => not is_taken_back(option, name, joined, add_on, usage))
-    filter_join(
-      options_of(first),
-      missing,
-      option => not is_taken_back(option, name, joined, add_on, usage),
-    )
   }
 }

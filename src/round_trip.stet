@@ -187,16 +187,6 @@ proof fn leaving_settles_nothing(
   claim left.settled == piece.settled
 
   prove not piece.added_for.has(install.add_on)
-  prove every other: AddOnName {
-    other == install.add_on or joined.added_for.get(other) == piece.added_for.get(other)
-  }
-
-  prove every option in options_of(piece.definition) {
-    not extending.is_only_for(install.add_on, option, joined)
-  }
-
-  prove every option: Choice { joined.settled.has(option) == piece.settled.has(option) }
-  prove every option: Choice { left.settled.has(option) == piece.settled.has(option) }
 }
 
 // `later` is the usage at the second upgrade, which may be anything.
