@@ -35,7 +35,8 @@ const operator_id: Str = "0"
 pub type Login {
   account: Text,
 
-  // The operator has none, since that token is never replaced.
+  // The operator has neither, since that token is a setting, and is never replaced.
+  role: Role? = none,
   token_hash: [u8; 32]? = none,
 
   // Whose share of the server it uses. All of a tenant's people have one between them.
@@ -66,7 +67,13 @@ pub fn sign_in(request: http.SignInRequest, operator_token: keys.Key) -> auth.Si
     request.bearer(),
     hash => {
       owner = Accounts.whole().find_by_token<TokenOwner>("token_hash", hash) else return :unknown
-      login = Login { account: "{owner.id}", token_hash: hash, customer: owner.customer() }
+      login = Login {
+        account: "{owner.id}",
+        role: owner.role,
+        token_hash: hash,
+        customer: owner.customer(),
+      }
+
       :found(login, owner.role.rank)
     },
     login => login.account,
@@ -117,16 +124,16 @@ fn use_indexes(edit tx: Tx) {
 }
 
 data InTenant { tenant: Int }
-data Membership is Row { role: Role }
 
-// The library's own lock would take the caller's account too, and then its token couldn't be
-// replaced until the commit. That isn't needed, since an account's tenant and role never change.
-fn admit_to_tenant(edit tx: Tx, by: SignedIn<Login>, given: InTenant) -> (Tenant, Role) {
-  (tenant, membership) = Accounts.admit_in(edit tx, by.owner(), "{given.tenant}", lock: false)
+// An account's tenant and role never change, so this reads it once. The library's `admit_in` would
+// either lock it, and then its token couldn't be replaced until the commit, or check it again for
+// every statement, which takes a second pass over the values that a removal deletes.
+fn admit_to_tenant(edit tx: Tx, by: SignedIn<Login>, given: InTenant) -> Tenant {
+  tenant = error.found(Accounts.tenant_of_row(edit tx, by.owner(), "tenant_id = {given.tenant}"))
   tx.lock(tenant)
   check_token(edit tx, by.id)
   use_indexes(edit tx)
-  (tenant, membership.role)
+  tenant
 }
 
 // Anyone who belongs to the tenant in the path. Others get 404. In a change, admitting a caller
@@ -136,8 +143,7 @@ pub check Member { pub readonly tenant: Tenant }
 pub Member is verbs.Caller<Login> {
   checks = ["token", "member"]
   fn admit(take by: SignedIn<Login>, given: InTenant, edit tx: Tx) -> Member {
-    (tenant, _) = admit_to_tenant(edit tx, by, given)
-    Member { tenant }
+    Member { tenant: admit_to_tenant(edit tx, by, given) }
   }
 }
 
@@ -147,8 +153,8 @@ pub check Administrator { pub readonly tenant: Tenant }
 pub Administrator is verbs.Caller<Login> {
   checks = ["token", "member", "administrator"]
   fn admit(take by: SignedIn<Login>, given: InTenant, edit tx: Tx) -> Administrator {
-    (tenant, role) = admit_to_tenant(edit tx, by, given)
-    if role is not :administrator { fail error.forbidden() }
+    tenant = admit_to_tenant(edit tx, by, given)
+    if by.id.role != :administrator { fail error.forbidden() }
     Administrator { tenant }
   }
 }
@@ -201,10 +207,7 @@ Accounts is tables.OfTenant {
   tenant_column = "tenant_id"
 }
 
-Accounts is tables.Admits {
-  Row = Membership
-  member_column = "id"
-}
+Accounts is tables.Admits { member_column = "id" }
 
 pub fn all_tenants(operator: Staff<Login>) -> sql.Writable<Tenants, sql.Everyone> {
   Tenants.whole().for_staff(operator)
