@@ -14,8 +14,12 @@ pub fn add_routes(edit router: http.Router<Login>) {
   router.query("GET /tenants/:tenant", show_tenant)
   router.change("POST /accounts", add_account)
 
-  // A token is never stored, so a retry can't be sent the same one. It gets a new one.
-  router.write("POST /accounts/:id/token", replace_token)
+  // A token is never stored, so a retry can't be sent the same one. It gets a new one. With a
+  // time limit of its own, this doesn't queue behind customers' records when the server is full.
+  router.with(
+    http.Options { time_limit: 30s },
+    group => group.write("POST /accounts/:id/token", replace_token),
+  )
 }
 
 type DisplayName = Text where 1 <= it.char_count() <= 100

@@ -300,6 +300,7 @@ test "a token is replaced at once, wherever in whichever route its own request i
 test "a token is replaced at once, however many requests anyone has running or waiting" {
   (method, path, body) = each(
     ("GET", "/add-ons", Text("")),
+    ("PUT", "/tenants/N/records/ann", Text(`{"values":{}}`)),
     ("POST", "/tenants/N/previews", change("install", "loyalty", 1)),
     ("POST", "/tenants/N/changes", change("install", "loyalty", 1)),
   )
@@ -309,7 +310,7 @@ test "a token is replaced at once, however many requests anyone has running or w
     scene.offer(new_client("Pat", "publisher"), "loyalty", [loyalty()])
     _ = tasks.all(
       () => lock_table("release, tenant", 10s),
-      () => tasks.map_index(40, n => after(1s, () => {
+      () => tasks.map_index(800, n => after(1s, () => {
         firms[n % 8].administrator.call(method, path.replace("/tenants/N", firms[n % 8].path), body)
       })),
       () => tasks.map_index(5, _ => after(2s, () => operator().post("/tenants", `{"name":"a"}`))),
