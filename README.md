@@ -59,13 +59,22 @@ api $ANN /tenants/1/changes "{$REMOVAL, \"plan_id\": \"$PLAN\"}"
   those copies before anyone uses a newer one, and don't go back to one.
 - **The same goes for a build from before `extend`,** which doesn't keep track of added options. An
   add-on that such a build installed added none, and gets none now.
+- **Nor did older builds record that a customer had taken an added option off.** On a list that was
+  edited with one, a merge can still bring back an added option that was taken off then. They also
+  forgot which options the customer had added, and which an installation. So each that such a list
+  has beyond its base counts as an installation's, and stays off once it's taken off. If the list has
+  no base, none does. Stop those copies before a newer one starts.
+- **The first start after such a build makes new indexes** before it serves, which takes about two
+  seconds for each million values.
+- **A token is replaced at once unless the server itself is full.** By hand, 4,000 waiting requests
+  from four tenants didn't delay that, but from eight they did.
 
 ## Routes
 
 | Who | Route | What it does |
 |-|-|-|
 | Operator | `POST /tenants`, `POST /accounts` | Adds a tenant, or a `member`, `administrator` or `publisher` |
-| | `POST /accounts/:id/token` | Makes a token, and ends the last one |
+| | `POST /accounts/:id/token` | Makes a token, and ends the last one at once. A request that's waiting with it gets 401, and a change that has begun goes on |
 | Anyone signed in | `GET /add-ons`, `GET /add-ons/:add_on/releases/:version` | Reads the catalog |
 | Publisher | `POST /add-ons`, `POST /add-ons/:add_on/releases` | Registers an add-on, or publishes its next version |
 | | `GET /add-ons/:add_on/releases/:version/conflicts` | Counts the older `installations`, and those `conflicting` with this version |
@@ -174,6 +183,9 @@ and one that's handed over loses it.
   are dropped. Those of the release that neither the customer nor the base has go at the end, in the
   release's order. An option that a record has chosen isn't dropped, and that's the reason `holds_data`.
 - **With no base,** the settings stay, nothing is dropped, and missing options or columns go at the end.
+- **An option that an installation added,** and that the customer took off in any later edit, isn't
+  added again, just like one that they took off the base. That lasts until the list gets a different
+  base or is handed over. It doesn't apply to one that only a removal took back.
 
 The step's action is `merge`, even if the definition comes out the same. It shows the result as
 `merged`, beside `current` and `proposed`, and is a conflict just when it has one of those two reasons.
@@ -200,18 +212,20 @@ tenant in the same transaction.
 - No installation, upgrade or removal deletes a piece of the customer's, or changes one that wasn't
   named for merging. That those names came from an upgrade's `merge` is proved of today's route.
 - A merge keeps each setting that the customer changed from the base, and each option or column that
-  they added to it. It never brings back one that they took off the base. An `extend` leaves the base
-  alone, so if they take off an option that it added, a merge can bring that one back.
+  they added to it. It never brings back one that they took off the base, or an option that the list
+  has noted as an installation's and no longer has.
+- An installation notes each option that it adds. No edit loses a note. A move only loses one as it
+  takes that option off, hands the list over, or changes the base of a list that lacks the option.
 - Unless it's asked to merge, an add-on can change a piece that it didn't already ship in just one
   way, by adding options at the end of a pick list. So installing a new add-on never takes an option
   off or reorders a list.
 - An administrator's edit touches only the piece that it names, and what it changes becomes theirs.
   It leaves the base alone.
 - A tenant stays *whole*: every piece has an owner, and no piece refers to a missing one. The tenant
-  has every piece that its add-ons ship. Each list has a note of which options were added for which
-  add-on, and that names only options that it has and add-ons that ship it. A new tenant is whole,
-  and a release is only stored if it ships all that it uses. The proofs rely on both, and say less of
-  a tenant that was damaged by hand.
+  has every piece that its add-ons ship. Each list has a note of which options a removal may take
+  back for which add-on, and that names only options that it has and add-ons that ship it. A new
+  tenant is whole, and a release is only stored if it ships all that it uses. The proofs rely on both,
+  and say less of a tenant that was damaged by hand.
 
 **Proved of the code that decides,** for a tenant that's whole:
 
@@ -238,8 +252,9 @@ tenant in the same transaction.
   others, and gives it to the code that makes that id. That the id then follows the values is only
   tested.
 - A publisher's counts are how many tenants were found, and how many of those would get a conflict,
-  a clash or too many pieces. Counting only fails if a read does or it runs out of time or memory,
-  and never over what a piece is. The compiler lets no other module list an add-on's tenants.
+  a clash or too many pieces. Counting only fails if a read does, the token was replaced, or it runs
+  out of time or memory, and never over what a piece is. The compiler lets no other module list an
+  add-on's tenants.
 
 **Checked by the database on every commit** (src/database.stet), since a proof can't see what a SQL
 statement does. It refuses to delete a piece that's in use, or a field that still has values. It
@@ -253,10 +268,12 @@ service takes, and don't look at older rows until those are written.
 - The SQL that counts values, finds an add-on's tenants, and loads and saves pieces, installations
   and records. That includes clearing a confirmed field's values, and passing on the definition or
   the owner that an edit asks for. It also includes storing bases, and those of older pieces, and
-  which options were added for which add-on.
+  the notes of added options.
 - That a removal leaves each option that another add-on ships, if the list has had it ever since that
   add-on was installed or last upgraded. An option that was added after that can go.
 - That once a list is edited, no removal takes its added options back.
+- That a list stops noting an option that only a removal took back, or that it lacks as it gets a
+  different base, so that a merge may add that one.
 - That a change is refused for installing an add-on twice or changing one that isn't installed, a wrong
   version, a wrong `merge`, a stale confirmation or a quota, and for no other reason but a clash or a
   stale plan.
@@ -268,8 +285,11 @@ service takes, and don't look at older rows until those are written.
 - That a change is saved in full or not at all.
 - Who may call what, and that tenants are kept apart. The general test of access finds each route by
   itself, apart from `POST /add-ons`, which has its own scenes.
-- That a replaced token is refused even if its request was already waiting, and that one customer's
-  flood of requests doesn't hold up another. Three that flood at once still can.
+- That a token is replaced at once, whatever is running, and is refused even if its request was
+  already waiting, whatever for.
+- That one customer's flood of requests doesn't hold up another. Three that flood at once still can.
+- That a request doesn't go through records and values that it doesn't concern, whatever statistics
+  Postgres has (test/pages_read.py).
 - That no reply to a publisher depends on tenants' data except through the counts. How long a count
   takes isn't hidden or tested.
 
@@ -281,6 +301,10 @@ second and the server about 400 MB. Four reads of that tenant at once take 1.3 G
 test/largest_merge.py, merging 500 of its 2,000 full pick lists takes about 2.5 s and 560 MB. In
 test/largest_extension.py, extending or retracting 500 lists that 47 add-ons share takes about 3 s
 and 700 MB. In slow/scale.py, a count over 20,000 installations of 50 pieces takes about 5 s, or up
-to 35 s just after they're loaded. A removal takes about a second for each million values that it
-deletes, and its preview under half that. Long values take longer, since each is read. By hand, a
-million repetitive texts of 10,000 bytes took 4 s.
+to 35 s just after they're loaded. A removal takes one to two seconds for each million values that
+it deletes, and its preview under half a second. Long values take longer, since each is read. By hand,
+a million repetitive texts of 10,000 bytes took 4 s.
+
+In slow/imports.py, a new tenant beside ten large ones saves each of 10,000 records in 2 to 3 ms. In
+slow/many_lists.py, taking an option off 500 lists in a tenant of 1,000,000 records takes 0.1 s. In
+slow/long_removal.py, tokens are replaced while 30,000,000 values are being deleted.
