@@ -185,7 +185,9 @@ and one that's handed over loses it.
 - **With no base,** the settings stay, nothing is dropped, and missing options or columns go at the end.
 - **An option that an installation added,** and that the customer took off in any later edit, isn't
   added again, just like one that they took off the base. That lasts until the list gets a different
-  base or is handed over. It doesn't apply to one that only a removal took back.
+  base or is handed over, and the same base again isn't a different one. An added option that stays
+  on the list through a new base still counts as an installation's. One that only a removal took back
+  can be added again.
 
 The step's action is `merge`, even if the definition comes out the same. It shows the result as
 `merged`, beside `current` and `proposed`, and is a conflict just when it has one of those two reasons.

@@ -21,7 +21,7 @@ pub spec fn is_extension(now: Definition, was: Definition, release: Definition) 
     and list.options == options_of(was) + missing_options(was, release)
 }
 
-// Rule 14.
+// Rule 11.
 pub spec fn offers_all_of(now: Definition, release: Definition) -> Bool {
   every option in options_of(release) { options_of(now).has(option) }
 }

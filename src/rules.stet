@@ -104,7 +104,7 @@ pub spec fn keeps_customers(before: Pieces, after: Pieces, named: Set<Name>) -> 
   }
 }
 
-// Rule 12. All that the customer changed from the base is still so. With no base, that's
+// Rule 10. All that the customer changed from the base is still so. With no base, that's
 // everything. No added option that they took off is back. Rule 1 covers the options that records
 // have chosen.
 pub spec fn keeps_changes(was: Piece, now: Definition) -> Bool {
@@ -131,7 +131,7 @@ spec fn keeps_items<T: Exact + Equal>(mine: [T], base: [T], now: [T]) -> Bool {
     and every item in base { mine.has(item) or not now.has(item) }
 }
 
-// Rule 12 goes by a list's notes of what was added. In a tenant that's whole, an option that's
+// Rule 10 goes by a list's notes of what was added. In a tenant that's whole, an option that's
 // noted and isn't on the list is a settled one. So these say that no edit loses a note, and that a
 // move only loses one with the list's base, or as it takes that option off itself. It notes all
 // that it adds to a list that it joins.
@@ -172,8 +172,8 @@ pub spec fn tracks_options(was: Piece, now: Piece, is_joining: Bool) -> Bool {
   }
 }
 
-// Rule 15. All that an add-on can do to a piece that it didn't ship, and wasn't asked to merge, is
-// to add options at the end. Rule 3 covers the customer's lists.
+// The rest of rule 3. All that an add-on can do to a piece that it didn't ship, and wasn't asked to
+// merge, is to add options at the end.
 pub spec fn only_adds_options(
   before: Pieces,
   after: Pieces,
