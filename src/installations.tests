@@ -4,7 +4,7 @@ import server/scenarios { Reply, kill, start }
 import server/test_db
 import ./definitions { Choice, Choices, Days, Definition, Label, Manifest, PickList, Rule }
 import ./samples { choice_of, field, loyalty, pick_list, rule, view }
-import ./scene { Firm, after, change, lock_table, new_client, new_firm, with_server }
+import ./scene { Firm, after, change, lock_table, new_client, new_firm, race, with_server }
 
 with scenarios
 with keys.Keys, keys.KeyChecks = scene.fake_keys()
@@ -478,12 +478,10 @@ test "a value that's changed during a confirmation is either kept or refused" {
   with_server(() => {
     acme = firm_with_notes()
     confirmation = acme.confirmation(removal_of_notes())
-    statuses = simulate(only: [], () => tasks.map_index(2, index => {
-      if index == 0 { acme.try_change(confirmation) } else { acme.put_record("cy", refund) }
-    })).map(reply => reply.status())
+    statuses = race(() => acme.try_change(confirmation), () => acme.put_record("cy", refund))
 
     values = acme.record("cy").json_at("values")
-    expect (statuses, values) == ([409, 204], refund) or (statuses, values) == ([200, 409], `{}`)
+    expect (statuses, values) == ((409, 204), refund) or (statuses, values) == ((200, 409), `{}`)
   })
 }
 
@@ -525,10 +523,6 @@ fn firm_with_tiers() -> Firm {
   acme
 }
 
-fn merging(version: Version, names: List<Name>) -> Text {
-  json.encode(Change { action: :upgrade, add_on: "loyalty", version, merge: names })
-}
-
 // Makes a change, which has to do what its preview says, and returns one line of its summary.
 fn Firm.step(self, body: Str, name: Str) -> Text {
   previewed = @preview(body)
@@ -542,21 +536,24 @@ test "a merged list has my option and the publisher's, and merging again changes
   with_server(() => {
     acme = firm_with_tiers()
     acme.build("tiers", tiers_with_staff())
-    expect json.decode<Step>(acme.preview(merging(2, ["tiers"])).json_at("steps.6")) == Step {
-      piece: "tiers",
-      action: :merge,
-      is_conflict: false,
-      current: tiers_with_staff(),
-      proposed: list("Levels", ["silver", "gold", "platinum"]),
-      merged: levels_with_staff(),
-    }
+    expect json.decode<Step>(
+      acme.preview(change("upgrade", "loyalty", 2, merge: ["tiers"])).json_at("steps.6")
+    )
+      == Step {
+        piece: "tiers",
+        action: :merge,
+        is_conflict: false,
+        current: tiers_with_staff(),
+        proposed: list("Levels", ["silver", "gold", "platinum"]),
+        merged: levels_with_staff(),
+      }
 
-    expect acme.step(merging(2, ["tiers"]), "tiers") == "merge"
+    expect acme.step(change("upgrade", "loyalty", 2, merge: ["tiers"]), "tiers") == "merge"
     expect acme.definition("tiers") == levels_with_staff() and acme.owner("tiers") == "customer"
     acme.enter("ann", `{"tier":"platinum"}`)
 
     rows = configuration_rows()
-    expect acme.step(merging(2, ["tiers"]), "tiers") == "merge"
+    expect acme.step(change("upgrade", "loyalty", 2, merge: ["tiers"]), "tiers") == "merge"
     expect configuration_rows() == rows
   })
 }
@@ -565,11 +562,12 @@ test "an option that's chosen after a merge's preview makes it stale, and then s
   with_server(() => {
     acme = firm_with_tiers()
     acme.build("tiers", tiers_with_staff())
-    confirmation = acme.confirmation(merging(2, ["tiers"]))
+    confirmation = acme.confirmation(change("upgrade", "loyalty", 2, merge: ["tiers"]))
     acme.enter("ann", `{"tier":"bronze"}`)
     acme.expect_refused(confirmation, "stale_plan")
 
-    expect acme.step(merging(2, ["tiers"]), "tiers") == "merge! holds_data"
+    expect acme.step(change("upgrade", "loyalty", 2, merge: ["tiers"]), "tiers")
+      == "merge! holds_data"
     expect acme.definition("tiers")
       == list("Levels", ["bronze", "silver", "gold", "staff", "platinum"])
   })
@@ -586,7 +584,12 @@ test "a column that a merge drops no longer keeps its field, but data still does
     acme = firm_with_tiers()
     acme.build("members", view(["tier", "fax"], "Our people"))
     if has_fax { acme.enter("ann", `{"fax":"555"}`) }
-    body = if is_merging { merging(2, ["members"]) } else { change("upgrade", "loyalty", 2) }
+    body = if is_merging {
+      change("upgrade", "loyalty", 2, merge: ["members"])
+    } else {
+      change("upgrade", "loyalty", 2)
+    }
+
     expect acme.step(body, "fax") == fate and acme.definition("members") == columns
     expect acme.piece_names().contains("fax") == (fate != "delete")
     if has_fax { expect acme.record("ann").text_at("values.fax") == "555" }
@@ -602,11 +605,11 @@ test "a setting that we both changed stays mine, and one that I didn't is the pu
   with_server(() => {
     acme = firm_with_tiers()
     acme.build("renewal", mine)
-    expect acme.step(merging(2, ["renewal"]), "renewal") == step
+    expect acme.step(change("upgrade", "loyalty", 2, merge: ["renewal"]), "renewal") == step
     expect acme.definition("renewal") == expected
 
     // What stayed is my own change from now on.
-    expect acme.step(merging(3, ["renewal"]), "renewal") == "merge"
+    expect acme.step(change("upgrade", "loyalty", 3, merge: ["renewal"]), "renewal") == "merge"
     expect acme.definition("renewal") == expected
   })
 }
@@ -619,10 +622,10 @@ test "I can merge later, after a restart, and an option that I took off doesn't 
     kill()
     start([])
 
-    expect acme.step(merging(2, ["tiers"]), "tiers") == "merge"
+    expect acme.step(change("upgrade", "loyalty", 2, merge: ["tiers"]), "tiers") == "merge"
     expect acme.definition("tiers") == levels_with_staff()
     acme.build("tiers", list("Levels", ["silver", "gold", "staff"]))
-    acme.make(merging(3, ["tiers"]))
+    acme.make(change("upgrade", "loyalty", 3, merge: ["tiers"]))
     expect acme.definition("tiers") == list("Levels", ["silver", "gold", "staff", "diamond"])
   })
 }
@@ -635,13 +638,14 @@ test "a merge that doesn't fit leaves the piece and its base, and can be tried a
     acme.build("tiers", mine)
     acme.enter("ann", `{"tier":"bronze"}`)
     for _ in 0..2 {
-      expect acme.step(merging(2, ["tiers"]), "tiers") == "keep! does_not_fit"
+      expect acme.step(change("upgrade", "loyalty", 2, merge: ["tiers"]), "tiers")
+        == "keep! does_not_fit"
       expect acme.definition("tiers") == mine
       expect acme.configuration().int_at("add_ons.loyalty") == 2
     }
 
     expect acme.member.delete("{acme.path}/records/ann").status() == 204
-    acme.make(merging(2, ["tiers"]))
+    acme.make(change("upgrade", "loyalty", 2, merge: ["tiers"]))
     expect acme.definition("tiers") == list("Levels", ["silver", "gold"] + added + ["platinum"])
   })
 }
@@ -652,7 +656,7 @@ test "a piece that was handed over has no base, so a merge only adds to it" {
     acme.enter("ann", `{"tier":"gold"}`)
     acme.make(change("remove", "loyalty"))
     acme.make(change("install", "loyalty", 2))
-    expect acme.step(merging(2, ["tiers"]), "tiers") == "merge"
+    expect acme.step(change("upgrade", "loyalty", 2, merge: ["tiers"]), "tiers") == "merge"
     expect acme.definition("tiers") == list("Tiers", ["bronze", "silver", "gold", "platinum"])
   })
 }
@@ -662,20 +666,23 @@ test "only an upgrade merges, only what it ships, and not what another add-on de
     acme = firm_with_tiers()
     acme.make(change("install", "shop", 1))
     acme.build("tiers", tiers_with_staff())
-    acme.expect_refused(merging(2, ["fax"]), "not_shipped")
-    expect acme.preview(merging(2, ["fax", "tiers", "fax"])).json_at("pieces") == `["fax"]`
+    acme.expect_refused(change("upgrade", "loyalty", 2, merge: ["fax"]), "not_shipped")
+    expect acme.preview(change("upgrade", "loyalty", 2, merge: ["fax", "tiers", "fax"]))
+        .json_at("pieces")
+      == `["fax"]`
 
     rows = configuration_rows()
     for body in [
-      `{"action":"remove","add_on":"loyalty","merge":["tiers"]}`,
-      `{"action":"remove","add_on":"loyalty","merge":[]}`,
-      `{"action":"install","add_on":"loyalty","version":2,"merge":["tiers"]}`,
+      change("remove", "loyalty", merge: ["tiers"]),
+      change("remove", "loyalty", merge: []),
+      change("install", "loyalty", 2, merge: ["tiers"]),
     ] {
       expect acme.preview(body).status() == 400 and acme.try_change(body).status() == 400
     }
 
     expect configuration_rows() == rows
-    expect acme.step(merging(2, ["tiers"]), "tiers") == "leave_shared! owned_by_customer shared"
+    expect acme.step(change("upgrade", "loyalty", 2, merge: ["tiers"]), "tiers")
+      == "leave_shared! owned_by_customer shared"
     expect acme.definition("tiers") == tiers_with_staff()
   })
 }
@@ -684,7 +691,7 @@ test "a named piece that isn't mine, or matches the release, gets the plan that 
   with_server(() => {
     acme = firm_with_tiers()
     acme.build("renewal", renewal("Call them", 14))
-    expect acme.preview(merging(2, ["tiers", "renewal", "points"])).body
+    expect acme.preview(change("upgrade", "loyalty", 2, merge: ["tiers", "renewal", "points"])).body
       == acme.preview(change("upgrade", "loyalty", 2)).body
   })
 }
@@ -699,7 +706,7 @@ test "a piece is merged if another add-on agrees with the release, even as that 
     ])
 
     acme.make(change("install", "club", 1))
-    body = `{"action":"upgrade","add_on":"club","version":2,"merge":["tiers"]}`
+    body = change("upgrade", "club", 2, merge: ["tiers"])
     expect acme.preview(body).json_at("steps.0.shared_with") == `["loyalty"]`
     expect acme.step(body, "tiers") == "merge"
   })
@@ -712,7 +719,7 @@ test "a piece that I built gets no base by being given to an add-on and taken ba
     zenith.build("tiers", list("Mine", ["staff"]))
     zenith.make(change("install", "loyalty", 2))
     for owner in ["add_on", "customer"] { expect zenith.set_owner("tiers", owner).status() == 204 }
-    zenith.make(merging(2, ["tiers"]))
+    zenith.make(change("upgrade", "loyalty", 2, merge: ["tiers"]))
     expect zenith.definition("tiers") == list("Mine", ["staff", "silver", "gold", "platinum"])
   })
 }
@@ -721,17 +728,14 @@ test "an option that's chosen while a merge drops it is either kept or refused" 
   with_server(() => {
     acme = firm_with_tiers()
     acme.build("tiers", tiers_with_staff())
-    statuses = simulate(only: [], () => tasks.map_index(2, index => {
-      if index == 0 {
-        acme.try_change(merging(2, ["tiers"]))
-      } else {
-        acme.put_record("ann", `{"tier":"bronze"}`)
-      }
-    })).map(reply => reply.status())
+    statuses = race(
+      () => acme.try_change(change("upgrade", "loyalty", 2, merge: ["tiers"])),
+      () => acme.put_record("ann", `{"tier":"bronze"}`),
+    )
 
     with_bronze = list("Levels", ["bronze", "silver", "gold", "staff", "platinum"])
     outcome = (statuses, acme.definition("tiers"))
-    expect outcome == ([200, 204], with_bronze) or outcome == ([200, 409], levels_with_staff())
+    expect outcome == ((200, 204), with_bronze) or outcome == ((200, 409), levels_with_staff())
   })
 }
 
@@ -992,12 +996,11 @@ test "a removal takes nothing off a list that I've changed since, even if I gave
 test "two installations at once both get their options" {
   with_server(() => {
     acme = firm_with_shared_tiers()
-    statuses = simulate(only: [], () => tasks.map_index(2, index => {
-      acme.try_change(installing(if index == 0 { "shop" } else { "club" }))
-    })).map(reply => reply.status())
+    statuses =
+      race(() => acme.try_change(installing("shop")), () => acme.try_change(installing("club")))
 
     tiers = acme.definition("tiers")
-    expect statuses == [200, 200]
+    expect statuses == (200, 200)
     expect tiers == tiers_and(["trade", "vip", "founder"])
       or tiers == tiers_and(["vip", "founder", "trade"])
   })
@@ -1007,16 +1010,13 @@ test "an option that's chosen while a removal takes it back is either kept or re
   with_server(() => {
     acme = firm_with_shared_tiers()
     acme.make(installing("shop"))
-    statuses = simulate(only: [], () => tasks.map_index(2, index => {
-      if index == 0 {
-        acme.try_change(change("remove", "shop"))
-      } else {
-        acme.put_record("ann", `{"tier":"vip"}`)
-      }
-    })).map(reply => reply.status())
+    statuses = race(
+      () => acme.try_change(change("remove", "shop")),
+      () => acme.put_record("ann", `{"tier":"vip"}`),
+    )
 
     outcome = (statuses, acme.definition("tiers"))
-    expect outcome == ([200, 204], tiers_and(["vip"])) or outcome == ([200, 409], first_tiers())
+    expect outcome == ((200, 204), tiers_and(["vip"])) or outcome == ((200, 409), first_tiers())
   })
 }
 
@@ -1028,19 +1028,10 @@ fn firm_with_shop() -> Firm {
   acme
 }
 
-fn merging_shop(version: Version) -> Text {
-  json.object()
-    .put("action", "upgrade")
-    .put("add_on", "shop")
-    .put("version", version)
-    .put("merge", ["tiers"])
-    .finish()
-}
-
 // Removes loyalty, merges shop's list with no conflict, and returns the options.
 fn Firm.switch_to_shop(self, version: Version) -> List<Choice> {
   @make(change("remove", "loyalty"))
-  expect @step(merging_shop(version), "tiers") == "merge"
+  expect @step(change("upgrade", "shop", version, merge: ["tiers"]), "tiers") == "merge"
   :pick_list(merged) = @definition("tiers") else panic("it's a list")
   expect merged.label == "Customer tiers"
   merged.options
@@ -1053,7 +1044,7 @@ test "a merge doesn't bring back an added option that I took off, and nor does m
     expect acme.switch_to_shop(1) == ["silver", "gold", "trade"]
 
     rows = configuration_rows()
-    expect acme.step(merging_shop(1), "tiers") == "merge"
+    expect acme.step(change("upgrade", "shop", 1, merge: ["tiers"]), "tiers") == "merge"
     expect configuration_rows() == rows
   })
 }
@@ -1087,7 +1078,7 @@ fn Firm.takes_vip_from_club(self) -> Bool {
     if add_on != "club" { @make(change("remove", add_on)) }
   }
 
-  @make(`{"action":"upgrade","add_on":"club","version":1,"merge":["tiers"]}`)
+  @make(change("upgrade", "club", 1, merge: ["tiers"]))
   @definition("tiers") is :pick_list(merged) and merged.options.has("vip")
 }
 
@@ -1100,8 +1091,8 @@ fn Firm.take_off_vip(self) {
 test "an added option that I took off stays off until the list gets another base, or loses its own" {
   (changes, comes_back): (List<Text>, Bool) = each(
     ([], false),
-    ([merging(1, ["tiers"])], false),
-    ([merging(2, ["tiers"])], true),
+    ([change("upgrade", "loyalty", 1, merge: ["tiers"])], false),
+    ([change("upgrade", "loyalty", 2, merge: ["tiers"])], true),
     ([change("remove", "loyalty")], true),
   )
 
@@ -1122,7 +1113,7 @@ test "an added option that outlasted its add-on, or even its base, stays off onc
     acme.make(change("remove", "shop"))
     acme.enter("ann", `{}`)
     expect acme.set_owner("tiers", "customer").status() == 204
-    if gets_new_base { acme.make(merging(2, ["tiers"])) }
+    if gets_new_base { acme.make(change("upgrade", "loyalty", 2, merge: ["tiers"])) }
     acme.take_off_vip()
     expect not acme.takes_vip_from_club()
   })
@@ -1149,7 +1140,7 @@ test "an added option that I took off and put back is mine, so a merge doesn't d
     acme.take_off_vip()
     acme.build("tiers", tiers_and(["vip", "trade"]))
     acme.make(change("remove", "shop"))
-    expect acme.step(merging(2, ["tiers"]), "tiers") == "merge"
+    expect acme.step(change("upgrade", "loyalty", 2, merge: ["tiers"]), "tiers") == "merge"
     expect acme.definition("tiers") == list("Tiers", ["silver", "gold", "vip", "trade", "platinum"])
   })
 }

@@ -10,7 +10,7 @@ import server/scenarios
 import server/test_db
 import ./definitions { Definition }
 import ./samples { choice_of, field, loyalty, pick_list, rule, view }
-import ./scene { Firm, after, change, lock_table, new_client, new_firm, with_server }
+import ./scene { Firm, after, change, lock_table, new_client, new_firm, race, with_server }
 
 with scenarios
 with keys.Keys, keys.KeyChecks = scene.fake_keys()
@@ -24,21 +24,12 @@ fn firm_with_loyalty() -> Firm {
   acme
 }
 
-// Returns the statuses of a removal and of another call that's made at the same time.
-fn race(firm: Firm, removal: Str, other: fn() -> scenarios.Reply) -> (Int, Int) {
-  statuses = simulate(only: [], () => tasks.map_index(2, index => {
-    if index == 0 { firm.try_change(removal).status() } else { other().status() }
-  }))
-
-  (statuses[0], statuses[1])
-}
-
 test "a value that's entered during a confirmed removal is either kept or refused" {
   with_server(() => {
     acme = firm_with_loyalty()
     acme.enter("ann", `{"tier":"gold"}`)
     removal = change("remove", "loyalty", delete_data: [("tier", 1)])
-    statuses = race(acme, removal, () => acme.put_record("bo", `{"tier":"gold"}`))
+    statuses = race(() => acme.try_change(removal), () => acme.put_record("bo", `{"tier":"gold"}`))
     if statuses == (409, 204) {
       expect ["ann", "bo"].all(id => acme.record(id).text_at("values.tier") == "gold")
     } else {
@@ -50,7 +41,11 @@ test "a value that's entered during a confirmed removal is either kept or refuse
 test "a view that's built during a removal either keeps its field or is refused" {
   with_server(() => {
     acme = firm_with_loyalty()
-    statuses = race(acme, change("remove", "loyalty"), () => acme.put_piece("mine", view(["tier"])))
+    statuses = race(
+      () => acme.try_change(change("remove", "loyalty")),
+      () => acme.put_piece("mine", view(["tier"])),
+    )
+
     expect (statuses, acme.piece_names()) is ((200, 204), "mine tier tiers") | ((200, 409), "")
   })
 }
@@ -58,23 +53,20 @@ test "a view that's built during a removal either keeps its field or is refused"
 test "an option that's chosen while it's being dropped is either kept or refused" {
   with_server(() => {
     acme = firm_with_loyalty()
-    statuses = simulate(only: [], () => tasks.map_index(2, index => {
-      if index == 0 {
-        acme.put_piece("tiers", pick_list(["silver"])).status()
-      } else {
-        acme.put_record("ann", `{"tier":"gold"}`).status()
-      }
-    }))
+    statuses = race(
+      () => acme.put_piece("tiers", pick_list(["silver"])),
+      () => acme.put_record("ann", `{"tier":"gold"}`),
+    )
 
-    expect (statuses[0], statuses[1]) is (204, 409) | (409, 204)
+    expect statuses is (204, 409) | (409, 204)
   })
 }
 
 test "an add-on that's installed during another's removal gets the piece that they share" {
   with_server(() => {
     acme = firm_with_loyalty()
-    install = change("install", "billing", 1)
-    expect race(acme, change("remove", "loyalty"), () => acme.try_change(install)) == (200, 200)
+    (removal, install) = (change("remove", "loyalty"), change("install", "billing", 1))
+    expect race(() => acme.try_change(removal), () => acme.try_change(install)) == (200, 200)
     expect acme.piece_names() == "renews"
     expect acme.configuration().text_at("pieces.renews.owner") == "add_on"
   })
@@ -251,7 +243,7 @@ test "of the pieces from before bases were kept, mine have none, and others' is 
     ann = new_client("Ann", "administrator", 1)
     acme = Firm { path: "/tenants/1", administrator: ann, member: ann }
     for name in ["changed", "given_back"] { acme.build(name, pick_list(["a", "b", "mine"])) }
-    acme.make(`{"action":"upgrade","add_on":"shop","version":2,"merge":["changed","given_back"]}`)
+    acme.make(change("upgrade", "shop", 2, merge: ["changed", "given_back"]))
     expect acme.definition("changed") == pick_list(["a", "b", "mine", "new"])
     expect acme.definition("given_back") == pick_list(["mine", "new"])
   })
@@ -288,9 +280,7 @@ test "a merge leaves off an option that was added before this was tracked, and t
     for name in ["lent", "left"] { acme.build(name, pick_list(["a"])) }
     acme.make(change("remove", "club"))
     expect acme.set_owner("retracted", "customer").status() == 204
-    acme.make(
-      `{"action":"upgrade","add_on":"shop","version":2,"merge":["lent","left","retracted"]}`
-    )
+    acme.make(change("upgrade", "shop", 2, merge: ["lent", "left", "retracted"]))
     for name in ["lent", "left"] { expect acme.definition(name) == pick_list(["a", "new"]) }
     expect acme.definition("retracted") == pick_list(["a", "vip", "new"])
   })

@@ -41,6 +41,15 @@ pub fn after(delay: Duration, call: fn() -> Reply) -> Reply {
   call()
 }
 
+// Makes two calls at the same time, in many different orders, and returns their statuses.
+pub fn race(first: fn() -> Reply, second: fn() -> Reply) -> (Int, Int) {
+  statuses = simulate(only: [], () => tasks.map_index(2, index => {
+    if index == 0 { first().status() } else { second().status() }
+  }))
+
+  (statuses[0], statuses[1])
+}
+
 pub fn is_prompt(status: Int, call: fn() -> Reply) -> Bool {
   began = Clock.now()
   call().status() == status and Clock.now() - began < 1s
@@ -119,13 +128,11 @@ pub fn change(
   add_on: Str,
   version: Int? = none,
   delete_data: List<(Text, Int)> = [],
+  merge: List<Text>? = none,
 ) -> Text {
-  json.object()
-    .put("action", action)
-    .put("add_on", add_on)
-    .put("version", version)
-    .put("delete_data", Map.of_pairs(delete_data))
-    .finish()
+  var body = json.object().put("action", action).put("add_on", add_on).put("version", version)
+  if merge is some(names) { body = body.put("merge", names) }
+  body.put("delete_data", Map.of_pairs(delete_data)).finish()
 }
 
 pub fn Firm.try_change(self, body: Str) -> Reply { @administrator.post("{@path}/changes", body) }
