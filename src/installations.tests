@@ -3,35 +3,12 @@ import tasks
 import server/scenarios { Reply, kill, start }
 import server/test_db
 import ./definitions { Choice, Choices, Days, Definition, Label, Manifest, PickList, Rule }
+import ./market { firm_with, first_tiers, list, only_tiers, renewal, shop_tiers, tiers_and }
 import ./samples { choice_of, field, loyalty, pick_list, rule, view }
 import ./scene { Firm, after, change, lock_table, new_client, new_firm, race, with_server }
 
 with scenarios
 with keys.Keys, keys.KeyChecks = scene.fake_keys()
-
-// Version 2 drops the rule and an option, narrows the view and adds a field.
-fn loyalty_2() -> Manifest {
-  var release = loyalty()
-  release.swap_remove("renewal")
-  release["tiers"] = pick_list(["silver"])
-  release["members"] = view(["tier"])
-  release["points"] = field(:number)
-  release
-}
-
-// Offers loyalty, and billing, which shares its date. Returns a firm that has neither.
-fn marketplace() -> Firm {
-  pat = new_client("Pat", "publisher")
-  scene.offer(pat, "loyalty", [loyalty(), loyalty_2()])
-  scene.offer(pat, "billing", [Map.of_pairs([("renews", field(:date)), ("due", rule("renews"))])])
-  new_firm("Acme")
-}
-
-fn firm_with_loyalty() -> Firm {
-  acme = marketplace()
-  acme.make(change("install", "loyalty", 1))
-  acme
-}
 
 fn configuration_rows() -> List<List<Text?>> {
   test_db.rows("select * from piece order by name")
@@ -42,7 +19,7 @@ fn configuration_rows() -> List<List<Text?>> {
 
 test "installing and removing leaves even the rows as they were" {
   with_server(() => {
-    acme = marketplace()
+    acme = firm_with([], on_offer: ["loyalty", "billing"])
     acme.build("tiers", pick_list(["mine"]))
     acme.make(change("install", "billing", 1))
     acme.enter("ann", `{"renews":"2027-05-01"}`)
@@ -58,7 +35,7 @@ test "installing and removing leaves even the rows as they were" {
 
 test "a removal hands over a field that holds data, with its pick list" {
   with_server(() => {
-    acme = firm_with_loyalty()
+    acme = firm_with(["loyalty"])
     acme.enter("ann", `{"tier":"gold"}`)
     acme.make(change("remove", "loyalty"))
     expect acme.piece_names() == "tier tiers"
@@ -69,7 +46,7 @@ test "a removal hands over a field that holds data, with its pick list" {
 
 test "a confirmation deletes only the data that it names, and only if its count is right" {
   with_server(() => {
-    acme = firm_with_loyalty()
+    acme = firm_with(["loyalty"])
     acme.enter("ann", `{"tier":"gold","renews":"2027-05-01"}`)
     stale = acme.try_change(change("remove", "loyalty", delete_data: [("tier", 2)]))
     expect stale.text_at("code") == "stale_confirmation" and stale.json_at("pieces") == `["tier"]`
@@ -82,8 +59,7 @@ test "a confirmation deletes only the data that it names, and only if its count 
 
 test "a confirmed field keeps its data if another add-on ships it" {
   with_server(() => {
-    acme = firm_with_loyalty()
-    acme.make(change("install", "billing", 1))
+    acme = firm_with(["loyalty", "billing"])
     acme.enter("ann", `{"renews":"2027-05-01"}`)
     acme.make(change("remove", "loyalty", delete_data: [("renews", 1)]))
     expect acme.record("ann").json_at("values") == `{"renews":"2027-05-01"}`
@@ -93,7 +69,7 @@ test "a confirmed field keeps its data if another add-on ships it" {
 
 test "an upgrade keeps a changed view, and holds back a list until its option is free" {
   with_server(() => {
-    acme = firm_with_loyalty()
+    acme = firm_with(["loyalty"])
     acme.build("members", view(["renews"], "Mine"))
     acme.build("tiers", loyalty()["tiers"])  // This changes nothing, so it's still the add-on's.
     acme.enter("ann", `{"tier":"gold"}`)
@@ -111,7 +87,7 @@ test "an upgrade keeps a changed view, and holds back a list until its option is
 
 test "a change that makes no sense is refused, and leaves no trace" {
   with_server(() => {
-    acme = marketplace()
+    acme = firm_with([], on_offer: ["loyalty", "billing"])
     acme.make(change("install", "loyalty", 2))
     zenith = new_firm("Zenith")
     zenith.build("renews", field(:text))
@@ -147,8 +123,7 @@ fn as_previewed(body: Str, previewed: Reply) -> Text {
 
 test "a removal's preview says what happens to each piece and why, and changes nothing" {
   with_server(() => {
-    acme = firm_with_loyalty()
-    acme.make(change("install", "billing", 1))
+    acme = firm_with(["loyalty", "billing"])
     acme.build("mine", view(["tier"]))
     acme.enter("ann", `{"tier":"gold"}`)
     rows = configuration_rows()
@@ -173,7 +148,7 @@ test "a removal's preview says what happens to each piece and why, and changes n
 
 test "an upgrade conflicts only where the publisher has changed something too" {
   with_server(() => {
-    acme = firm_with_loyalty()
+    acme = firm_with(["loyalty"])
     acme.build("renews", field(:date, "Mine"))
     acme.build("members", view(["renews"], "Mine"))
     expect summary(acme.preview(change("upgrade", "loyalty", 2))) == """
@@ -189,7 +164,7 @@ test "an upgrade conflicts only where the publisher has changed something too" {
 
 test "an installation's preview says that a list which it would share has a chosen option" {
   with_server(() => {
-    acme = marketplace()
+    acme = firm_with([], on_offer: ["loyalty"])
     acme.build("tiers", pick_list(["bronze"]))
     acme.build("tier", loyalty()["tier"])
     acme.enter("ann", `{"tier":"bronze"}`)
@@ -200,7 +175,7 @@ test "an installation's preview says that a list which it would share has a chos
 
 test "a change is refused if it's no longer what was previewed, but not for more of the same data" {
   with_server(() => {
-    (acme, removal) = (firm_with_loyalty(), change("remove", "loyalty"))
+    (acme, removal) = (firm_with(["loyalty"]), change("remove", "loyalty"))
     first = acme.preview(removal)
     acme.enter("ann", `{"tier":"gold"}`)
     expect acme.try_change(as_previewed(removal, first)).text_at("code") == "stale_plan"
@@ -243,7 +218,7 @@ test "a plan's id depends on its decisions and on the values that it deletes, an
 
 test "an adopted piece outlasts an upgrade and a removal, with what it uses" {
   with_server(() => {
-    acme = firm_with_loyalty()
+    acme = firm_with(["loyalty"])
     expect acme.set_owner("members", "customer").status() == 204
     acme.make(change("upgrade", "loyalty", 2))
     acme.make(change("remove", "loyalty"))
@@ -255,7 +230,7 @@ test "an adopted piece outlasts an upgrade and a removal, with what it uses" {
 
 test "a piece that's given back is replaced by the next upgrade" {
   with_server(() => {
-    acme = firm_with_loyalty()
+    acme = firm_with(["loyalty"])
     acme.build("members", view(["renews"], "Mine"))
     expect acme.set_owner("members", "add_on").status() == 204
     expect acme.definition("members") == view(["renews"], "Mine")
@@ -267,7 +242,7 @@ test "a piece that's given back is replaced by the next upgrade" {
 // That's about how long it takes to delete a million values from each of 70 fields.
 test "a confirmed removal may take 45 s" {
   with_server(() => {
-    acme = firm_with_loyalty()
+    acme = firm_with(["loyalty"])
     acme.enter("ann", `{"tier":"gold"}`)
     (_, removal) = tasks.all(
       () => lock_table("field_value", 46s),
@@ -282,15 +257,9 @@ test "a confirmed removal may take 45 s" {
 
 // ## Confirming with a preview's id
 
-// Version 1 of crm is installed, and two records have notes. Version 2 drops that field.
+// Two records have notes.
 fn firm_with_notes() -> Firm {
-  scene.offer(new_client("Pat", "publisher"), "crm", [
-    Map.of_pairs([("notes", field(:text)), ("score", field(:number))]),
-    Map.of_pairs([("score", field(:number))]),
-  ])
-
-  acme = new_firm("Acme")
-  acme.make(change("install", "crm", 1))
+  acme = firm_with(["crm"])
   acme.enter("bo", `{"notes":"call back","score":1}`)
   acme.enter("cy", `{"notes":"paid"}`)
   acme
@@ -487,41 +456,7 @@ test "a value that's changed during a confirmation is either kept or refused" {
 
 // ## Merging
 
-fn list(label: Label, options: Choices) -> Definition { :pick_list(PickList { label, options }) }
-
-fn renewal(label: Label, days_before: Days) -> Definition {
-  :rule(Rule { label, date_field: "renews", days_before })
-}
-
-fn first_tiers() -> Definition { list("Tiers", ["bronze", "silver", "gold"]) }
-fn tiers_with_staff() -> Definition { list("Tiers", ["bronze", "silver", "gold", "staff"]) }
 fn levels_with_staff() -> Definition { list("Levels", ["silver", "gold", "staff", "platinum"]) }
-
-// Version 1 of three is installed. Shop is on offer too, and ships the first version's list.
-fn firm_with_tiers() -> Firm {
-  first: Manifest = Map.of_pairs([
-    ("tiers", first_tiers()),
-    ("tier", choice_of("tiers")),
-    ("renews", field(:date)),
-    ("fax", field(:text)),
-    ("members", view(["tier", "fax"], "Members")),
-    ("renewal", renewal("Call them", 7)),
-  ])
-
-  var second = first.filter((name, _) => name != "fax")
-  second["tiers"] = list("Levels", ["silver", "gold", "platinum"])
-  second["points"] = field(:number)
-  second["members"] = view(["tier", "points"], "Members")
-  second["renewal"] = renewal("Call them", 14)
-  var third = copy second
-  third["tiers"] = list("Levels", ["silver", "gold", "platinum", "diamond"])
-
-  (pat, acme) = (new_client("Pat", "publisher"), new_firm("Acme"))
-  scene.offer(pat, "loyalty", [first, second, third])
-  scene.offer(pat, "shop", [Map.of_pairs([("tiers", first_tiers())])])
-  acme.make(change("install", "loyalty", 1))
-  acme
-}
 
 // Makes a change, which has to do what its preview says, and returns one line of its summary.
 fn Firm.step(self, body: Str, name: Str) -> Text {
@@ -534,39 +469,39 @@ fn Firm.owner(self, name: Str) -> Text { @configuration().text_at("pieces.{name}
 
 test "a merged list has my option and the publisher's, and merging again changes nothing" {
   with_server(() => {
-    acme = firm_with_tiers()
-    acme.build("tiers", tiers_with_staff())
+    acme = firm_with(["rewards"])
+    acme.build("tiers", tiers_and(["staff"]))
     expect json.decode<Step>(
-      acme.preview(change("upgrade", "loyalty", 2, merge: ["tiers"])).json_at("steps.6")
+      acme.preview(change("upgrade", "rewards", 2, merge: ["tiers"])).json_at("steps.6")
     )
       == Step {
         piece: "tiers",
         action: :merge,
         is_conflict: false,
-        current: tiers_with_staff(),
+        current: tiers_and(["staff"]),
         proposed: list("Levels", ["silver", "gold", "platinum"]),
         merged: levels_with_staff(),
       }
 
-    expect acme.step(change("upgrade", "loyalty", 2, merge: ["tiers"]), "tiers") == "merge"
+    expect acme.step(change("upgrade", "rewards", 2, merge: ["tiers"]), "tiers") == "merge"
     expect acme.definition("tiers") == levels_with_staff() and acme.owner("tiers") == "customer"
     acme.enter("ann", `{"tier":"platinum"}`)
 
     rows = configuration_rows()
-    expect acme.step(change("upgrade", "loyalty", 2, merge: ["tiers"]), "tiers") == "merge"
+    expect acme.step(change("upgrade", "rewards", 2, merge: ["tiers"]), "tiers") == "merge"
     expect configuration_rows() == rows
   })
 }
 
 test "an option that's chosen after a merge's preview makes it stale, and then stays" {
   with_server(() => {
-    acme = firm_with_tiers()
-    acme.build("tiers", tiers_with_staff())
-    confirmation = acme.confirmation(change("upgrade", "loyalty", 2, merge: ["tiers"]))
+    acme = firm_with(["rewards"])
+    acme.build("tiers", tiers_and(["staff"]))
+    confirmation = acme.confirmation(change("upgrade", "rewards", 2, merge: ["tiers"]))
     acme.enter("ann", `{"tier":"bronze"}`)
     acme.expect_refused(confirmation, "stale_plan")
 
-    expect acme.step(change("upgrade", "loyalty", 2, merge: ["tiers"]), "tiers")
+    expect acme.step(change("upgrade", "rewards", 2, merge: ["tiers"]), "tiers")
       == "merge! holds_data"
     expect acme.definition("tiers")
       == list("Levels", ["bronze", "silver", "gold", "staff", "platinum"])
@@ -581,13 +516,13 @@ test "a column that a merge drops no longer keeps its field, but data still does
   )
 
   with_server(() => {
-    acme = firm_with_tiers()
+    acme = firm_with(["rewards"])
     acme.build("members", view(["tier", "fax"], "Our people"))
     if has_fax { acme.enter("ann", `{"fax":"555"}`) }
     body = if is_merging {
-      change("upgrade", "loyalty", 2, merge: ["members"])
+      change("upgrade", "rewards", 2, merge: ["members"])
     } else {
-      change("upgrade", "loyalty", 2)
+      change("upgrade", "rewards", 2)
     }
 
     expect acme.step(body, "fax") == fate and acme.definition("members") == columns
@@ -603,133 +538,129 @@ test "a setting that we both changed stays mine, and one that I didn't is the pu
   )
 
   with_server(() => {
-    acme = firm_with_tiers()
+    acme = firm_with(["rewards"])
     acme.build("renewal", mine)
-    expect acme.step(change("upgrade", "loyalty", 2, merge: ["renewal"]), "renewal") == step
+    expect acme.step(change("upgrade", "rewards", 2, merge: ["renewal"]), "renewal") == step
     expect acme.definition("renewal") == expected
 
     // What stayed is my own change from now on.
-    expect acme.step(change("upgrade", "loyalty", 3, merge: ["renewal"]), "renewal") == "merge"
+    expect acme.step(change("upgrade", "rewards", 3, merge: ["renewal"]), "renewal") == "merge"
     expect acme.definition("renewal") == expected
   })
 }
 
 test "I can merge later, after a restart, and an option that I took off doesn't come back" {
   with_server(() => {
-    acme = firm_with_tiers()
-    acme.build("tiers", tiers_with_staff())
-    acme.make(change("upgrade", "loyalty", 2))
+    acme = firm_with(["rewards"])
+    acme.build("tiers", tiers_and(["staff"]))
+    acme.make(change("upgrade", "rewards", 2))
     kill()
     start([])
 
-    expect acme.step(change("upgrade", "loyalty", 2, merge: ["tiers"]), "tiers") == "merge"
+    expect acme.step(change("upgrade", "rewards", 2, merge: ["tiers"]), "tiers") == "merge"
     expect acme.definition("tiers") == levels_with_staff()
     acme.build("tiers", list("Levels", ["silver", "gold", "staff"]))
-    acme.make(change("upgrade", "loyalty", 3, merge: ["tiers"]))
+    acme.make(change("upgrade", "rewards", 3, merge: ["tiers"]))
     expect acme.definition("tiers") == list("Levels", ["silver", "gold", "staff", "diamond"])
   })
 }
 
 test "a merge that doesn't fit leaves the piece and its base, and can be tried again" {
   with_server(() => {
-    acme = firm_with_tiers()
+    acme = firm_with(["rewards"])
     added = List.filled_by(247, n => Choice("mine {n}"))
     mine = list("Tiers", ["bronze", "silver", "gold"] + added)
     acme.build("tiers", mine)
     acme.enter("ann", `{"tier":"bronze"}`)
     for _ in 0..2 {
-      expect acme.step(change("upgrade", "loyalty", 2, merge: ["tiers"]), "tiers")
+      expect acme.step(change("upgrade", "rewards", 2, merge: ["tiers"]), "tiers")
         == "keep! does_not_fit"
       expect acme.definition("tiers") == mine
-      expect acme.configuration().int_at("add_ons.loyalty") == 2
+      expect acme.configuration().int_at("add_ons.rewards") == 2
     }
 
     expect acme.member.delete("{acme.path}/records/ann").status() == 204
-    acme.make(change("upgrade", "loyalty", 2, merge: ["tiers"]))
+    acme.make(change("upgrade", "rewards", 2, merge: ["tiers"]))
     expect acme.definition("tiers") == list("Levels", ["silver", "gold"] + added + ["platinum"])
   })
 }
 
 test "a piece that was handed over has no base, so a merge only adds to it" {
   with_server(() => {
-    acme = firm_with_tiers()
+    acme = firm_with(["rewards"])
     acme.enter("ann", `{"tier":"gold"}`)
-    acme.make(change("remove", "loyalty"))
-    acme.make(change("install", "loyalty", 2))
-    expect acme.step(change("upgrade", "loyalty", 2, merge: ["tiers"]), "tiers") == "merge"
+    acme.make(change("remove", "rewards"))
+    acme.make(change("install", "rewards", 2))
+    expect acme.step(change("upgrade", "rewards", 2, merge: ["tiers"]), "tiers") == "merge"
     expect acme.definition("tiers") == list("Tiers", ["bronze", "silver", "gold", "platinum"])
   })
 }
 
 test "only an upgrade merges, only what it ships, and not what another add-on defines differently" {
   with_server(() => {
-    acme = firm_with_tiers()
-    acme.make(change("install", "shop", 1))
-    acme.build("tiers", tiers_with_staff())
-    acme.expect_refused(change("upgrade", "loyalty", 2, merge: ["fax"]), "not_shipped")
-    expect acme.preview(change("upgrade", "loyalty", 2, merge: ["fax", "tiers", "fax"]))
+    acme = firm_with(["rewards", "mirror"])
+    acme.build("tiers", tiers_and(["staff"]))
+    acme.expect_refused(change("upgrade", "rewards", 2, merge: ["fax"]), "not_shipped")
+    expect acme.preview(change("upgrade", "rewards", 2, merge: ["fax", "tiers", "fax"]))
         .json_at("pieces")
       == `["fax"]`
 
     rows = configuration_rows()
     for body in [
-      change("remove", "loyalty", merge: ["tiers"]),
-      change("remove", "loyalty", merge: []),
-      change("install", "loyalty", 2, merge: ["tiers"]),
+      change("remove", "rewards", merge: ["tiers"]),
+      change("remove", "rewards", merge: []),
+      change("install", "rewards", 2, merge: ["tiers"]),
     ] {
       expect acme.preview(body).status() == 400 and acme.try_change(body).status() == 400
     }
 
     expect configuration_rows() == rows
-    expect acme.step(change("upgrade", "loyalty", 2, merge: ["tiers"]), "tiers")
+    expect acme.step(change("upgrade", "rewards", 2, merge: ["tiers"]), "tiers")
       == "leave_shared! owned_by_customer shared"
-    expect acme.definition("tiers") == tiers_with_staff()
+    expect acme.definition("tiers") == tiers_and(["staff"])
   })
 }
 
 test "a named piece that isn't mine, or matches the release, gets the plan that it would anyway" {
   with_server(() => {
-    acme = firm_with_tiers()
+    acme = firm_with(["rewards"])
     acme.build("renewal", renewal("Call them", 14))
-    expect acme.preview(change("upgrade", "loyalty", 2, merge: ["tiers", "renewal", "points"])).body
-      == acme.preview(change("upgrade", "loyalty", 2)).body
+    expect acme.preview(change("upgrade", "rewards", 2, merge: ["tiers", "renewal", "points"])).body
+      == acme.preview(change("upgrade", "rewards", 2)).body
   })
 }
 
 test "a piece is merged if another add-on agrees with the release, even as that first ships it" {
   with_server(() => {
-    acme = firm_with_tiers()
-    acme.build("tiers", tiers_with_staff())
-    scene.offer(new_client("Sam", "publisher"), "club", [
-      Map(),
-      Map.of_pairs([("tiers", first_tiers())]),
-    ])
+    acme = firm_with(["rewards"])
+    acme.build("tiers", tiers_and(["staff"]))
+    scene.offer(new_client("Sam", "publisher"), "latecomer", [Map(), only_tiers(first_tiers())])
 
-    acme.make(change("install", "club", 1))
-    body = change("upgrade", "club", 2, merge: ["tiers"])
-    expect acme.preview(body).json_at("steps.0.shared_with") == `["loyalty"]`
+    acme.make(change("install", "latecomer", 1))
+    body = change("upgrade", "latecomer", 2, merge: ["tiers"])
+    expect acme.preview(body).json_at("steps.0.shared_with") == `["rewards"]`
     expect acme.step(body, "tiers") == "merge"
   })
 }
 
 test "a piece that I built gets no base by being given to an add-on and taken back" {
   with_server(() => {
-    _ = firm_with_tiers()
+    _ = firm_with(["rewards"])
     zenith = new_firm("Zenith")
     zenith.build("tiers", list("Mine", ["staff"]))
-    zenith.make(change("install", "loyalty", 2))
+    zenith.make(change("install", "rewards", 2))
     for owner in ["add_on", "customer"] { expect zenith.set_owner("tiers", owner).status() == 204 }
-    zenith.make(change("upgrade", "loyalty", 2, merge: ["tiers"]))
+    zenith.make(change("upgrade", "rewards", 2, merge: ["tiers"]))
     expect zenith.definition("tiers") == list("Mine", ["staff", "silver", "gold", "platinum"])
   })
 }
 
 test "an option that's chosen while a merge drops it is either kept or refused" {
   with_server(() => {
-    acme = firm_with_tiers()
-    acme.build("tiers", tiers_with_staff())
+    acme = firm_with(["rewards"])
+    acme.build("tiers", tiers_and(["staff"]))
     statuses = race(
-      () => acme.try_change(change("upgrade", "loyalty", 2, merge: ["tiers"])),
+      () => acme.try_change(change("upgrade", "rewards", 2, merge: ["tiers"])),
       () => acme.put_record("ann", `{"tier":"bronze"}`),
     )
 
@@ -741,56 +672,22 @@ test "an option that's chosen while a merge drops it is either kept or refused" 
 
 // ## Extending a shared list
 
-fn shop_tiers() -> Definition { list("Customer tiers", ["gold", "trade", "silver", "vip"]) }
-
-fn tiers_and(added: List<Choice>) -> Definition {
-  list("Tiers", ["bronze", "silver", "gold"] + added)
-}
-
-// Version 1 of loyalty is installed, and shop and club are on offer.
-fn firm_with_shared_tiers() -> Firm {
-  first: Manifest = Map.of_pairs([
-    ("tiers", first_tiers()),
-    ("tier", choice_of("tiers")),
-    ("members", view(["tier"])),
-  ])
-
-  var second = copy first
-  second["tiers"] = list("Tiers", ["silver", "gold", "platinum"])
-
-  (pat, acme) = (new_client("Pat", "publisher"), new_firm("Acme"))
-  scene.offer(pat, "loyalty", [first, second])
-  scene.offer(pat, "shop", [
-    Map.of_pairs([("tiers", shop_tiers()), ("shop_tier", choice_of("tiers"))]),
-    Map.of_pairs([
-      ("tiers", list("Customer tiers", ["gold", "trade", "silver", "vip", "staff"])),
-      ("shop_tier", choice_of("tiers")),
-    ]),
-  ])
-
-  scene.offer(pat, "club", [Map.of_pairs([("tiers", list("Tiers", ["vip", "founder"]))])])
-  acme.make(change("install", "loyalty", 1))
-  acme
-}
-
 fn installing(add_on: Str) -> Text { change("install", add_on, 1) }
 
 fn offer_tiers(add_on: Str, options: Choices) {
-  scene.offer(new_client("Sam", "publisher"), add_on, [
-    Map.of_pairs([("tiers", list("Tiers", options))]),
-  ])
+  scene.offer(new_client("Sam", "publisher"), add_on, [only_tiers(list("Tiers", options))])
 }
 
 test "an installation adds the options that a shared list lacks, and records can choose them" {
   with_server(() => {
-    acme = firm_with_shared_tiers()
+    acme = firm_with(["ranks"], on_offer: ["shop"])
     plan = json.decode<Plan>(acme.try_change(installing("shop")).body)
     expect plan.conflicts == 0
       and plan.steps[1] == Step {
         piece: "tiers",
         action: :extend,
         is_conflict: false,
-        shared_with: ["loyalty"],
+        shared_with: ["ranks"],
         current: first_tiers(),
         proposed: shop_tiers(),
         merged: tiers_and(["trade", "vip"]),
@@ -804,12 +701,12 @@ test "an installation adds the options that a shared list lacks, and records can
 
 test "an extension's preview changes nothing, and is stale once another has added options" {
   with_server(() => {
-    acme = firm_with_shared_tiers()
+    acme = firm_with(["ranks"], on_offer: ["shop", "guild"])
     rows = configuration_rows()
     confirmation = acme.confirmation(installing("shop"))
     expect configuration_rows() == rows
 
-    acme.make(installing("club"))
+    acme.make(installing("guild"))
     expect acme.definition("tiers") == tiers_and(["vip", "founder"])
     acme.expect_refused(confirmation, "stale_plan")
     expect acme.step(installing("shop"), "tiers") == "extend"
@@ -819,7 +716,7 @@ test "an extension's preview changes nothing, and is stale once another has adde
 
 test "a list that I've adopted isn't extended" {
   with_server(() => {
-    acme = firm_with_shared_tiers()
+    acme = firm_with(["ranks"], on_offer: ["shop"])
     expect acme.set_owner("tiers", "customer").status() == 204
     expect acme.step(installing("shop"), "tiers") == "leave_shared! owned_by_customer shared"
     expect acme.definition("tiers") == first_tiers()
@@ -828,7 +725,7 @@ test "a list that I've adopted isn't extended" {
 
 test "a list that lacks no option isn't extended, and nor is a view" {
   with_server(() => {
-    acme = firm_with_shared_tiers()
+    acme = firm_with(["ranks"])
     scene.offer(new_client("Sam", "publisher"), "codes", [
       Map.of_pairs([
         ("tiers", list("Tiers", ["gold", "silver"])),
@@ -851,7 +748,7 @@ test "a list is extended to 250 options, and past that gets none" {
   (count, has_chosen) = (each(247, 248), each(false, true))
   added = List.filled_by(count, n => Choice("new {n}"))
   with_server(() => {
-    acme = firm_with_shared_tiers()
+    acme = firm_with(["ranks"])
     if has_chosen { acme.enter("ann", `{"tier":"bronze"}`) }
     offer_tiers("many", ["gold"] + added)
     outcome = (acme.step(installing("many"), "tiers"), acme.definition("tiers"))
@@ -868,18 +765,17 @@ test "a list is extended to 250 options, and past that gets none" {
 
 test "an extended list outlasts a restart, and an upgrade of its first add-on" {
   with_server(() => {
-    acme = firm_with_shared_tiers()
-    acme.make(installing("shop"))
+    acme = firm_with(["ranks", "shop"])
     kill()
     start([])
-    expect acme.step(change("upgrade", "loyalty", 2), "tiers") == "leave_shared! shared"
+    expect acme.step(change("upgrade", "ranks", 2), "tiers") == "leave_shared! shared"
     expect acme.definition("tiers") == tiers_and(["trade", "vip"])
   })
 }
 
 test "an upgrade that first ships a list doesn't extend it, and its publisher counts a conflict" {
   with_server(() => {
-    (acme, sam) = (firm_with_shared_tiers(), new_client("Sam", "publisher"))
+    (acme, sam) = (firm_with(["ranks"]), new_client("Sam", "publisher"))
     scene.offer(sam, "codes", [
       Map.of_pairs([("code", field(:text))]),
       Map.of_pairs([("code", field(:text)), ("tiers", shop_tiers())]),
@@ -894,7 +790,7 @@ test "an upgrade that first ships a list doesn't extend it, and its publisher co
 
 test "a removal shows that it takes back the added options, and leaves even the rows as they were" {
   with_server(() => {
-    acme = firm_with_shared_tiers()
+    acme = firm_with(["ranks"], on_offer: ["shop"])
     acme.enter("ann", `{"tier":"bronze"}`)
     (shown, rows) = (acme.configuration().body, configuration_rows())
     acme.make(installing("shop"))
@@ -908,7 +804,7 @@ test "a removal shows that it takes back the added options, and leaves even the 
         action: :retract,
         is_conflict: false,
         reasons: [:shared, :in_use],
-        shared_with: ["loyalty"],
+        shared_with: ["ranks"],
         current: tiers_and(["trade", "vip"]),
         merged: first_tiers(),
         used_by: ["tier"],
@@ -920,8 +816,7 @@ test "a removal shows that it takes back the added options, and leaves even the 
 
 test "an added option that's chosen after a removal's preview makes it stale, and stays for good" {
   with_server(() => {
-    acme = firm_with_shared_tiers()
-    acme.make(installing("shop"))
+    acme = firm_with(["ranks", "shop"], on_offer: ["guild"])
     confirmation = acme.confirmation(change("remove", "shop"))
     acme.enter("ann", `{"tier":"gold"}`)
     expect acme.preview(confirmation).status() == 200
@@ -931,16 +826,15 @@ test "an added option that's chosen after a removal's preview makes it stale, an
     expect acme.definition("tiers") == tiers_and(["vip"])
 
     acme.enter("ann", `{}`)
-    acme.make(installing("club"))
-    acme.make(change("remove", "club"))
+    acme.make(installing("guild"))
+    acme.make(change("remove", "guild"))
     expect acme.definition("tiers") == tiers_and(["vip"])
   })
 }
 
 test "an added option stays if it's chosen only in a field that the removal deletes" {
   with_server(() => {
-    acme = firm_with_shared_tiers()
-    acme.make(installing("shop"))
+    acme = firm_with(["ranks", "shop"])
     acme.enter("ann", `{"shop_tier":"trade"}`)
     acme.make(change("remove", "shop", delete_data: [("shop_tier", 1)]))
     expect acme.piece_names() == "members tier tiers"
@@ -951,10 +845,10 @@ test "an added option stays if it's chosen only in a field that the removal dele
 test "an added option stays for an add-on that has since been installed or upgraded to ship it" {
   is_upgrade = each(false, true)
   with_server(() => {
-    acme = firm_with_shared_tiers()
+    acme = firm_with(["ranks"], on_offer: ["shop"])
     scene.offer(new_client("Sam", "publisher"), "lounge", [
       Map(),
-      Map.of_pairs([("tiers", list("Tiers", ["vip"]))]),
+      only_tiers(list("Tiers", ["vip"])),
     ])
 
     if is_upgrade { acme.make(installing("lounge")) }
@@ -969,9 +863,9 @@ test "an added option stays for an add-on that has since been installed or upgra
 
 test "a removal takes back an option that another add-on shipped already, and went without" {
   with_server(() => {
-    acme = firm_with_shared_tiers()
+    acme = firm_with(["ranks"])
     acme.enter("ann", `{"tier":"bronze"}`)
-    expect acme.step(change("upgrade", "loyalty", 2), "tiers") == "keep! holds_data"
+    expect acme.step(change("upgrade", "ranks", 2), "tiers") == "keep! holds_data"
     offer_tiers("metals", ["platinum"])
     rows = configuration_rows()
 
@@ -984,8 +878,7 @@ test "a removal takes back an option that another add-on shipped already, and we
 test "a removal takes nothing off a list that I've changed since, even if I gave it back" {
   owner = each("customer", "add_on")
   with_server(() => {
-    acme = firm_with_shared_tiers()
-    acme.make(installing("shop"))
+    acme = firm_with(["ranks", "shop"])
     acme.build("tiers", list("Tiers", ["vip"]))
     expect acme.set_owner("tiers", owner).status() == 204
     acme.make(change("remove", "shop"))
@@ -995,9 +888,9 @@ test "a removal takes nothing off a list that I've changed since, even if I gave
 
 test "two installations at once both get their options" {
   with_server(() => {
-    acme = firm_with_shared_tiers()
+    acme = firm_with(["ranks"], on_offer: ["shop", "guild"])
     statuses =
-      race(() => acme.try_change(installing("shop")), () => acme.try_change(installing("club")))
+      race(() => acme.try_change(installing("shop")), () => acme.try_change(installing("guild")))
 
     tiers = acme.definition("tiers")
     expect statuses == (200, 200)
@@ -1008,8 +901,7 @@ test "two installations at once both get their options" {
 
 test "an option that's chosen while a removal takes it back is either kept or refused" {
   with_server(() => {
-    acme = firm_with_shared_tiers()
-    acme.make(installing("shop"))
+    acme = firm_with(["ranks", "shop"])
     statuses = race(
       () => acme.try_change(change("remove", "shop")),
       () => acme.put_record("ann", `{"tier":"vip"}`),
@@ -1022,15 +914,9 @@ test "an option that's chosen while a removal takes it back is either kept or re
 
 // ## Merging a list that was extended
 
-fn firm_with_shop() -> Firm {
-  acme = firm_with_shared_tiers()
-  acme.make(installing("shop"))
-  acme
-}
-
-// Removes loyalty, merges shop's list with no conflict, and returns the options.
+// Removes ranks, merges shop's list with no conflict, and returns the options.
 fn Firm.switch_to_shop(self, version: Version) -> List<Choice> {
-  @make(change("remove", "loyalty"))
+  @make(change("remove", "ranks"))
   expect @step(change("upgrade", "shop", version, merge: ["tiers"]), "tiers") == "merge"
   :pick_list(merged) = @definition("tiers") else panic("it's a list")
   expect merged.label == "Customer tiers"
@@ -1039,7 +925,7 @@ fn Firm.switch_to_shop(self, version: Version) -> List<Choice> {
 
 test "a merge doesn't bring back an added option that I took off, and nor does merging again" {
   with_server(() => {
-    acme = firm_with_shop()
+    acme = firm_with(["ranks", "shop"])
     acme.build("tiers", tiers_and(["trade"]))
     expect acme.switch_to_shop(1) == ["silver", "gold", "trade"]
 
@@ -1051,7 +937,7 @@ test "a merge doesn't bring back an added option that I took off, and nor does m
 
 test "an added option that I took off in a later edit stays off, even after a restart" {
   with_server(() => {
-    acme = firm_with_shop()
+    acme = firm_with(["ranks", "shop"])
     acme.build("tiers", tiers_and(["trade", "vip", "own"]))
     acme.build("tiers", tiers_and(["trade", "own"]))
     kill()
@@ -1062,7 +948,7 @@ test "an added option that I took off in a later edit stays off, even after a re
 
 test "a merge adds an option that only a removal took back" {
   with_server(() => {
-    acme = firm_with_shop()
+    acme = firm_with(["ranks", "shop"], on_offer: ["guild"])
     acme.make(change("remove", "shop"))
     expect acme.set_owner("tiers", "customer").status() == 204
     acme.make(installing("shop"))
@@ -1070,15 +956,15 @@ test "a merge adds an option that only a removal took back" {
   })
 }
 
-// Has club offer vip in a merge, once the other add-ons are gone, and says whether the list took
+// Has guild offer vip in a merge, once the other add-ons are gone, and says whether the list took
 // it.
-fn Firm.takes_vip_from_club(self) -> Bool {
-  @make(installing("club"))
+fn Firm.takes_vip_from_guild(self) -> Bool {
+  @make(installing("guild"))
   for add_on, _ in json.decode<Map<Text, Int>>(@configuration().json_at("add_ons")) {
-    if add_on != "club" { @make(change("remove", add_on)) }
+    if add_on != "guild" { @make(change("remove", add_on)) }
   }
 
-  @make(change("upgrade", "club", 1, merge: ["tiers"]))
+  @make(change("upgrade", "guild", 1, merge: ["tiers"]))
   @definition("tiers") is :pick_list(merged) and merged.options.has("vip")
 }
 
@@ -1091,56 +977,56 @@ fn Firm.take_off_vip(self) {
 test "an added option that I took off stays off until the list gets another base, or loses its own" {
   (changes, comes_back): (List<Text>, Bool) = each(
     ([], false),
-    ([change("upgrade", "loyalty", 1, merge: ["tiers"])], false),
-    ([change("upgrade", "loyalty", 2, merge: ["tiers"])], true),
-    ([change("remove", "loyalty")], true),
+    ([change("upgrade", "ranks", 1, merge: ["tiers"])], false),
+    ([change("upgrade", "ranks", 2, merge: ["tiers"])], true),
+    ([change("remove", "ranks")], true),
   )
 
   with_server(() => {
-    acme = firm_with_shop()
+    acme = firm_with(["ranks", "shop"], on_offer: ["guild"])
     acme.take_off_vip()
     acme.make(change("remove", "shop"))
     for body in changes { acme.make(body) }
-    expect acme.takes_vip_from_club() == comes_back
+    expect acme.takes_vip_from_guild() == comes_back
   })
 }
 
 test "an added option that outlasted its add-on, or even its base, stays off once I take it off" {
   gets_new_base = each(false, true)
   with_server(() => {
-    acme = firm_with_shop()
+    acme = firm_with(["ranks", "shop"], on_offer: ["guild"])
     acme.enter("ann", `{"tier":"vip"}`)
     acme.make(change("remove", "shop"))
     acme.enter("ann", `{}`)
     expect acme.set_owner("tiers", "customer").status() == 204
-    if gets_new_base { acme.make(change("upgrade", "loyalty", 2, merge: ["tiers"])) }
+    if gets_new_base { acme.make(change("upgrade", "ranks", 2, merge: ["tiers"])) }
     acme.take_off_vip()
-    expect not acme.takes_vip_from_club()
+    expect not acme.takes_vip_from_guild()
   })
 }
 
 test "an option that I took off stays off though another add-on has added it and taken it back" {
   with_server(() => {
-    acme = firm_with_shop()
+    acme = firm_with(["ranks", "shop"], on_offer: ["guild"])
     acme.take_off_vip()
     expect acme.set_owner("tiers", "add_on").status() == 204
     rows = configuration_rows()
-    expect acme.step(installing("club"), "tiers") == "extend"
-    acme.make(change("remove", "club"))
+    expect acme.step(installing("guild"), "tiers") == "extend"
+    acme.make(change("remove", "guild"))
     expect configuration_rows() == rows
 
     expect acme.set_owner("tiers", "customer").status() == 204
-    expect not acme.takes_vip_from_club()
+    expect not acme.takes_vip_from_guild()
   })
 }
 
 test "an added option that I took off and put back is mine, so a merge doesn't drop it" {
   with_server(() => {
-    acme = firm_with_shop()
+    acme = firm_with(["ranks", "shop"])
     acme.take_off_vip()
     acme.build("tiers", tiers_and(["vip", "trade"]))
     acme.make(change("remove", "shop"))
-    expect acme.step(change("upgrade", "loyalty", 2, merge: ["tiers"]), "tiers") == "merge"
+    expect acme.step(change("upgrade", "ranks", 2, merge: ["tiers"]), "tiers") == "merge"
     expect acme.definition("tiers") == list("Tiers", ["silver", "gold", "vip", "trade", "platinum"])
   })
 }

@@ -9,24 +9,16 @@ import server/request_search
 import server/scenarios
 import server/test_db
 import ./definitions { Definition }
+import ./market { firm_with }
 import ./samples { choice_of, field, loyalty, pick_list, rule, view }
 import ./scene { Firm, after, change, lock_table, new_client, new_firm, race, with_server }
 
 with scenarios
 with keys.Keys, keys.KeyChecks = scene.fake_keys()
 
-// Loyalty is installed, and billing, which shares its date, is on offer.
-fn firm_with_loyalty() -> Firm {
-  (pat, acme) = (new_client("Pat", "publisher"), new_firm("Acme"))
-  scene.offer(pat, "loyalty", [loyalty()])
-  scene.offer(pat, "billing", [Map.of_pairs([("renews", field(:date))])])
-  acme.make(change("install", "loyalty", 1))
-  acme
-}
-
 test "a value that's entered during a confirmed removal is either kept or refused" {
   with_server(() => {
-    acme = firm_with_loyalty()
+    acme = firm_with(["loyalty"])
     acme.enter("ann", `{"tier":"gold"}`)
     removal = change("remove", "loyalty", delete_data: [("tier", 1)])
     statuses = race(() => acme.try_change(removal), () => acme.put_record("bo", `{"tier":"gold"}`))
@@ -40,7 +32,7 @@ test "a value that's entered during a confirmed removal is either kept or refuse
 
 test "a view that's built during a removal either keeps its field or is refused" {
   with_server(() => {
-    acme = firm_with_loyalty()
+    acme = firm_with(["loyalty"])
     statuses = race(
       () => acme.try_change(change("remove", "loyalty")),
       () => acme.put_piece("mine", view(["tier"])),
@@ -52,7 +44,7 @@ test "a view that's built during a removal either keeps its field or is refused"
 
 test "an option that's chosen while it's being dropped is either kept or refused" {
   with_server(() => {
-    acme = firm_with_loyalty()
+    acme = firm_with(["loyalty"])
     statuses = race(
       () => acme.put_piece("tiers", pick_list(["silver"])),
       () => acme.put_record("ann", `{"tier":"gold"}`),
@@ -64,8 +56,8 @@ test "an option that's chosen while it's being dropped is either kept or refused
 
 test "an add-on that's installed during another's removal gets the piece that they share" {
   with_server(() => {
-    acme = firm_with_loyalty()
-    (removal, install) = (change("remove", "loyalty"), change("install", "billing", 1))
+    acme = firm_with(["loyalty"], on_offer: ["calendar"])
+    (removal, install) = (change("remove", "loyalty"), change("install", "calendar", 1))
     expect race(() => acme.try_change(removal), () => acme.try_change(install)) == (200, 200)
     expect acme.piece_names() == "renews"
     expect acme.configuration().text_at("pieces.renews.owner") == "add_on"
@@ -75,7 +67,7 @@ test "an add-on that's installed during another's removal gets the piece that th
 test "whatever fails, a removal is done in full or not at all, and a retry gets its plan" {
   set_time_limit(5m)
   with_server(() => {
-    acme = firm_with_loyalty()
+    acme = firm_with(["loyalty"])
     acme.enter("ann", `{"tier":"gold","renews":"2027-05-01"}`)
     removal = change("remove", "loyalty", delete_data: [("tier", 1)])
     (before, plan) = (acme.configuration().body, acme.preview(removal).body)
@@ -103,7 +95,7 @@ test "each route that goes through all of a tenant's values may take minutes" {
   )
 
   with_server(() => {
-    acme = firm_with_loyalty()
+    acme = firm_with(["loyalty"])
     acme.build("notes", field(:text))
     acme.enter("ann", `{"tier":"gold","notes":"a"}`)
     patient = acme.administrator.with_timeout(10m)
@@ -132,7 +124,7 @@ test "a publisher's count may take minutes" {
 
 test "the database itself refuses to delete a field that's in use, or that has values" {
   with_server(() => {
-    acme = firm_with_loyalty()
+    acme = firm_with(["loyalty"])
     acme.build("notes", field(:text))
     acme.enter("ann", `{"notes":"kept"}`)
     with db.Pool = db.new_pool(), db.Db = test_db.of_scene() {
@@ -158,7 +150,7 @@ fn redefine(name: Str, definition: Definition) -> sql.Statement {
 
 test "the database itself refuses to lose a chosen option, or to change a piece's shape" {
   with_server(() => {
-    acme = firm_with_loyalty()
+    acme = firm_with(["loyalty"])
     acme.build("last_tier", choice_of("tiers"))
     acme.build("sizes", pick_list(["gold"]))
     acme.enter("ann", `{"tier":"gold","last_tier":"silver"}`)
@@ -176,7 +168,7 @@ test "the database itself refuses to lose a chosen option, or to change a piece'
 
 test "the database itself refuses to leave a tenant less than whole" {
   with_server(() => {
-    acme = firm_with_loyalty()
+    acme = firm_with(["loyalty"], on_offer: ["calendar"])
     acme.build("notes", field(:text))
     zenith = new_firm("Zenith")
 
@@ -194,11 +186,11 @@ test "the database itself refuses to leave a tenant less than whole" {
         """,
     )
 
-    expect_broken("shipped_piece_exists", "insert into installation values (2, 'billing', 1)")
-    zenith.make(change("install", "billing", 1))
+    expect_broken("shipped_piece_exists", "insert into installation values (2, 'calendar', 1)")
+    zenith.make(change("install", "calendar", 1))
     expect_broken("shipped_piece_exists", "delete from piece where tenant_id = 2")
 
-    expect_broken("piece_has_owner", "update installation set add_on = 'billing'")
+    expect_broken("piece_has_owner", "update installation set add_on = 'calendar'")
     expect_broken("release_is_never_edited", "update release_piece set name = name || 's'")
     expect_broken("release_is_never_cut", "delete from release_piece")
   })
@@ -223,16 +215,16 @@ test "of the pieces from before bases were kept, mine have none, and others' is 
   inserts: List<Sql> = [
     "insert into tenant (name) values ('Acme')",
     "insert into account (name, role) values ('Pat', 'publisher')",
-    "insert into add_on values ('shop', 1)",
-    "insert into release values ('shop', 1), ('shop', 2)",
+    "insert into add_on values ('old', 1)",
+    "insert into release values ('old', 1), ('old', 2)",
     `
-      insert into release_piece select 'shop', version, name, definition::jsonb
+      insert into release_piece select 'old', version, name, definition::jsonb
       from unnest(array['changed', 'given_back']) name, (values
         (1, '{"kind":"pick_list","label":"List","options":["a"]}'),
         (2, '{"kind":"pick_list","label":"List","options":["new"]}')) lists (version, definition)
       `,
     `
-      with installed as (insert into installation values (1, 'shop', 1))
+      with installed as (insert into installation values (1, 'old', 1))
       insert into piece
       select 1, name, '{"kind":"pick_list","label":"List","options":["a","b"]}', name = 'changed'
       from unnest(array['changed', 'given_back']) name
@@ -243,33 +235,33 @@ test "of the pieces from before bases were kept, mine have none, and others' is 
     ann = new_client("Ann", "administrator", 1)
     acme = Firm { path: "/tenants/1", administrator: ann, member: ann }
     for name in ["changed", "given_back"] { acme.build(name, pick_list(["a", "b", "mine"])) }
-    acme.make(change("upgrade", "shop", 2, merge: ["changed", "given_back"]))
+    acme.make(change("upgrade", "old", 2, merge: ["changed", "given_back"]))
     expect acme.definition("changed") == pick_list(["a", "b", "mine", "new"])
     expect acme.definition("given_back") == pick_list(["mine", "new"])
   })
 }
 
 test "a merge leaves off an option that was added before this was tracked, and taken off since" {
-  // On the list `left`, vip stayed after a removal. On the others, club can still take it back.
+  // On the list `left`, vip stayed after a removal. On the others, extra can still take it back.
   inserts: List<Sql> = [
     "insert into tenant (name) values ('Acme')",
     "insert into account (name, role) values ('Pat', 'publisher')",
-    "insert into add_on values ('shop', 1), ('club', 1)",
-    "insert into release values ('shop', 1), ('shop', 2), ('club', 1)",
+    "insert into add_on values ('old', 1), ('extra', 1)",
+    "insert into release values ('old', 1), ('old', 2), ('extra', 1)",
     `
       insert into release_piece
       select add_on, version, name,
         jsonb_build_object('kind', 'pick_list', 'label', 'List', 'options', options::jsonb)
       from unnest(array['lent', 'left', 'retracted']) name, (values
-        ('shop', 1, '["a"]'), ('shop', 2, '["a","vip","new"]'), ('club', 1, '["vip"]')
+        ('old', 1, '["a"]'), ('old', 2, '["a","vip","new"]'), ('extra', 1, '["vip"]')
       ) lists (add_on, version, options)
       `,
     `
-      with installed as (insert into installation values (1, 'shop', 1), (1, 'club', 1))
+      with installed as (insert into installation values (1, 'old', 1), (1, 'extra', 1))
       insert into piece
       select 1, name, '{"kind":"pick_list","label":"List","options":["a","vip"]}', name = 'left',
         '{"kind":"pick_list","label":"List","options":["a"]}',
-        case when name <> 'left' then '{"club":["vip"]}'::jsonb end
+        case when name <> 'left' then '{"extra":["vip"]}'::jsonb end
       from unnest(array['lent', 'left', 'retracted']) name
       `,
   ]
@@ -278,9 +270,9 @@ test "a merge leaves off an option that was added before this was tracked, and t
     ann = new_client("Ann", "administrator", 1)
     acme = Firm { path: "/tenants/1", administrator: ann, member: ann }
     for name in ["lent", "left"] { acme.build(name, pick_list(["a"])) }
-    acme.make(change("remove", "club"))
+    acme.make(change("remove", "extra"))
     expect acme.set_owner("retracted", "customer").status() == 204
-    acme.make(change("upgrade", "shop", 2, merge: ["lent", "left", "retracted"]))
+    acme.make(change("upgrade", "old", 2, merge: ["lent", "left", "retracted"]))
     for name in ["lent", "left"] { expect acme.definition(name) == pick_list(["a", "new"]) }
     expect acme.definition("retracted") == pick_list(["a", "vip", "new"])
   })
