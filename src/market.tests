@@ -1,5 +1,5 @@
-// The add-ons that scenes install. A name means the same add-on in every test. One that only a
-// single test needs is published by that test.
+// The add-ons that scenes share. A scene that's about publishing, or that needs an add-on of its
+// own, calls scene.offer itself.
 import ./definitions { Choice, Choices, Days, Definition, Label, Manifest, PickList, Rule }
 import ./samples { choice_of, field, loyalty, pick_list, rule, view }
 import ./scene { Firm, change, new_client, new_firm }

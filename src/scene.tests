@@ -9,6 +9,7 @@ import server/test_db
 import ./database
 import ./definitions { Definition, Manifest }
 import ./main
+import ./preview { Step }
 
 const operator_token: Str = "the operator's token for tests"
 
@@ -67,6 +68,8 @@ pub fn new_client(name: Str, role: Str, tenant: Int? = none) -> TestClient {
   with_token(name, operator().post("/accounts/{id}/token", "").text_at("token"))
 }
 
+// ## Tenants and publishers
+
 // A tenant, and its people.
 pub data Firm { path: Text, administrator: TestClient, member: TestClient }
 
@@ -122,6 +125,14 @@ pub fn Firm.definition(self, name: Str) -> Definition {
   json.decode<Definition>(@configuration().json_at("pieces.{name}.definition"))
 }
 
+pub fn Firm.owner(self, name: Str) -> Text { @configuration().text_at("pieces.{name}.owner") }
+
+pub fn Firm.set_owner(self, name: Str, owner: Str) -> Reply {
+  @administrator.put("{@path}/pieces/{name}/owner", json.object().put("owner", owner).finish())
+}
+
+// ## Changes and their plans
+
 // The body of a change.
 pub fn change(
   action: Str,
@@ -139,6 +150,54 @@ pub fn Firm.try_change(self, body: Str) -> Reply { @administrator.post("{@path}/
 pub fn Firm.make(self, body: Str) { expect @try_change(body).status() == 200 }
 pub fn Firm.preview(self, body: Str) -> Reply { @administrator.post("{@path}/previews", body) }
 
-pub fn Firm.set_owner(self, name: Str, owner: Str) -> Reply {
-  @administrator.put("{@path}/pieces/{name}/owner", json.object().put("owner", owner).finish())
+// All that a change could write.
+pub fn configuration_rows() -> List<List<Text?>> {
+  test_db.rows("select * from piece order by name")
+    + test_db.rows("select * from piece_use order by piece, used")
+    + test_db.rows("select * from installation order by add_on")
+    + test_db.rows("select * from field_value")
+}
+
+pub fn steps_in(plan: Reply) -> List<Step> { json.decode<List<Step>>(plan.json_at("steps")) }
+
+// A line for each step, with "!" for a conflict.
+pub fn summary(reply: Reply) -> Text {
+  steps_in(reply)
+    .map(step => {
+      mark = if step.is_conflict { "!" } else { "" }
+      (
+        ["{step.piece}: {step.action.name}{mark}"] + step.reasons.map(reason => Text(reason.name))
+      ).join(" ")
+    })
+    .join("\n")
+}
+
+// The same body, with that preview's id.
+pub fn as_previewed(body: Str, previewed: Reply) -> Text {
+  var confirmation = json.object().put("plan_id", previewed.text_at("plan_id"))
+  for key, value in json.decode<Map<Text, json.Tree>>(body) {
+    confirmation = confirmation.put(key, value)
+  }
+
+  confirmation.finish()
+}
+
+// Previews a change, and returns the body that confirms it.
+pub fn Firm.confirmation(self, body: Str) -> Text { as_previewed(body, @preview(body)) }
+
+// Both the preview and the change are refused, and nothing is written.
+pub fn Firm.expect_refused(self, body: Str, code: Str) {
+  rows = configuration_rows()
+  for reply in [@preview(body), @try_change(body)] {
+    expect reply.status() == 409 and reply.text_at("code") == code
+  }
+
+  expect configuration_rows() == rows
+}
+
+// Makes a change, which has to do what its preview says, and returns one line of its summary.
+pub fn Firm.step(self, body: Str, name: Str) -> Text {
+  previewed = @preview(body)
+  expect @try_change(as_previewed(body, previewed)).body == previewed.body
+  summary(previewed).lines().filter_map(line => line.strip_prefix("{name}: ")).join("")
 }
