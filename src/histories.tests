@@ -377,6 +377,36 @@ fn Customer.check(self) {
 
 data World { customers: List<Customer>, publisher: TestClient }
 
+// Publishes `versions` releases of each add-on, and adds tenants that have none of them yet.
+fn World.new(
+  tenants: Size,
+  offered: [Text],
+  versions: Size,
+  next_release: fn(Str) -> Manifest,
+) -> World {
+  publisher = new_client("Pat", "publisher")
+  var releases = Map<Text, List<Manifest>>()
+  for add_on in offered {
+    releases[add_on] = List.filled_by(versions, _ => next_release(add_on))
+    scene.offer(publisher, add_on, releases[add_on])
+  }
+
+  customers = List.filled_by(tenants, n => Customer {
+    firm: new_firm("Firm {n}"),
+    expected: model.Tenant { releases },
+  })
+
+  World { customers, publisher }
+}
+
+// A new tenant, which has version 1 of a new add-on.
+fn customer_of(add_on: Text, versions: Size, next_release: fn(Str) -> Manifest) -> Customer {
+  var customer = copy World(tenants: 1, [add_on], versions, next_release).customers[0]
+  customer.firm.make(change("install", add_on, 1))
+  _ = customer.expected.move(add_on, 1, Map())
+  customer
+}
+
 // The publisher's counts agree with the tenants' own previews. With no version, it's a removal.
 fn World.check_counts(self, add_on: Text, version: Int?) {
   action = if version is none { "remove" } else { "upgrade" }
@@ -411,19 +441,7 @@ test "no history loses data, overwrites the customer or strays from its preview"
   set_time_limit(5m)
   var rng = random.new(each(0..16))
   with_server(() => {
-    publisher = new_client("Pat", "publisher")
-    var releases = Map<Text, List<Manifest>>()
-    for add_on in add_ons {
-      releases[add_on] = List.filled_by(3, _ => random_release(edit rng, add_on))
-      scene.offer(publisher, add_on, releases[add_on])
-    }
-
-    customers = ["Acme", "Zenith"].map(name => Customer {
-      firm: new_firm(name),
-      expected: model.Tenant { releases },
-    })
-
-    var world = World { customers, publisher }
+    var world = World(tenants: 2, add_ons, versions: 3, add_on => random_release(edit rng, add_on))
     for _ in 0..100 {
       at = rng.below(2)
       if rng.below(2) == 0 {
@@ -442,19 +460,9 @@ test "a preview's id lasts just as long as its decisions and the values that it 
   set_time_limit(5m)
   var rng = random.new(each(0..8))
   with_server(() => {
-    publisher = new_client("Pat", "publisher")
     for round in 0..20 {
       add_on = "a{round}"
-      releases = Map.of_pairs([(add_on, List.filled_by(2, _ => random_release(edit rng, add_on)))])
-      scene.offer(publisher, add_on, releases[add_on])
-      var customer = Customer {
-        firm: new_firm("Firm {round}"),
-        expected: model.Tenant { releases },
-      }
-
-      customer.firm.make(change("install", add_on, 1))
-      _ = customer.expected.move(add_on, 1, Map())
-
+      var customer = customer_of(add_on, versions: 2, _ => random_release(edit rng, add_on))
       for _ in 0..6 { customer.enter_data(edit rng) }
       customer.customize(edit rng)
       (action, version) = pick(edit rng, [("remove", none), ("remove", none), ("upgrade", some(2))])
@@ -506,18 +514,9 @@ test "a tenant that keeps changing its pieces gets the model's merge of release 
   set_time_limit(5m)
   var rng = random.new(each(0..8))
   with_server(() => {
-    publisher = new_client("Pat", "publisher")
     for round in 0..4 {
       add_on = "a{round}"
-      releases = Map.of_pairs([(add_on, List.filled_by(6, _ => varied_release(edit rng)))])
-      scene.offer(publisher, add_on, releases[add_on])
-      var customer = Customer {
-        firm: new_firm("Firm {round}"),
-        expected: model.Tenant { releases },
-      }
-
-      customer.firm.make(change("install", add_on, 1))
-      _ = customer.expected.move(add_on, 1, Map())
+      var customer = customer_of(add_on, versions: 6, _ => varied_release(edit rng))
       for _ in 0..8 {
         for name in pick_some(edit rng, names) {
           definition = varied_definition(edit rng, name)
@@ -565,17 +564,9 @@ test "add-ons that come and go add their options to a list, and take back just t
   set_time_limit(5m)
   var rng = random.new(each(0..8))
   with_server(() => {
-    publisher = new_client("Pat", "publisher")
     for round in 0..3 {
       rivals = List.filled_by(4, n => "a{round}-{n}")
-      var releases = Map<Text, List<Manifest>>()
-      for add_on in rivals {
-        releases[add_on] = List.filled_by(3, _ => release_of_tiers(edit rng))
-        scene.offer(publisher, add_on, releases[add_on])
-      }
-
-      customer = Customer { firm: new_firm("Firm {round}"), expected: model.Tenant { releases } }
-      var world = World { customers: [customer], publisher }
+      var world = World(tenants: 1, rivals, versions: 3, _ => release_of_tiers(edit rng))
       for _ in 0..20 {
         world.change_add_on(edit rng, 0, pick(edit rng, rivals))
         world.customers[0].check()
@@ -586,6 +577,10 @@ test "add-ons that come and go add their options to a list, and take back just t
 }
 
 const few_tiers: List<Choice> = ["bronze", "silver", "gold", "trade", "vip"]
+
+fn release_of_few_tiers(edit rng: Rng) -> Manifest {
+  Map.of_pairs([("tiers", pick_list(shuffled(edit rng, few_tiers))), ("tier", choice_of("tiers"))])
+}
 
 fn Customer.tiers(self) -> List<Text> { items_of(@look().pieces.get("tiers")?.definition) }
 
@@ -622,27 +617,14 @@ test "a merge never brings back an option that I took off, from a base or from a
   set_time_limit(5m)
   var rng = random.new(each(0..8))
   with_server(() => {
-    publisher = new_client("Pat", "publisher")
     for round in 0..4 {
       rivals = List.filled_by(3, n => "a{round}-{n}")
-      var releases = Map<Text, List<Manifest>>()
-      for add_on in rivals {
-        releases[add_on] = List.filled_by(3, _ => Map.of_pairs([
-          ("tiers", pick_list(shuffled(edit rng, few_tiers))),
-          ("tier", choice_of("tiers")),
-        ]))
-
-        scene.offer(publisher, add_on, releases[add_on])
-      }
+      var world = World(tenants: 1, rivals, versions: 3, _ => release_of_few_tiers(edit rng))
+      edit customer = world.customers[0]
 
       // In a plain round no option is my own, so all that I take off has to stay off. In the
       // others, the model says which.
       is_plain = round % 2 == 0
-      var customer = Customer {
-        firm: new_firm("Firm {round}"),
-        expected: model.Tenant { releases },
-      }
-
       var taken_off = Set<Text>()
       for _ in 0..25 {
         base = copy customer.expected.bases.get("tiers")
