@@ -39,6 +39,18 @@ test "only the operator hands out tokens, and a new token ends the last one" {
   })
 }
 
+test "replacing a token again makes another, even with the same key, and needs an account" {
+  with_server(() => {
+    acme = new_firm("Acme")
+    retrying = operator().with_header("idempotency-key", "k")
+    replies = List.filled_by(2, _ => retrying.post("/accounts/1/token", ""))
+    expect replies.all(reply => reply.status() == 201)
+    expect with_token("first", replies[0].text_at("token")).get(acme.path).status() == 401
+    expect with_token("second", replies[1].text_at("token")).get(acme.path).status() == 200
+    expect operator().post("/accounts/9/token", "").status() == 404
+  })
+}
+
 test "a removal that's waiting for its turn doesn't outlast its token" {
   with_server(() => {
     acme = new_firm("Acme")

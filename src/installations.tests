@@ -5,7 +5,8 @@ import server/scenarios
 import ./market { firm_with }
 import ./samples { field, loyalty, pick_list, view }
 import ./scene {
-  after, as_previewed, change, configuration_rows, lock_table, new_firm, summary, with_server,
+  after, as_previewed, change, configuration_rows, lock_table, new_client, new_firm, summary,
+  with_server,
 }
 
 with scenarios
@@ -48,6 +49,20 @@ test "a confirmation deletes only the data that it names, and only if its count 
     acme.make(change("remove", "loyalty", delete_data: [("tier", 1)]))
     expect acme.piece_names() == "renews"
     expect acme.record("ann").json_at("values") == `{"renews":"2027-05-01"}`
+  })
+}
+
+test "a field that doesn't exist can only be confirmed as empty" {
+  with_server(() => {
+    acme = firm_with(["plans"])
+    acme.enter("bo", `{"tier":"gold"}`)
+    with_one = change("remove", "plans", delete_data: [("ghost", 1)])
+    acme.expect_refused(with_one, "stale_confirmation")
+    expect acme.preview(with_one).json_at("pieces") == `["ghost"]`
+    acme.expect_same_plan(
+      change("remove", "plans", delete_data: [("ghost", 0)]),
+      change("remove", "plans"),
+    )
   })
 }
 
@@ -96,6 +111,23 @@ test "a change that makes no sense is refused, and leaves no trace" {
     expect acme.member.post("{acme.path}/changes", change("remove", "loyalty")).status() == 403
     expect zenith.try_change(change("install", "loyalty", 1)).json_at("pieces") == `["renews"]`
     expect configuration_rows() == rows
+  })
+}
+
+test "an upgrade that would go over the quota of pieces is refused, and counts as a conflict" {
+  with_server(() => {
+    (acme, pat) = (new_firm("Acme"), new_client("Pat", "publisher"))
+    for add_on in ["a", "b", "c", "d"] {
+      fields = List.filled_by(500, n => (Name("{add_on}{n}"), field(:text)))
+      scene.offer(pat, add_on, [Map.of_pairs(fields)])
+      acme.make(change("install", add_on, 1))
+    }
+
+    scene.offer(pat, "small", [Map(), Map.of_pairs([("one_more", field(:text))])])
+    acme.make(change("install", "small", 1))
+    acme.expect_refused(change("upgrade", "small", 2), "over_quota")
+    expect pat.get("/add-ons/small/releases/2/conflicts").body
+      == `{"installations":1,"conflicting":1}`
   })
 }
 

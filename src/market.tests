@@ -42,6 +42,13 @@ fn releases_of(add_on: Str) -> List<Manifest> {
       Map.of_pairs([("tiers", shop_tiers(and_also: ["staff"])), ("shop_tier", choice_of("tiers"))]),
     ]
     "guild" => [only_tiers(list("Tiers", ["vip", "founder"]))]
+
+    // Version 2 of plans drops its field, and bronze with it.
+    "plans" => [
+      Map.of_pairs([("tiers", first_tiers()), ("tier", choice_of("tiers", "Tier"))]),
+      only_tiers(list("Tiers", ["silver", "gold", "platinum"])),
+    ]
+    "club" => [only_tiers(list("Tiers", ["vip"]))]
     else => panic("there's no such add-on")
   }
 }

@@ -5,7 +5,9 @@ import ./definitions { Choice, Definition }
 import ./market { firm_with, first_tiers, list, only_tiers, renewal, tiers_and }
 import ./preview { Step }
 import ./samples { view }
-import ./scene { change, configuration_rows, new_client, new_firm, race, steps_in, with_server }
+import ./scene {
+  change, configuration_rows, new_client, new_firm, race, steps_in, summary, with_server,
+}
 
 with scenarios
 with keys.Keys, keys.KeyChecks = scene.fake_keys()
@@ -209,5 +211,38 @@ test "an option that's chosen while a merge drops it is either kept or refused" 
     with_bronze = list("Levels", ["bronze", "silver", "gold", "staff", "platinum"])
     outcome = (statuses, acme.definition("tiers"))
     expect outcome == ((200, 204), with_bronze) or outcome == ((200, 409), levels_with_staff())
+  })
+}
+
+test "a merge keeps an option that's chosen only in a field that the same upgrade deletes" {
+  with_server(() => {
+    acme = firm_with(["plans"])
+    acme.build("tiers", tiers_and(["staff"]))
+    acme.enter("bo", `{"tier":"bronze"}`)
+    plan =
+      acme.try_change(change("upgrade", "plans", 2, delete_data: [("tier", 1)], merge: ["tiers"]))
+    expect summary(plan) == "tier: delete\ntiers: merge! holds_data"
+    expect acme.record("bo").json_at("values") == `{}`
+    expect acme.definition("tiers") == tiers_and(["staff", "platinum"])
+
+    // A preview's id has to work on a later build too.
+    expect plan.text_at("plan_id")
+      == "7a2a2ad2089181f459c1532de4251dfcf3b71325a0cb9976f36951fdf798e1f9"
+  })
+}
+
+test "a wrong merge is refused before a wrong count, and an empty or null one asks for nothing" {
+  with_server(() => {
+    acme = firm_with(["plans"])
+    acme.enter("bo", `{"tier":"gold"}`)
+    both_wrong = change("upgrade", "plans", 2, delete_data: [("tier", 5)], merge: ["tier"])
+    acme.expect_refused(both_wrong, "not_shipped")
+    expect acme.preview(both_wrong).json_at("pieces") == `["tier"]`
+
+    acme.expect_same_plan(change("upgrade", "plans", 2, merge: []), change("upgrade", "plans", 2))
+    acme.expect_same_plan(
+      `{"action":"remove","add_on":"plans","merge":null}`,
+      change("remove", "plans"),
+    )
   })
 }

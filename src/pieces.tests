@@ -44,3 +44,19 @@ test "a piece can be deleted once nothing uses it" {
     expect acme.delete_piece("tiers").status() == 404 and acme.piece_names() == ""
   })
 }
+
+test "a rule's days and a label's bytes may reach their limits, and no more" {
+  with_server(() => {
+    acme = new_firm("Acme")
+    acme.build("due", field(:date))
+    for (days, status) in [(0, 204), (3650, 204), (3651, 400)] {
+      body = `{"kind":"rule","label":"A","date_field":"due","days_before":` + "{days}}"
+      expect acme.administrator.put("{acme.path}/pieces/reminder", body).status() == status
+    }
+
+    for (bytes, status) in [(200, 204), (201, 400)] {
+      body = json.object().put("kind", "field").put("label", "a".repeat(bytes)).put("type", "text")
+      expect acme.administrator.put("{acme.path}/pieces/notes", body.finish()).status() == status
+    }
+  })
+}

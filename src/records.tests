@@ -72,6 +72,15 @@ test "a value has to fit its field" {
   })
 }
 
+test "a text's limit is in bytes" {
+  with_server(() => {
+    (acme, longest) = (firm_with_fields(), "é".repeat(5000))
+    acme.enter("ann", json.object().put("text", longest).finish())
+    refused = acme.put_record("ann", json.object().put("text", "{longest}a").finish())
+    expect refused.status() == 409 and refused.text_at("code") == "bad_value"
+  })
+}
+
 test "an administrator has to confirm how many values go with a field" {
   with_server(() => {
     acme = firm_with_fields()

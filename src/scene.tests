@@ -195,6 +195,11 @@ pub fn Firm.expect_refused(self, body: Str, code: Str) {
   expect configuration_rows() == rows
 }
 
+pub fn Firm.expect_same_plan(self, body: Str, other_body: Str) {
+  plan = @preview(body)
+  expect plan.status() == 200 and plan.body == @preview(other_body).body
+}
+
 // Makes a change, which has to do what its preview says, and returns one line of its summary.
 pub fn Firm.step(self, body: Str, name: Str) -> Text {
   previewed = @preview(body)

@@ -223,6 +223,16 @@ test "a removal takes nothing off a list that I've changed since, even if I gave
   })
 }
 
+test "a removal still takes options back from a list that I gave back, and saved just as it was" {
+  with_server(() => {
+    acme = firm_with(["plans", "club"])
+    for owner in ["customer", "add_on"] { expect acme.set_owner("tiers", owner).status() == 204 }
+    acme.build("tiers", tiers_and(["vip"]))
+    expect acme.step(change("remove", "club"), "tiers") == "retract shared in_use"
+    expect acme.definition("tiers") == first_tiers()
+  })
+}
+
 test "two installations at once both get their options" {
   with_server(() => {
     acme = firm_with(["ranks"], on_offer: ["shop", "guild"])
