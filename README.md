@@ -43,6 +43,14 @@ PLAN=$(api $ANN /tenants/1/previews "{$REMOVAL}" | cut -d'"' -f4)
 api $ANN /tenants/1/changes "{$REMOVAL, \"plan_id\": \"$PLAN\"}"
 ```
 
+## Testing it
+
+`stet prove --thorough` proves the claims, and `stet test --thorough --scripts` runs the tests and the
+scripts in test/. The scripts in slow/ take minutes, so each is run by hand, on a database of its own:
+
+    stet build
+    DATA=$(mktemp -d) PROGRAM=tmp/main PORT=8090 kit/bin/with-database slow/imports.py
+
 ## Limits that the operator should know
 
 - **A publisher's counts can reveal things about tenants.** They're exact, and may be over any of its

@@ -1,16 +1,17 @@
 #!/usr/bin/env python3
-"""Replaces tokens while an administrator deletes 30,000,000 values. Loading those takes minutes. Run
-it as the scripts in test/ are. It needs psql."""
+"""Replaces tokens while an administrator deletes 30,000,000 values. Loading those takes minutes.
+It needs psql. README.md says how to run it."""
 import pathlib
 import sys
 import time
 from concurrent.futures import ThreadPoolExecutor
 
 sys.path.insert(0, str(pathlib.Path(__file__).parent.parent / "test"))
-from harness import OPERATOR, call, load_records, new_account, new_tenant, offer, seconds, send, server, sql
+from harness import (
+    OPERATOR, call, change, field, load_records, new_account, new_tenant, offer, seconds, send, server, sql)
 
 RECORDS = 1_000_000
-FIELDS = {f"f{n}": {"kind": "field", "label": "Field", "type": "text"} for n in range(30)}
+FIELDS = {f"f{n}": field("text") for n in range(30)}
 
 
 def replace_token(account):
@@ -23,11 +24,11 @@ def replace_token(account):
 with server(), ThreadPoolExecutor(1) as pool:
     (tenant, first), _ = new_tenant(), new_tenant()
     offer(new_account("publisher"), "crm", FIELDS)
-    call(first, "POST", f"{tenant}/changes", {"action": "install", "add_on": "crm", "version": 1})
+    call(first, "POST", f"{tenant}/changes", change("install", "crm", 1))
     load_records(tenant, RECORDS, FIELDS, "text")
     sql("analyze record, field_value")
 
-    body = {"action": "remove", "add_on": "crm", "delete_data": {name: RECORDS for name in FIELDS}}
+    body = change("remove", "crm", delete_data={name: RECORDS for name in FIELDS})
     print(f"preview: {seconds(lambda: call(first, 'POST', f'{tenant}/previews', body)):.2f} s", flush=True)
     removal = pool.submit(seconds, lambda: call(first, "POST", f"{tenant}/changes", body))
     time.sleep(2)

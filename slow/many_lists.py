@@ -1,28 +1,20 @@
 #!/usr/bin/env python3
 """Takes options off many lists that no record uses, in a tenant that has as many records as it may.
-Run it as the scripts in test/ are. It needs psql."""
+It needs psql. README.md says how to run it."""
 import pathlib
 import sys
 
 sys.path.insert(0, str(pathlib.Path(__file__).parent.parent / "test"))
-from harness import call, load_records, new_account, new_tenant, offer, seconds, server, sql
-
-
-def pick_list(options):
-    return {"kind": "pick_list", "label": "List", "options": list(options)}
-
-
-def choice_of(name):
-    return {"kind": "field", "label": "Choice", "type": "choice", "pick_list": name}
+from harness import (
+    call, change, choice_of, load_records, new_account, new_tenant, offer, pick_list, seconds, server, sql)
 
 
 def with_fields(lists, options):
     return {name: pick_list(options) for name in lists} | {f"of-{name}": choice_of(name) for name in lists}
 
 
-def change(action, add_on, version=None):
-    body = {"action": action, "add_on": add_on, "version": version}
-    took = seconds(lambda: call(admin, "POST", f"{tenant}/changes", body))
+def make_quickly(action, add_on, version=None):
+    took = seconds(lambda: call(admin, "POST", f"{tenant}/changes", change(action, add_on, version)))
     print(f"{action} {add_on}: {took:.2f} s", flush=True)
     assert took < 3
 
@@ -45,16 +37,16 @@ with server():
         shipped = {add_on: [f"{add_on}-{n}" for n in range(count)] for add_on in add_ons}
         for add_on, lists in shipped.items():
             offer(publisher, add_on, with_fields(lists, "abc"), with_fields(lists, "ab"))
-            change("install", add_on, 1)
+            make_quickly("install", add_on, 1)
 
         every_list = sum(shipped.values(), [])
         offer(publisher, f"b{count}", {name: pick_list("x") for name in every_list})
-        change("install", f"b{count}", 1)
+        make_quickly("install", f"b{count}", 1)
         expect_options(every_list, "abcx")
-        change("remove", f"b{count}")
+        make_quickly("remove", f"b{count}")
         expect_options(every_list, "abc")
 
         for add_on, lists in shipped.items():
-            change("upgrade", add_on, 2)
+            make_quickly("upgrade", add_on, 2)
             expect_options(lists, "ab")
-            change("remove", add_on)
+            make_quickly("remove", add_on)

@@ -1,38 +1,24 @@
 #!/usr/bin/env python3
 """Times the work that grows with the data: a publisher's count over many tenants, and a removal
-from a tenant that has as many records as it may. Run it as the scripts in test/ are. It needs psql."""
-import os
+from a tenant that has as many records as it may. It needs psql. README.md says how to run it."""
 import pathlib
-import subprocess
 import sys
 import time
 from concurrent.futures import ThreadPoolExecutor
 
 sys.path.insert(0, str(pathlib.Path(__file__).parent.parent / "test"))
-from harness import OPERATOR, call, new_account, new_tenant, offer, send, server
+from harness import OPERATOR, call, change, field, new_account, offer, send, server, sql, tenant_with, timed
 
 TENANTS = 20_000
 BATCH = 200
 RECORDS = 1_000_000
 
 
-def sql(statements):
-    subprocess.run(["psql", os.environ["DATABASE_URL"], "-qc", statements], check=True)
-
-
-def timed(what, *request):
-    began = time.monotonic()
-    reply = call(*request)
-    print(f"{what}: {time.monotonic() - began:.2f} s")
-    return reply
-
-
 with server():
-    pieces = {f"f{n}": {"kind": "field", "label": "Field", "type": "number"} for n in range(50)}
+    pieces = {f"f{n}": field("number") for n in range(50)}
     publisher = new_account("publisher")
     offer(publisher, "big", pieces, pieces)
-    tenant, admin = new_tenant()
-    call(admin, "POST", f"{tenant}/changes", {"action": "install", "add_on": "big", "version": 1})
+    tenant, admin = tenant_with("big")
 
     sql(f"insert into tenant (name) select 'Copy' from generate_series(2, {TENANTS})")
 
@@ -66,7 +52,7 @@ with server():
     assert send(admin, "PUT", f"{tenant}/records/extra", {"values": {}})[1]["code"] == "over_quota"
     timed("write", admin, "PUT", f"{tenant}/records/r1", {"values": {"f0": 2, "f1": 2}})
     timed("list", admin, "GET", f"{tenant}/records")
-    removal = {"action": "remove", "add_on": "big", "delete_data": {"f0": RECORDS}}
+    removal = change("remove", "big", delete_data={"f0": RECORDS})
     stale = {**removal, "plan_id": timed("preview", admin, "POST", f"{tenant}/previews", removal)["plan_id"]}
 
     # One value in a million changes. The service didn't write it, as with one from an older build.

@@ -1,5 +1,5 @@
 """What the scripts share. They're run with the built program's path in PROGRAM, a free port in PORT
-and an empty database in DATABASE_URL."""
+and an empty database in DATABASE_URL. README.md has the commands."""
 import contextlib
 import http.client
 import json
@@ -69,6 +69,30 @@ def offer(publisher, add_on, *releases):
         call(publisher, "POST", f"/add-ons/{add_on}/releases", {"version": version, "pieces": pieces})
 
 
+def field(holds, label="Field"):
+    return {"kind": "field", "label": label, "type": holds}
+
+
+def choice_of(name):
+    return {**field("choice", "Choice"), "pick_list": name}
+
+
+def pick_list(options, label="List"):
+    return {"kind": "pick_list", "label": label, "options": list(options)}
+
+
+def change(action, add_on, version=None, **rest):
+    """The body of a preview or a change."""
+    return {"action": action, "add_on": add_on, "version": version, **rest}
+
+
+def tenant_with(add_on):
+    """Returns the path and the administrator's token of a new tenant that has version 1."""
+    tenant, admin = new_tenant()
+    call(admin, "POST", f"{tenant}/changes", change("install", add_on, 1))
+    return tenant, admin
+
+
 def sql(statements):
     """Runs them with psql, and returns what they print."""
     command = ["psql", os.environ["DATABASE_URL"], "-qAtc", statements]
@@ -89,3 +113,11 @@ def seconds(action):
     began = time.monotonic()
     action()
     return time.monotonic() - began
+
+
+def timed(what, *request):
+    """Makes a call, prints how long it took, and returns its body."""
+    began = time.monotonic()
+    reply = call(*request)
+    print(f"{what}: {time.monotonic() - began:.2f} s", flush=True)
+    return reply

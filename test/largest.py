@@ -1,31 +1,18 @@
 #!/usr/bin/env python3
 """Takes a tenant to the limits on add-ons, pieces and release size, and then uses each route."""
-import time
-
-from harness import call, new_account, new_tenant, offer, send, server
-
-
-def timed(what, *request):
-    began = time.monotonic()
-    reply = call(*request)
-    print(f"{what}: {time.monotonic() - began:.2f} s")
-    return reply
+from harness import call, change, field, new_account, new_tenant, offer, pick_list, send, server, timed
 
 
 def release(group, label):
     """500 pieces in nearly 512 KiB. Short options take the most memory for their size."""
     fields = [f"f{group}-{n}" for n in range(50)]
-    pieces = {name: {"kind": "field", "label": label, "type": "number"} for name in fields}
+    pieces = {name: field("number", label) for name in fields}
     for n in range(50):
         pieces[f"v{group}-{n}"] = {"kind": "view", "label": label, "columns": fields}
     options = [f"{n:x}" for n in range(235)]
     for n in range(400):
-        pieces[f"p{group}-{n}"] = {"kind": "pick_list", "label": label, "options": options}
+        pieces[f"p{group}-{n}"] = pick_list(options, label)
     return pieces
-
-
-def change(action, add_on, version=None, **rest):
-    return {"action": action, "add_on": add_on, "version": version, **rest}
 
 
 with server():
@@ -41,11 +28,11 @@ with server():
 
     offer(publisher, "extra", {})
     assert send(admin, "POST", changes, change("install", "extra", 1))[1]["code"] == "over_quota"
-    field = {"kind": "field", "label": "Mine", "type": "number"}
-    assert send(admin, "PUT", f"{tenant}/pieces/extra", field)[1]["code"] == "over_quota"
+    mine = field("number", "Mine")
+    assert send(admin, "PUT", f"{tenant}/pieces/extra", mine)[1]["code"] == "over_quota"
 
     assert len(timed("read", admin, "GET", f"{tenant}/configuration")["pieces"]) == 2000
-    timed("edit", admin, "PUT", f"{tenant}/pieces/f1-0", field)
+    timed("edit", admin, "PUT", f"{tenant}/pieces/f1-0", mine)
     timed("adopt", admin, "PUT", f"{tenant}/pieces/v1-0/owner", {"owner": "customer"})
 
     values = {f"f{group}-{n}": n for group in range(4) for n in range(50)}
@@ -68,14 +55,14 @@ with server():
     tenant, admin = new_tenant()
     names = [f"n{n}" for n in range(2000)]
     for n in range(4):
-        offer(publisher, f"wide{n}", {name: field for name in names[n::4]})
+        offer(publisher, f"wide{n}", {name: mine for name in names[n::4]})
         call(admin, "POST", f"{tenant}/changes", change("install", f"wide{n}", 1))
     for n in range(100):
         call(admin, "PUT", f"{tenant}/records/r{n}", {"values": {name: n for name in names}})
     page = timed("wide list", admin, "GET", f"{tenant}/records")
     assert [len(record["values"]) for record in page["items"]] == [2000] * 100
 
-    too_many = {"version": 2, "pieces": {name: field for name in names[:501]}}
+    too_many = {"version": 2, "pieces": {name: mine for name in names[:501]}}
     assert send(publisher, "POST", "/add-ons/extra/releases", too_many)[0] == 400
     for n in range(100 - len(call(publisher, "GET", "/add-ons")["items"])):
         offer(publisher, f"spare{n}")

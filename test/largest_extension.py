@@ -2,31 +2,17 @@
 """Fills a tenant with add-ons that all need the same added options, in as many lists as they may.
 It needs psql."""
 import json
-import os
-import subprocess
-import time
 
-from harness import call, new_account, new_tenant, offer, server
+from harness import call, change, new_account, new_tenant, offer, pick_list, server, sql, timed
 
 SHIPPED = [f"{n:x}" for n in range(189)]
 FIRST = [f"first {n}" for n in range(60)]
 MINE = [f"{n:064}" for n in range(250)]
 
 
-def timed(what, *request):
-    began = time.monotonic()
-    reply = call(*request)
-    print(f"{what}: {time.monotonic() - began:.2f} s")
-    return reply
-
-
-def pick_list(options):
-    return {"kind": "pick_list", "label": "x", "options": options}
-
-
 def release(group, options):
     """With SHIPPED, it's 500 pieces in nearly 512 KiB."""
-    return {f"p{group}-{n}": pick_list(options) for n in range(500)}
+    return {f"p{group}-{n}": pick_list(options, "x") for n in range(500)}
 
 
 def outcomes(plan):
@@ -42,30 +28,29 @@ with server():
     for n in range(49):
         offer(publisher, f"a{n}", release(n, FIRST) if n < 4 else release(0, SHIPPED))
     for n in range(5):
-        call(admin, "POST", changes, {"action": "install", "add_on": f"a{n}", "version": 1})
+        call(admin, "POST", changes, change("install", f"a{n}", 1))
 
     # This is what the other installations would leave, and edits that fill the other 1,500 lists.
-    rest = f"""
+    sql(f"""
         insert into installation select 1, 'a' || n, 1 from generate_series(5, 48) n;
         update piece set added_for = (
             select jsonb_object_agg('a' || n, added_for -> 'a4') from generate_series(4, 48) n)
           where name like 'p0-%';
-        update piece set base = definition, is_customers = true, definition = '{json.dumps(pick_list(MINE))}'
-          where name not like 'p0-%'"""
-    subprocess.run(["psql", os.environ["DATABASE_URL"], "-qc", rest], check=True)
+        update piece set base = definition, is_customers = true, definition = '{json.dumps(pick_list(MINE, "x"))}'
+          where name not like 'p0-%'""")
 
     # The last brings those lists to 250 options.
     offer(publisher, "last", release(0, SHIPPED + ["new"]))
     before = timed("read", admin, "GET", f"{tenant}/configuration")
-    install = {"action": "install", "add_on": "last", "version": 1}
+    install = change("install", "last", 1)
     preview = timed("preview", admin, "POST", f"{tenant}/previews", install)
     assert outcomes(preview) == [("extend", FIRST + SHIPPED + ["new"])] * 500
     assert timed("install", admin, "POST", changes, {**install, "plan_id": preview["plan_id"]}) == preview
 
-    timed("upgrade", admin, "POST", changes, {**install, "action": "upgrade"})
+    timed("upgrade", admin, "POST", changes, change("upgrade", "last", 1))
     counts = timed("count", publisher, "GET", "/add-ons/last/removal-conflicts")
     assert counts == {"installations": 1, "conflicting": 0}
-    timed("edit", admin, "PUT", f"{tenant}/pieces/p1-0", pick_list(MINE))
-    removal = timed("remove", admin, "POST", changes, {"action": "remove", "add_on": "last"})
+    timed("edit", admin, "PUT", f"{tenant}/pieces/p1-0", pick_list(MINE, "x"))
+    removal = timed("remove", admin, "POST", changes, change("remove", "last"))
     assert outcomes(removal) == [("retract", FIRST + SHIPPED)] * 500
     assert call(admin, "GET", f"{tenant}/configuration") == before

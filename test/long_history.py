@@ -1,19 +1,13 @@
 #!/usr/bin/env python3
 """Sees that a request's work doesn't grow with the number of releases that an add-on has had. It goes
 by how many rows Postgres read, which doesn't depend on the machine's speed. It needs psql."""
-import os
-import subprocess
 import time
 
-from harness import call, new_account, new_tenant, offer, server
+from harness import call, change, field, new_account, new_tenant, offer, server, sql
 
 RELEASES = 1000
-FIELD = {"kind": "field", "label": "Field", "type": "number"}
+FIELD = field("number")
 PIECES = {f"f{n}": FIELD for n in range(100)}
-
-
-def sql(statements):
-    return subprocess.check_output(["psql", os.environ["DATABASE_URL"], "-qAtc", statements], text=True)
 
 
 def rows_read_so_far():
@@ -48,9 +42,9 @@ sql(f"""
 
 # Each route that reads the releases' pieces.
 changes = f"{tenant}/changes"
-upgrade = {"action": "upgrade", "add_on": "old", "version": RELEASES}
+upgrade = change("upgrade", "old", RELEASES)
 expect_little_work(admin, "GET", f"/add-ons/old/releases/{RELEASES}")
-expect_little_work(admin, "POST", changes, {"action": "install", "add_on": "old", "version": 1})
+expect_little_work(admin, "POST", changes, change("install", "old", 1))
 expect_little_work(admin, "GET", f"{tenant}/configuration")
 expect_little_work(admin, "PUT", f"{tenant}/pieces/mine", FIELD)
 expect_little_work(admin, "PUT", f"{tenant}/pieces/f0/owner", {"owner": "customer"})
@@ -59,7 +53,7 @@ expect_little_work(publisher, "GET", f"/add-ons/old/releases/{RELEASES}/conflict
 expect_little_work(publisher, "GET", "/add-ons/old/removal-conflicts")
 expect_little_work(admin, "POST", f"{tenant}/previews", upgrade)
 expect_little_work(admin, "POST", changes, upgrade)
-expect_little_work(admin, "POST", changes, {"action": "remove", "add_on": "old"})
+expect_little_work(admin, "POST", changes, change("remove", "old"))
 
 # Names that every release has had, and names that none has, which sort before and after those.
 for n, prefix in enumerate(["f", "a", "z"], 1):

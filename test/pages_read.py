@@ -4,7 +4,8 @@ counts the pages that it touches, so a busy machine makes no difference. It need
 import json
 import time
 
-from harness import call, load_records, new_account, new_tenant, offer, server, sql
+from harness import (
+    call, change, choice_of, field, load_records, new_account, offer, pick_list, server, sql, tenant_with)
 
 TABLES = ["record", "field_value", "piece_use"]
 ROUNDS = 10
@@ -19,44 +20,34 @@ VIEWS = 300
 RECORDS = 30_000
 
 
-def pick_list(options):
-    return {"kind": "pick_list", "label": "List", "options": list(options)}
-
-
 def release(options):
-    choices = {name: {"kind": "field", "label": "Choice", "type": "choice", "pick_list": "tiers"} for name in "vwxyz"}
+    choices = {name: choice_of("tiers") for name in "vwxyz"}
     return {"tiers": pick_list(options), **choices}
 
 
 def use_every_route(tenant, admin, publisher):
     """Reaches records and values in each way that the service does, and leaves none behind."""
 
-    def change(action, add_on, **rest):
+    def preview_and_make(action, add_on, **rest):
         for route in ["previews", "changes"]:
-            call(admin, "POST", f"{tenant}/{route}", {"action": action, "add_on": add_on, **rest})
+            call(admin, "POST", f"{tenant}/{route}", change(action, add_on, **rest))
 
-    change("install", "loyalty", version=1)
+    preview_and_make("install", "loyalty", version=1)
     for record in ["ann", "ann", "bo", "cy"]:
         call(admin, "PUT", f"{tenant}/records/{record}", {"values": {"x": "a"}})
     call(admin, "GET", f"{tenant}/records/ann")
     call(admin, "GET", f"{tenant}/records?limit=3")
     call(admin, "DELETE", f"{tenant}/records/bo")
 
-    change("install", "shop", version=1)
-    change("remove", "shop")
+    preview_and_make("install", "shop", version=1)
+    preview_and_make("remove", "shop")
     call(publisher, "GET", "/add-ons/loyalty/releases/2/conflicts")
-    change("upgrade", "loyalty", version=2)
+    preview_and_make("upgrade", "loyalty", version=2)
     call(admin, "PUT", f"{tenant}/pieces/tiers", pick_list("a"))
-    change("remove", "loyalty", delete_data={"x": 2})
+    preview_and_make("remove", "loyalty", delete_data={"x": 2})
     call(admin, "DELETE", f"{tenant}/pieces/tiers")
     for record in ["ann", "cy"]:
         call(admin, "DELETE", f"{tenant}/records/{record}")
-
-
-def tenant_with_fields():
-    tenant, admin = new_tenant()
-    call(admin, "POST", f"{tenant}/changes", {"action": "install", "add_on": "crm", "version": 1})
-    return tenant, admin
 
 
 def fill(tenant, records=RECORDS, views=VIEWS):
@@ -86,7 +77,7 @@ def analyze():
 
 with server():
     publisher = new_account("publisher")
-    offer(publisher, "crm", {name: {"kind": "field", "label": "Field", "type": "text"} for name in FIELDS})
+    offer(publisher, "crm", {name: field("text") for name in FIELDS})
     offer(publisher, "loyalty", release("abc"), release("ab"))
     offer(publisher, "shop", {"tiers": pick_list("s")})
 
@@ -99,11 +90,11 @@ for seen in ["nothing", "empty tables", "one record", "another tenant", "this te
     sql(f"vacuum full {', '.join(TABLES)}")
     began = sql("select now()").strip()
     with server():
-        tenant, admin = tenant_with_fields()
+        tenant, admin = tenant_with("crm")
         if seen == "one record":
-            fill(tenant_with_fields()[0], records=1, views=1)
+            fill(tenant_with("crm")[0], records=1, views=1)
         if seen == "another tenant":
-            fill(tenant_with_fields()[0])
+            fill(tenant_with("crm")[0])
         if seen != "nothing":
             analyze()
 
@@ -112,9 +103,9 @@ for seen in ["nothing", "empty tables", "one record", "another tenant", "this te
             use_every_route(tenant, admin, publisher)
         fill(tenant)
         if seen == "this tenant":
-            call(admin, "POST", f"{tenant}/changes", {"action": "install", "add_on": "loyalty", "version": 1})
+            call(admin, "POST", f"{tenant}/changes", change("install", "loyalty", 1))
             analyze()
-            call(admin, "POST", f"{tenant}/changes", {"action": "remove", "add_on": "loyalty"})
+            call(admin, "POST", f"{tenant}/changes", change("remove", "loyalty"))
 
         before = pages_so_far("application_name = 'psql'")
         for _ in range(ROUNDS):

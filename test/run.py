@@ -2,11 +2,10 @@
 """Races two copies of the built server on one database, and then restarts it."""
 from concurrent.futures import ThreadPoolExecutor
 
-from harness import PORT, call, new_account, new_tenant, offer, send, server
+from harness import PORT, call, change, field, new_account, offer, send, server, tenant_with
 
 OTHER_PORT = PORT + 1
-INSTALL = {"action": "install", "add_on": "loyalty", "version": 1}
-REMOVE = {"action": "remove", "add_on": "loyalty"}
+REMOVE = change("remove", "loyalty")
 VALUES = {"points": 5}
 
 
@@ -16,14 +15,12 @@ def confirmation(tenant, admin):
 
 
 with server(), server(OTHER_PORT), ThreadPoolExecutor(2) as pool:
-    points = {"kind": "field", "label": "Points", "type": "number"}
-    offer(new_account("publisher"), "loyalty", {"points": points})
+    offer(new_account("publisher"), "loyalty", {"points": field("number", "Points")})
 
     # One copy removes the add-on while the other enters a value in its field.
     saved = {}
     for _ in range(40):
-        tenant, admin = new_tenant()
-        call(admin, "POST", f"{tenant}/changes", INSTALL)
+        tenant, admin = tenant_with("loyalty")
         removal = pool.submit(call, admin, "POST", f"{tenant}/changes", REMOVE)
         entry = pool.submit(send, admin, "PUT", f"{tenant}/records/ann", {"values": VALUES}, OTHER_PORT)
         outcome = (removal.result()["steps"][0]["action"], entry.result()[0])
@@ -31,8 +28,7 @@ with server(), server(OTHER_PORT), ThreadPoolExecutor(2) as pool:
         saved[tenant, admin] = [{"id": "ann", "values": VALUES}] if outcome[1] == 204 else []
 
     # One copy previews deleting a value, and the other is asked to confirm.
-    firm, ann = new_tenant()
-    call(ann, "POST", f"{firm}/changes", INSTALL)
+    firm, ann = tenant_with("loyalty")
     call(ann, "PUT", f"{firm}/records/bo", {"values": VALUES})
     stale = confirmation(firm, ann)
     call(ann, "PUT", f"{firm}/records/bo", {"values": {"points": 6}})
