@@ -4,7 +4,6 @@ import keys
 import server/scenarios { kill, start }
 import ./definitions { Choice }
 import ./market { firm_with, list, tiers_and }
-import ./samples { pick_list }
 import ./scene { Firm, change, configuration_rows, with_server }
 
 with scenarios

@@ -1,5 +1,6 @@
-// The tables. Every statement in the program is checked against them.
-import server/db
+// The tables, against which every statement in the program is checked, and how Postgres is kept to
+// their indexes.
+import server/db { Tx }
 import server/db_rules
 import server/idempotency_sql
 
@@ -96,8 +97,8 @@ pub Migrations is db.Schema {
         """,
     ),
 
-    // The proofs stop at what storage.stet is asked to save. The steps from here on check the rows
-    // that it wrote, at each commit. Older builds keep these rules too.
+    // The proofs stop at what storage.stet is asked to save. So the steps from here to
+    // check_owners check the rows that it wrote, at each commit. Older builds keep these rules too.
     db_rules.on_update("release_is_never_edited", "release_piece", "false").ignorable(),
     db_rules.on_delete("release_is_never_cut", "release_piece", "false").ignorable(),
     db_rules.on_update(
@@ -296,4 +297,14 @@ pub Migrations is db.Schema {
         """,
     ).ignorable(),
   ]
+}
+
+// Postgres plans by averages, and keeps a plan while a table grows, so it may scan a whole table
+// for a few rows. Every statement on a tenant's rows has an index, and so do the database's own
+// checks. This has them use it for the rest of the transaction. A scan that can't be avoided then
+// looks so costly that Postgres would compile it, unless `jit` is off.
+pub fn use_indexes(edit tx: Tx) {
+  _ = tx.one<Text>(
+    "select set_config('enable_seqscan', 'off', true) || set_config('jit', 'off', true)"
+  )
 }

@@ -67,7 +67,7 @@ fn in_turn(
   run: fn() -> http.Response fails error.Error,
 ) -> http.Response {
   (kind, turns) = if writes { ("writes", writes_at_once) } else { ("reads", reads_at_once) }
-  slots.run_when_free("{kind} of {login.customer}", () => turns, max_wait, run)
+  slots.run_when_free("{kind} of {login.party}", () => turns, max_wait, run)
     else fail error.unavailable("too many of this customer's requests are running")
 }
 
