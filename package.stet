@@ -19,7 +19,8 @@ limits src/main.stet
   // Every change to a tenant's pieces goes through storage.save.
   only src/storage may use src/access.editable_pieces, src/access.piece_uses
   only src/storage may use src/access.editable_installations
-  only src/records, src/storage may use src/access.field_values, src/access.records
+  only src/records, src/storage, src/stored_values may use src/access.field_values
+  only src/records may use src/access.records
   only src/catalog may use src/access.own_releases, src/access.own_release_pieces
 
   // A publisher's request reaches tenants' rows only to count them.

@@ -10,10 +10,12 @@ import ./access { Author, Login, Tenant }
 import ./catalog { Version }
 import ./planner { Move }
 import ./preview
+import ./request_limits
 import ./storage
+import ./stored_values
 
 pub fn add_routes(edit router: http.Router<Login>) {
-  router.with(http.Options { ..storage.route_limits(), time_limit: 5m }, group => {
+  router.with(http.Options { ..request_limits.for_whole_tenant(), time_limit: 5m }, group => {
     group.read("GET /add-ons/:add_on/releases/:version/conflicts", count_for_upgrade)
     group.read("GET /add-ons/:add_on/removal-conflicts", count_for_removal)
   })
@@ -92,9 +94,9 @@ fn count(edit tx: Tx, author: Author, version: Version?) -> Counts {
 // Whether the tenant's own preview would show a conflict, or be refused.
 fn would_conflict(edit tx: Tx, tenant: Tenant, move: Move) -> Bool {
   proved require move.merge.is_empty()
-  claim if fails { storage.pieces failed _ or storage.usage failed _ }
+  claim if fails { storage.pieces failed _ or stored_values.usage failed _ }
   claim if succeeds {
-    last storage.usage(_, counted_in, before, names) returned usage
+    last stored_values.usage(_, counted_in, before, names) returned usage
       and last storage.pieces(_, read_from) returned pieces
       and identical(read_from, tenant)
       and identical(counted_in, tenant)
@@ -110,7 +112,7 @@ fn would_conflict(edit tx: Tx, tenant: Tenant, move: Move) -> Bool {
   }
 
   before = storage.pieces(edit tx, tenant)
-  usage = storage.usage(edit tx, tenant, before, planner.names_at_stake(before, move))
+  usage = stored_values.usage(edit tx, tenant, before, planner.names_at_stake(before, move))
   after = planner.apply(before, usage, move) catch planner.Clash(_) { return true }
   storage.is_over_quota(after) or preview.has_conflict(before, after, move)
 }

@@ -14,12 +14,14 @@ import ./definitions { AddOnName, Name }
 import ./planner { Move }
 import ./preview { Step }
 import ./refusals
+import ./request_limits
 import ./storage
+import ./stored_values
 
 const max_add_ons_per_tenant = 50
 
 pub fn add_routes(edit router: http.Router<Login>) {
-  router.with(storage.route_limits(), group => {
+  router.with(request_limits.for_whole_tenant(), group => {
     group.query("POST /tenants/:tenant/previews", preview_change)
     group.change("POST /tenants/:tenant/changes", make_change)
   })
@@ -96,7 +98,7 @@ fn make_change(administrator: Administrator, edit tx: Tx, change: Change) -> Pla
   // That id was made from a fingerprint, just taken, of all the fields that lose data and no
   // others.
   claim before storage.save_move(_, _, before, after, usage, _, _) {
-    last storage.fingerprint(_, tenant, fields) returned fingerprint
+    last stored_values.fingerprint(_, tenant, fields) returned fingerprint
       and identical(tenant, administrator.tenant)
       and (every name: Name {
         fields.has(name) == (before.has(name) and not after.has(name) and usage.values_in(name) > 0)
@@ -139,7 +141,7 @@ fn work_out(edit tx: Tx, tenant: Tenant, change: Change) -> Outcome {
   }
 
   before = storage.pieces(edit tx, tenant)
-  usage = storage.usage(edit tx, tenant, before, planner.names_at_stake(before, move))
+  usage = stored_values.usage(edit tx, tenant, before, planner.names_at_stake(before, move))
   stale = move.confirmed.keys().filter(name => move.confirmed[name] != usage.values_in(name))
   if not stale.is_empty() {
     fail refusals.conflict(stale, "stale_confirmation", "these don't hold that many values")
@@ -153,7 +155,11 @@ fn work_out(edit tx: Tx, tenant: Tenant, change: Change) -> Outcome {
   storage.check_quota(after)
 
   steps = preview.steps(before, after, usage, move)
-  lost = storage.fingerprint(edit tx, tenant, storage.cleared_fields(before, after, move.confirmed))
+  lost = stored_values.fingerprint(
+    edit tx,
+    tenant,
+    storage.cleared_fields(before, after, move.confirmed),
+  )
   plan = plan_of(change, versions.get(change.add_on), steps, lost)
   if change.plan_id is some(expected) and expected != plan.plan_id {
     fail error.conflict("the plan has changed since that preview", code: "stale_plan")

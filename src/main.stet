@@ -18,7 +18,9 @@ import ./installations
 import ./pieces
 import ./records
 import ./refusals
+import ./request_limits
 import ./storage
+import ./stored_values
 import ./turns
 
 // storage.stet holds each save to the rules, given the pieces before it and their usage. These say
@@ -47,7 +49,7 @@ spec fn were_read(tenant: Tenant, before: Pieces, usage: Usage) -> Bool {
     and identical(pieces, before)
     and (after storage.save returned _ { storage.pieces returned _ })
     and (usage.counted.is_empty()
-      or (last storage.usage(_, counted_in, among, _) returned found
+      or (last stored_values.usage(_, counted_in, among, _) returned found
         and identical(counted_in, tenant)
         and identical(among, before)
         and identical(found, usage)))
@@ -74,9 +76,9 @@ fn main() {
   }
 
   http_config = http.Config {
-    max_body: turns.max_body,
+    max_body: request_limits.max_body,
     staff_role: access.operator_rank,
-    time_limit: turns.time_limit,
+    time_limit: request_limits.time_limit,
   }
 
   // Check the settings first, since a migration can't be undone.

@@ -8,10 +8,12 @@ import ./catalog { Version }
 import ./configuration { Piece, Usage }
 import ./definitions { AddOnName, Definition, Name }
 import ./edits
+import ./request_limits
 import ./storage
+import ./stored_values
 
 pub fn add_routes(edit router: http.Router<Login>) {
-  router.with(storage.route_limits(), group => {
+  router.with(request_limits.for_whole_tenant(), group => {
     group.query("GET /tenants/:tenant/configuration", show_configuration)
     group.change("PUT /tenants/:tenant/pieces/:name", put_piece)
     group.change("DELETE /tenants/:tenant/pieces/:name", delete_piece)
@@ -43,7 +45,7 @@ fn show_configuration(member: Member, edit tx: Tx) -> Configuration {
 fn put_piece(administrator: Administrator, edit tx: Tx, name: Name, definition: Definition) {
   before = storage.pieces(edit tx, administrator.tenant)
   at_stake = if definition is :pick_list(_) { Set.of([name]) } else { Set<Name>() }
-  usage = storage.usage(edit tx, administrator.tenant, before, at_stake)
+  usage = stored_values.usage(edit tx, administrator.tenant, before, at_stake)
   after = edits.put(before, usage, name, definition)
   storage.save_edit(edit tx, administrator, before, after, usage, name)
 }
@@ -69,7 +71,7 @@ fn delete_piece(administrator: Administrator, edit tx: Tx, name: Name, confirmat
   }
 
   before = storage.pieces(edit tx, administrator.tenant)
-  usage = storage.usage(edit tx, administrator.tenant, before, Set.of([name]))
+  usage = stored_values.usage(edit tx, administrator.tenant, before, Set.of([name]))
   after = edits.delete(before, usage, name, confirmation.delete_values)
   confirmed = Map.of_pairs([(name, confirmation.delete_values)])
   storage.save_edit(edit tx, administrator, before, after, usage, name, confirmed)

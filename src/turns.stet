@@ -6,20 +6,12 @@ import tasks
 import server/http
 import server/slots
 import ./access { Login }
+import ./request_limits { max_body, max_wait, time_to_refuse }
 
 // A customer's writes take turns in the database too, so more of them would only wait there. Reads
 // have turns of their own, so that they go on during a slow change.
 const writes_at_once = 2
 const reads_at_once = 4
-
-// For all but a release, whose route reads its own body.
-pub const max_body = 65_536
-
-// Once a request's time is up, the library answers for it, even if its token has ended. So its
-// waits end a little sooner, which leaves time to look.
-const max_wait = 30s
-const time_to_refuse = 1s
-pub const time_limit = max_wait + time_to_refuse
 
 // The customers' routes that have no time limit of their own, and no body still to read.
 const quick_routes: List<Text> = [
