@@ -9,13 +9,19 @@ import server/row
 import server/verbs { Verbs }
 import ./access { Login, Member, Role }
 
+// Shutting out a thief can't wait for anyone, so replacing a token avoids each of the three queues:
+// - It's urgent, so it takes no turn behind the operator's other writes.
+// - It has a time limit of its own, so it needs none of the slots that records fill.
+// - It's a statement by itself, so it needs none of the connections that transactions use.
+pub const urgent_paths: List<Text> = ["/accounts/:id/token"]
+
+// The operator's token is never replaced, so these needn't stop early to check it.
+pub const patient_paths: List<Text> = ["/tenants", "/accounts"]
+
 pub fn add_routes(edit router: http.Router<Login>) {
   router.change("POST /tenants", add_tenant)
   router.query("GET /tenants/:tenant", show_tenant)
   router.change("POST /accounts", add_account)
-
-  // A token is never stored, so a retry can't be sent the same one. It gets a new one. With a
-  // time limit of its own, this doesn't queue behind customers' records when the server is full.
   router.with(
     http.Options { time_limit: 30s },
     group => group.write("POST /accounts/:id/token", replace_token),
@@ -60,8 +66,8 @@ fn add_account(operator: Staff<Login>, edit tx: Tx, new: NewAccount) -> Created<
     """)))
 }
 
-// The account's last token stops working. Customers may have every connection that transactions
-// can use, so this is a statement by itself, for which the library keeps others.
+// The account's last token stops working. A token is never stored, so a retry can't be sent the
+// same one, and gets another.
 fn replace_token(operator: Staff<Login>, id: Int) -> http.Response {
   token = auth.new_token()
   _ = db.must_change(

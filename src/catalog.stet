@@ -19,6 +19,9 @@ const max_pieces_per_release = 500
 
 pub type Version = Int where 1 <= it <= 10_000
 
+// A release's route reads its own body, which may be slower to arrive than a wait may last.
+pub const patient_paths: List<Text> = ["/add-ons/:add_on/releases"]
+
 pub fn add_routes(edit router: http.Router<Login>) {
   router.query("GET /add-ons", list_add_ons)
   router.query("GET /add-ons/:add_on/releases/:version", show_release)

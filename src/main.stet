@@ -100,7 +100,10 @@ fn main() {
         request => access.sign_in(request, operator_token),
         refusals.respond,
         add_routes,
-        order: turns.InTurn {},
+        order: turns.InTurn {
+          urgent_paths: accounts.urgent_paths,
+          patient_paths: accounts.patient_paths + catalog.patient_paths,
+        },
       )
     }
   })

@@ -1,28 +1,27 @@
-// Shares the database's connections among customers. A request holds one for as long as it runs,
-// even while it only waits for a lock. So each customer has a few turns, and the rest of their
-// requests wait here, where they hold nothing.
+// Shares the database's connections among tenants and publishers. A request holds one for as long
+// as it runs, even while it only waits for a lock. So each party has a few turns, and the rest of
+// its requests wait here, where they hold nothing.
 import error
 import tasks
 import server/http
 import server/slots
 import ./access { Login }
-import ./request_limits { max_body, max_wait, time_to_refuse }
+import ./request_limits { max_body, max_wait, time_limit, time_to_refuse }
 
-// A customer's writes take turns in the database too, so more of them would only wait there. Reads
+// A party's writes take turns in the database too, so more of them would only wait there. Reads
 // have turns of their own, so that they go on during a slow change.
 const writes_at_once = 2
 const reads_at_once = 4
 
-// The customers' routes that have no time limit of their own, and no body still to read.
-const quick_routes: List<Text> = [
-  "/add-ons",
-  "/add-ons/:add_on/releases/:version",
-  "/tenants/:tenant",
-  "/tenants/:tenant/records",
-  "/tenants/:tenant/records/:id",
-]
+// A route takes a turn, and gives up waiting just before the usual time limit, unless it has a
+// limit of its own. These are the exceptions, which each module names beside its routes.
+pub data InTurn {
+  // These take no turn.
+  urgent_paths: List<Text>,
 
-pub data InTurn {}
+  // These may wait for as long as the library lets them.
+  patient_paths: List<Text>,
+}
 
 pub InTurn is http.Order<Login> {
   fn answer(
@@ -38,10 +37,11 @@ pub InTurn is http.Order<Login> {
     // puts it in order with the other refusals.
     arrived.read_body(steps, max_body) catch error.Error { status: 413, .. } {}
 
-    // Shutting out a thief can't wait behind the operator's other writes.
-    if arrived.pattern(route) == "/accounts/:id/token" { return arrived.run(steps, route) }
+    if @urgent_paths.has(arrived.pattern(route)) { return arrived.run(steps, route) }
 
-    patience = if quick_routes.has(arrived.pattern(route)) { max_wait } else { forever }
+    has_own_limit = arrived.request().time_limit_ms() != time_limit.ms()
+    is_patient = has_own_limit or @patient_paths.has(arrived.pattern(route))
+    patience = if is_patient { forever } else { max_wait }
     tasks.limit_waits(patience, () => {
       in_turn(login, route.writes, () => arrived.run(steps, route))
     }) catch e {
