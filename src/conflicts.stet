@@ -56,7 +56,7 @@ fn count(edit tx: Tx, author: Author, version: Version?) -> Counts {
       and move.add_on == add_on
       and identical(move.release, release)
       and move.confirmed.is_empty()
-      and move.is_upgrade == (version is not none)
+      and (if version is none { move.action is :remove } else { move.action is :upgrade })
   }
 
   claim if succeeds {
@@ -76,9 +76,9 @@ fn count(edit tx: Tx, author: Author, version: Version?) -> Counts {
 
   tenants = access.customers_of(edit tx, author, older_than: version)
   move = Move {
+    action: if version is none { :remove } else { :upgrade },
     add_on: author.add_on,
     release: catalog.manifest_or_nothing(edit tx, author.add_on, version),
-    is_upgrade: version is not none,
   }
 
   var conflicting = 0

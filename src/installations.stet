@@ -11,7 +11,7 @@ import ./access { Administrator, Login, Tenant }
 import ./catalog { Version }
 import ./configuration { Pieces, Usage }
 import ./definitions { AddOnName, Name }
-import ./planner { Move }
+import ./planner { Action, Move }
 import ./preview { Step }
 import ./refusals
 import ./request_limits
@@ -26,8 +26,6 @@ pub fn add_routes(edit router: http.Router<Login>) {
     group.change("POST /tenants/:tenant/changes", make_change)
   })
 }
-
-type Action = install | upgrade | remove
 
 data Change is Json {
   action: Action,
@@ -75,10 +73,10 @@ fn make_change(administrator: Administrator, edit tx: Tx, change: Change) -> Pla
     move.add_on == change.add_on
       and version == change.version
       and identical(move.confirmed, change.delete_data)
-      and move.is_upgrade == (change.action is :upgrade)
+      and move.action == change.action
       and every name: Name {
         move.merge.has(name)
-          == (move.is_upgrade and change.merge is some(named) and named.has(name))
+          == (change.action is :upgrade and change.merge is some(named) and named.has(name))
       }
   }
 
@@ -128,10 +126,10 @@ fn work_out(edit tx: Tx, tenant: Tenant, change: Change) -> Outcome {
   versions = storage.versions(edit tx, tenant)
   check_action(change, versions)
   move = Move {
+    action: change.action,
     add_on: change.add_on,
     release: catalog.manifest_or_nothing(edit tx, change.add_on, change.version),
     confirmed: change.delete_data,
-    is_upgrade: change.action is :upgrade,
     merge: Set.of(change.merge else []),
   }
 

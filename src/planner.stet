@@ -8,20 +8,19 @@ import ./rules
 
 part round_trip
 
+pub type Action = install | upgrade | remove
+
 pub data Move {
+  action: Action,
   add_on: AddOnName,
   release: Manifest,
 
   // The fields whose data may be deleted, and how many values the administrator saw in each.
   confirmed: Map<Name, Int> = Map(),
 
-  // An installation leaves the bases of the pieces that it finds, since a removal couldn't put them
-  // back. An upgrade neither adds options to a shared list nor takes them back.
-  is_upgrade: Bool,
-
   // The customer's pieces that the release is to be merged into.
   merge: Set<Name> = Set(),
-}
+} where action is not :remove or release.is_empty(), action is :upgrade or merge.is_empty()
 
 // The release ships these names, and the tenant has them as pieces of another shape.
 pub data Clash { names: List<Name> }
@@ -63,12 +62,9 @@ pub fn apply(before: Pieces, usage: Usage, move: Move) -> Pieces {
               or (piece.is_customers
                 and move.merge.has(name)
                 and move.release.get(name) == theirs.value)
-              or (not move.is_upgrade
-                and if move.release.has(name) {
-                  rules.starts_as(kept.definition, piece.definition)
-                } else {
-                  extending.is_retraction(kept.definition, name, piece, move.add_on, usage)
-                }))
+              or (move.action is :install and rules.starts_as(kept.definition, piece.definition))
+              or (move.action is :remove
+                and extending.is_retraction(kept.definition, name, piece, move.add_on, usage)))
         }
       }
     }
@@ -184,7 +180,8 @@ pub fn apply(before: Pieces, usage: Usage, move: Move) -> Pieces {
           and (kept.definition == piece.definition
             or move.merge.has(name)
             or (piece.shipped.has(move.add_on) and move.release.has(name))
-            or (not move.is_upgrade and changes_only_options(kept.definition, name, piece, usage)))
+            or (move.action is not :upgrade
+              and changes_only_options(kept.definition, name, piece, usage)))
       }
     }
   }
@@ -453,9 +450,9 @@ spec fn is_harmless(now: Definition, name: Name, piece: Piece, usage: Usage, mov
       }
       and match move.release.get(name) {
         none => now is :pick_list(_)
-          and not move.is_upgrade
+          and move.action is :remove
           and extending.is_retraction(now, name, piece, move.add_on, usage)
-        some(wanted) => (not move.is_upgrade and rules.starts_as(now, piece.definition))
+        some(wanted) => (move.action is :install and rules.starts_as(now, piece.definition))
           or ((piece.is_customers or now == wanted) and every other, theirs in piece.shipped {
             other == move.add_on or theirs.value == wanted
           })
@@ -489,7 +486,7 @@ spec fn is_extended(piece: Piece, wanted: Definition, move: Move) -> Bool {
 spec fn gets_base(name: Name, piece: Piece, wanted: Definition, usage: Usage, move: Move) -> Bool {
   is_merged(name, piece, wanted, usage, move)
     or may_replace(name, piece, wanted, usage, move)
-    or (move.is_upgrade and piece.definition == wanted)
+    or (move.action is :upgrade and piece.definition == wanted)
 }
 
 spec fn next_base(name: Name, piece: Piece, usage: Usage, move: Move) -> Definition? {
@@ -551,48 +548,59 @@ fn updated(name: Name, piece: Piece, usage: Usage, move: Move) -> Piece {
   claim is_update_of(result, name, piece, usage, move)
   claim result.base?.value == next_base(name, piece, usage, move)
 
-  var next = piece
-  if move.release.get(name) is some(wanted) {
-    released = Frozen.of(wanted)
-    next.shipped[move.add_on] = released
-    var has_new_base = move.is_upgrade and piece.definition == wanted
-    if may_replace(name, piece, wanted, usage, move) {
-      next.definition = wanted
-      has_new_base = true
-    }
+  wanted = move.release.get(name) else return no_longer_shipped(name, piece, usage, move)
 
-    if should_merge(name, piece, wanted, move)
-        and merging.merge(name, piece, wanted, usage) is some(merged) {
-      next.definition = merged.definition
-      has_new_base = true
-    }
-
-    if should_extend(piece, wanted, move)
-        and extending.extend(piece.definition, wanted) is some(extended) {
-      next.definition = extended
-    }
-
-    if has_new_base {
-      next.base = released
-      next.settled = extending.settled_on(wanted, piece, next.definition)
-      next.added_for = Map()
-    } else {
-      needed = extending.needed_by(move.add_on, piece, wanted, next.definition)
-      if not needed.is_empty() { next.added_for[move.add_on] = Frozen.of(needed) }
-      prove if rules.accounts_for_added(piece.definition, piece.shipped, piece.added_for) {
-        rules.accounts_for_added(next.definition, next.shipped, piece.added_for)
-      }
-    }
+  // An installation gives no base to a piece that it finds, since a removal couldn't undo that.
+  is_found_to_match = move.action is :upgrade and piece.definition == wanted
+  if is_found_to_match or may_replace(name, piece, wanted, usage, move) {
+    with_new_base(piece, move.add_on, wanted, now: wanted)
+  } else if should_merge(name, piece, wanted, move)
+      and merging.merge(name, piece, wanted, usage) is some(merged) {
+    with_new_base(piece, move.add_on, wanted, now: merged.definition)
+  } else if should_extend(piece, wanted, move)
+      and extending.extend(piece.definition, wanted) is some(extended) {
+    with_same_base(piece, move.add_on, wanted, now: extended)
   } else {
-    next.shipped.swap_remove(move.add_on)
-    next.added_for.swap_remove(move.add_on)
-    if should_retract(piece, move) {
-      next.definition = extending.retract(name, piece, move.add_on, usage)
-    }
+    with_same_base(piece, move.add_on, wanted, now: piece.definition)
+  }
+}
 
-    next.settled = extending.settled_without(piece, move.add_on, next.definition)
+// In these two, the add-on ships `wanted`, and the piece becomes `now`.
+fn with_new_base(
+  piece: Piece,
+  add_on: AddOnName,
+  wanted: Definition,
+  take now: Definition,
+) -> Piece {
+  base = Frozen.of(wanted)
+  settled = extending.settled_on(wanted, piece, now)
+  var next = Piece { ..piece, definition: now, base, added_for: Map(), settled }
+  next.shipped[add_on] = base
+  next
+}
+
+fn with_same_base(
+  piece: Piece,
+  add_on: AddOnName,
+  wanted: Definition,
+  take now: Definition,
+) -> Piece {
+  needed = extending.needed_by(add_on, piece, wanted, now)
+  var next = Piece { ..piece, definition: now }
+  next.shipped[add_on] = Frozen.of(wanted)
+  if not needed.is_empty() { next.added_for[add_on] = Frozen.of(needed) }
+  next
+}
+
+fn no_longer_shipped(name: Name, piece: Piece, usage: Usage, move: Move) -> Piece {
+  var next = piece
+  next.shipped.swap_remove(move.add_on)
+  next.added_for.swap_remove(move.add_on)
+  if should_retract(piece, move) {
+    next.definition = extending.retract(name, piece, move.add_on, usage)
   }
 
+  next.settled = extending.settled_without(piece, move.add_on, next.definition)
   next
 }
 
@@ -622,15 +630,15 @@ pub fn should_merge(name: Name, piece: Piece, wanted: Definition, move: Move) ->
 
 // An installation adds its options to another add-on's list, if they fit.
 pub fn should_extend(piece: Piece, wanted: Definition, move: Move) -> Bool {
-  not move.is_upgrade
+  move.action is :install
     and not piece.is_customers
     and not piece.shipped.has(move.add_on)
     and extending.lacks_options(piece.definition, wanted)
 }
 
-// Of a piece that the release doesn't ship. One that's deleted or handed over is left as it is.
+// A removal takes back its added options, unless the list is about to be deleted or handed over.
 fn should_retract(piece: Piece, move: Move) -> Bool {
-  not move.is_upgrade
+  move.action is :remove
     and not piece.is_customers
     and piece.shipped.has(move.add_on)
     and piece.shipped.any((other, _) => other != move.add_on)

@@ -2,11 +2,15 @@ import ./samples { choice_of, field, loyalty, pick_list, rule, view }
 
 fn moved(pieces: Pieces, add_on: AddOnName, release: Manifest, usage: Usage = Usage {}) -> Pieces {
   is_installed = pieces.any((_, piece) => piece.shipped.has(add_on))
-  apply(pieces, usage, Move {
-    add_on,
-    release,
-    is_upgrade: is_installed and not release.is_empty(),
-  })
+  action: Action = if release.is_empty() {
+    :remove
+  } else if is_installed {
+    :upgrade
+  } else {
+    :install
+  }
+
+  apply(pieces, usage, Move { action, add_on, release })
 }
 
 fn installed() -> Pieces { moved(Map(), "loyalty", loyalty()) }
@@ -38,10 +42,10 @@ test "a field with data goes only if its exact count is confirmed" {
   usage = Usage { values: Map.of_pairs([("tier", 3)]) }
   (count, left) = each((2, "tier tiers"), (3, ""), (4, "tier tiers"))
   move = Move {
+    action: :remove,
     add_on: "loyalty",
     release: Map(),
     confirmed: Map.of_pairs([("tier", count)]),
-    is_upgrade: false,
   }
 
   expect names(apply(installed(), usage, move)) == left
@@ -52,7 +56,7 @@ test "a confirmation doesn't delete a field that the customer's view uses" {
   var pieces = installed()
   pieces["mine"] = own(view(["renews"]))
   counts: Map<Name, Int> = Map.of_pairs([("renews", 3)])
-  move = Move { add_on: "loyalty", release: Map(), confirmed: counts, is_upgrade: false }
+  move = Move { action: :remove, add_on: "loyalty", release: Map(), confirmed: counts }
   expect names(apply(pieces, Usage { values: counts }, move)) == "mine renews"
 }
 
@@ -105,7 +109,7 @@ test "a name that's taken by a piece of another shape stops the move" {
 // ## Bases
 
 fn upgraded(pieces: Pieces, release: Manifest, usage: Usage = Usage {}) -> Pieces {
-  apply(pieces, usage, Move { add_on: "loyalty", release, is_upgrade: true })
+  apply(pieces, usage, Move { action: :upgrade, add_on: "loyalty", release })
 }
 
 test "a piece's base is what it was created or replaced with, and not what was held back" {
@@ -176,7 +180,7 @@ test "added options stay on a list that's the customer's, or is handed over" {
 
 test "added options stay if an upgrade drops the list, or makes them part of its base" {
   tiers = extended()["tiers"].definition
-  dropped = apply(extended(), Usage {}, Move { add_on: "shop", release: Map(), is_upgrade: true })
+  dropped = apply(extended(), Usage {}, Move { action: :upgrade, add_on: "shop", release: Map() })
   expect dropped["tiers"].definition == tiers
 
   matched = upgraded(extended(), loyalty_with("tiers", tiers))

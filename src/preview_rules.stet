@@ -88,7 +88,7 @@ spec fn explains_merge(
 }
 
 spec fn is_to_extend(was: Piece, wanted: Definition, move: Move) -> Bool {
-  not move.is_upgrade
+  move.action is :install
     and not was.shipped.has(move.add_on)
     and not was.is_customers
     and extending.is_lacking(was.definition, wanted)

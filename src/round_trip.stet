@@ -11,8 +11,8 @@ pub proof fn removal_undoes_installation(
   install: Move,
   removal: Move,
 ) {
-  require removal.add_on == install.add_on and removal.release.is_empty() and not removal.is_upgrade
-  require not install.is_upgrade and install.merge.is_empty()
+  require install.action is :install and removal.action is :remove
+  require removal.add_on == install.add_on
   require rules.is_whole(before)
   require every _, piece in before { not piece.shipped.has(install.add_on) }
   require every name, _ in later.values { before.has(name) }
@@ -118,8 +118,8 @@ proof fn leaving_undoes_joining(
   install: Move,
   removal: Move,
 ) {
-  require removal.add_on == install.add_on and removal.release.is_empty() and not removal.is_upgrade
-  require not install.is_upgrade and install.merge.is_empty()
+  require install.action is :install and removal.action is :remove
+  require removal.add_on == install.add_on
   require rules.accounts_for_added(piece.definition, piece.shipped, piece.added_for)
   require has_other_owner(piece, install.add_on) and not piece.shipped.has(install.add_on)
   require every option: Choice {
@@ -177,8 +177,8 @@ proof fn leaving_settles_nothing(
   install: Move,
   removal: Move,
 ) {
-  require removal.add_on == install.add_on and removal.release.is_empty()
-  require not install.is_upgrade and install.merge.is_empty()
+  require install.action is :install and removal.action is :remove
+  require removal.add_on == install.add_on
   require rules.accounts_for_added(piece.definition, piece.shipped, piece.added_for)
   require not piece.shipped.has(install.add_on) and left.definition == piece.definition
   require is_update_of(joined, name, piece, usage, install)
