@@ -56,6 +56,7 @@ fn count(edit tx: Tx, author: Author, version: Version?) -> Counts {
       and move.add_on == add_on
       and identical(move.release, release)
       and move.confirmed.is_empty()
+      and move.merge.is_empty()
       and (if version is none { move.action is :remove } else { move.action is :upgrade })
   }
 
@@ -93,7 +94,6 @@ fn count(edit tx: Tx, author: Author, version: Version?) -> Counts {
 
 // Whether the tenant's own preview would show a conflict, or be refused.
 fn would_conflict(edit tx: Tx, tenant: Tenant, move: Move) -> Bool {
-  proved require move.merge.is_empty()
   claim if fails { storage.pieces failed _ or stored_values.usage failed _ }
   claim if succeeds {
     last stored_values.usage(_, counted_in, before, names) returned usage
@@ -114,5 +114,5 @@ fn would_conflict(edit tx: Tx, tenant: Tenant, move: Move) -> Bool {
   before = storage.pieces(edit tx, tenant)
   usage = stored_values.usage(edit tx, tenant, before, planner.names_at_stake(before, move))
   after = planner.apply(before, usage, move) catch planner.Clash(_) { return true }
-  storage.is_over_quota(after) or preview.has_conflict(before, after, move)
+  storage.is_over_quota(after) or preview.has_conflict(before, after, usage, move)
 }

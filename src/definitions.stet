@@ -76,6 +76,15 @@ pub spec fn columns_of(definition: Definition?) -> [Name] {
   if definition is some(:view(view)) { view.columns } else { [] }
 }
 
+pub fn Definition.label(self) -> Label {
+  match self {
+    :pick_list(list) => list.label
+    :field(field) => field.label
+    :view(view) => view.label
+    :rule(rule) => rule.label
+  }
+}
+
 pub fn Definition.used_names(self) -> List<Name> {
   claim every name: Name { result.has(name) == refers_to(self, name) }
 

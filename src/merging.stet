@@ -1,5 +1,6 @@
 // Merges a publisher's changes into a piece that the customer has changed too. The piece's base
-// tells whose each difference is.
+// tells whose each difference is. With no base, every difference is the customer's, and the
+// publisher has dropped nothing.
 import ./configuration { Piece, Usage }
 import ./definitions {
   Choice, Choices, Columns, Definition, Field, Label, Name, PickList, Rule, View, columns_of,
@@ -9,81 +10,80 @@ import ./rules
 
 part merging_rules
 
-pub data Merged {
-  definition: Definition,
-
-  // The customer and the publisher changed a setting in different ways, and the customer's stays.
-  both_changed: Bool = false,
-
-  // An option that the publisher dropped stays, because a record has chosen it.
-  holds_data: Bool = false,
-}
-
 // Returns none if the result would have no options or columns, or too many.
-pub fn merge(name: Name, piece: Piece, release: Definition, usage: Usage) -> Merged? {
+pub fn merge(name: Name, piece: Piece, release: Definition, usage: Usage) -> Definition? {
   claim (result is not none) == fits(name, piece, release, usage)
-  claim if result is some(merged) {
-    is_merge(merged.definition, name, piece, release, usage)
-      and merged.both_changed == have_both_changed(piece, release)
-      and merged.holds_data == spares_a_choice(name, piece, release, usage)
+  claim if result is some(merged) { is_merge(merged, name, piece, release, usage) }
+  claim if result is some(merged) { does_no_harm(merged, name, piece, release, usage) }
+  claim if piece.base?.value == release { result == piece.definition }
+
+  base = piece.base?.value
+  label = if base is some(known) {
+    setting(piece.definition.label(), known.label(), release.label())
+  } else {
+    piece.definition.label()
   }
 
-  claim if result is some(merged) { does_no_harm(merged.definition, name, piece, release, usage) }
-  claim if piece.base?.value == release { result == Merged { definition: piece.definition } }
-
-  // With no base, any setting that isn't the release's is the customer's change, and the publisher
-  // has dropped nothing.
-  has_base = piece.base is not none
-  match (piece.definition, piece.base?.value else release, release) {
-    (:pick_list(mine), :pick_list(base), :pick_list(theirs)) => {
-      base_options: List<Choice> = if has_base { base.options } else { [] }
+  match (piece.definition, release) {
+    (:pick_list(mine), :pick_list(theirs)) => {
       options = items(
         mine.options,
-        base_options,
+        if base is some(:pick_list(known)) { known.options } else { [] },
         theirs.options,
         is_chosen: option => usage.chosen.has((name, option)),
         is_settled: option => piece.settled.has(option),
       )
 
-      Merged {
-        definition: :pick_list(PickList {
-          label: setting(mine.label, base.label, theirs.label),
-          options: try Choices.of(options),
-        }),
-        both_changed: all_differ(mine.label, base.label, theirs.label),
-        holds_data: options.any(option => is_dropped(option, base_options, theirs.options)),
-      }
+      :pick_list(PickList { label, options: try Choices.of(options) })
     }
-    (:view(mine), :view(base), :view(theirs)) => {
-      base_columns: List<Name> = if has_base { base.columns } else { [] }
-      Merged {
-        definition: :view(View {
-          label: setting(mine.label, base.label, theirs.label),
-          columns: try Columns.of(
-            items(mine.columns, base_columns, theirs.columns, _ => false, _ => false)
-          ),
-        }),
-        both_changed: all_differ(mine.label, base.label, theirs.label),
-      }
+    (:view(mine), :view(theirs)) => {
+      columns = items(
+        mine.columns,
+        if base is some(:view(known)) { known.columns } else { [] },
+        theirs.columns,
+        is_chosen: _ => false,
+        is_settled: _ => false,
+      )
+
+      :view(View { label, columns: try Columns.of(columns) })
     }
-    (:field(mine), :field(base), :field(theirs)) => Merged {
-      definition: :field(Field { ..mine, label: setting(mine.label, base.label, theirs.label) }),
-      both_changed: all_differ(mine.label, base.label, theirs.label),
+    (:field(mine), :field(_)) => :field(Field { ..mine, label })
+    (:rule(mine), :rule(theirs)) => if base is some(:rule(known)) {
+      :rule(Rule {
+        label,
+        date_field: setting(mine.date_field, known.date_field, theirs.date_field),
+        days_before: setting(mine.days_before, known.days_before, theirs.days_before),
+        view: setting(mine.view, known.view, theirs.view),
+      })
+    } else {
+      :rule(Rule { ..mine, label })
     }
-    (:rule(mine), :rule(base), :rule(theirs)) => Merged {
-      definition: :rule(Rule {
-        label: setting(mine.label, base.label, theirs.label),
-        date_field: setting(mine.date_field, base.date_field, theirs.date_field),
-        days_before: setting(mine.days_before, base.days_before, theirs.days_before),
-        view: setting(mine.view, base.view, theirs.view),
-      }),
-      both_changed: all_differ(mine.label, base.label, theirs.label)
-        or all_differ(mine.date_field, base.date_field, theirs.date_field)
-        or all_differ(mine.days_before, base.days_before, theirs.days_before)
-        or all_differ(mine.view, base.view, theirs.view),
-    }
-    else => panic("a piece, its base and a release that doesn't clash are all of one kind")
+    else => panic("a piece and a release that doesn't clash with it are of one kind")
   }
+}
+
+// Whether the customer and the publisher changed a setting in different ways. The customer's stays.
+pub fn changes_collide(piece: Piece, release: Definition) -> Bool {
+  claim result == have_both_changed(piece, release)
+
+  base = piece.base?.value else return false
+  all_differ(piece.definition.label(), base.label(), release.label())
+    or ((piece.definition, base, release) is (:rule(mine), :rule(known), :rule(theirs))
+      and (all_differ(mine.date_field, known.date_field, theirs.date_field)
+        or all_differ(mine.days_before, known.days_before, theirs.days_before)
+        or all_differ(mine.view, known.view, theirs.view)))
+}
+
+// Whether the publisher dropped an option that a record has chosen. It stays.
+pub fn keeps_dropped_option(name: Name, piece: Piece, release: Definition, usage: Usage) -> Bool {
+  claim result == spares_a_choice(name, piece, release, usage)
+
+  (:pick_list(mine), some(:pick_list(known))) =
+    (piece.definition, piece.base?.value) else return false
+  offered: [Choice] = if release is :pick_list(theirs) { theirs.options } else { [] }
+  mine.options.any(option => {
+    usage.chosen.has((name, option)) and is_dropped(option, known.options, offered)
+  })
 }
 
 fn setting<T: Equal + Copy>(mine: T, base: T, theirs: T) -> T {

@@ -1,6 +1,9 @@
 import ./definitions { Days }
 import ./samples { field, pick_list, view }
 
+// What a merge gives, and its two reasons for a conflict.
+data Merged { definition: Definition, both_changed: Bool = false, holds_data: Bool = false }
+
 fn merged(
   mine: Definition,
   base: Definition?,
@@ -14,7 +17,12 @@ fn merged(
     base: base.map(definition => Frozen.of(definition)),
   }
 
-  merge("it", piece, release, Usage { chosen: Set.of(chosen.map(option => (Name("it"), option))) })
+  usage = Usage { chosen: Set.of(chosen.map(option => (Name("it"), option))) }
+  Merged {
+    definition: try merge("it", piece, release, usage),
+    both_changed: changes_collide(piece, release),
+    holds_data: keeps_dropped_option("it", piece, release, usage),
+  }
 }
 
 fn reminder(date_field: Name, days_before: Days, in_view: Name?, label: Label = "A") -> Definition {

@@ -104,3 +104,9 @@ pub spec fn does_no_harm(
       if refers_to(now, used) { refers_to(was.definition, used) or refers_to(release, used) }
     }
 }
+
+// So a piece that didn't fit never has the release as its base.
+pub proof fn own_base_fits(name: Name, was: Piece, release: Definition, usage: Usage) {
+  require was.base?.value == release
+  claim fits(name, was, release, usage)
+}

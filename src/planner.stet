@@ -556,7 +556,7 @@ fn updated(name: Name, piece: Piece, usage: Usage, move: Move) -> Piece {
     with_new_base(piece, move.add_on, wanted, now: wanted)
   } else if should_merge(name, piece, wanted, move)
       and merging.merge(name, piece, wanted, usage) is some(merged) {
-    with_new_base(piece, move.add_on, wanted, now: merged.definition)
+    with_new_base(piece, move.add_on, wanted, now: merged)
   } else if should_extend(piece, wanted, move)
       and extending.extend(piece.definition, wanted) is some(extended) {
     with_same_base(piece, move.add_on, wanted, now: extended)

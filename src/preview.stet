@@ -51,19 +51,19 @@ pub fn steps(before: Pieces, after: Pieces, usage: Usage, move: Move) -> List<St
   }
 
   claim every step in result { describes(step, before, after, usage, move) }
-  claim never panics except [merging.merge]
+  claim never panics
 
   users = users_in(after)
   names_involved(before, move).map(name => step_for(name, before, after, users, usage, move))
 }
 
-pub fn has_conflict(before: Pieces, after: Pieces, move: Move) -> Bool {
-  proved require move.merge.is_empty()
+// Whether any step would be a conflict. This is quicker than making the steps.
+pub fn has_conflict(before: Pieces, after: Pieces, usage: Usage, move: Move) -> Bool {
   claim result == any name: Name {
-    is_involved(name, before, move) and conflicts(name, before, after, move)
+    is_involved(name, before, move) and conflicts(name, before, after, usage, move)
   }
 
-  names_involved(before, move).any(name => is_conflict(name, before, after, move))
+  names_involved(before, move).any(name => is_conflict(name, before, after, usage, move))
 }
 
 fn names_involved(before: Pieces, move: Move) -> List<Name> {
@@ -110,8 +110,8 @@ fn step_for(
 
   var step = Step {
     piece: name,
-    action: action(name, before, after, move.add_on),
-    is_conflict: is_conflict(name, before, after, move),
+    action: action(name, before, after, move),
+    is_conflict: is_conflict(name, before, after, usage, move),
     shared_with: if before.get(name) is some(piece) {
       other_add_ons(piece, move.add_on)
     } else {
@@ -148,31 +148,65 @@ fn other_add_ons(piece: Piece, add_on: AddOnName) -> List<AddOnName> {
   piece.shipped.keys().filter(other => other != add_on).sorted()
 }
 
-fn action(name: Name, before: Pieces, after: Pieces, add_on: AddOnName) -> Action {
+fn action(name: Name, before: Pieces, after: Pieces, move: Move) -> Action {
   was = before.get(name) else return :create
   now = after.get(name) else return :delete
+  if move.release.get(name) is some(wanted)
+      and planner.should_merge(name, was, wanted, move)
+      and shows_merge(name, after, wanted) {
+    return :merge
+  }
+
   if now.definition != was.definition {
-    if not now.shipped.has(add_on) { return :retract }
-    return if was.shipped.has(add_on) { :replace } else { :extend }
+    if not now.shipped.has(move.add_on) { return :retract }
+    return if was.shipped.has(move.add_on) { :replace } else { :extend }
   }
 
   if now.shipped.is_empty() { return :hand_over }
-  if now.shipped.any((other, _) => other != add_on) { :leave_shared } else { :keep }
+  if now.shipped.any((other, _) => other != move.add_on) { :leave_shared } else { :keep }
 }
 
-// A conflict is something new that the release asks for, and that this tenant won't get. Either a
-// definition that the publisher has changed isn't applied at all, or a dropped piece is handed
-// over.
-fn is_conflict(name: Name, before: Pieces, after: Pieces, move: Move) -> Bool {
-  claim result == conflicts(name, before, after, move)
+// A merge may leave the definition as it was, so it shows in the base. That's the release's just if
+// the merge fitted.
+fn shows_merge(name: Name, after: Pieces, wanted: Definition) -> Bool {
+  after.get(name) is some(now) and now.base?.value == wanted
+}
+
+// A conflict is something that the release asks for, and that this tenant won't get. That's a
+// dropped piece that's handed over, a merge that leaves something out, or else a definition that
+// the publisher has changed and that isn't applied at all.
+fn is_conflict(name: Name, before: Pieces, after: Pieces, usage: Usage, move: Move) -> Bool {
+  claim result == conflicts(name, before, after, usage, move)
 
   was = before.get(name) else return false
+  wanted =
+    move.release.get(name) else return after.get(name) is some(left) and left.shipped.is_empty()
+  if planner.should_merge(name, was, wanted, move) {
+    return not merge_reasons(name, was, after, wanted, usage).is_empty()
+  }
+
   now = after.get(name) else return false
-  wanted = move.release.get(name) else return now.shipped.is_empty()
   now.definition != wanted
     and now.definition == was.definition
     and not (was.shipped.get(move.add_on) is some(last) and last.value == wanted)
 }
+
+fn merge_reasons(
+  name: Name,
+  was: Piece,
+  after: Pieces,
+  wanted: Definition,
+  usage: Usage,
+) -> List<Reason> {
+  if not shows_merge(name, after, wanted) { return [:does_not_fit] }
+  var reasons = List<Reason>()
+  if merging.changes_collide(was, wanted) { reasons.push(:both_changed) }
+  if merging.keeps_dropped_option(name, was, wanted, usage) { reasons.push(:holds_data) }
+  reasons
+}
+
+// ## Explaining a step
+// These add its reasons and what it shows. None changes its action, or whether it's a conflict.
 
 fn explain_shipped(
   edit step: Step,
@@ -196,20 +230,11 @@ fn explain_shipped(
   }
 }
 
-// A merge is a conflict just when it has a reason, even if the release isn't new to this tenant.
 fn explain_merge(edit step: Step, was: Piece, after: Pieces, wanted: Definition, usage: Usage) {
   step.current = was.definition
   step.proposed = wanted
-  if merging.merge(step.piece, was, wanted, usage) is some(merged) {
-    step.action = :merge
-    step.merged = after.get(step.piece)?.definition
-    if merged.both_changed { step.reasons.push(:both_changed) }
-    if merged.holds_data { step.reasons.push(:holds_data) }
-  } else {
-    step.reasons.push(:does_not_fit)
-  }
-
-  step.is_conflict = not step.reasons.is_empty()
+  step.reasons = merge_reasons(step.piece, was, after, wanted, usage)
+  if step.action is :merge { step.merged = after.get(step.piece)?.definition }
 }
 
 fn explain_extension(edit step: Step, was: Piece, after: Pieces, wanted: Definition) {

@@ -16,6 +16,8 @@ spec fn lists_users(users: Users, pieces: Pieces) -> Bool {
 }
 
 spec fn describes(step: Step, before: Pieces, after: Pieces, usage: Usage, move: Move) -> Bool {
+  if step.is_conflict != conflicts(step.piece, before, after, usage, move) { return false }
+
   if before.get(step.piece) is some(was)
       and move.release.get(step.piece) is some(wanted)
       and is_to_merge(step.piece, was, wanted, move) {
@@ -25,13 +27,11 @@ spec fn describes(step: Step, before: Pieces, after: Pieces, usage: Usage, move:
   if before.get(step.piece) is some(was)
       and move.release.get(step.piece) is some(wanted)
       and is_to_extend(was, wanted, move) {
-    return step.is_conflict == conflicts(step.piece, before, after, move)
-      and has_right_action(step, was, after, move.add_on)
+    return has_right_action(step, was, after, move.add_on)
       and explains_extension(step, was, wanted, after)
   }
 
-  step.is_conflict == conflicts(step.piece, before, after, move)
-    and (step.merged is none or not move.release.has(step.piece))
+  (step.merged is none or not move.release.has(step.piece))
     and not step.reasons.has(:both_changed)
     and not step.reasons.has(:does_not_fit)
     and match before.get(step.piece) {
@@ -55,6 +55,11 @@ spec fn is_to_merge(name: Name, was: Piece, wanted: Definition, move: Move) -> B
     and every other, theirs in was.shipped { other == move.add_on or theirs.value == wanted }
 }
 
+spec fn has_base(pieces: Pieces, name: Name, base: Definition) -> Bool {
+  pieces.get(name) is some(piece) and piece.base?.value == base
+}
+
+// `merges_whatever_fits` says that the piece has the new base just if the merge fits.
 spec fn explains_merge(
   step: Step,
   was: Piece,
@@ -68,7 +73,7 @@ spec fn explains_merge(
     and step.proposed == wanted
     and step.values is none
     and step.is_conflict != step.reasons.is_empty()
-    and if merging.fits(step.piece, was, wanted, usage) {
+    and if has_base(after, step.piece, wanted) {
       step.action is :merge
         and step.merged == after.get(step.piece)?.definition
         and match (
@@ -119,13 +124,21 @@ spec fn has_right_action(step: Step, was: Piece, after: Pieces, add_on: AddOnNam
   }
 }
 
-// A piece is handed over, or the publisher has a new definition for it that isn't applied at all.
-spec fn conflicts(name: Name, before: Pieces, after: Pieces, move: Move) -> Bool {
-  before.get(name) is some(was) and after.get(name) is some(now) and match move.release.get(name) {
-    none => now.shipped.is_empty()
-    some(wanted) => now.definition != wanted
-      and now.definition == was.definition
-      and if was.shipped.get(move.add_on) is some(last) { last.value != wanted }
+// A piece is handed over, or its merge has a reason, or the publisher has a new definition for it
+// that isn't applied at all.
+spec fn conflicts(name: Name, before: Pieces, after: Pieces, usage: Usage, move: Move) -> Bool {
+  before.get(name) is some(was) and match move.release.get(name) {
+    none => after.get(name) is some(now) and now.shipped.is_empty()
+    some(wanted) => if is_to_merge(name, was, wanted, move) {
+      not has_base(after, name, wanted)
+        or merging.have_both_changed(was, wanted)
+        or merging.spares_a_choice(name, was, wanted, usage)
+    } else {
+      after.get(name) is some(now)
+        and now.definition != wanted
+        and now.definition == was.definition
+        and if was.shipped.get(move.add_on) is some(last) { last.value != wanted }
+    }
   }
 }
 
@@ -259,6 +272,7 @@ pub proof fn spares_just_for_reasons(before: Pieces, usage: Usage, move: Move, s
 
   if planner.apply(before, usage, move) returns after
       and steps(before, after, usage, move).has(step) {
+    merges_whatever_fits(before, usage, move, step)
     prove is_involved(step.piece, before, move)
     prove describes(step, before, after, usage, move)
 
@@ -290,6 +304,38 @@ pub proof fn spares_just_for_reasons(before: Pieces, usage: Usage, move: Move, s
             or step.reasons.has(:shared) == planner.is_held_by_sharing(was, move.add_on, wanted)
         }
       }
+    }
+  }
+}
+
+// A piece is merged just when README.md says, and otherwise the plan says that it doesn't fit.
+pub proof fn merges_whatever_fits(before: Pieces, usage: Usage, move: Move, step: Step) {
+  claim if planner.apply(before, usage, move) returns after
+      and steps(before, after, usage, move).has(step) {
+    if before.get(step.piece) is some(was)
+        and move.release.get(step.piece) is some(wanted)
+        and is_to_merge(step.piece, was, wanted, move) {
+      if merging.fits(step.piece, was, wanted, usage) {
+        step.action is :merge and has_base(after, step.piece, wanted)
+      } else {
+        step.action is not :merge and step.reasons is [:does_not_fit] and step.is_conflict
+      }
+    } else {
+      step.action is not :merge
+    }
+  }
+
+  if planner.apply(before, usage, move) returns after
+      and steps(before, after, usage, move).has(step) {
+    prove describes(step, before, after, usage, move)
+    if before.get(step.piece) is some(was)
+        and move.release.get(step.piece) is some(wanted)
+        and is_to_merge(step.piece, was, wanted, move) {
+      prove planner.should_merge(step.piece, was, wanted, move)
+      prove explains_merge(step, was, wanted, after, usage, move.add_on)
+      if was.base?.value == wanted { merging.own_base_fits(step.piece, was, wanted, usage) }
+      prove after.has(step.piece) and after[step.piece].shipped.has(move.add_on)
+      prove has_base(after, step.piece, wanted) == merging.fits(step.piece, was, wanted, usage)
     }
   }
 }
