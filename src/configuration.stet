@@ -1,4 +1,5 @@
 // A tenant's configuration, as plain values.
+import ./added_options { AddedOptions }
 import ./definitions { AddOnName, Choice, Definition, Name }
 
 pub data Piece {
@@ -16,16 +17,10 @@ pub data Piece {
   // upgrade to match. Where it differs from that, a merge takes it for the customer's change.
   base: Frozen<Definition>? = none,
 
-  // The options that installations have added to a pick list since it was last edited or got a
-  // base, under each add-on that needs them. A removal takes back those that no other needs.
-  added_for: AddedOptions = Map(),
-
-  // The options that installations added, and that are past being taken back by a removal. If the
-  // list lacks one, the customer took it off, so a merge leaves it off.
-  settled: Set<Choice> = Set(),
+  // What a pick list remembers of the options that installations added to it.
+  added: AddedOptions = added_options.nothing(),
 }
 
-pub type AddedOptions = Map<AddOnName, Frozen<List<Choice>>>
 pub type Pieces = Map<Name, Piece>
 
 // What the tenant's records hold.

@@ -1,8 +1,8 @@
 // Decides what an administrator's own edit of one piece does to a tenant's pieces.
 import error
+import ./added_options
 import ./configuration { Piece, Pieces, Usage }
 import ./definitions { Definition, Name, refers_to }
-import ./extending
 import ./refusals
 import ./rules
 
@@ -36,7 +36,7 @@ pub fn put(before: Pieces, usage: Usage, name: Name, definition: Definition) -> 
   }
 
   claim if succeeds {
-    rules.leaves_the_rest(before, result, name) and rules.keeps_notes(before, result)
+    rules.leaves_the_rest(before, result, name) and rules.edit_remembers_added(before, result)
   }
 
   if not fits(definition, before) { fail refusals.broken_references([name]) }
@@ -50,8 +50,7 @@ pub fn put(before: Pieces, usage: Usage, name: Name, definition: Definition) -> 
 
     if piece.definition != definition {
       piece.is_customers = true
-      piece.settled = extending.all_added(piece)
-      piece.added_for = Map()
+      piece.added = added_options.after_edit(piece)
     }
 
     piece.definition = definition

@@ -26,26 +26,6 @@ pub spec fn offers_all_of(now: Definition, release: Definition) -> Bool {
   every option in options_of(release) { options_of(now).has(option) }
 }
 
-// Whether the add-on needs this added option, once it ships `release` and the list has become
-// `now`.
-pub spec fn is_needed(
-  option: Choice,
-  add_on: AddOnName,
-  was: Piece,
-  release: Definition,
-  now: Definition,
-) -> Bool {
-  is_added = (options_of(now).has(option) and not options_of(was.definition).has(option))
-    or any other, _ in was.added_for { rules.is_added_for(was.added_for, other, option) }
-  rules.is_added_for(was.added_for, add_on, option)
-    or (is_added and options_of(release).has(option))
-}
-
-pub spec fn is_only_for(add_on: AddOnName, option: Choice, was: Piece) -> Bool {
-  rules.is_added_for(was.added_for, add_on, option)
-    and every other, added in was.added_for { other == add_on or not added.has(option) }
-}
-
 pub spec fn is_taken_back(
   option: Choice,
   name: Name,
@@ -53,7 +33,7 @@ pub spec fn is_taken_back(
   add_on: AddOnName,
   usage: Usage,
 ) -> Bool {
-  is_only_for(add_on, option, was) and not usage.chosen.has((name, option))
+  added_options.is_only_for(add_on, option, was) and not usage.chosen.has((name, option))
 }
 
 pub spec fn is_retraction(

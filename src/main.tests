@@ -241,7 +241,7 @@ test "of the pieces from before bases were kept, mine have none, and others' is 
   })
 }
 
-test "a merge leaves off an option that was added before this was tracked, and taken off since" {
+test "a merge leaves off an option that was added before lists remembered those, and taken off since" {
   // On the list `left`, vip stayed after a removal. On the others, extra can still take it back.
   inserts: List<Sql> = [
     "insert into tenant (name) values ('Acme')",
@@ -252,7 +252,7 @@ test "a merge leaves off an option that was added before this was tracked, and t
       insert into release_piece
       select add_on, version, name,
         jsonb_build_object('kind', 'pick_list', 'label', 'List', 'options', options::jsonb)
-      from unnest(array['lent', 'left', 'retracted']) name, (values
+      from unnest(array['needed', 'left', 'retracted']) name, (values
         ('old', 1, '["a"]'), ('old', 2, '["a","vip","new"]'), ('extra', 1, '["vip"]')
       ) lists (add_on, version, options)
       `,
@@ -262,18 +262,18 @@ test "a merge leaves off an option that was added before this was tracked, and t
       select 1, name, '{"kind":"pick_list","label":"List","options":["a","vip"]}', name = 'left',
         '{"kind":"pick_list","label":"List","options":["a"]}',
         case when name <> 'left' then '{"extra":["vip"]}'::jsonb end
-      from unnest(array['lent', 'left', 'retracted']) name
+      from unnest(array['needed', 'left', 'retracted']) name
       `,
   ]
 
   test_db.run(main, database.Migrations.steps[..17], inserts: inserts, scene: () => {
     ann = new_client("Ann", "administrator", 1)
     acme = Firm { path: "/tenants/1", administrator: ann, member: ann }
-    for name in ["lent", "left"] { acme.build(name, pick_list(["a"])) }
+    for name in ["needed", "left"] { acme.build(name, pick_list(["a"])) }
     acme.make(change("remove", "extra"))
     expect acme.set_owner("retracted", "customer").status() == 204
-    acme.make(change("upgrade", "old", 2, merge: ["lent", "left", "retracted"]))
-    for name in ["lent", "left"] { expect acme.definition(name) == pick_list(["a", "new"]) }
+    acme.make(change("upgrade", "old", 2, merge: ["needed", "left", "retracted"]))
+    for name in ["needed", "left"] { expect acme.definition(name) == pick_list(["a", "new"]) }
     expect acme.definition("retracted") == pick_list(["a", "vip", "new"])
   })
 }

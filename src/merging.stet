@@ -31,7 +31,7 @@ pub fn merge(name: Name, piece: Piece, release: Definition, usage: Usage) -> Def
         if base is some(:pick_list(known)) { known.options } else { [] },
         theirs.options,
         is_chosen: option => usage.chosen.has((name, option)),
-        is_settled: option => piece.settled.has(option),
+        is_settled: option => piece.added.settled.has(option),
       )
 
       :pick_list(PickList { label, options: try Choices.of(options) })

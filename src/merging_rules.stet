@@ -39,7 +39,7 @@ spec fn merged_options(name: Name, was: Piece, release: Definition, usage: Usage
     base,
     options_of(release),
     option => usage.chosen.has((name, option)),
-    option => was.settled.has(option),
+    option => was.added.settled.has(option),
   )
 }
 

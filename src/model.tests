@@ -30,7 +30,7 @@ pub data Tenant {
   configuration: Configuration = Configuration {},
   records: Map<Text, Map<Name, Text>> = Map(),
   bases: Map<Name, Definition> = Map(),
-  loans: Set<Loan> = Set(),
+  option_needs: Set<Need> = Set(),
 
   // The options that came from an installation, each with its list, and those that I took off.
   added: Set<(Name, Text)> = Set(),
@@ -38,7 +38,7 @@ pub data Tenant {
 }
 
 // An option that an installation added to a list, and an add-on that needs it.
-pub data Loan { list: Name, option: Text, add_on: Text }
+pub data Need { list: Name, option: Text, add_on: Text }
 
 pub fn needs(definition: Definition) -> List<Name> {
   match definition {
@@ -102,7 +102,7 @@ fn Tenant.lose_base(edit self, name: Name) {
 fn Tenant.set_base(edit self, name: Name, base: Definition, was: Definition?, now: Definition) {
   is_new = @bases.get(name) != base
   @bases[name] = base
-  @loans.retain(loan => loan.list != name)
+  @option_needs.retain(need => need.list != name)
   @taken_off.retain(((list, option)) => list != name or not (is_new or items_of(was).has(option)))
   @added = @added.filter(((list, option)) => {
     list != name or items_of(now).has(option) or @taken_off.has((list, option))
@@ -152,7 +152,7 @@ pub fn Tenant.put_piece(edit self, name: Name, definition: Definition) {
     }
   }
 
-  @loans.retain(loan => loan.list != name)
+  @option_needs.retain(need => need.list != name)
   @configuration.pieces[name] = Piece {
     definition,
     owner: "customer",
@@ -252,8 +252,8 @@ fn Tenant.is_chosen(self, list: Name, option: Str) -> Bool {
       .any(field => @records.any((_, values) => values.get(field) == option))
 }
 
-fn Tenant.is_on_loan(self, list: Name, option: Str) -> Bool {
-  @loans.any(loan => loan.list == list and loan.option == option)
+fn Tenant.is_needed(self, list: Name, option: Str) -> Bool {
+  @option_needs.any(need => need.list == list and need.option == option)
 }
 
 // `step` is what the piece would get if it weren't named.
@@ -344,8 +344,8 @@ pub fn Tenant.move(
     for option in items_of(release[step.piece]) {
       is_added = step.action == "extend" and not items_of(step.current).has(option)
       if is_added { @added.add((step.piece, option)) }
-      if is_added or @is_on_loan(step.piece, option) {
-        @loans.add(Loan { list: step.piece, option, add_on })
+      if is_added or @is_needed(step.piece, option) {
+        @option_needs.add(Need { list: step.piece, option, add_on })
       }
     }
 
@@ -362,7 +362,7 @@ pub fn Tenant.move(
     for name, definition in dropped {
       if shape(definition).contains(kind) {
         step = @leave(add_on, name, confirmed.has(name))
-        steps.push(@end_loans(add_on, step, is_removal: version is none))
+        steps.push(@end_needs(add_on, step, is_removal: version is none))
       }
     }
   }
@@ -411,17 +411,17 @@ fn Tenant.leave(edit self, add_on: Str, name: Name, is_confirmed: Bool) -> Step 
 }
 
 // `step` is what the piece would get if no options had been added to it.
-fn Tenant.end_loans(edit self, add_on: Str, step: Step, is_removal: Bool) -> Step {
-  ended = @loans.filter(loan => loan.list == step.piece and loan.add_on == add_on)
-  @loans.remove_all(ended)
+fn Tenant.end_needs(edit self, add_on: Str, step: Step, is_removal: Bool) -> Step {
+  ended = @option_needs.filter(need => need.list == step.piece and need.add_on == add_on)
+  @option_needs.remove_all(ended)
   if not is_removal or step.action != "leave_shared" { return step }
 
   was = copy @configuration.pieces[step.piece]
   :pick_list(list) = was.definition else return step
   var options = List.filled_by(list.options.size, at => list.options[at])
-  for loan in ended {
-    if not @is_on_loan(loan.list, loan.option) and not @is_chosen(loan.list, loan.option) {
-      options.retain(option => option != loan.option)
+  for need in ended {
+    if not @is_needed(need.list, need.option) and not @is_chosen(need.list, need.option) {
+      options.retain(option => option != need.option)
     }
   }
 

@@ -1,6 +1,7 @@
 // Decides what an installation, an upgrade or a removal does to a tenant's pieces. All three are
 // the same move, to a release of the add-on. A removal moves to one that ships nothing.
-import ./configuration { AddedOptions, Piece, Pieces, Usage }
+import ./added_options { Needs }
+import ./configuration { Piece, Pieces, Usage }
 import ./definitions { AddOnName, Choice, Definition, Manifest, Name, options_of, refers_to }
 import ./extending
 import ./merging
@@ -134,7 +135,7 @@ pub fn apply(before: Pieces, usage: Usage, move: Move) -> Pieces {
   }
 
   claim if succeeds and rules.is_whole(before) {
-    rules.tracks_added(before, result, move.add_on, named: move.merge)
+    rules.move_remembers_added(before, result, move.add_on, named: move.merge)
   }
 
   // Each piece has the base that README.md says.
@@ -190,9 +191,9 @@ pub fn apply(before: Pieces, usage: Usage, move: Move) -> Pieces {
     every name, piece in before {
       if result.get(name) is some(kept) {
         if kept.shipped.is_empty() {
-          kept.settled.is_empty()
+          kept.added.settled.is_empty()
         } else {
-          settles_rightly(kept, name, piece, usage, move)
+          has_right_settled(kept, name, piece, usage, move)
         }
       }
     }
@@ -325,7 +326,7 @@ fn deliver(before: Pieces, usage: Usage, move: Move) -> Pieces {
   claim every name, piece in before {
     is_update_of(result[name], name, piece, usage, move)
       and result[name].base?.value == next_base(name, piece, usage, move)
-      and keeps_track(result[name], name, piece, usage, move)
+      and has_right_memory(result[name], name, piece, usage, move)
   }
 
   claim every name, definition in move.release {
@@ -333,7 +334,7 @@ fn deliver(before: Pieces, usage: Usage, move: Move) -> Pieces {
       is_only_from(result[name], move.add_on)
         and result[name].definition == definition
         and result[name].base?.value == definition
-        and result[name].added_for.is_empty()
+        and result[name].added.needs.is_empty()
     }
   }
 
@@ -347,7 +348,7 @@ fn deliver(before: Pieces, usage: Usage, move: Move) -> Pieces {
       before.has(done)
         and is_update_of(next, done, before[done], usage, move)
         and next.base?.value == next_base(done, before[done], usage, move)
-        and keeps_track(next, done, before[done], usage, move)
+        and has_right_memory(next, done, before[done], usage, move)
     }
 
     delivered[name] = updated(name, piece, usage, move)
@@ -364,7 +365,7 @@ fn deliver(before: Pieces, usage: Usage, move: Move) -> Pieces {
         or (is_only_from(next, move.add_on)
           and next.definition == move.release[done]
           and next.base?.value == move.release[done]
-          and next.added_for.is_empty())
+          and next.added.needs.is_empty())
     }
 
     invariant every done, next in existing { identical(delivered.get(done), some(next)) }
@@ -379,7 +380,7 @@ fn created(add_on: AddOnName, definition: Definition) -> Piece {
   claim is_only_from(result, add_on)
     and result.definition == definition
     and result.base?.value == definition
-    and result.added_for.is_empty()
+    and result.added.needs.is_empty()
 
   base = Frozen.of(definition)
   var shipped = Map<AddOnName, Frozen<Definition>>()
@@ -393,10 +394,8 @@ spec fn is_update_of(next: Piece, name: Name, piece: Piece, usage: Usage, move: 
     and (move.release.has(name)
       or has_other_owner(piece, move.add_on) == (piece.is_customers or not next.shipped.is_empty()))
     and has_right_definition(next.definition, name, piece, usage, move)
-    and records_added_options(next.added_for, next.definition, name, piece, usage, move)
-    and if rules.accounts_for_added(piece.definition, piece.shipped, piece.added_for) {
-      rules.accounts_for_added(next.definition, next.shipped, next.added_for)
-    }
+    and has_right_needs(next.added.needs, next.definition, name, piece, usage, move)
+    and if rules.has_valid_needs(piece) { rules.has_valid_needs(next) }
 }
 
 pub spec fn has_right_definition(
@@ -496,8 +495,8 @@ spec fn next_base(name: Name, piece: Piece, usage: Usage, move: Move) -> Definit
 }
 
 // A new base settles the added options. Otherwise only the moving add-on's needs change.
-spec fn records_added_options(
-  added_for: AddedOptions,
+spec fn has_right_needs(
+  needs: Needs,
   now: Definition,
   name: Name,
   piece: Piece,
@@ -506,36 +505,36 @@ spec fn records_added_options(
 ) -> Bool {
   opaque
   keeps_others = every other: AddOnName {
-    other == move.add_on or added_for.get(other) == piece.added_for.get(other)
+    other == move.add_on or needs.get(other) == piece.added.needs.get(other)
   }
 
-  wanted = move.release.get(name) else return keeps_others and not added_for.has(move.add_on)
-  if gets_base(name, piece, wanted, usage, move) { return added_for.is_empty() }
+  wanted = move.release.get(name) else return keeps_others and not needs.has(move.add_on)
+  if gets_base(name, piece, wanted, usage, move) { return needs.is_empty() }
   keeps_others
-    and if rules.accounts_for_added(piece.definition, piece.shipped, piece.added_for) {
+    and if rules.has_valid_needs(piece) {
       every option: Choice {
-        rules.is_added_for(added_for, move.add_on, option)
-          == extending.is_needed(option, move.add_on, piece, wanted, now)
+        rules.needs_option(needs, move.add_on, option)
+          == added_options.is_needed(option, move.add_on, piece, wanted, now)
       }
     }
 }
 
 // Short of a new base, an option is only settled as the last add-on that needs it leaves it behind.
-spec fn settles_rightly(next: Piece, name: Name, piece: Piece, usage: Usage, move: Move) -> Bool {
+spec fn has_right_settled(next: Piece, name: Name, piece: Piece, usage: Usage, move: Move) -> Bool {
   (move.release.get(name) is some(wanted) and gets_base(name, piece, wanted, usage, move))
     or every option: Choice {
-      next.settled.has(option)
-        == (piece.settled.has(option)
+      next.added.settled.has(option)
+        == (piece.added.settled.has(option)
           or (not move.release.has(name)
             and options_of(next.definition).has(option)
-            and extending.is_only_for(move.add_on, option, piece)))
+            and added_options.is_only_for(move.add_on, option, piece)))
     }
 }
 
-spec fn keeps_track(next: Piece, name: Name, piece: Piece, usage: Usage, move: Move) -> Bool {
-  settles_rightly(next, name, piece, usage, move)
-    and if rules.accounts_for_added(piece.definition, piece.shipped, piece.added_for) {
-      rules.tracks_options(
+spec fn has_right_memory(next: Piece, name: Name, piece: Piece, usage: Usage, move: Move) -> Bool {
+  has_right_settled(next, name, piece, usage, move)
+    and if rules.has_valid_needs(piece) {
+      rules.list_remembers_added(
         piece,
         next,
         is_joining: not piece.shipped.has(move.add_on) and not move.merge.has(name),
@@ -544,7 +543,7 @@ spec fn keeps_track(next: Piece, name: Name, piece: Piece, usage: Usage, move: M
 }
 
 fn updated(name: Name, piece: Piece, usage: Usage, move: Move) -> Piece {
-  claim keeps_track(result, name, piece, usage, move)
+  claim has_right_memory(result, name, piece, usage, move)
   claim is_update_of(result, name, piece, usage, move)
   claim result.base?.value == next_base(name, piece, usage, move)
 
@@ -573,8 +572,8 @@ fn with_new_base(
   take now: Definition,
 ) -> Piece {
   base = Frozen.of(wanted)
-  settled = extending.settled_on(wanted, piece, now)
-  var next = Piece { ..piece, definition: now, base, added_for: Map(), settled }
+  added = added_options.after_new_base(piece, wanted, now)
+  var next = Piece { ..piece, definition: now, base, added }
   next.shipped[add_on] = base
   next
 }
@@ -585,22 +584,22 @@ fn with_same_base(
   wanted: Definition,
   take now: Definition,
 ) -> Piece {
-  needed = extending.needed_by(add_on, piece, wanted, now)
-  var next = Piece { ..piece, definition: now }
+  added = added_options.after_shipping(piece, add_on, wanted, now)
+  var next = Piece { ..piece, definition: now, added }
   next.shipped[add_on] = Frozen.of(wanted)
-  if not needed.is_empty() { next.added_for[add_on] = Frozen.of(needed) }
   next
 }
 
 fn no_longer_shipped(name: Name, piece: Piece, usage: Usage, move: Move) -> Piece {
-  var next = piece
-  next.shipped.swap_remove(move.add_on)
-  next.added_for.swap_remove(move.add_on)
-  if should_retract(piece, move) {
-    next.definition = extending.retract(name, piece, move.add_on, usage)
+  now = if should_retract(piece, move) {
+    extending.retract(name, piece, move.add_on, usage)
+  } else {
+    piece.definition
   }
 
-  next.settled = extending.settled_without(piece, move.add_on, next.definition)
+  added = added_options.after_leaving(piece, move.add_on, now)
+  var next = Piece { ..piece, definition: now, added }
+  next.shipped.swap_remove(move.add_on)
   next
 }
 
@@ -726,11 +725,11 @@ fn hand_over_all_but(pieces: Pieces, deleted: Set<Name>) -> Pieces {
   claim every name, piece in result {
     piece.definition == pieces[name].definition
       and identical(piece.shipped, pieces[name].shipped)
-      and identical(piece.added_for, pieces[name].added_for)
+      and identical(piece.added.needs, pieces[name].added.needs)
       and piece.is_customers == (pieces[name].is_customers or piece.shipped.is_empty())
       and piece.base == (if piece.shipped.is_empty() { none } else { pieces[name].base })
       and if piece.shipped.is_empty() {
-        piece.settled.is_empty()
+        piece.added.settled.is_empty()
       } else {
         identical(piece, pieces[name])
       }
@@ -740,7 +739,12 @@ fn hand_over_all_but(pieces: Pieces, deleted: Set<Name>) -> Pieces {
   for name, piece in pieces {
     if not deleted.has(name) {
       kept[name] = if piece.shipped.is_empty() {
-        Piece { ..piece, is_customers: true, base: none, settled: Set() }
+        Piece {
+          ..piece,
+          is_customers: true,
+          base: none,
+          added: added_options.after_hand_over(piece),
+        }
       } else {
         piece
       }

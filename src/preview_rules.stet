@@ -217,21 +217,24 @@ pub proof fn shows_every_change(before: Pieces, usage: Usage, move: Move, name: 
         now.shipped.has(add_on) and now.shipped[add_on] == theirs
       }
 
-      prove not was.added_for.has(move.add_on)
-      prove every add_on: AddOnName { now.added_for.get(add_on) == was.added_for.get(add_on) }
-      prove every add_on, added in was.added_for {
-        now.added_for.has(add_on) and now.added_for[add_on] == added
+      prove not was.added.needs.has(move.add_on)
+      prove every add_on: AddOnName { now.added.needs.get(add_on) == was.added.needs.get(add_on) }
+      prove every add_on, added in was.added.needs {
+        now.added.needs.has(add_on) and now.added.needs[add_on] == added
       }
 
-      prove every add_on, added in now.added_for {
-        was.added_for.has(add_on) and was.added_for[add_on] == added
+      prove every add_on, added in now.added.needs {
+        was.added.needs.has(add_on) and was.added.needs[add_on] == added
       }
 
-      prove now.added_for == was.added_for
+      prove now.added.needs == was.added.needs
       prove was.shipped.is_empty() or now.shipped.has(was.shipped.entry_list()[0].key)
       prove now.base == was.base
-      prove every option: Choice { now.settled.has(option) == was.settled.has(option) }
-      prove now.settled == was.settled
+      prove every option: Choice {
+        now.added.settled.has(option) == was.added.settled.has(option)
+      }
+
+      prove now.added.settled == was.added.settled
       prove now == was
     }
   }

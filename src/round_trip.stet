@@ -55,7 +55,8 @@ pub proof fn removal_undoes_installation(
       }
 
       prove every name, piece in before {
-        removed[name].definition == piece.definition and removed[name].added_for == piece.added_for
+        removed[name].definition == piece.definition
+          and removed[name].added.needs == piece.added.needs
       } by {
         leaving_undoes_joining(
           name,
@@ -87,7 +88,7 @@ pub proof fn removal_undoes_installation(
         piece.shipped.is_empty() or installed[name].shipped.has(piece.shipped.entry_list()[0].key)
       }
 
-      prove every name, piece in before { removed[name].settled == piece.settled } by {
+      prove every name, piece in before { removed[name].added.settled == piece.added.settled } by {
         if not piece.shipped.is_empty() {
           leaving_settles_nothing(
             name,
@@ -107,7 +108,7 @@ pub proof fn removal_undoes_installation(
   }
 }
 
-// A piece that the tenant had gets back its definition, and its record of added options.
+// A piece that the tenant had gets back its definition, and the same add-ons need the same options.
 proof fn leaving_undoes_joining(
   name: Name,
   piece: Piece,
@@ -120,7 +121,7 @@ proof fn leaving_undoes_joining(
 ) {
   require install.action is :install and removal.action is :remove
   require removal.add_on == install.add_on
-  require rules.accounts_for_added(piece.definition, piece.shipped, piece.added_for)
+  require rules.has_valid_needs(piece)
   require has_other_owner(piece, install.add_on) and not piece.shipped.has(install.add_on)
   require every option: Choice {
     if later.chosen.has((name, option)) { options_of(piece.definition).has(option) }
@@ -128,28 +129,30 @@ proof fn leaving_undoes_joining(
 
   require is_update_of(joined, name, piece, usage, install)
   require is_update_of(left, name, joined, later, removal)
-  claim left.definition == piece.definition and left.added_for == piece.added_for
+  claim left.definition == piece.definition and left.added.needs == piece.added.needs
 
-  prove not piece.added_for.has(install.add_on)
+  prove not piece.added.needs.has(install.add_on)
   prove every other: AddOnName {
-    other == install.add_on or joined.added_for.get(other) == piece.added_for.get(other)
+    other == install.add_on or joined.added.needs.get(other) == piece.added.needs.get(other)
   }
 
-  prove every add_on: AddOnName { left.added_for.get(add_on) == piece.added_for.get(add_on) }
+  prove every add_on: AddOnName {
+    left.added.needs.get(add_on) == piece.added.needs.get(add_on)
+  }
 
   if install.release.get(name) is some(wanted) and should_retract(joined, removal) {
     prove every option: Choice {
-      rules.is_added_for(joined.added_for, install.add_on, option)
-        == extending.is_needed(option, install.add_on, piece, wanted, joined.definition)
+      rules.needs_option(joined.added.needs, install.add_on, option)
+        == added_options.is_needed(option, install.add_on, piece, wanted, joined.definition)
     }
 
     prove every option in options_of(piece.definition) {
       not extending.is_taken_back(option, name, joined, install.add_on, later)
     }
 
-    prove every other, added in joined.added_for {
+    prove every other, added in joined.added.needs {
       other == install.add_on
-        or (piece.added_for.get(other) == added
+        or (piece.added.needs.get(other) == added
           and every option in added.value { options_of(piece.definition).has(option) })
     }
 
@@ -179,14 +182,14 @@ proof fn leaving_settles_nothing(
 ) {
   require install.action is :install and removal.action is :remove
   require removal.add_on == install.add_on
-  require rules.accounts_for_added(piece.definition, piece.shipped, piece.added_for)
+  require rules.has_valid_needs(piece)
   require not piece.shipped.has(install.add_on) and left.definition == piece.definition
   require is_update_of(joined, name, piece, usage, install)
-  require settles_rightly(joined, name, piece, usage, install)
-  require settles_rightly(left, name, joined, later, removal)
-  claim left.settled == piece.settled
+  require has_right_settled(joined, name, piece, usage, install)
+  require has_right_settled(left, name, joined, later, removal)
+  claim left.added.settled == piece.added.settled
 
-  prove not piece.added_for.has(install.add_on)
+  prove not piece.added.needs.has(install.add_on)
 }
 
 // `later` is the usage at the second upgrade, which may be anything.

@@ -1,7 +1,8 @@
 // The rules about a change to a tenant's pieces, for proofs. storage.stet requires them of every
 // save, so a route that could break one isn't proved. They're written from NOTES.md, and call none
 // of the code that they judge.
-import ./configuration { AddedOptions, Piece, Pieces, Usage }
+import ./added_options { Needs }
+import ./configuration { Piece, Pieces, Usage }
 import ./definitions {
   AddOnName, Choice, Definition, Manifest, Name, columns_of, label_of, options_of, refers_to,
 }
@@ -10,36 +11,40 @@ import ./definitions {
 // options. A new tenant has no pieces, so it starts whole.
 pub spec fn is_whole(pieces: Pieces) -> Bool {
   every _, piece in pieces {
-    ((piece.is_customers and piece.base is none and piece.settled.is_empty())
+    ((piece.is_customers and piece.base is none and piece.added.settled.is_empty())
         or not piece.shipped.is_empty())
-      and accounts_for_added(piece.definition, piece.shipped, piece.added_for)
+      and has_valid_needs(piece)
       and every name: Name {
         if refers_to(piece.definition, name) { pieces.has(name) }
       }
   }
 }
 
-// Options are only added for an add-on that ships the list. They're on it, and never first, so it
-// still has an option without them.
-pub spec fn accounts_for_added(
+// Only an add-on that ships the list needs an option. That option is on the list, and never first,
+// so the list still has one without it.
+pub spec fn has_valid_needs(piece: Piece) -> Bool {
+  needs_fit(piece.added.needs, piece.definition, piece.shipped)
+}
+
+spec fn needs_fit(
+  needs: Needs,
   definition: Definition,
   shipped: Map<AddOnName, Frozen<Definition>>,
-  added_for: AddedOptions,
 ) -> Bool {
   opaque
-  every add_on, added in added_for {
-    shipped.has(add_on) and every option in added.value {
+  every add_on, options in needs {
+    shipped.has(add_on) and every option in options.value {
       definition is :pick_list(list) and list.options.has(option) and option != list.options[0]
     }
   }
 }
 
-pub spec fn is_added_for(added_for: AddedOptions, add_on: AddOnName, option: Choice) -> Bool {
-  added_for.get(add_on) is some(added) and added.has(option)
+pub spec fn needs_option(needs: Needs, add_on: AddOnName, option: Choice) -> Bool {
+  needs.get(add_on) is some(added) and added.has(option)
 }
 
 pub spec fn was_added(piece: Piece, option: Choice) -> Bool {
-  piece.settled.has(option) or any _, added in piece.added_for { added.has(option) }
+  piece.added.settled.has(option) or any _, added in piece.added.needs { added.has(option) }
 }
 
 pub spec fn ships_all_it_uses(release: Manifest) -> Bool {
@@ -113,7 +118,7 @@ pub spec fn keeps_changes(was: Piece, now: Definition) -> Bool {
   (label_of(now) == label_of(mine) or (base is some(known) and label_of(known) == label_of(mine)))
     and keeps_items(options_of(mine), options_of(base), options_of(now))
     and (every option in options_of(now) {
-      options_of(mine).has(option) or not was.settled.has(option)
+      options_of(mine).has(option) or not was.added.settled.has(option)
     })
     and keeps_items(columns_of(mine), columns_of(base), columns_of(now))
     and if mine is :rule(my) {
@@ -131,11 +136,11 @@ spec fn keeps_items<T: Exact + Equal>(mine: [T], base: [T], now: [T]) -> Bool {
     and every item in base { mine.has(item) or not now.has(item) }
 }
 
-// Rule 10 goes by a list's notes of what was added. In a tenant that's whole, an option that's
-// noted and isn't on the list is a settled one. So these say that no edit loses a note, and that a
-// move only loses one with the list's base, or as it takes that option off itself. It notes all
-// that it adds to a list that it joins.
-pub spec fn keeps_notes(before: Pieces, after: Pieces) -> Bool {
+// Rule 10 goes by what a list remembers of its added options. In a tenant that's whole, one that's
+// remembered and isn't on the list is settled. So these say that no edit forgets one, and that a
+// move only forgets one with the list's base, or as it takes that option off itself. All that a
+// move adds to a list that it joins is remembered.
+pub spec fn edit_remembers_added(before: Pieces, after: Pieces) -> Bool {
   every name, kept in after {
     if before.get(name) is some(piece) {
       every option: Choice {
@@ -145,7 +150,7 @@ pub spec fn keeps_notes(before: Pieces, after: Pieces) -> Bool {
   }
 }
 
-pub spec fn tracks_added(
+pub spec fn move_remembers_added(
   before: Pieces,
   after: Pieces,
   add_on: AddOnName,
@@ -153,12 +158,16 @@ pub spec fn tracks_added(
 ) -> Bool {
   every name, kept in after {
     if before.get(name) is some(piece) and not kept.shipped.is_empty() {
-      tracks_options(piece, kept, is_joining: not piece.shipped.has(add_on) and not named.has(name))
+      list_remembers_added(
+        piece,
+        kept,
+        is_joining: not piece.shipped.has(add_on) and not named.has(name),
+      )
     }
   }
 }
 
-pub spec fn tracks_options(was: Piece, now: Piece, is_joining: Bool) -> Bool {
+pub spec fn list_remembers_added(was: Piece, now: Piece, is_joining: Bool) -> Bool {
   opaque
   every option: Choice {
     match (options_of(was.definition).has(option), options_of(now.definition).has(option)) {

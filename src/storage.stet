@@ -6,8 +6,9 @@ import json
 import sql { Row }
 import server/db { Tx }
 import ./access { Administrator, Tenant }
+import ./added_options { Needs }
 import ./catalog { Version }
-import ./configuration { AddedOptions, Piece, Pieces, Usage }
+import ./configuration { Piece, Pieces, Usage }
 import ./definitions { AddOnName, Choice, Definition, Name }
 import ./planner { Move }
 import ./rules
@@ -22,8 +23,8 @@ data PieceRow is Row {
   // SQL's null stands for the usual base, and JSON's for none.
   base: json.AsText<Definition?>?,
 
-  // Each is null if it would be empty.
-  added_for: json.AsText<AddedOptions>?,
+  // A list's needed and settled options. Each is null if it would be empty.
+  added_for: json.AsText<Needs>?,
   settled: json.AsText<Set<Choice>>?,
 }
 
@@ -43,8 +44,8 @@ fn PieceRow.of(name: Name, piece: Piece) -> PieceRow {
     definition: json.AsText(piece.definition),
     is_customers: piece.is_customers,
     base: if is_usual { none } else { json.AsText(base) },
-    added_for: if piece.added_for.is_empty() { none } else { json.AsText(piece.added_for) },
-    settled: if piece.settled.is_empty() { none } else { json.AsText(piece.settled) },
+    added_for: if piece.added.needs.is_empty() { none } else { json.AsText(piece.added.needs) },
+    settled: if piece.added.settled.is_empty() { none } else { json.AsText(piece.added.settled) },
   }
 }
 
@@ -59,8 +60,7 @@ fn PieceRow.piece(self) -> Piece {
     is_customers: @is_customers,
     shipped: Map(),
     base: base.map(definition => Frozen.of(definition)),
-    added_for: @added_for?.value else Map(),
-    settled: @settled?.value else Set(),
+    added: added_options.stored(@added_for?.value else Map(), @settled?.value else Set()),
   }
 }
 
@@ -116,7 +116,7 @@ pub fn save_edit(
   proved require rules.leaves_the_rest(before, after, name)
   proved require rules.marks_changes(before, after)
   proved require rules.keeps_bases(before, after)
-  proved require rules.keeps_notes(before, after)
+  proved require rules.edit_remembers_added(before, after)
 
   save(edit tx, administrator, before, after, confirmed)
 }
@@ -147,7 +147,7 @@ pub fn save_move(
   proved require rules.keeps_customers(before, after, named: move.merge)
   proved require rules.only_adds_options(before, after, move.add_on, named: move.merge)
   proved require if rules.is_whole(before) {
-    rules.tracks_added(before, after, move.add_on, named: move.merge)
+    rules.move_remembers_added(before, after, move.add_on, named: move.merge)
   }
 
   save(edit tx, administrator, before, after, move.confirmed)

@@ -17,8 +17,10 @@ test "a list's row gives back the options that were added to it" {
     definition: pick_list(["gold", "trade", "vip"]),
     is_customers: false,
     shipped: Map(),
-    added_for: Map.of_pairs([("shop", Frozen.of(["trade", "vip"])), ("club", Frozen.of(["vip"]))]),
-    settled: Set.of(["gold", "staff"]),
+    added: added_options.stored(
+      needs: Map.of_pairs([("shop", Frozen.of(["trade", "vip"])), ("club", Frozen.of(["vip"]))]),
+      settled: Set.of(["gold", "staff"]),
+    ),
   }
 
   expect PieceRow.of("tiers", piece).piece() == piece
