@@ -221,23 +221,3 @@ pub proof fn merging_again_changes_nothing(
     prove twice[name].base?.value == next_base(name, once[name], later, move)
   }
 }
-
-spec fn has_other_owner(piece: Piece, add_on: AddOnName) -> Bool {
-  piece.is_customers or any other, _ in piece.shipped { other != add_on }
-}
-
-spec fn has_same_other_owners(a: Piece, b: Piece, add_on: AddOnName) -> Bool {
-  a.is_customers == b.is_customers and every other: AddOnName {
-    other == add_on or a.shipped.get(other) == b.shipped.get(other)
-  }
-}
-
-// The pieces that nobody else owns hold no data, and nobody else's pieces use them.
-spec fn can_leave_cleanly(pieces: Pieces, usage: Usage, add_on: AddOnName) -> Bool {
-  every name, piece in pieces {
-    has_other_owner(piece, add_on)
-      or (usage.values_in(name) == 0 and every _, user in pieces {
-        not (has_other_owner(user, add_on) and refers_to(user.definition, name))
-      })
-  }
-}
