@@ -1,5 +1,7 @@
 // Decides what an installation, an upgrade or a removal does to a tenant's pieces. All three are
 // the same move, to a release of the add-on. A removal moves to one that ships nothing.
+//
+// A move first delivers the release, and then clears away the pieces that nothing keeps.
 import ./added_options { Needs }
 import ./configuration { Piece, Pieces, Usage }
 import ./definitions { AddOnName, Choice, Definition, Manifest, Name, options_of, refers_to }
@@ -31,183 +33,11 @@ pub fn apply(before: Pieces, usage: Usage, move: Move) -> Pieces {
   // Only a clash stops a move, so nothing stops a removal.
   claim fails == has_clash(before, move.release)
 
-  // A field that holds data stays, unless just that many values were confirmed.
-  claim if succeeds {
-    every name, count in usage.values {
-      if before.has(name) and count > 0 and move.confirmed.get(name) != count { result.has(name) }
-    }
-  }
-
-  // What's the customer's stays theirs, and as it is unless they named it for merging.
-  claim if succeeds {
-    every name, piece in before {
-      if piece.is_customers {
-        result.get(name) is some(kept)
-          and kept.is_customers
-          and (kept.definition == piece.definition or move.merge.has(name))
-      }
-    }
-  }
-
-  // What another add-on ships stays, and is as it was, or as that add-on defines it, or has had
-  // that very definition merged into it. Or an installation has added options to it, or a removal
-  // has taken its own back.
-  claim if succeeds {
-    every name, piece in before {
-      every other, theirs in piece.shipped {
-        if other != move.add_on {
-          result.get(name) is some(kept)
-            and kept.shipped.has(other)
-            and (kept.definition == piece.definition
-              or kept.definition == theirs.value
-              or (piece.is_customers
-                and move.merge.has(name)
-                and move.release.get(name) == theirs.value)
-              or (move.action is :install and rules.starts_as(kept.definition, piece.definition))
-              or (move.action is :remove
-                and extending.is_retraction(kept.definition, name, piece, move.add_on, usage)))
-        }
-      }
-    }
-  }
-
-  // Nothing is deleted from under a piece that stays.
-  claim if succeeds {
-    every _, kept in result {
-      every name, _ in before {
-        if refers_to(kept.definition, name) { result.has(name) }
-      }
-    }
-  }
-
-  // No piece changes its shape, and no pick list that stays loses an option that's been chosen.
-  claim if succeeds {
-    every name, piece in before {
-      if result.get(name) is some(kept) {
-        piece.definition.has_shape_of(kept.definition)
-          and not usage.would_lose_option(name, piece.definition, kept.definition)
-      }
-    }
-  }
-
-  // The release is delivered. A piece that's new, or that's this add-on's alone, is as it defines
-  // it, unless that would lose an option.
-  claim if succeeds {
-    every name, wanted in move.release {
-      result.get(name) is some(kept) and kept.shipped.has(move.add_on) and match before.get(name) {
-        none => kept.definition == wanted
-        some(piece) => kept.definition == wanted
-          or not is_only_from(piece, move.add_on)
-          or usage.would_lose_option(name, piece.definition, wanted)
-      }
-    }
-  }
-
-  // Nothing lingers. A piece that no add-on ships is now the customer's, and has a reason to be.
-  claim if succeeds {
-    every name, kept in result {
-      (move.release.has(name) or not kept.shipped.has(move.add_on))
-        and if kept.shipped.is_empty() {
-          kept.is_customers
-            and before.get(name) is some(piece)
-            and (piece.is_customers
-              or (usage.values_in(name) > 0 and move.confirmed.get(name) != usage.values_in(name))
-              or any _, user in result { refers_to(user.definition, name) })
-        }
-    }
-  }
-
-  // What storage.save_move requires. Data is only safe if all that's at stake was counted.
-  claim if succeeds and rules.is_whole(before) and rules.ships_all_it_uses(move.release) {
-    rules.is_whole(result)
-  }
-
-  claim if succeeds
-      and rules.is_whole(before)
-      and counts_all_at_stake(usage.counted, before, move) {
-    rules.keeps_data(before, result, usage, move.confirmed)
-  }
-
-  claim if succeeds { rules.keeps_shipped(before, result, moving: move.add_on) }
-  claim if succeeds { rules.keeps_customers(before, result, named: move.merge) }
-  claim if succeeds {
-    rules.only_adds_options(before, result, move.add_on, named: move.merge)
-  }
-
-  claim if succeeds and rules.is_whole(before) {
-    rules.move_remembers_added(before, result, move.add_on, named: move.merge)
-  }
-
-  // Each piece has the base that README.md says.
-  claim if succeeds {
-    every name, kept in result {
-      kept.base?.value == match before.get(name) {
-        none => move.release.get(name)
-        some(piece) => if kept.shipped.is_empty() {
-          none
-        } else {
-          next_base(name, piece, usage, move)
-        }
-      }
-    }
-  }
-
-  // For preview_rules.stet, this is just when a piece's definition changes, and when it may be
-  // deleted.
-  claim if succeeds {
-    every name, piece in before {
-      match result.get(name) {
-        some(kept) => is_update_of(
-          Piece { ..kept, is_customers: piece.is_customers },
-          name,
-          piece,
-          usage,
-          move,
-        ) and kept.is_customers == (piece.is_customers or kept.shipped.is_empty())
-        none =>
-          not has_other_owner(piece, move.add_on) and not holds_unconfirmed_data(name, usage, move)
-      }
-    }
-  }
-
-  // The rest are for round_trip.stet. Joining or leaving a piece that someone else
-  // has changes nothing else about it, apart from a list's added options.
-  claim if succeeds {
-    every name, piece in before {
-      if has_other_owner(piece, move.add_on) {
-        result.get(name) is some(kept)
-          and has_same_other_owners(kept, piece, move.add_on)
-          and kept.shipped.has(move.add_on) == move.release.has(name)
-          and (kept.definition == piece.definition
-            or move.merge.has(name)
-            or (piece.shipped.has(move.add_on) and move.release.has(name))
-            or (move.action is not :upgrade
-              and changes_only_options(kept.definition, name, piece, usage)))
-      }
-    }
-  }
-
-  claim if succeeds {
-    every name, piece in before {
-      if result.get(name) is some(kept) {
-        if kept.shipped.is_empty() {
-          kept.added.settled.is_empty()
-        } else {
-          has_right_settled(kept, name, piece, usage, move)
-        }
-      }
-    }
-  }
-
-  claim if succeeds {
-    every name, kept in result { before.has(name) or is_only_from(kept, move.add_on) }
-  }
-
-  claim if succeeds and move.release.is_empty() and can_leave_cleanly(before, usage, move.add_on) {
-    every name, _ in result {
-      before.has(name) and has_other_owner(before[name], move.add_on)
-    }
-  }
+  // planner_rules.stet spells these out.
+  claim if succeeds { does_no_harm(before, result, usage, move) }
+  claim if succeeds { does_the_whole_job(before, result, usage, move) }
+  claim if succeeds { may_be_saved(before, result, usage, move) }
+  claim if succeeds { is_outcome(before, result, usage, move) }
 
   clashing = move.release.keys().filter(name => {
     before.get(name) is some(piece) and not piece.definition.has_shape_of(move.release[name])
@@ -215,67 +45,11 @@ pub fn apply(before: Pieces, usage: Usage, move: Move) -> Pieces {
 
   if not clashing.is_empty() { fail Clash { names: clashing } }
 
-  prove not has_clash(before, move.release)
   delivered = deliver(before, usage, move)
-  prove every name, piece in before {
-    is_harmless(delivered[name].definition, name, piece, usage, move)
-  } by {
-    update_is_harmless(delivered[name].definition, name, piece, usage, move)
-  }
-
-  prove every name, piece in before {
-    if move.release.get(name) is some(wanted) and is_only_from(piece, move.add_on) {
-      delivered[name].definition == wanted
-        or usage.would_lose_option(name, piece.definition, wanted)
-    }
-  } by {
-    update_is_harmless(delivered[name].definition, name, piece, usage, move)
-  }
-
-  prove if rules.is_whole(before) and rules.ships_all_it_uses(move.release) {
-    every _, piece in delivered {
-      every name: Name {
-        if refers_to(piece.definition, name) { delivered.has(name) }
-      }
-    }
-  } by {
-    prove every name, piece in before {
-      every used: Name {
-        if refers_to(delivered[name].definition, used) { delivered.has(used) }
-      }
-    } by {
-      update_is_harmless(delivered[name].definition, name, piece, usage, move)
-    }
-  }
-
-  prove rules.keeps_shipped(before, delivered, moving: move.add_on)
   candidates = unwanted(delivered, usage, move)
   deleted = without_used(delivered, candidates)
-  spec is_clean_removal = move.release.is_empty() and can_leave_cleanly(before, usage, move.add_on)
-  prove if is_clean_removal {
-    every name, piece in before { candidates.has(name) != has_other_owner(piece, move.add_on) }
-  }
-
-  prove if is_clean_removal {
-    every name in candidates { not is_used_outside(delivered, candidates, name) }
-  }
-
-  // Only a piece that this add-on shipped can have lost its last owner.
-  prove if rules.is_whole(before) {
-    every name, piece in before {
-      if candidates.has(name) {
-        piece.shipped.has(piece.shipped.entry_list()[0].key) and piece.shipped.has(move.add_on)
-      }
-    }
-  }
-
   after = hand_over_all_but(delivered, deleted)
-  prove every name: Name {
-    if is_used_outside(delivered, deleted, name) {
-      any _, user in after { refers_to(user.definition, name) }
-    }
-  }
-
+  proof stages_make_a_move(before, delivered, candidates, deleted, after, usage, move)
   after
 }
 
@@ -305,19 +79,9 @@ fn deliver(before: Pieces, usage: Usage, move: Move) -> Pieces {
     result.has(name) == (before.has(name) or move.release.has(name))
   }
 
-  claim every name, piece in before {
-    is_update_of(result[name], name, piece, usage, move)
-      and result[name].base?.value == next_base(name, piece, usage, move)
-      and has_right_memory(result[name], name, piece, usage, move)
-  }
-
+  claim every name, piece in before { is_delivered(result[name], name, piece, usage, move) }
   claim every name, definition in move.release {
-    if not before.has(name) {
-      is_only_from(result[name], move.add_on)
-        and result[name].definition == definition
-        and result[name].base?.value == definition
-        and result[name].added.needs.is_empty()
-    }
+    before.has(name) or is_created(result[name], move.add_on, definition)
   }
 
   var delivered = Pieces()
@@ -327,10 +91,7 @@ fn deliver(before: Pieces, usage: Usage, move: Move) -> Pieces {
     }
 
     invariant every done, next in delivered {
-      before.has(done)
-        and is_update_of(next, done, before[done], usage, move)
-        and next.base?.value == next_base(done, before[done], usage, move)
-        and has_right_memory(next, done, before[done], usage, move)
+      before.has(done) and is_delivered(next, done, before[done], usage, move)
     }
 
     delivered[name] = updated(name, piece, usage, move)
@@ -343,11 +104,7 @@ fn deliver(before: Pieces, usage: Usage, move: Move) -> Pieces {
     }
 
     invariant every done, next in delivered {
-      before.has(done)
-        or (is_only_from(next, move.add_on)
-          and next.definition == move.release[done]
-          and next.base?.value == move.release[done]
-          and next.added.needs.is_empty())
+      before.has(done) or is_created(next, move.add_on, move.release[done])
     }
 
     invariant every done, next in existing { identical(delivered.get(done), some(next)) }
@@ -359,10 +116,7 @@ fn deliver(before: Pieces, usage: Usage, move: Move) -> Pieces {
 }
 
 fn created(add_on: AddOnName, definition: Definition) -> Piece {
-  claim is_only_from(result, add_on)
-    and result.definition == definition
-    and result.base?.value == definition
-    and result.added.needs.is_empty()
+  claim is_created(result, add_on, definition)
 
   base = Frozen.of(definition)
   var shipped = Map<AddOnName, Frozen<Definition>>()
@@ -370,10 +124,12 @@ fn created(add_on: AddOnName, definition: Definition) -> Piece {
   Piece { definition, is_customers: false, shipped, base }
 }
 
+// What becomes of a piece that the tenant has. The first case that applies decides.
 fn updated(name: Name, piece: Piece, usage: Usage, move: Move) -> Piece {
-  claim has_right_memory(result, name, piece, usage, move)
   claim is_update_of(result, name, piece, usage, move)
   claim result.base?.value == next_base(name, piece, usage, move)
+  claim has_right_settled(result, name, piece, usage, move)
+  claim remembers_added(result, name, piece, move)
 
   wanted = move.release.get(name) else return no_longer_shipped(name, piece, usage, move)
 
@@ -480,13 +236,7 @@ pub fn holds_unconfirmed_data(name: Name, usage: Usage, move: Move) -> Bool {
 
 // The pieces that have no reason of their own to stay.
 fn unwanted(pieces: Pieces, usage: Usage, move: Move) -> Set<Name> {
-  claim every name: Name {
-    result.has(name)
-      == (pieces.get(name) is some(piece)
-        and not piece.is_customers
-        and piece.shipped.is_empty()
-        and not holds_unconfirmed_data(name, usage, move))
-  }
+  claim every name: Name { result.has(name) == is_unwanted(name, pieces, usage, move) }
 
   var names = Set<Name>()
   for name, piece in pieces {
@@ -539,41 +289,23 @@ fn used_by_all_but(pieces: Pieces, left_out: Set<Name>) -> Set<Name> {
   used
 }
 
-// Leaves out the deleted pieces. A survivor that no add-on ships becomes the customer's, and has no
-// base or settled options.
+// Leaves out the deleted pieces. A survivor that no add-on ships becomes the customer's.
 fn hand_over_all_but(pieces: Pieces, deleted: Set<Name>) -> Pieces {
   claim every name: Name {
     result.has(name) == (pieces.has(name) and not deleted.has(name))
   }
 
-  claim every name, piece in result {
-    piece.definition == pieces[name].definition
-      and identical(piece.shipped, pieces[name].shipped)
-      and identical(piece.added.needs, pieces[name].added.needs)
-      and piece.is_customers == (pieces[name].is_customers or piece.shipped.is_empty())
-      and piece.base == (if piece.shipped.is_empty() { none } else { pieces[name].base })
-      and if piece.shipped.is_empty() {
-        piece.added.settled.is_empty()
-      } else {
-        identical(piece, pieces[name])
-      }
-  }
+  claim every name, piece in result { is_survivor(piece, pieces[name]) }
 
   var kept = Pieces()
   for name, piece in pieces {
-    if not deleted.has(name) {
-      kept[name] = if piece.shipped.is_empty() {
-        Piece {
-          ..piece,
-          is_customers: true,
-          base: none,
-          added: added_options.after_hand_over(piece),
-        }
-      } else {
-        piece
-      }
-    }
+    if deleted.has(name) { continue }
+    kept[name] = if piece.shipped.is_empty() { handed_over(piece) } else { piece }
   }
 
   kept
+}
+
+fn handed_over(piece: Piece) -> Piece {
+  Piece { ..piece, is_customers: true, base: none, added: added_options.after_hand_over(piece) }
 }

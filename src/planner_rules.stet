@@ -1,8 +1,155 @@
 // What the claims in planner.stet say. None of this runs.
 part of planner
 
-// ## One piece that the tenant had
+// ## No harm
 
+spec fn does_no_harm(before: Pieces, after: Pieces, usage: Usage, move: Move) -> Bool {
+  keeps_unconfirmed_data(before, after, usage, move)
+    and spares_shared_pieces(before, after, usage, move)
+    and keeps_used_pieces(before, after)
+    and keeps_shapes_and_choices(before, after, usage)
+}
+
+// A field that holds data stays, unless just that many values were confirmed.
+spec fn keeps_unconfirmed_data(before: Pieces, after: Pieces, usage: Usage, move: Move) -> Bool {
+  every name, count in usage.values {
+    if before.has(name) and count > 0 and move.confirmed.get(name) != count { after.has(name) }
+  }
+}
+
+// What another add-on ships stays, and is as it was, or as that add-on defines it, or has had that
+// very definition merged into it. Or an installation has added options to it, or a removal has
+// taken its own back.
+spec fn spares_shared_pieces(before: Pieces, after: Pieces, usage: Usage, move: Move) -> Bool {
+  every name, piece in before {
+    every other, theirs in piece.shipped {
+      if other != move.add_on {
+        after.get(name) is some(kept)
+          and kept.shipped.has(other)
+          and (kept.definition == piece.definition
+            or kept.definition == theirs.value
+            or (piece.is_customers
+              and move.merge.has(name)
+              and move.release.get(name) == theirs.value)
+            or (move.action is :install and rules.starts_as(kept.definition, piece.definition))
+            or (move.action is :remove
+              and extending.is_retraction(kept.definition, name, piece, move.add_on, usage)))
+      }
+    }
+  }
+}
+
+// Nothing is deleted from under a piece that stays.
+spec fn keeps_used_pieces(before: Pieces, after: Pieces) -> Bool {
+  every _, kept in after {
+    every name, _ in before {
+      if refers_to(kept.definition, name) { after.has(name) }
+    }
+  }
+}
+
+// No piece changes its shape, and no pick list that stays loses an option that's been chosen.
+spec fn keeps_shapes_and_choices(before: Pieces, after: Pieces, usage: Usage) -> Bool {
+  every name, piece in before {
+    if after.get(name) is some(kept) {
+      piece.definition.has_shape_of(kept.definition)
+        and not usage.would_lose_option(name, piece.definition, kept.definition)
+    }
+  }
+}
+
+// ## The whole job
+
+spec fn does_the_whole_job(before: Pieces, after: Pieces, usage: Usage, move: Move) -> Bool {
+  delivers_release(before, after, usage, move)
+    and leaves_nothing_lingering(before, after, usage, move)
+}
+
+// A piece that's new, or that's this add-on's alone, is as the release defines it, unless that
+// would lose an option.
+spec fn delivers_release(before: Pieces, after: Pieces, usage: Usage, move: Move) -> Bool {
+  every name, wanted in move.release {
+    after.get(name) is some(kept) and kept.shipped.has(move.add_on) and match before.get(name) {
+      none => kept.definition == wanted
+      some(piece) => kept.definition == wanted
+        or not is_only_from(piece, move.add_on)
+        or usage.would_lose_option(name, piece.definition, wanted)
+    }
+  }
+}
+
+// A piece that no add-on ships is now the customer's, and has a reason to be.
+spec fn leaves_nothing_lingering(before: Pieces, after: Pieces, usage: Usage, move: Move) -> Bool {
+  every name, kept in after {
+    (move.release.has(name) or not kept.shipped.has(move.add_on))
+      and if kept.shipped.is_empty() {
+        kept.is_customers
+          and before.get(name) is some(piece)
+          and (piece.is_customers
+            or (usage.values_in(name) > 0 and move.confirmed.get(name) != usage.values_in(name))
+            or any _, user in after { refers_to(user.definition, name) })
+      }
+  }
+}
+
+// ## What storage.save_move requires
+
+// Data is only safe if all that's at stake was counted.
+spec fn may_be_saved(before: Pieces, after: Pieces, usage: Usage, move: Move) -> Bool {
+  rules.keeps_shipped(before, after, moving: move.add_on)
+    and rules.keeps_customers(before, after, named: move.merge)
+    and rules.only_adds_options(before, after, move.add_on, named: move.merge)
+    and if rules.is_whole(before) {
+      rules.move_remembers_added(before, after, move.add_on, named: move.merge)
+        and (if rules.ships_all_it_uses(move.release) { rules.is_whole(after) })
+        and if counts_all_at_stake(usage.counted, before, move) {
+          rules.keeps_data(before, after, usage, move.confirmed)
+        }
+    }
+}
+
+// ## Just what becomes of each piece
+// The proofs in round_trip.stet and preview_rules.stet go by this.
+
+spec fn is_outcome(before: Pieces, after: Pieces, usage: Usage, move: Move) -> Bool {
+  (every name, piece in before {
+    match after.get(name) {
+      some(kept) => is_kept(kept, name, piece, usage, move)
+      none =>
+        not has_other_owner(piece, move.add_on) and not holds_unconfirmed_data(name, usage, move)
+    }
+  })
+    and (every name, new in after {
+      before.has(name)
+        or (move.release.get(name) is some(wanted) and is_created(new, move.add_on, wanted))
+    })
+    and if move.release.is_empty() and can_leave_cleanly(before, usage, move.add_on) {
+      every name, _ in after {
+        before.has(name) and has_other_owner(before[name], move.add_on)
+      }
+    }
+}
+
+// It's as it was delivered, apart from being handed over if no add-on ships it.
+spec fn is_kept(kept: Piece, name: Name, piece: Piece, usage: Usage, move: Move) -> Bool {
+  is_update_of(Piece { ..kept, is_customers: piece.is_customers }, name, piece, usage, move)
+    and kept.is_customers == (piece.is_customers or kept.shipped.is_empty())
+    and if kept.shipped.is_empty() {
+      kept.base is none and kept.added.settled.is_empty()
+    } else {
+      kept.base?.value == next_base(name, piece, usage, move)
+        and has_right_settled(kept, name, piece, usage, move)
+    }
+}
+
+spec fn is_created(piece: Piece, add_on: AddOnName, definition: Definition) -> Bool {
+  is_only_from(piece, add_on)
+    and piece.definition == definition
+    and piece.base?.value == definition
+    and piece.added.needs.is_empty()
+}
+
+// All of a piece's update that a hand-over leaves alone, apart from whose it is.
 spec fn is_update_of(next: Piece, name: Name, piece: Piece, usage: Usage, move: Move) -> Bool {
   has_same_other_owners(next, piece, move.add_on)
     and next.shipped.has(move.add_on) == move.release.has(name)
@@ -108,14 +255,35 @@ spec fn has_right_settled(next: Piece, name: Name, piece: Piece, usage: Usage, m
     }
 }
 
-spec fn has_right_memory(next: Piece, name: Name, piece: Piece, usage: Usage, move: Move) -> Bool {
-  has_right_settled(next, name, piece, usage, move)
-    and if rules.has_valid_needs(piece) {
-      rules.list_remembers_added(
-        piece,
-        next,
-        is_joining: not piece.shipped.has(move.add_on) and not move.merge.has(name),
-      )
+// ## The stages of a move
+
+spec fn is_delivered(next: Piece, name: Name, piece: Piece, usage: Usage, move: Move) -> Bool {
+  is_update_of(next, name, piece, usage, move)
+    and next.base?.value == next_base(name, piece, usage, move)
+    and has_right_settled(next, name, piece, usage, move)
+    and remembers_added(next, name, piece, move)
+}
+
+spec fn remembers_added(next: Piece, name: Name, piece: Piece, move: Move) -> Bool {
+  is_joining = not piece.shipped.has(move.add_on) and not move.merge.has(name)
+  if rules.has_valid_needs(piece) { rules.list_remembers_added(piece, next, is_joining) }
+}
+
+spec fn is_unwanted(name: Name, pieces: Pieces, usage: Usage, move: Move) -> Bool {
+  pieces.get(name) is some(piece)
+    and not piece.is_customers
+    and piece.shipped.is_empty()
+    and not holds_unconfirmed_data(name, usage, move)
+}
+
+spec fn is_survivor(now: Piece, was: Piece) -> Bool {
+  now.definition == was.definition
+    and identical(now.shipped, was.shipped)
+    and identical(now.added.needs, was.added.needs)
+    and if now.shipped.is_empty() {
+      now.is_customers and now.base is none and now.added.settled.is_empty()
+    } else {
+      identical(now, was)
     }
 }
 

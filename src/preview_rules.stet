@@ -289,6 +289,8 @@ pub proof fn spares_just_for_reasons(before: Pieces, usage: Usage, move: Move, s
       } else if move.release.get(step.piece) is some(wanted) and is_to_extend(was, wanted, move) {
         prove planner.should_extend(was, wanted, move)
         prove explains_extension(step, was, wanted, after)
+        prove after.get(step.piece) is some(now)
+          and planner.has_right_definition(now.definition, step.piece, was, usage, move)
       } else if move.release.get(step.piece) is some(wanted) {
         prove not planner.should_extend(was, wanted, move)
         prove not planner.should_merge(step.piece, was, wanted, move)
@@ -372,6 +374,8 @@ pub proof fn extends_whatever_fits(before: Pieces, usage: Usage, move: Move, ste
       } else if move.release.get(step.piece) is some(wanted)
           and not is_to_merge(step.piece, was, wanted, move) {
         prove not planner.should_merge(step.piece, was, wanted, move)
+        prove not planner.should_extend(was, wanted, move)
+        prove was.shipped.has(move.add_on) or now.definition == was.definition
       }
     }
   }

@@ -78,8 +78,19 @@ pub proof fn removal_undoes_installation(
       }
 
       prove every name, piece in before { removed[name].shipped == piece.shipped }
-      prove every name, piece in before { installed[name].base == piece.base }
-      prove every name, piece in before { removed[name].base == piece.base }
+      prove every name, piece in before { removed[name].base == piece.base } by {
+        joining_and_leaving_keep_base(
+          name,
+          piece,
+          installed[name],
+          removed[name],
+          usage,
+          later,
+          install,
+          removal,
+        )
+      }
+
       prove every name, piece in before {
         piece.shipped.is_empty() == removed[name].shipped.is_empty()
       }
@@ -166,6 +177,33 @@ proof fn leaving_undoes_joining(
     extending.retraction_undoes_extension(
       left.definition, name, joined, install.add_on, later, piece.definition, wanted,
     )
+  }
+}
+
+// Neither move gives a piece a base, and one that no add-on ships had none to lose.
+proof fn joining_and_leaving_keep_base(
+  name: Name,
+  piece: Piece,
+  joined: Piece,
+  left: Piece,
+  usage: Usage,
+  later: Usage,
+  install: Move,
+  removal: Move,
+) {
+  require install.action is :install and removal.action is :remove
+  require removal.add_on == install.add_on and not piece.shipped.has(install.add_on)
+  require piece.base is none or not piece.shipped.is_empty()
+  require is_kept(joined, name, piece, usage, install)
+  require is_kept(left, name, joined, later, removal)
+  claim left.base == piece.base
+
+  prove next_base(name, piece, usage, install) == piece.base?.value
+  prove next_base(name, joined, later, removal) == joined.base?.value
+
+  if not piece.shipped.is_empty() {
+    other = piece.shipped.entry_list()[0].key
+    prove piece.shipped.has(other) and joined.shipped.has(other) and left.shipped.has(other)
   }
 }
 
