@@ -332,12 +332,10 @@ pub proof fn merges_whatever_fits(before: Pieces, usage: Usage, move: Move, step
 
   if planner.apply(before, usage, move) returns after
       and steps(before, after, usage, move).has(step) {
-    prove describes(step, before, after, usage, move)
     if before.get(step.piece) is some(was)
         and move.release.get(step.piece) is some(wanted)
         and is_to_merge(step.piece, was, wanted, move) {
       prove planner.should_merge(step.piece, was, wanted, move)
-      prove explains_merge(step, was, wanted, after, usage, move.add_on)
       if was.base?.value == wanted { merging.own_base_fits(step.piece, was, wanted, usage) }
       prove after.has(step.piece) and after[step.piece].shipped.has(move.add_on)
       prove has_base(after, step.piece, wanted) == merging.fits(step.piece, was, wanted, usage)
@@ -376,6 +374,10 @@ pub proof fn extends_whatever_fits(before: Pieces, usage: Usage, move: Move, ste
         prove not planner.should_merge(step.piece, was, wanted, move)
         prove not planner.should_extend(was, wanted, move)
         prove was.shipped.has(move.add_on) or now.definition == was.definition
+      } else if move.release.get(step.piece) is some(wanted) {
+        prove explains_merge(step, was, wanted, after, usage, move.add_on)
+        merges_whatever_fits(before, usage, move, step)
+        prove step.action is :merge or now.definition == was.definition
       }
     }
   }

@@ -198,9 +198,6 @@ proof fn joining_and_leaving_keep_base(
   require is_kept(left, name, joined, later, removal)
   claim left.base == piece.base
 
-  prove next_base(name, piece, usage, install) == piece.base?.value
-  prove next_base(name, joined, later, removal) == joined.base?.value
-
   if not piece.shipped.is_empty() {
     other = piece.shipped.entry_list()[0].key
     prove piece.shipped.has(other) and joined.shipped.has(other) and left.shipped.has(other)
