@@ -249,7 +249,7 @@ test "a piece that's given back is replaced by the next upgrade" {
   })
 }
 
-// That's about how long it takes to delete a million values from each of 70 fields.
+// That's about how long it takes to delete 30 million values.
 test "a confirmed removal may take 45 s" {
   with_server(() => {
     acme = firm_with(["loyalty"])
