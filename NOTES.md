@@ -29,15 +29,12 @@
 ## Other rules
 
 ### Pieces and data
-- A tenant's pick lists, fields, views and rules share one set of names. Two add-ons share a piece by
-  shipping the same name, and an add-on may share one that I built.
-- A piece's kind, and a field's type and pick list, never change. A release that changes them from any
-  earlier one is refused. So is an installation or an upgrade that needs a name which the tenant has
-  for a piece of another shape, and publishers count that, or going over a quota, as a conflict.
+- A tenant's pick lists, fields, views and rules share one set of names. An add-on may share a piece
+  that I built.
+- A release is refused if it changes a piece's shape from that in any earlier one.
 - Entering data or building on a piece doesn't make it mine, so upgrades still reach it. Nor does
   saving it just as it is. Changing it back doesn't return it to its add-on.
 - A piece that was handed over stays mine if its add-on is installed again.
-- I can't take an option off a pick list while a record has chosen it.
 - Any stored value is data, even an empty text or a false checkbox.
 - To a `plan_id`, 12.5, 12.50 and 1.25e1 are the same value. A number of over 1,000 characters, or
   with over four after its `e`, is only the same if it's spelled the same.
@@ -49,8 +46,8 @@
 - An upgrade may skip versions, but not go back. One to the installed version delivers whatever was
   held back and no longer has to be. A definition is only a conflict in the upgrade that brings it,
   or in one that's asked to merge it.
-- `merge` may be empty, or name a piece twice. Even an empty one gets 400 in an installation or a
-  removal, but `null` is the same as leaving it out. `not_shipped` comes before `stale_confirmation`.
+- `merge` may be empty, or name a piece twice. Even an empty one gets 400 outside an upgrade,
+  but `null` is the same as leaving it out. `not_shipped` comes before `stale_confirmation`.
 - A piece can be merged by the first upgrade that ships it, if I already have it.
 - A merge keeps a chosen option even if the same upgrade deletes the only field in which it's chosen.
 - An installation that finds a matching piece doesn't give it a base, since a removal couldn't undo
@@ -75,6 +72,6 @@
   rest wait, and get 503 if their turn hasn't come in 30 s. Replacing a token takes no turn.
 - A request whose token is replaced while it waits gets 401 when that wait ends, even if it ends by
   giving up. A preview, a count or a read of the configuration that was let in is stopped with 401
-  within 30 s. A new release that can't get a connection for 30 s still gets 503.
+  within 30 s.
 - Each copy runs two counts at a time, of different publishers. A count may wait a minute for that,
   and take five minutes in all.
