@@ -67,7 +67,10 @@ test "an add-on that's installed during another's removal gets the piece that th
 test "whatever fails, a removal is done in full or not at all, and a retry gets its plan" {
   set_time_limit(5m)
   with_server(() => {
-    acme = firm_with(["loyalty"])
+    // This publishes just one release, since a shorter set-up is given more of the faults.
+    (pat, acme) = (new_client("Pat", "publisher"), new_firm("Acme"))
+    scene.offer(pat, "loyalty", [loyalty()])
+    acme.make(change("install", "loyalty", 1))
     acme.enter("ann", `{"tier":"gold","renews":"2027-05-01"}`)
     removal = change("remove", "loyalty", delete_data: [("tier", 1)])
     (before, plan) = (acme.configuration().body, acme.preview(removal).body)

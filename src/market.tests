@@ -6,7 +6,7 @@ import ./scene { Firm, change, new_client, new_firm }
 
 // A firm that has version 1 of each add-on in `installed`. The others are only published.
 pub fn firm_with(installed: [Str], on_offer: [Str] = []) -> Firm {
-  (acme, pat) = (new_firm("Acme"), new_client("Pat", "publisher"))
+  (pat, acme) = (new_client("Pat", "publisher"), new_firm("Acme"))
   for add_on in on_offer { scene.offer(pat, add_on, releases_of(add_on)) }
   for add_on in installed {
     scene.offer(pat, add_on, releases_of(add_on))
